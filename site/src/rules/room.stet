@@ -1,0 +1,108 @@
+// The room as it's measured, and as it looks with its walls laid side by side.
+// Here, and in all the rules, a length is a whole number of millimeters.
+
+// These limits are far beyond any home, and keep a slip of the finger from freezing the page.
+pub const max_walls = 12
+pub const max_openings = 8
+pub const min_extent = 50
+pub const max_extent = 20_000
+
+pub type Extent = Int where min_extent <= it <= max_extent
+pub type Offset = Int where 0 <= it <= max_extent
+
+pub table OpeningKind | label: Str {
+  door                | "Door"
+  window              | "Window"
+}
+
+// `left` is measured from the wall's left corner, and `sill` from the floor.
+pub data Opening {
+  kind: OpeningKind,
+  left: Offset,
+  sill: Offset = 0,
+  width: Extent,
+  height: Extent,
+}
+
+pub type Openings = List<Opening> where it.size <= max_openings
+pub data Wall { width: Extent, height: Extent, openings: Openings = [] }
+pub type Walls = List<Wall> where 1 <= it.size <= max_walls
+
+// `bottom` and `top` are heights above the floor.
+pub data Rect { left: Int, right: Int, bottom: Int, top: Int }
+
+pub fn Rect.width(self) -> Int { @right - @left }
+pub fn Rect.height(self) -> Int { @top - @bottom }
+pub fn Rect.area(self) -> Int { @width() * @height() }
+
+fn Rect.overlaps(self, other: Rect) -> Bool {
+  @left < other.right and other.left < @right and @bottom < other.top and other.bottom < @top
+}
+
+// Where the opening is, on a wall whose left corner is at `corner`.
+pub fn Opening.rect(self, corner: Int = 0) -> Rect {
+  Rect { left: corner + @left, right: corner + @left + @width, bottom: @sill, top: @sill + @height }
+}
+
+pub type Misfit = past_corner | above_ceiling | overlapping
+
+// Says why an opening can't be where it was put. Of two that overlap, the later one is at fault.
+pub fn Wall.misfit(self, index: Size) -> Misfit? {
+  require index < @openings.size
+
+  rect = @openings[index].rect()
+  if rect.right > @width { return :past_corner }
+  if rect.top > @height { return :above_ceiling }
+  if @openings[..index].any(earlier => earlier.rect().overlaps(rect)) { return :overlapping }
+  none
+}
+
+// The unfolded room. Its walls follow one another from 0, with no gaps.
+pub type Room { pub readonly walls: List<Rect>, pub readonly openings: List<Rect> }
+  claim @walls.size > 0 and @walls[0].left == 0
+  claim every i in 1..@walls.size { @walls[i].left == @walls[i - 1].right }
+  claim every wall in @walls { 0 <= wall.left < wall.right and wall.bottom == 0 < wall.top }
+
+// An opening that doesn't fit is left out, so that a mistake is counted as solid wall.
+pub fn unfold(walls: Walls) -> Room {
+  claim result.walls.size == walls.size
+  claim every i, wall in walls {
+    result.walls[i].width() == wall.width and result.walls[i].top == wall.height
+  }
+
+  var rects = List<Rect>(), openings = List<Rect>(), corner = 0
+  for wall in walls {
+    rects.push(Rect { left: corner, right: corner + wall.width, bottom: 0, top: wall.height })
+    for index, opening in wall.openings {
+      if wall.misfit(index) is none { openings.push(opening.rect(corner)) }
+    }
+
+    corner += wall.width
+  }
+
+  Room { walls: rects, openings }
+}
+
+pub fn Room.width(self) -> Int { @walls[@walls.size - 1].right }
+
+pub fn Room.height(self) -> Int { @height_between(0, @width()) }
+
+// The height of the tallest wall that has any part between these two points.
+pub fn Room.height_between(self, left: Int, right: Int) -> Int {
+  claim result >= 0
+  claim every wall in @walls {
+    if wall.left < right and left < wall.right { result >= wall.top }
+  }
+
+  var height = 0
+  for wall in @walls {
+    if wall.left < right and left < wall.right { height = max(height, wall.top) }
+  }
+
+  height
+}
+
+// The area to cover, in square millimeters.
+pub fn Room.area(self) -> Int {
+  @walls.sum(wall => wall.area()) - @openings.sum(opening => opening.area())
+}
