@@ -1,0 +1,55 @@
+// What a roll's label says, and how the paper is to be hung.
+
+pub const min_roll_width = 250
+pub const max_roll_width = 3000
+pub const min_roll_length = 1000
+pub const max_roll_length = 100_000
+pub const max_repeat = 5000
+pub const max_trim = 300
+
+pub type RollWidth = Int where min_roll_width <= it <= max_roll_width
+pub type RollLength = Int where min_roll_length <= it <= max_roll_length
+pub type Repeat = Int where 0 <= it <= max_repeat
+pub type Trim = Int where 0 <= it <= max_trim
+pub type Percent = Int where 10 <= it <= 100
+
+pub type Matching = straight | half_drop
+
+// Most rolls are cut from the press at any point in the pattern. Some that are printed to order
+// all start at its top.
+pub type RollStart = anywhere | pattern_top
+
+// Paper with nothing to match has a `repeat` of 0.
+pub data Paper {
+  width: RollWidth,
+  length: RollLength,
+  repeat: Repeat = 0,
+  matching: Matching = :straight,
+  roll_start: RollStart = :anywhere,
+}
+
+// A point in the pattern is called a phase, and is a distance from the pattern's top that's less
+// than this period. Plain paper has only the phase 0, so it can be cut anywhere.
+pub fn Paper.period(self) -> Int { max(@repeat, 1) }
+
+// What's set aside at the start of each roll, for finding the right point in the pattern.
+pub fn Paper.lead_in(self) -> Int {
+  match @roll_start {
+    :anywhere => @repeat
+    :pattern_top => 0
+  }
+}
+
+// How much lower the pattern hangs on a strip than on strip 1. Two half drops make a whole repeat,
+// so the half millimeter that an odd repeat loses doesn't build up.
+pub fn Paper.drop(self, strip_number: Int) -> Int {
+  match @matching {
+    :straight => 0
+    :half_drop => if strip_number % 2 == 0 { @repeat / 2 } else { 0 }
+  }
+}
+
+pub type Corners = wrap | fresh_strip
+
+// `trim` is added at both ends of every piece. Narrowing the first strip moves the seams after it.
+pub data Hanging { trim: Trim = 50, corners: Corners = :wrap, first_strip_percent: Percent = 100 }

@@ -1,0 +1,66 @@
+// Divides the unfolded room into strips, from left to right.
+import ./paper { Corners, Hanging, RollWidth }
+import ./room { Rect, Room }
+
+// `right - left` is the width as hung, which is less than the roll's if the strip is slit to fit.
+pub data Strip { number: Int, left: Int, right: Int, height: Int }
+
+pub fn Strip.width(self) -> Int { @right - @left }
+
+// Whether the strips run edge to edge from 0 to `end`, and reach every ceiling that they're
+// under.
+pub spec fn line_walls(strips: [Strip], room: Room, roll_width: Int, end: Int) -> Bool {
+  strips.size > 0
+    and strips[0].left == 0
+    and strips[strips.size - 1].right == end
+    and (every i in 1..strips.size { strips[i].left == strips[i - 1].right })
+    and (every i, strip in strips { strip.number == i + 1 })
+    and (every strip in strips { 0 < strip.right - strip.left <= roll_width })
+    and (every strip in strips { reaches_ceilings(strip, room) })
+}
+
+spec fn reaches_ceilings(strip: Strip, room: Room) -> Bool {
+  every wall in room.walls {
+    if wall.left < strip.right and strip.left < wall.right { strip.height >= wall.top }
+  }
+}
+
+pub fn lay_out(room: Room, roll_width: RollWidth, hanging: Hanging) -> List<Strip> {
+  claim line_walls(result, room, roll_width, room.width())
+
+  // Only the first strip, and one that ends at a corner, is ever slit.
+  claim every strip in result {
+    strip.width() == roll_width
+      or strip.number == 1
+      or any wall in room.walls { wall.right == strip.right }
+  }
+
+  first_width = roll_width * hanging.first_strip_percent / 100
+  var strips = List<Strip>(), left = 0
+  while left < room.width() {
+    invariant left <= room.width()
+    invariant if strips.is_empty() { left == 0 } else { line_walls(strips, room, roll_width, left) }
+
+    width = if strips.is_empty() { first_width } else { roll_width }
+    right = min(left + width, next_stop(room, left, hanging.corners))
+    height = room.height_between(left, right)
+    strips.push(Strip { number: strips.size + 1, left, right, height })
+    left = right
+  }
+
+  strips
+}
+
+// The point that a strip which starts at `left` may not pass.
+fn next_stop(room: Room, left: Int, corners: Corners) -> Int {
+  require left < room.width()
+  claim left < result <= room.width()
+  claim any wall in room.walls { wall.right == result }
+
+  var stop = room.width()
+  for wall in room.walls {
+    if corners is :fresh_strip and wall.right > left { stop = min(stop, wall.right) }
+  }
+
+  stop
+}

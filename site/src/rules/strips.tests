@@ -1,0 +1,26 @@
+import ./room { Wall, unfold }
+
+fn edges(hanging: Hanging) -> List<(Int, Int, Int)> {
+  two_walls = unfold([Wall { width: 1200, height: 2400 }, Wall { width: 800, height: 2700 }])
+  lay_out(two_walls, 500, hanging).map(strip => (strip.left, strip.right, strip.height))
+}
+
+test "a strip that goes round a corner is as tall as the taller wall" {
+  expect edges(Hanging {})
+    == [(0, 500, 2400), (500, 1000, 2400), (1000, 1500, 2700), (1500, 2000, 2700)]
+}
+
+test "each wall can start with a fresh strip" {
+  expect edges(Hanging { corners: :fresh_strip })[2..]
+    == [(1000, 1200, 2400), (1200, 1700, 2700), (1700, 2000, 2700)]
+}
+
+test "a narrower first strip moves the seams" {
+  expect edges(Hanging { first_strip_percent: 40 }).map(edge => edge.1)
+    == [200, 700, 1200, 1700, 2000]
+}
+
+test "one more millimeter of wall takes one more strip" {
+  expect lay_out(unfold([Wall { width: 1060, height: 2400 }]), 530, Hanging {}).size == 2
+  expect lay_out(unfold([Wall { width: 1061, height: 2400 }]), 530, Hanging {}).size == 3
+}
