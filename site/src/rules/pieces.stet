@@ -1,0 +1,152 @@
+// Works out what has to be cut for each strip: how long it is, and where in the pattern it starts.
+import ./paper { Paper, Trim }
+import ./remainders
+import ./room { Rect, Room }
+import ./strips { Strip }
+
+// Part of a strip's height, measured from the floor.
+pub data Span { bottom: Int, top: Int }
+
+pub fn Span.has(self, height: Int) -> Bool { @bottom <= height < @top }
+
+spec fn covers(spans: [Span], height: Int) -> Bool {
+  any span in spans { span.has(height) }
+}
+
+// One unbroken length of paper. It's a whole strip, or else a short piece above or below an
+// opening, and `part` counts those from the top. `length` and `phase` include the trim.
+pub data Piece { strip: Strip, part: Size, span: Span, length: Int, phase: Int } where length > 0
+
+pub fn Piece.is_short(self) -> Bool { @span.top - @span.bottom < @strip.height }
+
+// What's written on the back of the piece, such as "7", or "8a" for a short one.
+pub fn Piece.label(self) -> Text {
+  if @is_short() { "{@strip.number}{Char(u8('a' + @part))}" } else { "{@strip.number}" }
+}
+
+// An opening that's no taller than two trims saves nothing, since the pieces above and below it
+// would be as long as a whole strip.
+pub fn saves_paper(opening: Rect, strip: Strip, trim: Trim) -> Bool {
+  opening.left <= strip.left and strip.right <= opening.right and opening.height() > 2 * trim
+}
+
+// Whether one opening spans the strip's full width at this height, and is worth cutting round.
+spec fn is_open(openings: [Rect], strip: Strip, trim: Trim, height: Int) -> Bool {
+  any opening in openings {
+    opening.left <= strip.left
+      and opening.right >= strip.right
+      and opening.bottom <= height < opening.top
+      and opening.top - trim > opening.bottom + trim
+  }
+}
+
+// The parts of a strip that need paper, from the top down.
+fn spans_to_paper(room: Room, strip: Strip, trim: Trim) -> List<Span> {
+  claim every span in result { 0 <= span.bottom < span.top <= strip.height }
+  claim every height in 0..strip.height {
+    covers(result, height) != is_open(room.openings, strip, trim, height)
+  }
+
+  var spans = [Span { bottom: 0, top: strip.height }].filter(span => span.top > 0)
+  for index, opening in room.openings {
+    invariant every span in spans { 0 <= span.bottom < span.top <= strip.height }
+    invariant every height in 0..strip.height {
+      covers(spans, height) != is_open(room.openings[..index], strip, trim, height)
+    }
+
+    if saves_paper(opening, strip, trim) { spans = without(spans, opening) }
+  }
+
+  spans
+}
+
+fn without(spans: [Span], opening: Rect) -> List<Span> {
+  claim every height: Int {
+    covers(result, height)
+      == (covers(spans, height) and not (opening.bottom <= height < opening.top))
+  }
+
+  var kept = List<Span>()
+  for span in spans {
+    above = Span { bottom: max(span.bottom, opening.top), top: span.top }
+    below = Span { bottom: span.bottom, top: min(span.top, opening.bottom) }
+    if above.bottom < above.top { kept.push(above) }
+    if below.bottom < below.top { kept.push(below) }
+  }
+
+  kept
+}
+
+// The pattern is level all round the room. On strip 1, its top is one trim above `ceiling`, which
+// is the highest in the room.
+pub spec fn is_measured(piece: Piece, ceiling: Int, paper: Paper, trim: Trim) -> Bool {
+  piece.length == trim + piece.span.top - piece.span.bottom + trim
+    and piece.phase
+      == (ceiling - piece.span.top - paper.drop(piece.strip.number)).floor_mod(paper.period())
+}
+
+// Whether the strip has paper at every height but those where an opening spans it.
+pub spec fn is_papered(room: Room, strip: Strip, trim: Trim, pieces: [Piece]) -> Bool {
+  every height in 0..strip.height {
+    pieces.any(piece => piece.strip == strip and piece.span.has(height))
+      != is_open(room.openings, strip, trim, height)
+  }
+}
+
+pub fn for_strip(room: Room, strip: Strip, paper: Paper, trim: Trim) -> List<Piece> {
+  claim is_papered(room, strip, trim, result)
+  claim every piece in result {
+    piece.strip == strip and is_measured(piece, room.height(), paper, trim)
+  }
+
+  ceiling = room.height()
+  var pieces = List<Piece>()
+  for part, span in spans_to_paper(room, strip, trim) {
+    length = span.top - span.bottom + 2 * trim
+    phase = (ceiling - span.top - paper.drop(strip.number)).floor_mod(paper.period())
+    pieces.push(Piece { strip, part, span, length, phase })
+  }
+
+  pieces
+}
+
+// The point of the pattern that a hung piece shows at this height.
+spec fn shows(piece: Piece, height: Int, paper: Paper, trim: Trim) -> Int {
+  (piece.phase + trim + piece.span.top - height).floor_mod(paper.period())
+}
+
+// What someone who looks at a seam would check. Whatever the two pieces' heights, the pattern runs
+// straight across, or is half a repeat lower on the right, to the nearest millimeter.
+pub proof fn neighbors_match(
+  left: Piece,
+  right: Piece,
+  ceiling: Int,
+  paper: Paper,
+  trim: Trim,
+  height: Int,
+) {
+  require left.strip.number >= 1 and right.strip.number == left.strip.number + 1
+  require is_measured(left, ceiling, paper, trim) and is_measured(right, ceiling, paper, trim)
+
+  spec half = if left.strip.number % 2 == 1 { paper.repeat / 2 } else { (paper.repeat + 1) / 2 }
+  spec lower = if paper.matching is :half_drop { half } else { 0 }
+  claim shows(left, height, paper, trim) == shows(right, height - lower, paper, trim)
+
+  shows_level_pattern(left, ceiling, paper, trim, height)
+  shows_level_pattern(right, ceiling, paper, trim, height - lower)
+  remainders.ignores_whole_periods(ceiling + trim - height - paper.repeat / 2, 1, paper.period())
+}
+
+proof fn shows_level_pattern(piece: Piece, ceiling: Int, paper: Paper, trim: Trim, height: Int) {
+  require is_measured(piece, ceiling, paper, trim)
+
+  spec drop = paper.drop(piece.strip.number)
+  claim shows(piece, height, paper, trim)
+    == (ceiling + trim - height - drop).floor_mod(paper.period())
+
+  remainders.can_reduce_first(
+    ceiling - piece.span.top - drop,
+    trim + piece.span.top - height,
+    paper.period(),
+  )
+}

@@ -1,0 +1,56 @@
+import ./room { Opening, Openings, Wall, unfold }
+
+const patterned = Paper { width: 500, length: 10_000, repeat: 600 }
+const second = Strip { number: 2, left: 500, right: 1000, height: 2400 }
+const door = Opening { kind: :door, left: 500, width: 500, height: 2000 }
+const window = Opening { kind: :window, left: 300, sill: 900, width: 1000, height: 1100 }
+
+// The label, length and phase of each piece of strip 2.
+fn cut_for(take openings: Openings, paper: Paper = patterned) -> List<(Text, Int, Int)> {
+  wall = unfold([Wall { width: 2000, height: 2400, openings }])
+  for_strip(wall, second, paper, 50).map(piece => (piece.label(), piece.length, piece.phase))
+}
+
+test "a whole strip is the wall's height and a trim at each end" {
+  expect cut_for([]) == [("2", 2500, 0)]
+}
+
+test "a door that spans the strip exactly leaves a short piece over it" {
+  expect cut_for([door]) == [("2a", 500, 0)]
+}
+
+test "a door that misses either edge by a millimeter saves nothing" {
+  expect cut_for([Opening { ..door, left: 501 }]) == [("2", 2500, 0)]
+  expect cut_for([Opening { ..door, left: 499 }]) == [("2", 2500, 0)]
+}
+
+test "two openings that only span the strip together save nothing" {
+  expect cut_for([Opening { ..door, left: 250 }, Opening { ..door, left: 750 }]) == [("2", 2500, 0)]
+}
+
+test "the piece under a window picks the pattern up where the sill is" {
+  // The sill is 1500 below the ceiling, which is two repeats and 300.
+  expect cut_for([window]) == [("2a", 500, 0), ("2b", 1000, 300)]
+}
+
+test "a half drop starts every second strip half a repeat on" {
+  half_drop = Paper { ..patterned, matching: :half_drop }
+  expect cut_for([window], half_drop) == [("2a", 500, 300), ("2b", 1000, 0)]
+  expect cut_for([], Paper { ..half_drop, repeat: 601 }) == [("2", 2500, 301)]
+  expect cut_for([], Paper { ..half_drop, repeat: 0 }) == [("2", 2500, 0)]
+}
+
+test "an opening from floor to ceiling needs no paper" {
+  expect cut_for([Opening { ..door, height: 2400 }]).is_empty()
+}
+
+test "a slot no taller than the two trims is papered over" {
+  expect cut_for([Opening { ..window, height: 100 }]) == [("2", 2500, 0)]
+  expect cut_for([Opening { ..window, height: 101 }]).size == 2
+}
+
+test "pieces are lettered from the top, whichever opening was entered first" {
+  fanlight = Opening { ..window, sill: 2100, height: 200 }
+  expect cut_for([door, fanlight]) == [("2a", 200, 0), ("2b", 200, 300)]
+  expect cut_for([fanlight, door]) == cut_for([door, fanlight])
+}
