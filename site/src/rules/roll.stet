@@ -1,0 +1,132 @@
+// One roll, and where it's cut.
+import ./paper { Paper }
+import ./pieces { Piece }
+import ./remainders
+
+// `start` is measured from the roll's loose end.
+pub data Cut { start: Int, piece: Piece }
+
+pub fn Cut.end(self) -> Int { @start + @piece.length }
+
+// `phase` is the point of the pattern at the loose end. A roll that may start anywhere is planned
+// for the worst case, in which it has just missed the point that its first piece needs.
+pub type Roll { pub readonly paper: Paper, pub readonly phase: Int, pub readonly cuts: List<Cut> }
+  // Each piece lies wholly on the roll, and starts at its own point in the pattern.
+  claim every cut in @cuts { can_start(@paper, @phase, cut.piece, cut.start) }
+  // No paper is used twice, and no roll is bought for nothing.
+  claim every later in 0..@cuts.size {
+    every earlier in 0..later { @cuts[earlier].end() <= @cuts[later].start }
+  }
+  claim @cuts.size > 0
+
+// Whether the roll's pattern, at `start`, is at the point that the piece has to begin with.
+spec fn is_match(paper: Paper, roll_phase: Int, piece: Piece, start: Int) -> Bool {
+  (piece.phase - roll_phase - start).floor_mod(paper.period()) == 0
+}
+
+spec fn can_start(paper: Paper, roll_phase: Int, piece: Piece, start: Int) -> Bool {
+  paper.lead_in() <= start
+    and start + piece.length <= paper.length
+    and is_match(paper, roll_phase, piece, start)
+}
+
+// Whether the piece could be cut from this roll's waste, starting there.
+pub spec fn Roll.has_room(self, piece: Piece, start: Int) -> Bool {
+  can_start(@paper, @phase, piece, start) and every cut in @cuts {
+    start + piece.length <= cut.start or cut.start + cut.piece.length <= start
+  }
+}
+
+// The first point, at or after `from`, where the pattern is right for the piece.
+fn next_match(paper: Paper, roll_phase: Int, piece: Piece, from: Int) -> Int {
+  claim result >= from and is_match(paper, roll_phase, piece, result)
+  claim every start in from..result { not is_match(paper, roll_phase, piece, start) }
+
+  from + (piece.phase - roll_phase - from).floor_mod(paper.period())
+}
+
+// Even a new roll is too short for this piece. It would have to be `needed` long.
+pub data TooShort { piece: Piece, needed: Int }
+
+// Unwraps a new roll, and cuts its first piece.
+pub fn Roll.new(paper: Paper, piece: Piece) -> Roll {
+  claim if succeeds { result.paper == paper and result.pieces() == [piece] }
+
+  phase = match paper.roll_start {
+    :anywhere => piece.phase
+    :pattern_top => 0
+  }
+
+  cut = Cut { start: next_match(paper, phase, piece, paper.lead_in()), piece }
+  if cut.end() > paper.length { fail TooShort { piece, needed: cut.end() } }
+  Roll { paper, phase, cuts: [cut] }
+}
+
+pub fn Roll.pieces(self) -> List<Piece> { @cuts.map(cut => cut.piece) }
+
+// Where the piece would start, if it can be cut from between these two points.
+pub fn Roll.fit(self, piece: Piece, from: Int, to: Int) -> Int? {
+  claim if result is some(start) {
+    from <= start <= to - piece.length and is_match(@paper, @phase, piece, start)
+  }
+
+  claim if result is none {
+    every start in from..=to - piece.length { not is_match(@paper, @phase, piece, start) }
+  }
+
+  if to - from < piece.length { return none }
+  start = next_match(@paper, @phase, piece, from)
+  if start + piece.length <= to { start } else { none }
+}
+
+// Cuts the piece from the first waste that has it, which may be the offcut between two other cuts.
+// Returns false if none does.
+pub fn Roll.cut(edit self, piece: Piece) -> Bool {
+  claim @paper == old @paper
+  claim if result { is_permutation(@pieces(), old @pieces() + [piece]) }
+  claim if not result { identical(self, old self) }
+  claim if not result {
+    every start: Int { not @has_room(piece, start) }
+  }
+
+  claim every other: Piece {
+    every start: Int {
+      if @has_room(other, start) { (old self).has_room(other, start) }
+    }
+  }
+
+  for index in 0..=@cuts.size {
+    invariant every start: Int {
+      if index > 0 and @has_room(piece, start) {
+        index <= @cuts.size and start >= @cuts[index - 1].end()
+      }
+    }
+
+    from = if index == 0 { @paper.lead_in() } else { @cuts[index - 1].end() }
+    to = if index == @cuts.size { @paper.length } else { @cuts[index].start }
+    if @fit(piece, from, to) is some(start) {
+      @cuts.insert(index, Cut { start, piece })
+      return true
+    }
+  }
+
+  false
+}
+
+// The roll that's delivered may start at any `real_phase`. Every cut then moves the same distance
+// toward the loose end, and is still on the roll and on the pattern.
+pub proof fn works_wherever_the_roll_starts(roll: Roll, index: Size, real_phase: Int) {
+  require roll.paper.roll_start is :anywhere and index < roll.cuts.size
+
+  spec period = max(roll.paper.repeat, 1)
+  spec cut = roll.cuts[index]
+  spec real_start = cut.start - (real_phase - roll.phase).floor_mod(period)
+  claim 0 <= real_start and real_start + cut.piece.length <= roll.paper.length
+  claim (cut.piece.phase - real_phase - real_start).floor_mod(period) == 0
+
+  remainders.can_reduce_first(
+    real_phase - roll.phase,
+    cut.piece.phase - real_phase - cut.start,
+    period,
+  )
+}
