@@ -31,10 +31,14 @@ spec fn can_start(paper: Paper, roll_phase: Int, piece: Piece, start: Int) -> Bo
 }
 
 // Whether the piece could be cut from this roll's waste, starting there.
-pub spec fn Roll.has_room(self, piece: Piece, start: Int) -> Bool {
+spec fn Roll.has_room(self, piece: Piece, start: Int) -> Bool {
   can_start(@paper, @phase, piece, start) and every cut in @cuts {
     start + piece.length <= cut.start or cut.start + cut.piece.length <= start
   }
+}
+
+pub spec fn Roll.is_too_full(self, piece: Piece) -> Bool {
+  every start: Int { not @has_room(piece, start) }
 }
 
 // The first point, at or after `from`, where the pattern is right for the piece.
@@ -84,15 +88,9 @@ pub fn Roll.fit(self, piece: Piece, from: Int, to: Int) -> Int? {
 pub fn Roll.cut(edit self, piece: Piece) -> Bool {
   claim @paper == old @paper
   claim if result { is_permutation(@pieces(), old @pieces() + [piece]) }
-  claim if not result { identical(self, old self) }
-  claim if not result {
-    every start: Int { not @has_room(piece, start) }
-  }
-
+  claim if not result { identical(self, old self) and @is_too_full(piece) }
   claim every other: Piece {
-    every start: Int {
-      if @has_room(other, start) { (old self).has_room(other, start) }
-    }
+    if (old self).is_too_full(other) { @is_too_full(other) }
   }
 
   for index in 0..=@cuts.size {

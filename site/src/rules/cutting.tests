@@ -1,0 +1,70 @@
+import ./paper { RollStart }
+import ./samples { piece_of }
+
+const from_top = Paper { width: 500, length: 10_000, repeat: 800, roll_start: :pattern_top }
+
+fn labels(rolls: [Roll]) -> List<Text> {
+  rolls.map(roll => roll.pieces().map(piece => piece.label()).join(" "))
+}
+
+fn half_drop_strips(count: Int, length: Int) -> List<Piece> {
+  List.filled_by(count, i => piece_of(length, phase: i % 2 * 400, number: i + 1))
+}
+
+expect plan([], from_top).is_empty()
+
+test "a piece over a door comes from an offcut, and not from the open last roll" {
+  strips = List.filled_by(4, i => piece_of(2500, number: i + 2))
+
+  // After three strips, the pattern's top next comes round at 9600.
+  expect labels(plan([piece_of(400)] + strips, from_top)) == ["2 3 4 1a", "5"]
+  expect labels(plan([piece_of(401)] + strips, from_top)) == ["2 3 4", "5 1a"]
+}
+
+test "half-drop strips take turns where that wastes less" {
+  // Taking turns uses 2000 for each, where a roll of one kind would use 2400.
+  expect labels(plan(half_drop_strips(9, 2000), from_top)) == ["1 2 3 4 5", "6 7 8 9"]
+}
+
+test "half-drop strips get rolls of their own where that wastes less" {
+  // Taking turns uses 2800 for each, so a roll would give only three.
+  expect plan(half_drop_strips(24, 2400), from_top).size == 6
+}
+
+test "the search saves a roll that cutting the longest first would waste" {
+  // Longest first makes 4+4, 3+3+3 and 3, where 4+3+3 twice will do.
+  pieces = [4000, 4000, 3000, 3000, 3000, 3000].map(length => piece_of(length))
+  expect plan(pieces, Paper { ..from_top, repeat: 0 }).size == 2
+}
+
+// A slow model, which tries every order and unrolls the paper 100 mm at a time until it matches.
+// The open roll has `left` to go, and is at `phase`.
+fn fewest_more_rolls(pieces: [Piece], paper: Paper, left: Int, phase: Int) -> Int {
+  var counts = List<Int>()
+  for index, piece in pieces {
+    var skipped = 0
+    while (phase + skipped) % paper.repeat != piece.phase { skipped += 100 }
+    fits = skipped + piece.length <= left
+    lost = if paper.roll_start is :anywhere { paper.repeat } else { piece.phase }
+    rest = (if fits { left - skipped } else { paper.length - lost }) - piece.length
+    others = pieces[..index] + pieces[index + 1..]
+    more = fewest_more_rolls(others, paper, rest, (piece.phase + piece.length) % paper.repeat)
+    counts.push(if fits { more } else { more + 1 })
+  }
+
+  counts.min() else 0
+}
+
+type Decimeters = Int where 3 <= it <= 60
+type Eighths = Int where 0 <= it <= 7
+type FewShapes = List<(Decimeters, Eighths)> where it.size <= 6
+
+test "a few pieces take as few rolls as trying every order does" (
+  shapes: FewShapes,
+  roll_start: RollStart,
+) {
+  set_time_limit(120s)
+  paper = Paper { ..from_top, roll_start }
+  pieces = shapes.map(((length, phase)) => piece_of(length * 100, phase: phase * 100))
+  expect plan(pieces, paper).size == fewest_more_rolls(pieces, paper, 0, 0)
+}
