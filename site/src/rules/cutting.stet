@@ -31,10 +31,15 @@ spec fn uses_offcuts(rolls: [Roll]) -> Bool {
   }
 }
 
+spec fn are_short_enough(pieces: [Piece], paper: Paper) -> Bool {
+  every piece in pieces { piece.length + paper.repeat <= paper.length }
+}
+
 // Returns the plan with the fewest rolls that the search finds. Unless another order saves a whole
 // roll, the longest pieces are cut first, in the order that they're hung.
 pub fn plan(pieces: [Piece], paper: Paper) -> List<Roll> {
   claim if succeeds { is_cutting_plan(result, pieces, paper) }
+  claim if are_short_enough(pieces, paper) { succeeds }
 
   plain = pieces.sorted_by(piece => -piece.length)
   grouped = pieces.sorted_by(piece => (-piece.length, piece.phase))
@@ -54,6 +59,7 @@ pub fn plan(pieces: [Piece], paper: Paper) -> List<Roll> {
 // always gets the same plan.
 fn improve(take order: List<Piece>, paper: Paper) -> List<Piece> {
   claim if succeeds { is_permutation(result, old order) }
+  claim if are_short_enough(old order, paper) { succeeds }
 
   var dice = random.new(1), best = cost(cut_in_order(order, paper))
   tries = if order.size < 2 { 0 } else { min(search_steps / order.size / order.size, max_tries) }
@@ -75,6 +81,7 @@ fn cost(rolls: [Roll]) -> (Int, Int) {
 
 fn cut_in_order(pieces: [Piece], paper: Paper) -> List<Roll> {
   claim if succeeds { is_cutting_plan(result, pieces, paper) }
+  claim if are_short_enough(pieces, paper) { succeeds }
 
   var rolls = List<Roll>()
   for done, piece in pieces {
@@ -89,6 +96,7 @@ fn cut_in_order(pieces: [Piece], paper: Paper) -> List<Roll> {
 fn cut_from_first_with_room(edit rolls: List<Roll>, piece: Piece, paper: Paper) {
   proved require uses_offcuts(rolls) and every roll in rolls { roll.paper == paper }
   claim uses_offcuts(rolls) and every roll in rolls { roll.paper == paper }
+  claim if piece.length + paper.repeat <= paper.length { succeeds }
   claim if succeeds {
     every other: Piece {
       times_cut(rolls, other) == times_cut(old rolls, other) + if other == piece { 1 } else { 0 }

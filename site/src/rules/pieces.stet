@@ -95,6 +95,7 @@ pub spec fn is_papered(room: Room, strip: Strip, trim: Trim, pieces: [Piece]) ->
 
 pub fn for_strip(room: Room, strip: Strip, paper: Paper, trim: Trim) -> List<Piece> {
   claim is_papered(room, strip, trim, result)
+  claim every piece in result { piece.length <= strip.height + 2 * trim }
   claim every piece in result {
     piece.strip == strip and is_measured(piece, room.height(), paper, trim)
   }

@@ -55,6 +55,7 @@ pub data TooShort { piece: Piece, needed: Int }
 // Unwraps a new roll, and cuts its first piece.
 pub fn Roll.new(paper: Paper, piece: Piece) -> Roll {
   claim if succeeds { result.paper == paper and result.pieces() == [piece] }
+  claim if piece.length + paper.repeat <= paper.length { succeeds }
 
   phase = match paper.roll_start {
     :anywhere => piece.phase

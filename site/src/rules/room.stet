@@ -89,7 +89,10 @@ pub fn Room.height(self) -> Int { @height_between(0, @width()) }
 
 // The height of the tallest wall that has any part between these two points.
 pub fn Room.height_between(self, left: Int, right: Int) -> Int {
-  claim result >= 0
+  claim result == 0 or any wall in @walls {
+    wall.left < right and left < wall.right and result == wall.top
+  }
+
   claim every wall in @walls {
     if wall.left < right and left < wall.right { result >= wall.top }
   }

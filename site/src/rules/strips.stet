@@ -28,6 +28,8 @@ spec fn reaches_ceilings(strip: Strip, room: Room) -> Bool {
 pub fn lay_out(room: Room, roll_width: RollWidth, hanging: Hanging) -> List<Strip> {
   claim line_walls(result, room, roll_width, room.width())
 
+  claim every strip in result { strip.height == room.height_between(strip.left, strip.right) }
+
   // Only the first strip, and one that ends at a corner, is ever slit.
   claim every strip in result {
     strip.width() == roll_width

@@ -1,0 +1,91 @@
+// Puts the steps together: the room's strips, their pieces, and the rolls that those are cut from.
+import ./cutting
+import ./paper { Paper, Trim }
+import ./pieces { Piece, for_strip, is_measured, is_papered }
+import ./project { Project }
+import ./roll { Cut, Roll }
+import ./room { Room, unfold }
+import ./strips { Strip, lay_out, line_walls }
+
+// The page draws only from an Estimate, so these claims and Roll's hold of every plan that it has.
+pub type Estimate {
+  pub readonly room: Room,
+  pub readonly paper: Paper,
+  pub readonly trim: Trim,
+  pub readonly strips: List<Strip>,
+  pub readonly pieces: List<Piece>,
+  pub readonly rolls: List<Roll>,
+}
+  claim line_walls(@strips, @room, @paper.width, @room.width())
+  claim every strip in @strips { is_papered(@room, strip, @trim, @pieces) }
+  claim every piece in @pieces { is_measured(piece, @room.height(), @paper, @trim) }
+  claim cutting.is_cutting_plan(@rolls, @pieces, @paper)
+
+pub fn Estimate.new(project: Project) -> Estimate {
+  claim if succeeds {
+    result.room == unfold(project.walls)
+      and result.paper == project.paper
+      and result.trim == project.hanging.trim
+  }
+
+  // A roll that holds the tallest wall's strip and one repeat is never refused.
+  spec tallest = project.paper.length - project.paper.repeat - 2 * project.hanging.trim
+  claim if (every wall in project.walls { wall.height <= tallest }) { succeeds }
+
+  (room, paper, trim) = (unfold(project.walls), project.paper, project.hanging.trim)
+  strips = lay_out(room, paper.width, project.hanging)
+  pieces = for_strips(room, strips, paper, trim)
+  rolls = cutting.plan(pieces, paper)
+  Estimate { room, paper, trim, strips, pieces, rolls }
+}
+
+fn for_strips(room: Room, strips: [Strip], paper: Paper, trim: Trim) -> List<Piece> {
+  proved require every i, strip in strips { strip.number == i + 1 }
+  claim every strip in strips { is_papered(room, strip, trim, result) }
+  claim every piece in result { is_measured(piece, room.height(), paper, trim) }
+  claim every piece in result {
+    strips.has(piece.strip) and piece.length <= piece.strip.height + 2 * trim
+  }
+
+  var pieces = List<Piece>()
+  for done, strip in strips {
+    invariant every earlier in strips[..done] { is_papered(room, earlier, trim, pieces) }
+    invariant every piece in pieces { piece.strip.number <= done }
+
+    pieces.append(for_strip(room, strip, paper, trim))
+  }
+
+  pieces
+}
+
+pub fn Estimate.whole_strip_count(self) -> Int { @pieces.count(piece => not piece.is_short()) }
+pub fn Estimate.short_piece_count(self) -> Int { @pieces.count(piece => piece.is_short()) }
+
+// Whether any of the room's whole strips could be cut from this part of the roll.
+pub fn Estimate.holds_whole_strip(self, roll: Roll, from: Int, to: Int) -> Bool {
+  @pieces.any(piece => not piece.is_short() and roll.fit(piece, from, to) is not none)
+}
+
+// An offcut is paper that a roll's whole strips leave over, and that couldn't give another.
+pub fn Estimate.is_from_offcut(self, roll: Roll, cut: Cut) -> Bool {
+  whole = roll.cuts.filter(other => not other.piece.is_short())
+  if not cut.piece.is_short() or whole.is_empty() { return false }
+  from = whole.last_where(other => other.start < cut.start)?.end() else @paper.lead_in()
+  to = whole.first_where(other => other.start > cut.start)?.start else @paper.length
+  not @holds_whole_strip(roll, from, to)
+}
+
+// A piece, and where it comes from. Rolls are numbered from 1.
+pub data Source { roll_number: Int, cut: Cut, is_offcut: Bool }
+
+// Every piece, in the order that they're cut.
+pub fn Estimate.sources(self) -> List<Source> {
+  var sources = List<Source>()
+  for index, roll in @rolls {
+    for cut in roll.cuts {
+      sources.push(Source { roll_number: index + 1, cut, is_offcut: @is_from_offcut(roll, cut) })
+    }
+  }
+
+  sources
+}
