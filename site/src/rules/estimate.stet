@@ -5,6 +5,7 @@ import ./pieces { Piece, for_strip, is_measured, is_papered }
 import ./project { Project }
 import ./roll { Cut, Roll }
 import ./room { Room, unfold }
+import ./stretches { Stretch, unroll }
 import ./strips { Strip, lay_out, line_walls }
 
 // The page draws only from an Estimate, so these claims and Roll's hold of every plan that it has.
@@ -62,8 +63,13 @@ pub fn Estimate.whole_strip_count(self) -> Int { @pieces.count(piece => not piec
 pub fn Estimate.short_piece_count(self) -> Int { @pieces.count(piece => piece.is_short()) }
 
 // Whether any of the room's whole strips could be cut from this part of the roll.
-pub fn Estimate.holds_whole_strip(self, roll: Roll, from: Int, to: Int) -> Bool {
+fn Estimate.holds_whole_strip(self, roll: Roll, from: Int, to: Int) -> Bool {
   @pieces.any(piece => not piece.is_short() and roll.fit(piece, from, to) is not none)
+}
+
+pub fn Estimate.stretches(self, roll: Roll) -> List<Stretch> {
+  last = roll.cuts[roll.cuts.size - 1]
+  unroll(roll, @holds_whole_strip(roll, last.end(), roll.paper.length))
 }
 
 // An offcut is paper that a roll's whole strips leave over, and that couldn't give another.

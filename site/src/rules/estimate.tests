@@ -1,6 +1,7 @@
 import ./roll { TooShort }
 import ./room { Opening, Wall }
 import ./samples { study }
+import ./stretches { Waste }
 
 test "the study's plan is the one worked out by hand" {
   sources = Estimate(study).sources()
@@ -24,4 +25,24 @@ test "a wall that's all door needs no rolls" {
   door = Opening { kind: :door, left: 0, width: 900, height: 2000 }
   doorway = Project { ..study, walls: [Wall { width: 900, height: 2000, openings: [door] }] }
   expect Estimate(doorway).rolls.is_empty()
+}
+
+test "a roll's waste is told apart by its cause" {
+  plan = Estimate(Project { ..study, paper: Paper { ..study.paper, roll_start: :anywhere } })
+  wastes = plan.stretches(plan.rolls[0]).filter(stretch => stretch.is_waste())
+  expect wastes.map(it => (it.start, it.length, it.content)) == [
+    (0, 800, :waste(:lead_in)),
+    (3300, 700, :waste(:matching)),
+    (6500, 700, :waste(:matching)),
+    (9700, 300, :waste(:short_end)),
+  ]
+}
+
+test "an end is only spare if it would give a strip that matches" {
+  // Roll 2's last cut ends at 5300, and the next strip would run from 5600 to 8100.
+  (length, waste) = each((8099, Waste.short_end), (8100, Waste.spare))
+  plan = Estimate(study)
+  var roll = Roll(Paper { ..study.paper, length }, plan.rolls[1].cuts[0].piece)
+  for cut in plan.rolls[1].cuts[1..] { expect roll.cut(cut.piece) }
+  expect plan.stretches(roll).last()?.content == some(:waste(waste))
 }

@@ -28,6 +28,8 @@ pub data Paper {
   roll_start: RollStart = :anywhere,
 }
 
+pub fn Paper.area(self) -> Int { @width * @length }
+
 // A point in the pattern is called a phase, and is a distance from the pattern's top that's less
 // than this period. Plain paper has only the phase 0, so it can be cut anywhere.
 pub fn Paper.period(self) -> Int { max(@repeat, 1) }

@@ -1,5 +1,7 @@
 // Values that the rules' tests share.
-import ./paper { Paper }
+import random
+
+import ./paper { Corners, Hanging, Matching, Paper, RollStart }
 import ./pieces { Piece, Span }
 import ./project { Project }
 import ./room { Opening, Wall }
@@ -28,4 +30,37 @@ pub const study = Project {
     },
   ],
   paper: Paper { width: 500, length: 10_000, repeat: 800, roll_start: :pattern_top },
+}
+
+// A room of a likely size, whose openings may overlap or stick out. Its rolls are long enough.
+pub fn random_project(seed: Int) -> Project {
+  var dice = random.new(seed)
+  walls = List.filled_by(1 + dice.below(4), _ => random_wall(edit dice))
+  paper = Paper {
+    width: 450 + dice.below(500),
+    length: 5000 + dice.below(6000),
+    repeat: if dice.below(5) == 0 { 0 } else { dice.below(1000) },
+    matching: Matching.all[dice.below(2)],
+    roll_start: RollStart.all[dice.below(2)],
+  }
+
+  hanging = Hanging {
+    trim: dice.below(100),
+    corners: Corners.all[dice.below(2)],
+    first_strip_percent: 10 + dice.below(91),
+  }
+
+  Project { walls, paper, hanging }
+}
+
+fn random_wall(edit dice: random.Rng) -> Wall {
+  openings = List.filled_by(dice.below(4), _ => Opening {
+    kind: :window,
+    left: dice.below(3000),
+    sill: dice.below(3) * 700,
+    width: 50 + dice.below(1800),
+    height: 50 + dice.below(2000),
+  })
+
+  Wall { width: 50 + dice.below(5000), height: 2300 + dice.below(3) * 250, openings }
 }

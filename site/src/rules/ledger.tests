@@ -1,0 +1,24 @@
+import ./samples { random_project, study }
+
+test "the study's paper is accounted for as it was by hand" {
+  // The walls have 6.96 m², less 1.6 for the door and 1.2 for the window. A roll has 5 m².
+  plan = Estimate(study)
+  expect (rolls_by_area(plan), plan.rolls.size) == (1, 2)
+  expect entries(plan).map(entry => (entry.fate, entry.length)) == [
+    (:on_wall, 8320),
+    (:cut_away, 2880),
+    (:trim, 700),
+    (:lead_in, 0),
+    (:matching, 3 * 700 + 600 + 700),
+    (:short_end, 0),
+    (:spare, 4700),
+  ]
+}
+
+test "in any room, the entries add up to the rolls, and none is negative" {
+  plan = Estimate(random_project(each(0..150)))
+  lengths = entries(plan).map(entry => entry.length)
+  expect lengths.sum() == plan.rolls.size * plan.paper.length
+  expect lengths.all(length => length >= 0)
+  expect rolls_by_area(plan) <= plan.rolls.size
+}

@@ -1,0 +1,60 @@
+// Accounts for every millimeter of a roll.
+import ./pieces { Piece }
+import ./roll { Cut, Roll }
+
+// What's left at the end of a roll is `spare` if it could give another whole strip.
+pub type Waste = lead_in | matching | short_end | spare
+pub type Content = piece(Piece) | waste(Waste)
+pub data Stretch { start: Int, length: Int, content: Content }
+
+pub fn Stretch.is_waste(self) -> Bool { @content is :waste(_) }
+
+spec fn Stretch.as_cut(self) -> Cut? {
+  match @content {
+    :piece(piece) if piece.length == @length => Cut { start: @start, piece }
+    else => none
+  }
+}
+
+// The roll's cuts and waste, from its loose end to its core.
+pub fn unroll(roll: Roll, is_end_spare: Bool) -> List<Stretch> {
+  claim result.sum(stretch => stretch.length) == roll.paper.length
+  claim result.filter_map(stretch => stretch.as_cut()) == roll.cuts
+  claim are_end_to_end(result, roll.paper.length)
+
+  var stretches = List<Stretch>(), used = roll.paper.lead_in()
+  add_waste(edit stretches, 0, used, :lead_in)
+  for done, cut in roll.cuts {
+    invariant used == if done == 0 { roll.paper.lead_in() } else { roll.cuts[done - 1].end() }
+    invariant stretches.sum(stretch => stretch.length) == used and are_end_to_end(stretches, used)
+
+    add_waste(edit stretches, used, cut.start, :matching)
+    stretches.push(Stretch {
+      start: cut.start,
+      length: cut.piece.length,
+      content: :piece(cut.piece),
+    })
+
+    used = cut.end()
+  }
+
+  add_waste(edit stretches, used, roll.paper.length, if is_end_spare { :spare } else { :short_end })
+  stretches
+}
+
+fn add_waste(edit stretches: List<Stretch>, from: Int, to: Int, waste: Waste) {
+  if from < to {
+    stretches.push(Stretch { start: from, length: to - from, content: :waste(waste) })
+  }
+}
+
+// Whether they run from 0 to `end`, with no gap and no overlap.
+spec fn are_end_to_end(stretches: [Stretch], end: Int) -> Bool {
+  last = stretches.last() else return end == 0
+  stretches[0].start == 0
+    and last.start + last.length == end
+    and (every stretch in stretches { stretch.length > 0 })
+    and every i in 1..stretches.size {
+      stretches[i].start == stretches[i - 1].start + stretches[i - 1].length
+    }
+}
