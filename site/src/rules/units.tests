@@ -1,0 +1,54 @@
+test "metric lengths are read as people write them" {
+  expect Units.metric.read(each("240", " 240 CM ", "2.4m", "2,40 m", "2400 mm", "240.04")) == 2400
+  expect Units.metric.read("26,5") == 265
+  expect Units.metric.read("0") == 0
+}
+
+test "feet and inches are read as people write them" {
+  typed = each("102", `102"`, `8' 6"`, "8'6", "8 ft 6 in", "8.5 feet", "8’ 6”", "102 inches")
+  expect Units.imperial.read(typed) == 2591
+  expect Units.imperial.read(each("20 1/2", "20.5", "1 ft 8 1/2 in")) == 521
+  expect Units.imperial.read("3/4") == 19
+}
+
+test "a named unit wins over the page's own" {
+  expect Units.imperial.read("53 cm") == 530
+  expect Units.metric.read("33 ft") == 10_058
+}
+
+test "what isn't one plain length is refused" {
+  typed = each(
+    "",
+    "m",
+    "'",
+    "tall",
+    "-5",
+    "1e3",
+    "nan",
+    "1,005",
+    "2 40",
+    "1/0",
+    "201/2",
+    "1.2.3",
+    "99999999999999999999999",
+  )
+  expect each(Units.all).read(typed) is none
+}
+
+test "lengths are written without needless digits" {
+  expect [0, 265, 2400].map(mm => Units.metric.length(mm)) == ["0 cm", "26.5 cm", "240 cm"]
+  expect [19, 521, 640, 2438].map(mm => Units.imperial.number(mm))
+    == ["3/4", "20 1/2", "25 3/16", "96"]
+  expect (Units.metric.distance(10_050), Units.imperial.distance(10_058)) == ("10.050 m", "33.0 ft")
+  expect (Units.metric.area(5_326_500), Units.imperial.area(5_326_500)) == ("5.33 m²", "57.3 ft²")
+}
+
+test "a field's own text reads back as the same text, and within a millimeter" (
+  mm: u16,
+  units: Units,
+) {
+  shown = units.number(mm)
+  again = units.read(shown) else panic("unreadable")
+  expect units.number(again) == shown
+  expect (again - mm).abs() <= if units is :metric { 0 } else { 1 }
+}
