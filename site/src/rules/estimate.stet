@@ -4,7 +4,7 @@ import ./paper { Paper, Trim }
 import ./pieces { Piece, for_strip, is_measured, is_papered }
 import ./project { Project }
 import ./roll { Cut, Roll }
-import ./room { Room, unfold }
+import ./room { Rect, Room, unfold }
 import ./stretches { Stretch, unroll }
 import ./strips { Strip, lay_out, line_walls }
 
@@ -62,6 +62,13 @@ fn for_strips(room: Room, strips: [Strip], paper: Paper, trim: Trim) -> List<Pie
 pub fn Estimate.whole_strip_count(self) -> Int { @pieces.count(piece => not piece.is_short()) }
 pub fn Estimate.short_piece_count(self) -> Int { @pieces.count(piece => piece.is_short()) }
 
+// Where hung paper lies over an opening, or above a ceiling that's lower than its strip.
+pub fn Estimate.cut_away(self) -> List<Rect> {
+  ceiling = @room.height()
+  bare = @room.openings + @room.walls.map(wall => Rect { ..wall, bottom: wall.top, top: ceiling })
+  @pieces.flat_map(piece => bare.filter_map(rect => rect.intersection(piece.rect())))
+}
+
 // Whether any of the room's whole strips could be cut from this part of the roll.
 fn Estimate.holds_whole_strip(self, roll: Roll, from: Int, to: Int) -> Bool {
   @pieces.any(piece => not piece.is_short() and roll.fit(piece, from, to) is not none)
@@ -84,7 +91,7 @@ pub fn Estimate.is_from_offcut(self, roll: Roll, cut: Cut) -> Bool {
 // A piece, and where it comes from. Rolls are numbered from 1.
 pub data Source { roll_number: Int, cut: Cut, is_offcut: Bool }
 
-// Every piece, in the order that they're cut.
+// Every piece, in the order that they're hung.
 pub fn Estimate.sources(self) -> List<Source> {
   var sources = List<Source>()
   for index, roll in @rolls {
@@ -93,5 +100,6 @@ pub fn Estimate.sources(self) -> List<Source> {
     }
   }
 
+  sources.sort_by(source => (source.cut.piece.strip.number, source.cut.piece.part))
   sources
 }

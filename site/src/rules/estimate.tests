@@ -4,7 +4,7 @@ import ./samples { study }
 import ./stretches { Waste }
 
 test "the study's plan is the one worked out by hand" {
-  sources = Estimate(study).sources()
+  sources = Estimate(study).sources().sorted_by(it => (it.roll_number, it.cut.start))
   expect sources.map(it => (it.roll_number, it.cut.start, it.cut.piece.label(), it.is_offcut)) == [
     (1, 0, "1", false),
     (1, 3200, "3", false),

@@ -19,6 +19,11 @@ pub data Piece { strip: Strip, part: Size, span: Span, length: Int, phase: Int }
 
 pub fn Piece.is_short(self) -> Bool { @span.top - @span.bottom < @strip.height }
 
+// Where the piece is on the unfolded room, once it's trimmed.
+pub fn Piece.rect(self) -> Rect {
+  Rect { left: @strip.left, right: @strip.right, bottom: @span.bottom, top: @span.top }
+}
+
 // What's written on the back of the piece, such as "7", or "8a" for a short one.
 pub fn Piece.label(self) -> Text {
   if @is_short() { "{@strip.number}{Char(u8('a' + @part))}" } else { "{@strip.number}" }

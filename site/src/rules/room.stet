@@ -35,8 +35,15 @@ pub fn Rect.width(self) -> Int { @right - @left }
 pub fn Rect.height(self) -> Int { @top - @bottom }
 pub fn Rect.area(self) -> Int { @width() * @height() }
 
-fn Rect.overlaps(self, other: Rect) -> Bool {
-  @left < other.right and other.left < @right and @bottom < other.top and other.bottom < @top
+pub fn Rect.intersection(self, other: Rect) -> Rect? {
+  shared = Rect {
+    left: max(@left, other.left),
+    right: min(@right, other.right),
+    bottom: max(@bottom, other.bottom),
+    top: min(@top, other.top),
+  }
+
+  if shared.width() > 0 and shared.height() > 0 { shared } else { none }
 }
 
 // Where the opening is, on a wall whose left corner is at `corner`.
@@ -53,7 +60,10 @@ pub fn Wall.misfit(self, index: Size) -> Misfit? {
   rect = @openings[index].rect()
   if rect.right > @width { return :past_corner }
   if rect.top > @height { return :above_ceiling }
-  if @openings[..index].any(earlier => earlier.rect().overlaps(rect)) { return :overlapping }
+  if @openings[..index].any(earlier => earlier.rect().intersection(rect) is not none) {
+    return :overlapping
+  }
+
   none
 }
 

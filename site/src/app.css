@@ -1,0 +1,4 @@
+.page { max-width: 100rem; margin-inline: auto; padding: 0 clamp(1rem, 2.5vw, 2rem) 4rem }
+header { display: flex; flex-wrap: wrap; align-items: center; justify-content: space-between; gap: 0.5rem 1rem; padding-block: 1rem }
+h1 { font-size: 1.5rem; color: var(--primary-text) }
+main { display: grid; grid-template-columns: minmax(0, 1fr); gap: 2rem }

@@ -1,0 +1,13 @@
+.frame { border: 1px solid var(--border); border-radius: var(--radius); background: var(--card) }
+svg { display: block; width: 100%; user-select: none }
+rect { vector-effect: non-scaling-stroke }
+text { text-anchor: middle; dominant-baseline: central }
+
+.hung { stroke: #fffaf077; stroke-width: 0.75 }
+.cut-away { fill: var(--fate); fill-opacity: 0.6; pointer-events: none }
+.wall { fill: none; stroke: var(--card); stroke-width: 4; pointer-events: none }
+.wall-name { fill: var(--muted-foreground) }
+
+.number { pointer-events: none }
+.number rect { fill: var(--tag) }
+.number text { fill: var(--ink); font-weight: 650 }

@@ -1,0 +1,67 @@
+// The answer: how many rolls to buy, or why there isn't one.
+import ../rules/estimate { Estimate }
+import ../rules/ledger
+import ../rules/roll { TooShort }
+import ../state
+
+// More than this many little rolls would be a blur, and not something to count.
+const max_rolls_drawn = 30
+
+pub view Verdict(estimate: Estimate) {
+  live rolls = estimate.rolls.size
+  live by_area = ledger.rolls_by_area(estimate)
+
+  <section class="verdict">
+    <div role="status">
+      <h2>"Buy {@rolls.with_noun("roll", "rolls")}"</h2>
+      <p>{describe_pieces(estimate)}</p>
+      if @by_area < @rolls {
+        <p>
+          "Wall area ÷ roll area says {@by_area}, which is "
+          <strong>"{(@rolls - @by_area).with_noun("roll", "rolls")} short."</strong>
+        </p>
+      } else {
+        <p>"This time, wall area ÷ roll area says {@by_area} too."</p>
+      }
+    </div>
+    if @rolls <= max_rolls_drawn {
+      <div class="shelf" aria-hidden="true">
+        for number in 1..=@rolls {
+          <LittleRoll number={number} width={estimate.paper.width} is_missed={number > @by_area}/>
+        }
+      </div>
+    }
+  </section>
+}
+
+fn describe_pieces(estimate: Estimate) -> Text {
+  whole = estimate.whole_strip_count().with_noun("whole strip", "whole strips")
+  short = estimate.short_piece_count()
+  if short == 0 { return "You'll hang {whole}." }
+  "You'll hang {whole} and {short.with_noun("short piece", "short pieces")}."
+}
+
+view LittleRoll(number: Int, width: Int, is_missed: Bool) {
+  <div class="little-roll" class.missed={is_missed}>
+    <svg viewBox="{number * width / 4} 0 {width / 4} {width}" preserveAspectRatio="none">
+      <rect class="papered" x={number * width / 4} width="100%" height="100%"/>
+    </svg>
+    "{number}"
+  </div>
+}
+
+pub view Refusal(too_short: TooShort) {
+  live needed = state.units.length(too_short.needed)
+  live length = state.units.length(state.project.paper.length)
+
+  <section class="verdict refusal">
+    <div role="alert">
+      <h2>"These rolls are too short"</h2>
+      <p>
+        "Strip {too_short.piece.label()} has to come in one piece. With its trim and any pattern "
+        "matching it takes {@needed} of roll, and a roll has only {@length}."
+      </p>
+      <p>"Check the roll's length and the walls' heights."</p>
+    </div>
+  </section>
+}
