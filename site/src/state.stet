@@ -14,3 +14,5 @@ pub live outcome = outcome_of(@project)
 fn outcome_of(entered: Project) -> Outcome {
   :planned(Estimate(entered) catch too_short { return :refused(too_short) })
 }
+
+pub fn change(make_change: fn(edit Project)) { make_change(edit @project) }

@@ -51,6 +51,13 @@ pub fn Opening.rect(self, corner: Int = 0) -> Rect {
   Rect { left: corner + @left, right: corner + @left + @width, bottom: @sill, top: @sill + @height }
 }
 
+// "Door", or "Door 2" for the wall's second one.
+pub fn Wall.opening_name(self, index: Size) -> Text {
+  kind = @openings[index].kind
+  earlier = @openings[..index].count(opening => opening.kind == kind)
+  if earlier == 0 { kind.label } else { "{kind.label} {earlier + 1}" }
+}
+
 pub type Misfit = past_corner | above_ceiling | overlapping
 
 // Says why an opening can't be where it was put. Of two that overlap, the later one is at fault.

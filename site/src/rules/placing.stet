@@ -1,0 +1,23 @@
+// Chooses where an opening goes on its wall.
+import ./room { Opening, OpeningKind, Wall, max_openings }
+
+table usual(kind: OpeningKind) -> Opening {
+  :door   => Opening { kind: :door, left: 0, width: 860, height: 2050 }
+  :window => Opening { kind: :window, left: 0, sill: 900, width: 1200, height: 1200 }
+}
+
+// Adds an opening of the usual size, as near the middle as it fits. If it fits nowhere it's added
+// anyway, since its real size may be about to be entered.
+pub fn add_opening(edit wall: Wall, kind: OpeningKind) {
+  require wall.openings.size < max_openings
+
+  opening = usual(kind)
+  middle = (wall.width - opening.width) / 2
+  places = List.filled_by(wall.width / 100, step => Opening { ..opening, left: step * 100 })
+  best = places.filter(place => would_fit(wall, place)).min_by(place => (place.left - middle).abs())
+  wall.openings.push(best else opening)
+}
+
+fn would_fit(wall: Wall, opening: Opening) -> Bool {
+  Wall { ..wall, openings: wall.openings + [opening] }.misfit(wall.openings.size) is none
+}

@@ -1,0 +1,69 @@
+import test_tabs { css, open_tab }
+
+import ./steps { answer, enter, strip_numbers }
+
+with test_tabs
+
+test "walls can be removed down to the last, and added up to twelve" {
+  tab = open_tab("/")
+  for _ in 0..3 { tab.click("Remove Wall 2") }
+  expect strip_numbers(tab) == "1 2a 3 4 5 6 7" and answer(tab) == "Buy 2 rolls"
+  expect tab.is_disabled("Remove Wall 1")
+  for _ in 0..11 { tab.click("Add a wall") }
+  expect tab.is_disabled("Add a wall") and tab.value("Wall 12 width") == "360"
+}
+
+test "the fields move up with their walls when one is removed" {
+  tab = open_tab("/")
+  tab.click("Remove Wall 1")
+  expect tab.value("Wall 1 width") == "310" and tab.value("Wall 2 window width") == "140"
+}
+
+test "a door saves a strip only while it spans all of it" {
+  tab = open_tab("/")
+  enter(tab, "Wall 1 door from left corner", "53")
+  expect strip_numbers(tab).starts_with("1 2a 3 ")
+  enter(tab, "Wall 1 door from left corner", "53.1")
+  expect strip_numbers(tab).starts_with("1 2 3 ")
+}
+
+test "an entry that can't be used is explained, and changes nothing" {
+  (typed, problem) = each(
+    ("wide", "Can't use “wide”. Enter a length such as 240 or 2.4 m."),
+    ("3.6", "Can't use “3.6”. Enter 5 to 2000 cm."),
+    ("3600", "Can't use “3600”. Enter 5 to 2000 cm."),
+    ("", "This can't be blank. Enter a length such as 240 or 2.4 m."),
+  )
+  tab = open_tab("/")
+  enter(tab, "Wall 1 width", typed)
+  expect tab.texts(css(".problem")) == [problem]
+  expect tab.value("Wall 1 width") == "360" and answer(tab) == "Buy 8 rolls"
+  enter(tab, "Wall 1 width", "4.25 m")
+  expect tab.count(css(".problem")) == 0 and tab.value("Wall 1 width") == "425"
+}
+
+test "one wall's new height can be given to them all" {
+  tab = open_tab("/")
+  enter(tab, "Wall 2 height", "280")
+  expect tab.value("Wall 4 height") == "250"
+  tab.click("Use this height for every wall")
+  expect tab.value("Wall 1 height") == "280" and tab.value("Wall 4 height") == "280"
+  expect not tab.is_visible("Use this height for every wall")
+}
+
+test "a door that no longer fits is flagged, and counted as wall" {
+  tab = open_tab("/")
+  enter(tab, "Wall 1 width", "120")
+  expect tab.is_visible("This runs past the end of its wall, so it's counted as wall.")
+  expect strip_numbers(tab).starts_with("1 2 3 ") and tab.count(css("#room .misfit")) == 1
+  tab.click("Remove Wall 1 door")
+  expect tab.count(css("#room .misfit")) == 0
+}
+
+test "a wall takes up to eight openings, each with its own name" {
+  tab = open_tab("/")
+  for _ in 0..7 { tab.click("Add a window to Wall 1") }
+  expect tab.is_disabled("Add a door to Wall 1")
+  expect tab.value("Wall 1 window from left corner") == "140"
+  expect tab.value("Wall 1 window 7 above floor") == "90"
+}
