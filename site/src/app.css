@@ -4,4 +4,3 @@ h1 { font-size: 1.5rem; color: var(--primary-text) }
 main { display: grid; grid-template-columns: minmax(0, 1fr); gap: 2rem }
 
 .workspace { display: grid; grid-template-columns: 19.5rem minmax(0, 1fr); align-items: start; gap: 2rem }
-aside { position: sticky; top: 0; max-height: 100dvh; overflow-y: auto; padding: 0 0.25rem 1rem; scrollbar-width: thin }

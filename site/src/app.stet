@@ -3,8 +3,9 @@ import site
 import ./state
 import ./views/motif { Motif }
 import ./views/room_drawing { RoomDrawing }
+import ./views/sidebar { Sidebar }
+import ./views/toolbar { Toolbar }
 import ./views/verdict { Refusal, Verdict }
-import ./views/walls_form { WallsForm }
 
 const config = site.Config { base: "./" }
 
@@ -12,9 +13,10 @@ view Page() {
   <div class="page">
     <header>
       <h1>"How Many Wallpaper Rolls"</h1>
+      <Toolbar/>
     </header>
     <div class="workspace">
-      <aside aria-label="Measurements"><WallsForm/></aside>
+      <Sidebar/>
       <main>
         <Motif paper={state.project.paper}/>
         match state.outcome {

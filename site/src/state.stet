@@ -16,3 +16,5 @@ fn outcome_of(entered: Project) -> Outcome {
 }
 
 pub fn change(make_change: fn(edit Project)) { make_change(edit @project) }
+
+pub fn set_units(chosen: Units) { @units = chosen }

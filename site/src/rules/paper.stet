@@ -55,3 +55,7 @@ pub type Corners = wrap | fresh_strip
 
 // `trim` is added at both ends of every piece. Narrowing the first strip moves the seams after it.
 pub data Hanging { trim: Trim = 50, corners: Corners = :wrap, first_strip_percent: Percent = 100 }
+
+pub fn Hanging.first_width(self, roll_width: RollWidth) -> Int {
+  roll_width * @first_strip_percent / 100
+}

@@ -37,13 +37,12 @@ pub fn lay_out(room: Room, roll_width: RollWidth, hanging: Hanging) -> List<Stri
       or any wall in room.walls { wall.right == strip.right }
   }
 
-  first_width = roll_width * hanging.first_strip_percent / 100
   var strips = List<Strip>(), left = 0
   while left < room.width() {
     invariant left <= room.width()
     invariant if strips.is_empty() { left == 0 } else { line_walls(strips, room, roll_width, left) }
 
-    width = if strips.is_empty() { first_width } else { roll_width }
+    width = if strips.is_empty() { hanging.first_width(roll_width) } else { roll_width }
     right = min(left + width, next_stop(room, left, hanging.corners))
     height = room.height_between(left, right)
     strips.push(Strip { number: strips.size + 1, left, right, height })

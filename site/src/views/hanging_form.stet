@@ -1,0 +1,55 @@
+// The fields for how the paper will be hung.
+import ../rules/paper { max_trim }
+import ../state
+import ./choice { Choice }
+import ./length_field { LengthField }
+
+pub view HangingForm() {
+  live hanging = state.project.hanging
+  live first_width = state.units.length(@hanging.first_width(state.project.paper.width))
+
+  <div class="stack">
+    <LengthField
+      label="Trim at each end"
+      mm={@hanging.trim}
+      most={max_trim}
+      on.set={state.change(it => it.hanging.trim = value)}
+    />
+    <p class="note">
+      "No ceiling is quite level, so each piece is cut long and trimmed on the wall."
+    </p>
+    <fieldset>
+      <legend>"At a corner"</legend>
+      <Choice
+        group="corners"
+        title="Carry the strip round"
+        detail="The pattern runs on. No overlap is allowed for."
+        is_chosen={@hanging.corners is :wrap}
+        on.choose={state.change(it => it.hanging.corners = :wrap)}
+      />
+      <Choice
+        group="corners"
+        title="Start a fresh strip"
+        detail="For crooked corners, or walls that don't meet."
+        is_chosen={@hanging.corners is :fresh_strip}
+        on.choose={state.change(it => it.hanging.corners = :fresh_strip)}
+      />
+    </fieldset>
+    <label>
+      "First strip's width: {@first_width}"
+      <input
+        type="range"
+        aria-label="First strip's width"
+        aria-valuetext={@first_width}
+        min="10"
+        max="100"
+        value={@hanging.first_strip_percent}
+        on.input={state.change(it => it.hanging.first_strip_percent = value)}
+      />
+    </label>
+    <p class="note">
+      "A narrower first strip moves the seams after it. That can let a window span one more strip, "
+      "and sometimes saves a roll."
+    </p>
+  </div>
+}
