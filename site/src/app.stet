@@ -1,7 +1,9 @@
 import site
+import widgets/tooltips
 
 import ./state
 import ./views/motif { Motif }
+import ./views/rolls_drawing { RollsDrawing }
 import ./views/room_drawing { RoomDrawing }
 import ./views/sidebar { Sidebar }
 import ./views/toolbar { Toolbar }
@@ -23,10 +25,12 @@ view Page() {
           :planned(estimate) => {
             <Verdict estimate={estimate}/>
             <RoomDrawing estimate={estimate}/>
+            <RollsDrawing estimate={estimate}/>
           }
           :refused(too_short) => <Refusal too_short={too_short}/>
         }
       </main>
     </div>
+    <tooltips.Tooltips/>
   </div>
 }

@@ -11,3 +11,11 @@ text { text-anchor: middle; dominant-baseline: central }
 .number { pointer-events: none }
 .number rect { fill: var(--tag) }
 .number text { fill: var(--ink); font-weight: 650 }
+
+.hung { cursor: pointer }
+.number.picked { --tag: var(--picked) }
+.highlight { fill: none; stroke: var(--picked); stroke-width: 3; pointer-events: none }
+
+header { display: flex; flex-wrap: wrap; align-items: baseline; justify-content: space-between; gap: 0.2rem 1rem }
+.caption { margin: 0 }
+.caption .tag { --tag: var(--picked); padding-block: 0.15em }

@@ -6,10 +6,12 @@ import ../rules/estimate { Estimate, Source }
 import ../rules/room { Rect }
 import ../state
 import ./openings { Openings }
+import ./picking
 
 pub view RoomDrawing(estimate: Estimate) {
   live room = estimate.room
   live sources = estimate.sources()
+  live picked = @sources.first_where(source => picking.is_picked(source.cut.piece))
 
   // A narrow room gets margins, so that it isn't drawn taller than the screen.
   live width = max(@room.width(), @room.height() * 3)
@@ -19,7 +21,16 @@ pub view RoomDrawing(estimate: Estimate) {
   live top = -@room.height() - @text_size * 3
 
   <section class="stack">
-    <h2>"The room, unfolded"</h2>
+    <header>
+      <h2>"The room, unfolded"</h2>
+      <p class="caption note" role="status">
+        if @picked is some(source) {
+          <span class="tag">{picking.describe(source)}</span>
+        } else {
+          "Pick a strip to find it on its roll."
+        }
+      </p>
+    </header>
     <Zoomable label="The unfolded room" class="frame">
       <svg
         id="room"
@@ -34,6 +45,7 @@ pub view RoomDrawing(estimate: Estimate) {
         for index, wall in @room.walls key index {
           <WallOutline number={index + 1} wall={wall} text_size={@text_size}/>
         }
+        if @picked is some(source) { <Area class="highlight" rect={source.cut.piece.rect()}/> }
         for source in @sources key source.cut.piece.label() {
           <Tag source={source} size={@tag_size}/>
         }
@@ -63,6 +75,8 @@ view HungPaper(estimate: Estimate, source: Source) {
     y={phase}
     width={rect.width()}
     height={rect.height()}
+    data-tip={picking.describe(source)}
+    on.click={picking.toggle(source.cut.piece)}
   />
 }
 
@@ -95,6 +109,7 @@ view Tag(source: Source, size: Int) {
 
   <g
     class="number"
+    class.picked={picking.is_picked(piece)}
     transform="translate({(rect.left + rect.right) / 2} {-(rect.bottom + rect.top) / 2})"
   >
     <rect x={-width / 2} y={-size * 7 / 10} width={width} height={size * 7 / 5} rx={size / 3}/>

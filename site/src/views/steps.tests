@@ -1,5 +1,5 @@
 // Steps that the page tests share.
-import test_tabs { BrowserTab, css }
+import test_tabs { BrowserTab, css, open_tab }
 
 pub fn enter(tab: BrowserTab, field: Str, text: Str) {
   tab.type(field, text)
@@ -9,3 +9,30 @@ pub fn enter(tab: BrowserTab, field: Str, text: Str) {
 pub fn answer(tab: BrowserTab) -> Text { tab.texts(css(".verdict h2")).join(" ") }
 
 pub fn strip_numbers(tab: BrowserTab) -> Text { tab.texts(css("#room .number")).join(" ") }
+
+// Enters the room that rules/samples.tests calls the study, whose plan was worked out by hand.
+pub fn open_study() -> BrowserTab {
+  tab = open_tab("/")
+  for number in [4, 2] { tab.click("Remove Wall {number}") }
+  for (field, text) in [
+    ("1 width", "150"),
+    ("1 height", "240"),
+    ("1 door width", "80"),
+    ("1 door height", "200"),
+    ("1 door from left corner", "40"),
+    ("2 width", "140"),
+    ("2 height", "240"),
+    ("2 window width", "100"),
+    ("2 window from left corner", "30"),
+  ] {
+    enter(tab, "Wall {field}", text)
+  }
+
+  tab.click("Wallpaper")
+  enter(tab, "Roll width", "50")
+  enter(tab, "Roll length", "10 m")
+  enter(tab, "Pattern repeat", "80")
+  tab.click("Straight across")
+  tab.click("At the pattern's top")
+  tab
+}

@@ -1,0 +1,93 @@
+// Each roll laid out flat, with its cuts and its waste.
+import ../rules/estimate { Estimate }
+import ../rules/roll { Roll }
+import ../rules/stretches { Stretch, Waste }
+import ../state
+import ./fates
+import ./picking
+
+pub view RollsDrawing(estimate: Estimate) {
+  <section class="stack" id="rolls">
+    <header>
+      <h2>"The rolls, cut by cut"</h2>
+      <div class="row note">
+        for waste in Waste.all { <fates.Key fate={fates.of(waste)}/> }
+      </div>
+    </header>
+    <ol>
+      for index, roll in estimate.rolls key index {
+        <Unrolled number={index + 1} roll={roll} stretches={estimate.stretches(roll)}/>
+      }
+    </ol>
+    if estimate.short_piece_count() > 0 {
+      offcuts = estimate.sources().count(source => source.is_offcut)
+      <p class="note">
+        "Short pieces that come from offcuts: {offcuts} of {estimate.short_piece_count()}."
+      </p>
+    }
+  </section>
+}
+
+view Unrolled(number: Int, roll: Roll, stretches: [Stretch]) {
+  length = roll.paper.length
+  cuts = roll.cuts.sum(cut => cut.piece.length)
+  waste = stretches.filter(stretch => stretch.is_waste()).sum(stretch => stretch.length)
+
+  <li class="roll">
+    <h3>"Roll {number}"</h3>
+    <p class="sum">
+      "{cuts.with_commas()} cut + {waste.with_commas()} waste = {length.with_commas()} mm"
+    </p>
+    <div class="paper">
+      <svg
+        viewBox="{roll.phase} 0 {length} {roll.paper.width}"
+        preserveAspectRatio="none"
+        aria-hidden="true"
+      >
+        <rect
+          class="papered"
+          transform="rotate(-90)"
+          x={-roll.paper.width}
+          y={roll.phase}
+          width={roll.paper.width}
+          height={length}
+        />
+      </svg>
+      for index, stretch in stretches key index { <Part stretch={stretch} roll_length={length}/> }
+    </div>
+  </li>
+}
+
+view Part(stretch: Stretch, roll_length: Int) {
+  percent = 100.0 * F64(stretch.length) / F64(roll_length)
+  length = state.units.length(stretch.length)
+
+  match stretch.content {
+    :piece(piece) => {
+      tip = "{picking.name(piece)}: {length}"
+      <button
+        class="plain part cut"
+        style.width="{percent}%"
+        aria-label={tip}
+        data-tip={tip}
+        aria-pressed={picking.is_picked(piece)}
+        on.click={picking.toggle(piece)}
+      >
+        <span class="tag">{piece.label()}<small>" · {length}"</small></span>
+      </button>
+    }
+    :waste(waste) => {
+      fate = fates.of(waste)
+      tip = "{fates.title(fate)}: {length}"
+      <div
+        class="part waste fate-{fate.name}"
+        style.width="{percent}%"
+        role="img"
+        aria-label={tip}
+        data-tip={tip}
+      >
+        <small>{state.units.number(stretch.length)}</small>
+      </div>
+    }
+  }
+}

@@ -1,0 +1,52 @@
+import test_tabs { BrowserTab, css }
+
+import ./steps { open_study }
+
+with test_tabs
+
+fn parts(tab: BrowserTab, number: Int) -> List<Text> {
+  roll = ".roll:nth-child({number})"
+
+  // The roll's first child is its pattern.
+  List.filled_by(
+    tab.count(css("{roll} .part")),
+    i => tab.name_of(css("{roll} .part:nth-child({i + 2})")),
+  )
+}
+
+test "each roll shows its cuts and waste, and they add up" {
+  tab = open_study()
+  expect parts(tab, 1) == [
+    "Strip 1: 250 cm", "Matching: 70 cm", "Strip 3: 250 cm", "Matching: 70 cm", "Strip 4: 250 cm",
+    "Matching: 70 cm", "Piece 5a: 40 cm",
+  ]
+  expect parts(tab, 2) == [
+    "Strip 6: 250 cm", "Matching: 60 cm", "Piece 5b: 100 cm", "Matching: 70 cm", "Piece 2a: 50 cm",
+    "Spare: 470 cm",
+  ]
+  expect tab.texts(css(".roll .sum"))
+    == ["7,900 cut + 2,100 waste = 10,000 mm", "4,000 cut + 6,000 waste = 10,000 mm"]
+  expect tab.is_visible("Short pieces that come from offcuts: 1 of 3.")
+}
+
+test "a cut is drawn where it lies on the roll" {
+  tab = open_study()
+  roll = tab.bounding_box(css(".roll:nth-child(2) .paper"))
+  cut = tab.bounding_box("Piece 5b: 100 cm")
+  expect ((cut.x - roll.x) / roll.width).to_fixed(3) == "0.310"
+  expect (cut.width / roll.width).to_fixed(3) == "0.100"
+}
+
+test "a piece that's picked on its roll is picked on the wall, and the other way round" {
+  tab = open_study()
+  tab.click("Piece 5a: 40 cm")
+  expect tab.texts(css("#room .number.picked")) == ["5a"]
+  expect tab.texts(css(".caption")) == ["Piece 5a: 40 cm from an offcut of roll 1"]
+
+  tab.click(css("#room .hung[data-tip^='Strip 6']"))
+  expect tab.name_of(css(".cut[aria-pressed=true]")) == "Strip 6: 250 cm"
+  expect tab.texts(css(".caption")) == ["Strip 6: 250 cm from roll 2"]
+
+  tab.click("Strip 6: 250 cm")
+  expect tab.count(css("#room .number.picked")) == 0
+}
