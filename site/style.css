@@ -5,6 +5,7 @@
 :root {
   --font-heading: "Iowan Old Style", "Palatino Linotype", Palatino, Georgia, serif;
   --page: light-dark(#faf6ee, #171614);
+  --missed: light-dark(#b4441a, #f59a6b);
 
   /* The drawings keep their own colors in the dark, as a real room would. */
   --ink: #26231e;
@@ -17,6 +18,7 @@
 }
 
 html, body { background: var(--page) }
+h1, h2, h3, h4, p { margin: 0 }
 h1, h2 { font-family: var(--font-heading) }
 h2 { font-size: 1.4rem }
 

@@ -5,6 +5,7 @@ import ./state
 import ./views/motif { Motif }
 import ./views/rolls_drawing { RollsDrawing }
 import ./views/room_drawing { RoomDrawing }
+import ./views/shortfall { Shortfall }
 import ./views/sidebar { Sidebar }
 import ./views/toolbar { Toolbar }
 import ./views/verdict { Refusal, Verdict }
@@ -25,7 +26,10 @@ view Page() {
           :planned(estimate) => {
             <Verdict estimate={estimate}/>
             <RoomDrawing estimate={estimate}/>
-            <RollsDrawing estimate={estimate}/>
+            if not estimate.rolls.is_empty() {
+              <RollsDrawing estimate={estimate}/>
+              <Shortfall estimate={estimate}/>
+            }
           }
           :refused(too_short) => <Refusal too_short={too_short}/>
         }

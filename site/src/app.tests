@@ -7,7 +7,7 @@ test "the first screen answers for an example bedroom" {
   tab = open_tab("/")
   expect tab.texts(css(".verdict h2, .verdict p")) == [
     "Buy 8 rolls",
-    "You'll hang 22 whole strips and 7 short pieces.",
+    "You'll hang 22 whole strips and 7 short pieces, with no whole strip to spare.",
     "Wall area ÷ roll area says 6, which is 2 rolls short.",
   ]
   expect tab.texts(css(".little-roll.missed")) == ["7", "8"]

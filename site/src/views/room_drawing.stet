@@ -3,12 +3,18 @@
 import extra/zoomable { Zoomable }
 
 import ../rules/estimate { Estimate, Source }
+import ../rules/ledger
 import ../rules/room { Rect }
 import ../state
+import ./fates
 import ./openings { Openings }
 import ./picking
 
 pub view RoomDrawing(estimate: Estimate) {
+  var stops_at_area = false
+
+  live by_area = ledger.rolls_by_area(estimate)
+  live rolls_hung = if @stops_at_area { @by_area } else { estimate.rolls.size }
   live room = estimate.room
   live sources = estimate.sources()
   live picked = @sources.first_where(source => picking.is_picked(source.cut.piece))
@@ -38,7 +44,11 @@ pub view RoomDrawing(estimate: Estimate) {
         font-size={@tag_size}
       >
         for source in @sources key source.cut.piece.label() {
-          <HungPaper estimate={estimate} source={source}/>
+          <HungPaper
+            estimate={estimate}
+            source={source}
+            is_bare={source.roll_number > @rolls_hung}
+          />
         }
         <Openings room={@room}/>
         <CutAway estimate={estimate}/>
@@ -47,14 +57,21 @@ pub view RoomDrawing(estimate: Estimate) {
         }
         if @picked is some(source) { <Area class="highlight" rect={source.cut.piece.rect()}/> }
         for source in @sources key source.cut.piece.label() {
-          <Tag source={source} size={@tag_size}/>
+          <Tag source={source} size={@tag_size} is_bare={source.roll_number > @rolls_hung}/>
         }
       </svg>
     </Zoomable>
-    <p class="note">
-      <span class="swatch fate-cut_away"></span>
-      " Pink paper is bought and then cut away, since an opening only saves a strip that it fully spans."
-    </p>
+    <footer>
+      <p class="note">
+        <fates.Key fate={:cut_away}/>": an opening only saves paper where it spans a whole strip."
+      </p>
+      if @by_area < estimate.rolls.size {
+        <label>
+          <input type="checkbox" role="switch" checked={edit @stops_at_area}/>
+          "Stop after {@by_area.with_noun("roll", "rolls")}"
+        </label>
+      }
+    </footer>
   </section>
 }
 
@@ -64,13 +81,17 @@ view Area(rect: Rect, ...rect) {
 
 // The pattern is drawn from where the piece lies on its roll, and not from where it ought to be. So
 // the seams only match here if they would on the wall.
-view HungPaper(estimate: Estimate, source: Source) {
+view HungPaper(estimate: Estimate, source: Source, is_bare: Bool) {
   rect = source.cut.piece.rect()
   roll = estimate.rolls[source.roll_number - 1]
   phase = (roll.phase + source.cut.start + estimate.trim).floor_mod(estimate.paper.period())
 
+  // The keyboard picks a piece by its button on the roll.
   <rect
-    class="hung papered"
+    class="hung"
+    class.papered={not is_bare}
+    class.bare={is_bare}
+    role="presentation"
     transform="translate({rect.left} {-rect.top - phase})"
     y={phase}
     width={rect.width()}
@@ -102,13 +123,14 @@ view WallOutline(number: Int, wall: Rect, text_size: Int) {
   </text>
 }
 
-view Tag(source: Source, size: Int) {
+view Tag(source: Source, size: Int, is_bare: Bool) {
   piece = source.cut.piece
   rect = piece.rect()
   width = size * (3 + 4 * piece.label().size) / 7
 
   <g
     class="number"
+    class.bare={is_bare}
     class.picked={picking.is_picked(piece)}
     transform="translate({(rect.left + rect.right) / 2} {-(rect.bottom + rect.top) / 2})"
   >

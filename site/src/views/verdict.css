@@ -2,7 +2,7 @@
 h2 { margin-bottom: 0.4rem; font-size: clamp(2.4rem, 5vw, 3.4rem); line-height: 1.1 }
 .refusal { max-width: 40rem }
 .refusal h2 { font-size: 2rem }
-strong, .refusal h2, .little-roll.missed { color: light-dark(#b4441a, #f59a6b) }
+strong, .refusal h2, .little-roll.missed { color: var(--missed) }
 
 .shelf { display: flex; flex-wrap: wrap; gap: 0.6rem }
 .little-roll { position: relative; display: grid; gap: 0.3rem; color: var(--muted-foreground); font-size: 0.75rem; text-align: center }

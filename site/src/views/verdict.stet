@@ -37,8 +37,15 @@ pub view Verdict(estimate: Estimate) {
 fn describe_pieces(estimate: Estimate) -> Text {
   whole = estimate.whole_strip_count().with_noun("whole strip", "whole strips")
   short = estimate.short_piece_count()
-  if short == 0 { return "You'll hang {whole}." }
-  "You'll hang {whole} and {short.with_noun("short piece", "short pieces")}."
+  pieces = if short == 0 {
+    whole
+  } else {
+    "{whole} and {short.with_noun("short piece", "short pieces")}"
+  }
+
+  has_spare = ledger.wasted(estimate, :spare) > 0
+  spare = if has_spare { "enough left for a spare strip" } else { "no whole strip to spare" }
+  "You'll hang {pieces}, with {spare}."
 }
 
 view LittleRoll(number: Int, width: Int, is_missed: Bool) {

@@ -1,0 +1,42 @@
+import test_tabs { css, open_tab }
+
+import ./steps { open_study }
+
+with test_tabs
+
+test "the sum by area, and the paper that it leaves out, are as worked by hand" {
+  tab = open_study()
+  expect tab.texts(css(".division")) == ["4.16 m² of wall ÷ 5.00 m² a roll = 0.83 rolls, so 1."]
+  expect tab.texts(css("#why li > :not(.reason)")).chunks(3).map(row => row.join(" | ")) == [
+    "On the wall | 8.320 m | 0.83 rolls",
+    "Cut away | 2.880 m | 0.29 rolls",
+    "Trim | 0.700 m | 0.07 rolls",
+    "Matching | 3.400 m | 0.34 rolls",
+    "Spare | 4.700 m | 0.47 rolls",
+    "All the paper | 20.000 m | 2 rolls",
+  ]
+  tab.click("Inches")
+  expect tab.texts(css(".division")) == ["44.8 ft² of wall ÷ 53.8 ft² a roll = 0.83 rolls, so 1."]
+}
+
+test "the bar is drawn to scale" {
+  tab = open_study()
+  whole = tab.bounding_box(css("#why .bar")).width
+  meters =
+    tab.bounding_boxes(css("#why .bar div")).map(part => (20.0 * part.width / whole).to_fixed(1))
+  expect meters == ["8.3", "2.9", "0.7", "3.4", "4.7"]
+  expect tab.texts(css(".ticks .missed")) == ["2"]
+}
+
+test "the room can be shown with only the rolls that area asks for" {
+  tab = open_study()
+  expect tab.count(css("#room .bare")) == 0
+  tab.click("Stop after 1 roll")
+  expect tab.texts(css("#room .number.bare")) == ["2a", "5b", "6"]
+  expect tab.count(css("#room .papered")) == 4
+}
+
+test "the answer says whether there's a strip to spare" {
+  expect open_tab("/", browser: "other").has_text(css(".verdict"), "with no whole strip to spare.")
+  expect open_study().has_text(css(".verdict"), "with enough left for a spare strip.")
+}
