@@ -1,4 +1,5 @@
 import site
+import widgets/shortcuts { Command }
 import widgets/tooltips
 
 import ./state
@@ -12,8 +13,24 @@ import ./views/verdict { Refusal, Verdict }
 
 const config = site.Config { base: "./" }
 
+type Shortcut = undo | redo
+
+const commands = [
+  Command { id: Shortcut.undo, label: "Undo", keys: "mod+z" },
+  Command { id: Shortcut.redo, label: "Redo", keys: "mod+shift+z" },
+]
+
+fn run(shortcut: Shortcut) {
+  match shortcut {
+    :undo => state.go_back()
+    :redo => state.go_forward()
+  }
+}
+
 view Page() {
-  <div class="page">
+  var listener = shortcuts.Listener()
+
+  <div class="page" on.keydown={if @listener.press(event, commands) is some(id) { run(id) }}>
     <header>
       <h1>"How Many Wallpaper Rolls"</h1>
       <Toolbar/>

@@ -1,4 +1,5 @@
 // Reads and writes lengths as people do. Whatever is typed is rounded to a millimeter.
+import json { Json }
 
 const mm_per_inch = 25.4
 const mm_per_foot = 304.8
@@ -8,6 +9,8 @@ pub table Units | symbol: Str | label: Str    | hint: Str {
   metric        | "cm"        | "Centimeters" | "240 or 2.4 m"
   imperial      | "in"        | "Inches"      | "20 1/2 or 8 ft 6 in"
 }
+
+pub Units is Json
 
 // The number alone, as it goes in a field. Inches are to the nearest sixteenth.
 pub fn Units.number(self, mm: Int) -> Text {

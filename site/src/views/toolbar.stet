@@ -1,9 +1,39 @@
 // The buttons along the top of the page.
+import icons { Icon }
+import widgets/menus
+
+import ../examples
 import ../rules/units { Units }
 import ../state
 
 pub view Toolbar() {
   <div class="row toolbar">
+    <button
+      class="ghost icon"
+      aria-label="Undo"
+      data-tip="Undo"
+      disabled={not state.can_undo}
+      on.click={state.go_back()}
+    >
+      <Icon name={icons.undo_2}/>
+    </button>
+    <button
+      class="ghost icon"
+      aria-label="Redo"
+      data-tip="Redo"
+      disabled={not state.can_redo}
+      on.click={state.go_forward()}
+    >
+      <Icon name={icons.redo_2}/>
+    </button>
+    <menus.Menu class="ghost">
+      view label() { "Start from" <Icon name={icons.chevron_down}/> }
+      for example in examples.all {
+        <menus.MenuItem on.click={state.change(it => it = example.project)}>
+          {example.title}
+        </menus.MenuItem>
+      }
+    </menus.Menu>
     <div class="segmented" role="group" aria-label="Units">
       for choice in Units.all {
         <button
