@@ -13,17 +13,19 @@ import ./views/verdict { Refusal, Verdict }
 
 const config = site.Config { base: "./" }
 
-type Shortcut = undo | redo
+type Shortcut = undo | redo | cancel_drag
 
 const commands = [
   Command { id: Shortcut.undo, label: "Undo", keys: "mod+z" },
   Command { id: Shortcut.redo, label: "Redo", keys: "mod+shift+z" },
+  Command { id: Shortcut.cancel_drag, label: "Cancel a drag", keys: "escape" },
 ]
 
 fn run(shortcut: Shortcut) {
   match shortcut {
     :undo => state.go_back()
     :redo => state.go_forward()
+    :cancel_drag => state.drop_trial()
   }
 }
 

@@ -13,13 +13,14 @@ pub type Outcome = planned(Estimate) | refused(TooShort)
 
 var history = History<Project>.new()
 
-// After another tab's change, Undo would erase that tab's work.
-live saved =
-  storage.slot("wallpaper.project", examples.bedroom, on.outside_change: @history.clear())
+// What the project would be if the drag that's under way were let go.
+var trial: Project? = none
 
+live saved = storage.slot("wallpaper.project", examples.bedroom, on.outside_change: forget_edits())
 live saved_units = storage.slot("wallpaper.units", Units.metric)
 
-pub live project = @saved.value
+pub live project = @trial else @saved.value
+pub live is_trying = @trial is not none
 pub live units = @saved_units.value
 pub live outcome = outcome_of(@project)
 pub live can_undo = @history.can_undo()
@@ -31,17 +32,39 @@ fn outcome_of(entered: Project) -> Outcome {
 
 // Makes one step that can be undone, and saves it.
 pub fn change(make_change: fn(edit Project)) {
+  drop_trial()
   var next = copy @saved.value
   @history.change(edit next, make_change)
   @saved.set(next)
 }
 
+// Shows a change without saving it. Each call starts again from the saved project.
+pub fn try_out(make_change: fn(edit Project)) {
+  var next = @saved.value
+  make_change(edit next)
+  @trial = next
+}
+
+pub fn keep_trial() {
+  if @trial.take() is some(tried) { change(it => it = tried) }
+}
+
+pub fn drop_trial() { @trial = none }
+
+// After another tab's change, Undo or a drag would erase that tab's work.
+fn forget_edits() {
+  drop_trial()
+  @history.clear()
+}
+
 pub fn go_back() {
+  drop_trial()
   var next = copy @saved.value
   if @history.undo(edit next) { @saved.set(next) }
 }
 
 pub fn go_forward() {
+  drop_trial()
   var next = copy @saved.value
   if @history.redo(edit next) { @saved.set(next) }
 }

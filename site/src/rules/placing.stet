@@ -21,3 +21,12 @@ pub fn add_opening(edit wall: Wall, kind: OpeningKind) {
 fn would_fit(wall: Wall, opening: Opening) -> Bool {
   Wall { ..wall, openings: wall.openings + [opening] }.misfit(wall.openings.size) is none
 }
+
+// Moves an opening along its wall, as far as the corners let it.
+pub fn slide(edit wall: Wall, index: Size, distance: Int) {
+  require index < wall.openings.size
+
+  furthest = max(wall.width - wall.openings[index].width, 0)
+  edit opening = wall.openings[index]
+  opening.left = (opening.left + distance).clamp(0, furthest)
+}

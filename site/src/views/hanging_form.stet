@@ -44,7 +44,8 @@ pub view HangingForm() {
         min="10"
         max="100"
         value={@hanging.first_strip_percent}
-        on.input={state.change(it => it.hanging.first_strip_percent = value)}
+        on.input={state.try_out(it => it.hanging.first_strip_percent = value)}
+        on.change={state.keep_trial()}
       />
     </label>
     <p class="note">

@@ -6,3 +6,5 @@ rect { vector-effect: non-scaling-stroke; stroke: #b9ae97 }
 
 .misfit rect { fill-opacity: 0.3 }
 .misfit .casing { stroke: #f0483e; stroke-width: 3; stroke-dasharray: 6 4 }
+
+.opening { cursor: ew-resize }

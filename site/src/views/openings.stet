@@ -1,8 +1,52 @@
-// The doors and windows in the room's drawing.
+// The doors and windows in the room's drawing, which can be dragged along their walls.
+import page
+
+import extra/sortable/dragging
+
+import ../rules/placing
 import ../rules/room { Opening, Room }
 import ../state
 
-pub view Openings(room: Room) {
+data Place { wall: Size, index: Size }
+
+// A drag moves by whole centimeters.
+const step = 10
+
+// `drawing_width` is how many millimeters the whole drawing stands for.
+pub view Openings(room: Room, drawing_width: Int) {
+  var pressed_at = 0.0
+  var held: Place? = none
+
+  live drag = dragging.drag<Place>(
+    on.lift: lift(value),
+    on.follow: follow(),
+    on.drop: state.keep_trial(),
+    on.cancel: state.drop_trial(),
+  )
+
+  fn press(place: Place, event: PointerEvent) {
+    // The frame would otherwise pan the drawing too.
+    event.stop_propagation()
+    if @drag.begin(place, event.handle) { @pressed_at = event.client_x }
+  }
+
+  fn lift(place: Place) {
+    @held = place
+    move(place)
+  }
+
+  // Undo, or a change in another tab, may have ended the trial.
+  fn follow() {
+    if state.is_trying and @held is some(place) { move(place) }
+  }
+
+  fn move(place: Place) {
+    drawing = page.rect("#room") else return
+    mm = (@drag.pointer.x - @pressed_at) * F64(drawing_width) / drawing.width
+    steps = (mm / F64(step)).round().to_int() else return
+    state.try_out(it => placing.slide(edit it.walls[place.wall], place.index, steps * step))
+  }
+
   for wall_index, wall in state.project.walls key wall_index {
     for index, opening in wall.openings key index {
       rect = opening.rect(room.walls[wall_index].left)
@@ -10,6 +54,8 @@ pub view Openings(room: Room) {
         class="opening {opening.kind.name}"
         class.misfit={wall.misfit(index) is not none}
         transform="translate({rect.left} {-rect.top})"
+        on.pointerdown={press(Place { wall: wall_index, index }, event)}
+        on.touchmove={if @drag.is_lifted { event.prevent_default() }}
       >
         <Joinery opening={opening}/>
       </g>

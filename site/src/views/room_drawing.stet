@@ -33,7 +33,7 @@ pub view RoomDrawing(estimate: Estimate) {
         if @picked is some(source) {
           <span class="tag">{picking.describe(source)}</span>
         } else {
-          "Pick a strip to find it on its roll."
+          "Drag a door or a window, or pick a strip to find it on its roll."
         }
       </p>
     </header>
@@ -50,7 +50,7 @@ pub view RoomDrawing(estimate: Estimate) {
             is_bare={source.roll_number > @rolls_hung}
           />
         }
-        <Openings room={@room}/>
+        <Openings room={@room} drawing_width={@room.width() + 2 * @margin}/>
         <CutAway estimate={estimate}/>
         for index, wall in @room.walls key index {
           <WallOutline number={index + 1} wall={wall} text_size={@text_size}/>

@@ -1,0 +1,54 @@
+import test_tabs { BrowserTab, css, open_tab }
+
+import ./steps { enter, strip_numbers }
+
+with test_tabs
+
+const door_field = "Wall 1 door from left corner"
+
+// Points a meter above the floor, this far from the first corner.
+fn point(tab: BrowserTab, mm: F64) { tab.point_at(css("#room"), mm, -1000.0) }
+
+fn hold_door_and_move(tab: BrowserTab, mm: F64) {
+  point(tab, 800.0)
+  tab.pointer_down()
+  point(tab, 800.0 + mm / 2.0)
+  point(tab, 800.0 + mm)
+}
+
+test "the plan follows a dragged door, and the whole drag is one step to undo" {
+  tab = open_tab("/")
+  hold_door_and_move(tab, 1000.0)
+  expect strip_numbers(tab).starts_with("1 2 3 4a 5 ")
+  tab.pointer_up()
+  expect tab.value(door_field) == "145"
+  tab.click("Undo")
+  expect tab.value(door_field) == "45" and tab.is_disabled("Undo")
+}
+
+test "a door stops at its wall's corner" {
+  tab = open_tab("/")
+  hold_door_and_move(tab, 6000.0)
+  tab.pointer_up()
+  tab.reload()
+  expect tab.value(door_field) == "274"
+}
+
+test "a shaky click doesn't move a door" {
+  tab = open_tab("/")
+  hold_door_and_move(tab, 30.0)
+  tab.pointer_up()
+  expect tab.value(door_field) == "45"
+}
+
+test "Escape or Undo ends a drag, and puts the door back" {
+  (key, wall_width) = each(("escape", "320"), ("ctrl+z", "310"))
+  tab = open_tab("/")
+  enter(tab, "Wall 2 width", "320")
+  hold_door_and_move(tab, 1000.0)
+  expect tab.value(door_field) == "145"
+  tab.press(key)
+  point(tab, 2200.0)
+  tab.pointer_up()
+  expect tab.value(door_field) == "45" and tab.value("Wall 2 width") == wall_width
+}
