@@ -4,3 +4,9 @@ h1 { font-size: 1.5rem; color: var(--primary-text) }
 main { display: grid; grid-template-columns: minmax(0, 1fr); gap: 2rem }
 
 .workspace { display: grid; grid-template-columns: 19.5rem minmax(0, 1fr); align-items: start; gap: 2rem }
+
+@media print {
+  .page { padding: 0 }
+  .workspace { display: block }
+  .page :global(:is(aside, .toolbar)) { display: none }
+}

@@ -3,6 +3,7 @@ import widgets/shortcuts { Command }
 import widgets/tooltips
 
 import ./state
+import ./views/cut_list { CutList }
 import ./views/motif { Motif }
 import ./views/rolls_drawing { RollsDrawing }
 import ./views/room_drawing { RoomDrawing }
@@ -48,6 +49,7 @@ view Page() {
             if not estimate.rolls.is_empty() {
               <RollsDrawing estimate={estimate}/>
               <Shortfall estimate={estimate}/>
+              <CutList estimate={estimate}/>
             }
           }
           :refused(too_short) => <Refusal too_short={too_short}/>

@@ -1,4 +1,3 @@
-header { display: flex; flex-wrap: wrap; align-items: baseline; justify-content: space-between; gap: 0.4rem 1rem }
 header .row { gap: 0.2rem 1rem }
 ol { display: grid; gap: 0.6rem; margin: 0; padding: 0; list-style: none }
 .roll { display: grid; grid-template-columns: 1fr auto; align-items: baseline; gap: 0.15rem; margin: 0; break-inside: avoid }

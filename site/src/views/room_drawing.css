@@ -16,9 +16,10 @@ text { text-anchor: middle; dominant-baseline: central }
 .number.picked { --tag: var(--picked) }
 .highlight { fill: none; stroke: var(--picked); stroke-width: 3; pointer-events: none }
 
-header, footer { display: flex; flex-wrap: wrap; align-items: baseline; justify-content: space-between; gap: 0.2rem 1rem }
 .caption { margin: 0 }
 .caption .tag { --tag: var(--picked); padding-block: 0.15em }
 
 .hung.bare { fill: #e4d9c6; stroke: #b9ae97 }
 .number.bare text { fill: #b4441a }
+
+@media print { .caption, label, .frame :global(button) { display: none } }

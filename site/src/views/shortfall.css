@@ -1,3 +1,4 @@
+section { break-inside: avoid }
 p { max-width: 48rem }
 
 .bar { display: flex; height: 2.5rem; border-radius: 3px; overflow: hidden }

@@ -1,0 +1,6 @@
+.note { max-width: 48rem }
+.cuts { background: var(--card) }
+.cuts :global(td:first-child) { font-weight: 650 }
+
+@media screen { .cuts { max-height: 70vh } }
+@media print { button { display: none } }

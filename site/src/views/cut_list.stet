@@ -1,0 +1,112 @@
+// The list to take to the pasting table.
+import fields
+import icons { Icon }
+
+import extra/data_table
+
+import ../rules/estimate { Estimate }
+import ../rules/roll { Cut, Roll }
+import ../state
+
+// The lengths are in millimeters. `skip` is the waste just before the cut, and `place` is where the
+// piece comes in the order of hanging.
+data Line {
+  roll: Int,
+  place: Int,
+  label: Text,
+  skip: Int,
+  is_skip_exact: Bool,
+  length: Int,
+  phase: Int,
+  notes: Text,
+}
+
+Line is fields.Fields
+
+const columns = [
+  data_table.column("place", "Piece"),
+  data_table.column("roll", "Roll"),
+  data_table.column("skip", "Skip", sortable: false),
+  data_table.column("length", "Then cut"),
+  data_table.column("phase", "Starts into pattern", sortable: false),
+  data_table.column("notes", "Notes", sortable: false, cell_class: "wrap"),
+]
+
+pub view CutList(estimate: Estimate) {
+  live shown_columns =
+    columns.filter(column => column.field != "phase" or estimate.paper.repeat > 0)
+  live table = data_table.table(
+    lines(estimate),
+    line => line.label,
+    @shown_columns,
+    default_sort: "roll",
+    is_paged: false,
+  )
+
+  <section class="stack" id="cuts">
+    <header>
+      <h2>"The cutting list"</h2>
+      <button on.click={Window.print()}><Icon name={icons.printer}/>"Print the plan"</button>
+    </header>
+    if estimate.paper.repeat > 0 {
+      <p class="note">
+        if estimate.paper.roll_start is :anywhere {
+          "Choose one point of the pattern to call its top. On each roll, skip to where the first "
+          "piece starts in the pattern, and measure on from there. "
+        }
+        "Check each piece against its neighbor before you cut, and write its number on the back."
+      </p>
+    }
+    <data_table.Table table={@table} label="Cuts" cards={false} class="cuts">
+      view cell(line, field) { {cell_text(line, field)} }
+    </data_table.Table>
+  </section>
+}
+
+fn cell_text(line: Line, field: Str) -> Text {
+  match field {
+    "place" => line.label
+    "roll" => "{line.roll}"
+    "skip" if not line.is_skip_exact => "up to {state.units.length(line.skip)}"
+    "skip" => state.units.length(line.skip)
+    "length" => state.units.length(line.length)
+    "phase" => state.units.length(line.phase)
+    else => line.notes
+  }
+}
+
+fn lines(estimate: Estimate) -> List<Line> {
+  var all = List<Line>()
+  for index, roll in estimate.rolls {
+    var used = 0
+    for cut in roll.cuts {
+      all.push(Line {
+        roll: index + 1,
+        place: estimate.pieces.find(cut.piece) else panic("only the room's pieces are cut"),
+        label: cut.piece.label(),
+        skip: cut.start - used,
+        is_skip_exact: used > 0 or roll.paper.lead_in() == 0,
+        length: cut.piece.length,
+        phase: cut.piece.phase,
+        notes: notes(estimate, roll, cut),
+      })
+
+      used = cut.end()
+    }
+  }
+
+  all
+}
+
+fn notes(estimate: Estimate, roll: Roll, cut: Cut) -> Text {
+  rect = cut.piece.rect()
+  var walls = List<Text>()
+  for index, wall in estimate.room.walls {
+    if wall.left < rect.right and rect.left < wall.right { walls.push("{index + 1}") }
+  }
+
+  var text = if walls.size == 1 { "Wall {walls[0]}" } else { "Walls {walls.join(" and ")}" }
+  if rect.width() < roll.paper.width { text += ", slit to {state.units.length(rect.width())}" }
+  if estimate.is_from_offcut(roll, cut) { text += ", from an offcut" }
+  text
+}
