@@ -2,5 +2,4 @@
 .cuts { background: var(--card) }
 .cuts :global(td:first-child) { font-weight: 650 }
 
-@media screen { .cuts { max-height: 70vh } }
 @media print { button { display: none } }

@@ -33,14 +33,18 @@ const columns = [
 ]
 
 pub view CutList(estimate: Estimate) {
+  // The whole list is one page, so that it can be read straight through and printed.
+  var query = data_table.Query { page_size: 100_000 }
+
   live shown_columns =
     columns.filter(column => column.field != "phase" or estimate.paper.repeat > 0)
   live table = data_table.table(
     lines(estimate),
     line => line.label,
     @shown_columns,
+    query: @query,
     default_sort: "roll",
-    is_paged: false,
+    on.query: @query = value,
   )
 
   <section class="stack" id="cuts">

@@ -5,10 +5,7 @@ import ./steps { enter, open_study }
 with test_tabs
 
 fn rows(tab: BrowserTab, columns: Size = 6) -> List<Text> {
-  tab.texts(css("#cuts tbody td"))
-    .filter(cell => not cell.is_empty())
-    .chunks(columns)
-    .map(row => row.join(" | "))
+  tab.texts(css("#cuts tbody td")).chunks(columns).map(row => row.join(" | "))
 }
 
 test "the list has each cut in order, with what to skip before it" {
