@@ -4,7 +4,7 @@
 
 :root {
   --font-heading: "Iowan Old Style", "Palatino Linotype", Palatino, Georgia, serif;
-  --page: light-dark(#faf6ee, #171614);
+  --background: light-dark(#faf6ee, #171614);
   --missed: light-dark(#b4441a, #f59a6b);
 
   /* The drawings keep their own colors in the dark, as a real room would. */
@@ -17,7 +17,6 @@
   --picked: #ffd23f;
 }
 
-html, body { background: var(--page) }
 h1, h2, h3, h4, p { margin: 0 }
 h1, h2 { font-family: var(--font-heading) }
 h2 { font-size: 1.4rem }
@@ -60,6 +59,6 @@ h2 { font-size: 1.4rem }
 section > header, section > footer { display: flex; flex-wrap: wrap; align-items: center; justify-content: space-between; gap: 0.4rem 1rem }
 
 @media print {
-  :root { --page: white; print-color-adjust: exact }
+  :root { --background: white; print-color-adjust: exact }
   h2, section > header { break-after: avoid }
 }

@@ -35,7 +35,10 @@ view Page() {
 
   <div class="page" on.keydown={if @listener.press(event, commands) is some(id) { run(id) }}>
     <header>
-      <h1>"How Many Wallpaper Rolls"</h1>
+      <hgroup>
+        <h1>"How Many Wallpaper Rolls"</h1>
+        <p class="note">"Counted strip by strip, with the pattern matched."</p>
+      </hgroup>
       <Toolbar/>
     </header>
     <div class="workspace">

@@ -1,4 +1,4 @@
-import test_tabs { css, open_tab }
+import test_tabs { css, open_blank_tab, open_tab }
 
 with test_tabs
 
@@ -13,4 +13,16 @@ test "the first screen answers for an example bedroom" {
   expect tab.texts(css(".little-roll.missed")) == ["7", "8"]
   expect tab.texts(css("#room .number")).join(" ")
     == "1 2a 3 4 5 6 7 8 9 10 11 12 13 14 15 16a 16b 17a 17b 18 19 20 21 22 23a 23b 24 25 26"
+}
+
+test "the page fits a phone, where the count stays in sight beside the fields" {
+  tab = open_blank_tab()
+  tab.resize(360, 740)
+  tab.visit("/")
+  expect not tab.overflows_horizontally(css("html"))
+  expect tab.bounding_boxes(css("#room .hung"))[0].width > 25.0
+
+  tab.focus("Wall 2 width")
+  count = tab.bounding_box(css(".running-count", text: "8 rolls"))
+  expect 0.0 < count.y < 740.0 - count.height
 }

@@ -23,14 +23,14 @@ pub view HangingForm() {
       <Choice
         group="corners"
         title="Carry the strip round"
-        detail="The pattern runs on. No overlap is allowed for."
+        detail="The pattern runs on, with no overlap."
         is_chosen={@hanging.corners is :wrap}
         on.choose={state.change(it => it.hanging.corners = :wrap)}
       />
       <Choice
         group="corners"
         title="Start a fresh strip"
-        detail="For crooked corners, or walls that don't meet."
+        detail="For crooked corners or separate walls."
         is_chosen={@hanging.corners is :fresh_strip}
         on.choose={state.change(it => it.hanging.corners = :fresh_strip)}
       />

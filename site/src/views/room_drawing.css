@@ -1,4 +1,5 @@
-.frame { border: 1px solid var(--border); border-radius: var(--radius); background: var(--card) }
+/* A border would change the frame's shape, and a drag relies on the drawing filling its width. */
+.frame { position: relative; width: 100%; min-height: 14rem; overflow: hidden; outline: 1px solid var(--border); outline-offset: -1px; border-radius: var(--radius); background: var(--card) }
 svg { display: block; width: 100%; user-select: none }
 rect { vector-effect: non-scaling-stroke }
 text { text-anchor: middle; dominant-baseline: central }

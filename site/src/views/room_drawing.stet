@@ -1,10 +1,10 @@
 // The unfolded room. The drawing's units are millimeters, and its y is minus the height above the
 // floor, so the rules' rectangles go into it as they are.
-import extra/zoomable { Zoomable }
+import extra/zoomable { Zoom, Zoomable }
 
 import ../rules/estimate { Estimate, Source }
 import ../rules/ledger
-import ../rules/room { Rect }
+import ../rules/room { Rect, Room }
 import ../state
 import ./fates
 import ./openings { Openings }
@@ -13,20 +13,24 @@ import ./picking
 pub view RoomDrawing(estimate: Estimate) {
   var stops_at_area = false
 
+  // A whole room is too small to read on a phone, so there it starts close up, at the first wall.
+  var zoom = if Window.matches_media("(width < 40rem)") {
+    close_up(frame_round(estimate.room))
+  } else {
+    Zoom.new()
+  }
+
   live by_area = ledger.rolls_by_area(estimate)
   live rolls_hung = if @stops_at_area { @by_area } else { estimate.rolls.size }
   live room = estimate.room
   live sources = estimate.sources()
   live picked = @sources.first_where(source => picking.is_picked(source.cut.piece))
 
-  // A narrow room gets margins, so that it isn't drawn taller than the screen.
-  live width = max(@room.width(), @room.height() * 3)
-  live margin = (@width - @room.width()) / 2 + @width / 50
-  live text_size = @width / 66
+  live frame = frame_round(@room)
+  live text_size = @frame.width() / 68
   live tag_size = min(@text_size, estimate.paper.width * 2 / 5)
-  live top = -@room.height() - @text_size * 3
 
-  <section class="stack">
+  <section class="stack room">
     <header>
       <h2>"The room, unfolded"</h2>
       <p class="caption note" role="status">
@@ -37,30 +41,32 @@ pub view RoomDrawing(estimate: Estimate) {
         }
       </p>
     </header>
-    <Zoomable label="The unfolded room" class="frame">
-      <svg
-        id="room"
-        viewBox="{-@margin} {@top} {@room.width() + 2 * @margin} {@text_size * 4 - @top}"
-        font-size={@tag_size}
-      >
-        for source in @sources key source.cut.piece.label() {
-          <HungPaper
-            estimate={estimate}
-            source={source}
-            is_bare={source.roll_number > @rolls_hung}
-          />
-        }
-        <Openings room={@room} drawing_width={@room.width() + 2 * @margin}/>
-        <CutAway estimate={estimate}/>
-        for index, wall in @room.walls key index {
-          <WallOutline number={index + 1} wall={wall} text_size={@text_size}/>
-        }
-        if @picked is some(source) { <Area class="highlight" rect={source.cut.piece.rect()}/> }
-        for source in @sources key source.cut.piece.label() {
-          <Tag source={source} size={@tag_size} is_bare={source.roll_number > @rolls_hung}/>
-        }
-      </svg>
-    </Zoomable>
+    <div class="frame" style.aspect-ratio="{@frame.width()} / {@frame.height()}">
+      <Zoomable label="The unfolded room" zoom={edit @zoom} fills>
+        <svg
+          id="room"
+          viewBox="{@frame.left} {-@frame.top} {@frame.width()} {@frame.height()}"
+          font-size={@tag_size}
+        >
+          for source in @sources key source.cut.piece.label() {
+            <HungPaper
+              estimate={estimate}
+              source={source}
+              is_bare={source.roll_number > @rolls_hung}
+            />
+          }
+          <Openings room={@room} drawing_width={@frame.width()}/>
+          <CutAway estimate={estimate}/>
+          for index, wall in @room.walls key index {
+            <WallOutline number={index + 1} wall={wall} text_size={@text_size}/>
+          }
+          if @picked is some(source) { <Area class="highlight" rect={source.cut.piece.rect()}/> }
+          for source in @sources key source.cut.piece.label() {
+            <Tag source={source} size={@tag_size} is_bare={source.roll_number > @rolls_hung}/>
+          }
+        </svg>
+      </Zoomable>
+    </div>
     <footer>
       <p class="note">
         <fates.Key fate={:cut_away}/>": an opening only saves paper where it spans a whole strip."
@@ -73,6 +79,24 @@ pub view RoomDrawing(estimate: Estimate) {
       }
     </footer>
   </section>
+}
+
+// The part of the drawing that shows. A narrow room gets wide margins, so that it isn't drawn
+// taller than the screen, and there's space below for the zoom buttons.
+fn frame_round(room: Room) -> Rect {
+  width = max(room.width(), room.height() * 3)
+  margin = (width - room.width()) / 2 + width / 50
+  Rect {
+    left: -margin,
+    right: room.width() + margin,
+    bottom: -width / 16,
+    top: room.height() + width / 22,
+  }
+}
+
+fn close_up(frame: Rect) -> Zoom {
+  scale = F64(frame.width()) / F64(frame.height()) / 1.6
+  Zoom.new(scale: scale, x: 0.5 / scale)
 }
 
 view Area(rect: Rect, ...rect) {

@@ -1,4 +1,4 @@
-section { break-inside: avoid }
+section { break-inside: avoid; container-type: inline-size }
 p { max-width: 48rem }
 
 .bar { display: flex; height: 2.5rem; border-radius: 3px; overflow: hidden }
@@ -15,3 +15,7 @@ li { display: grid; grid-template: "title reason distance share" / 10.5rem 1fr 5
 .share { grid-area: share }
 .distance, .share { text-align: end; font-variant-numeric: tabular-nums }
 .total { border-top: 1px solid; border-bottom: 0 }
+
+@container (width < 40rem) {
+  li { grid-template: "title distance share" "reason reason reason" / 1fr auto 4.5rem }
+}

@@ -1,6 +1,7 @@
 // Everything that's entered, in three tabs.
 import widgets/tabs
 
+import ../state
 import ./hanging_form { HangingForm }
 import ./paper_form { PaperForm }
 import ./walls_form { WallsForm }
@@ -32,5 +33,11 @@ pub view Sidebar() {
         :hanging => <HangingForm/>
       }
     </tabs.Panel>
+    // On a phone the answer is off the screen while these fields are on it.
+    if state.outcome is :planned(estimate) {
+      <p class="running-count" aria-hidden="true">
+        {estimate.rolls.size.with_noun("roll", "rolls")}
+      </p>
+    }
   </aside>
 }
