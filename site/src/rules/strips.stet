@@ -3,7 +3,8 @@ import ./paper { Corners, Hanging, RollWidth }
 import ./room { Rect, Room }
 
 // `right - left` is the width as hung, which is less than the roll's if the strip is slit to fit.
-pub data Strip { number: Int, left: Int, right: Int, height: Int }
+// `inset` is how much is slit off the paper's left edge.
+pub data Strip { number: Int, left: Int, right: Int, height: Int, inset: Int = 0 }
 
 pub fn Strip.width(self) -> Int { @right - @left }
 
@@ -45,7 +46,7 @@ pub fn lay_out(room: Room, roll_width: RollWidth, hanging: Hanging) -> List<Stri
     width = if strips.is_empty() { hanging.first_width(roll_width) } else { roll_width }
     right = min(left + width, next_stop(room, left, hanging.corners))
     height = room.height_between(left, right)
-    strips.push(Strip { number: strips.size + 1, left, right, height })
+    strips.push(Strip { number: strips.size + 1, left, right, height, inset: roll_width - width })
     left = right
   }
 

@@ -103,7 +103,7 @@ fn lines(estimate: Estimate) -> List<Line> {
 }
 
 fn notes(estimate: Estimate, roll: Roll, cut: Cut) -> Text {
-  rect = cut.piece.rect()
+  (rect, inset) = (cut.piece.rect(), cut.piece.strip.inset)
   var walls = List<Text>()
   for index, wall in estimate.room.walls {
     if wall.left < rect.right and rect.left < wall.right { walls.push("{index + 1}") }
@@ -111,6 +111,7 @@ fn notes(estimate: Estimate, roll: Roll, cut: Cut) -> Text {
 
   var text = if walls.size == 1 { "Wall {walls[0]}" } else { "Walls {walls.join(" and ")}" }
   if rect.width() < roll.paper.width { text += ", slit to {state.units.length(rect.width())}" }
+  if inset > 0 { text += " (take {state.units.length(inset)} off the left)" }
   if estimate.is_from_offcut(roll, cut) { text += ", from an offcut" }
   text
 }

@@ -107,6 +107,7 @@ view Area(rect: Rect, ...rect) {
 // the seams only match here if they would on the wall.
 view HungPaper(estimate: Estimate, source: Source, is_bare: Bool) {
   rect = source.cut.piece.rect()
+  inset = source.cut.piece.strip.inset
   roll = estimate.rolls[source.roll_number - 1]
   phase = (roll.phase + source.cut.start + estimate.trim).floor_mod(estimate.paper.period())
 
@@ -116,7 +117,8 @@ view HungPaper(estimate: Estimate, source: Source, is_bare: Bool) {
     class.papered={not is_bare}
     class.bare={is_bare}
     role="presentation"
-    transform="translate({rect.left} {-rect.top - phase})"
+    transform="translate({rect.left - inset} {-rect.top - phase})"
+    x={inset}
     y={phase}
     width={rect.width()}
     height={rect.height()}

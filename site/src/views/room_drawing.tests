@@ -1,0 +1,52 @@
+import test_tabs { BrowserTab, css }
+
+import ./steps { enter, open_study }
+
+with test_tabs
+
+fn attributes(tab: BrowserTab, selector: Str, names: [Str]) -> Text {
+  names.map(name => tab.attribute(css("#room {selector}"), name) else "missing").join(", ")
+}
+
+// The transform says where the pattern's top left corner is, and the rest where the piece is from
+// there.
+fn paper_of(tab: BrowserTab, piece: Str) -> Text {
+  attributes(tab, ".hung[data-tip^='{piece}:']", ["transform", "y", "width", "height"])
+}
+
+test "each piece is drawn in its place, with the pattern level across the seams" {
+  // The pattern's top is 2450 above the floor, and again every 800 below that.
+  tab = open_study()
+  expect paper_of(tab, "Strip 4") == "translate(1500 -2450), 50, 500, 2400"
+  expect paper_of(tab, "Piece 5a") == "translate(2000 -2450), 50, 500, 300"
+  expect paper_of(tab, "Piece 5b") == "translate(2000 -1650), 750, 500, 900"
+  expect paper_of(tab, "Strip 6") == "translate(2500 -2450), 50, 400, 2400"
+}
+
+test "a half drop is drawn half a repeat lower on every second strip" {
+  tab = open_study()
+  tab.click("Half a repeat lower")
+  tab.click("Anywhere in the pattern")
+  expect paper_of(tab, "Strip 3") == "translate(1000 -2450), 50, 500, 2400"
+  expect paper_of(tab, "Strip 4") == "translate(1500 -2850), 450, 500, 2400"
+  expect paper_of(tab, "Strip 6") == "translate(2500 -2850), 450, 400, 2400"
+}
+
+test "a narrowed first strip keeps its right edge, which meets the next strip" {
+  tab = open_study()
+  tab.click("Hanging")
+  tab.type("First strip's width", "40")
+  expect paper_of(tab, "Strip 1") == "translate(-300 -2450), 50, 200, 2400"
+  expect attributes(tab, ".hung[data-tip^='Strip 1:']", ["x"]) == "300"
+  expect tab.is_visible("Wall 1, slit to 20 cm (take 30 cm off the left)")
+}
+
+test "an opening is drawn where it is, under the paper that's cut away from it" {
+  tab = open_study()
+  expect attributes(tab, ".door", ["transform"]) == "translate(400 -2000)"
+  tab.click("Walls")
+  tab.click("Remove Wall 1 door")
+  enter(tab, "Wall 2 window width", "70")
+  expect attributes(tab, ".window", ["transform"]) == "translate(1800 -2100)"
+  expect attributes(tab, ".cut-away", ["x", "y", "width", "height"]) == "1800, -2100, 200, 1200"
+}
