@@ -48,7 +48,7 @@ pub fn plan(pieces: [Piece], paper: Paper) -> List<Roll> {
   // With a half drop, some lengths waste less if odd and even strips take turns, and others if
   // each kind has its own rolls.
   for order in [plain, grouped] {
-    rolls = cut_in_order(improve(order, paper), paper)
+    rolls = cut_in_order(tidy(improve(order, paper)), paper)
     if rolls.size < best.size { best = rolls }
   }
 
@@ -68,6 +68,21 @@ fn improve(take order: List<Piece>, paper: Paper) -> List<Piece> {
     order.swap(a, b)
     tried = cost(cut_in_order(order, paper))
     if tried <= best { best = tried } else { order.swap(a, b) }
+  }
+
+  order
+}
+
+// Pieces of the same length and phase can trade places for free, so this undoes as much of the
+// search's shuffling as it can.
+fn tidy(take order: List<Piece>) -> List<Piece> {
+  claim is_permutation(result, old order)
+
+  for a in 0..order.size {
+    for b in a + 1..order.size {
+      are_alike = order[a].length == order[b].length and order[a].phase == order[b].phase
+      if are_alike and order[b].strip.number < order[a].strip.number { order.swap(a, b) }
+    }
   }
 
   order

@@ -37,6 +37,12 @@ test "the search saves a roll that cutting the longest first would waste" {
   expect plan(pieces, Paper { ..from_top, repeat: 0 }).size == 2
 }
 
+test "after the search, pieces that are alike are still cut in the order that they're hung" {
+  pieces = List.filled_by(6, i => piece_of(if i < 2 { 4000 } else { 3000 }, number: i + 1))
+  cut = plan(pieces, Paper { ..from_top, repeat: 0 }).flat_map(roll => roll.pieces())
+  expect cut.sorted_by(piece => -piece.length) == pieces
+}
+
 // A slow model, which tries every order and unrolls the paper 100 mm at a time until it matches.
 // The open roll has `left` to go, and is at `phase`.
 fn fewest_more_rolls(pieces: [Piece], paper: Paper, left: Int, phase: Int) -> Int {
