@@ -7,6 +7,7 @@ test "the first screen answers for an example bedroom" {
   tab = open_tab("/")
   expect tab.texts(css(".verdict h2, .verdict p")) == [
     "Buy 8 rolls",
+    "53 × 1005 cm, 64 cm repeat, half drop, all from one batch.",
     "You'll hang 22 whole strips and 7 short pieces, with no whole strip to spare.",
     "Wall area ÷ roll area says 6, which is 2 rolls short.",
   ]

@@ -22,6 +22,16 @@ pub fn Units.number(self, mm: Int) -> Text {
 
 pub fn Units.length(self, mm: Int) -> Text { "{@number(mm)} {@symbol}" }
 
+// The limits are rounded inward to whole units, so that both of them can be entered.
+pub fn Units.range(self, least: Int, most: Int) -> Text {
+  tenths_of_mm = match self {
+    :metric => 100
+    :imperial => 254
+  }
+
+  "{(least * 10).ceil_div(tenths_of_mm)} to {most * 10 / tenths_of_mm} {@symbol}"
+}
+
 // A length that's better given in meters or feet, such as a total.
 pub fn Units.distance(self, mm: Int) -> Text {
   match self {

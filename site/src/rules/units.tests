@@ -43,6 +43,8 @@ test "lengths are written without needless digits" {
   expect (Units.metric.area(5_326_500), Units.imperial.area(5_326_500)) == ("5.33 m²", "57.3 ft²")
 }
 
+expect Units.imperial.range(250, 3000) == "10 to 118 in"
+
 test "a field's own text reads back as the same text, and within a millimeter" (
   mm: u16,
   units: Units,

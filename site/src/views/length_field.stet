@@ -17,7 +17,7 @@ pub view LengthField(
     @problem = none
     match state.units.read(typed) {
       some(length) if least <= length <= most => on.set(length)
-      some(_) => refuse(typed, "{state.units.number(least)} to {state.units.length(most)}")
+      some(_) => refuse(typed, state.units.range(least, most))
       none => refuse(typed, "a length such as {state.units.hint}")
     }
   }

@@ -36,6 +36,8 @@ pub view RoomDrawing(estimate: Estimate) {
       <p class="caption note" role="status">
         if @picked is some(source) {
           <span class="tag">{picking.describe(source)}</span>
+        } else if @room.openings.is_empty() {
+          "Pick a strip to find it on its roll."
         } else {
           "Drag a door or a window, or pick a strip to find it on its roll."
         }

@@ -46,9 +46,13 @@ fn in_rolls(amount: Int, per_roll: Int) -> Text {
 view Division(estimate: Estimate, by_area: Int) {
   (wall, roll) = (estimate.room.area(), estimate.paper.area())
 
+  // "5.00 rolls, so 6" would look like a mistake.
+  rounded = in_rolls(wall, roll)
+  quotient = if rounded == in_rolls(by_area - 1, 1) { "just over {rounded}" } else { rounded }
+
   <p>
     <b class="division">
-      "{state.units.area(wall)} of wall ÷ {state.units.area(roll)} a roll = {in_rolls(wall, roll)}, so {by_area}."
+      "{state.units.area(wall)} of wall ÷ {state.units.area(roll)} a roll = {quotient}, so {by_area}."
     </b>
     " That sum takes off every door and window, and spreads the paper like paint. But paper goes up "
     "in whole strips, and most of what's trimmed off can't go anywhere else."

@@ -1,6 +1,6 @@
 import test_tabs { css, open_tab }
 
-import ./steps { open_study }
+import ./steps { enter, open_study }
 
 with test_tabs
 
@@ -17,6 +17,12 @@ test "the sum by area, and the paper that it leaves out, are as worked by hand" 
   ]
   tab.click("Inches")
   expect tab.texts(css(".division")) == ["44.8 ft² of wall ÷ 53.8 ft² a roll = 0.83 rolls, so 1."]
+}
+
+test "a sum that's barely over a whole roll says so" {
+  tab = open_study()
+  enter(tab, "Roll length", "831")
+  expect tab.has_text(css(".division"), "= just over 1.00 rolls, so 2.")
 }
 
 test "the bar is drawn to scale" {

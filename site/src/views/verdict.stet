@@ -1,6 +1,7 @@
 // The answer: how many rolls to buy, or why there isn't one.
 import ../rules/estimate { Estimate }
 import ../rules/ledger
+import ../rules/paper { Paper }
 import ../rules/roll { TooShort }
 import ../state
 
@@ -10,10 +11,12 @@ const max_rolls_drawn = 30
 pub view Verdict(estimate: Estimate) {
   live rolls = estimate.rolls.size
   live by_area = ledger.rolls_by_area(estimate)
+  live misfits = state.project.walls.sum(wall => wall.openings.size) - estimate.room.openings.size
 
   <section class="verdict">
     <div role="status">
       <h2>"Buy {@rolls.with_noun("roll", "rolls")}"</h2>
+      <p class="muted">{describe_paper(estimate.paper)}</p>
       <p>{describe_pieces(estimate)}</p>
       if @by_area < @rolls {
         <p>
@@ -22,6 +25,11 @@ pub view Verdict(estimate: Estimate) {
         </p>
       } else {
         <p>"This time, wall area ÷ roll area says {@by_area} too."</p>
+      }
+      if @misfits > 0 {
+        <p class="warning">
+          "This ignores {@misfits.with_noun("opening that doesn't", "openings that don't")} fit."
+        </p>
       }
     </div>
     if @rolls <= max_rolls_drawn {
@@ -32,6 +40,18 @@ pub view Verdict(estimate: Estimate) {
       </div>
     }
   </section>
+}
+
+fn describe_paper(paper: Paper) -> Text {
+  size = "{state.units.number(paper.width)} × {state.units.length(paper.length)}"
+  repeat = state.units.length(paper.repeat)
+  pattern = match paper.matching {
+    _ if paper.repeat == 0 => "no match"
+    :straight => "{repeat} repeat, straight match"
+    :half_drop => "{repeat} repeat, half drop"
+  }
+
+  "{size}, {pattern}, all from one batch."
 }
 
 fn describe_pieces(estimate: Estimate) -> Text {

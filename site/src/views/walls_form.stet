@@ -136,7 +136,7 @@ view OpeningFields(
         most={max_extent}
         on.set={on.set(Opening { ..opening, left: value })}
       />
-      if opening.kind is :window {
+      if opening.kind is :window or opening.sill > 0 {
         <LengthField
           label="Above floor"
           name="{name} above floor"

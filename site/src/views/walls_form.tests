@@ -56,6 +56,7 @@ test "a door that no longer fits is flagged, and counted as wall" {
   enter(tab, "Wall 1 width", "120")
   expect tab.is_visible("This runs past the end of its wall, so it's counted as wall.")
   expect strip_numbers(tab).starts_with("1 2 3 ") and tab.count(css("#room .misfit")) == 1
+  expect tab.is_visible("This ignores 1 opening that doesn't fit.")
   tab.click("Remove Wall 1 door")
   expect tab.count(css("#room .misfit")) == 0
 }
