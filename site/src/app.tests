@@ -1,4 +1,10 @@
-import test_tabs { css, open_blank_tab, open_tab }
+import json
+import test_tabs { BrowserTab, css, open_blank_tab, open_tab }
+
+import ./rules/paper { Paper }
+import ./rules/project { Project }
+import ./rules/room { Opening, Wall }
+import ./views/steps { answer }
 
 with test_tabs
 
@@ -26,4 +32,33 @@ test "the page fits a phone, where the count stays in sight beside the fields" {
   tab.focus("Wall 2 width")
   count = tab.bounding_box(css(".running-count", text: "8 rolls"))
   expect 0.0 < count.y < 740.0 - count.height
+}
+
+fn open_with(project: Project) -> BrowserTab {
+  tab = open_blank_tab()
+  tab.store(:local, "wallpaper.project", json.encode(project))
+  tab.visit("/")
+  tab
+}
+
+test "a wall that's all door needs no rolls" {
+  door = Opening { kind: :door, left: 0, width: 900, height: 2000 }
+  wall = Wall { width: 900, height: 2000, openings: [door] }
+  tab = open_with(Project { walls: [wall], paper: Paper { width: 530, length: 10_050 } })
+  expect answer(tab) == "Buy 0 rolls" and tab.count(css(".roll")) == 0
+}
+
+test "the longest room, in the narrowest paper, is planned and drawn" {
+  set_time_limit(120s)
+  walls = List.filled(12, Wall { width: 20_000, height: 2400 })
+  tab = open_with(Project { walls, paper: Paper { width: 250, length: 10_050, repeat: 640 } })
+  expect answer(tab) == "Buy 320 rolls"
+  expect tab.count(css("#cuts tbody tr")) == 960
+}
+
+test "clicking and typing at random breaks nothing" {
+  set_time_limit(120s)
+  tab = open_tab("/")
+  tab.run_random_steps(150)
+  expect tab.count(css(".verdict")) == 1
 }
