@@ -53,8 +53,7 @@ h2 { font-size: 1.4rem }
 .note { color: var(--muted-foreground); font-size: 0.875rem }
 .papered { fill: url(#motif) }
 
-/* A field's message takes a row of its own, and `dense` keeps the next field from moving. */
-.fields { display: grid; grid-template-columns: 1fr 1fr; grid-auto-flow: dense; gap: 0.5rem 0.6rem }
+.fields { display: grid; grid-template-columns: 1fr 1fr; gap: 0.5rem 0.6rem }
 
 section > header, section > footer { display: flex; flex-wrap: wrap; align-items: center; justify-content: space-between; gap: 0.4rem 1rem }
 

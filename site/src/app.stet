@@ -1,5 +1,6 @@
 import site
 import widgets/shortcuts { Command }
+import widgets/toasts
 import widgets/tooltips
 
 import ./state
@@ -59,6 +60,7 @@ view Page() {
         }
       </main>
     </div>
+    <toasts.ToastList/>
     <tooltips.Tooltips/>
   </div>
 }

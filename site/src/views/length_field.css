@@ -1,3 +1,2 @@
 label { min-width: 0; gap: 0.15rem; font-size: 0.8125rem }
 input { width: 100%; min-width: 0; font-variant-numeric: tabular-nums }
-.problem { grid-column: 1 / -1; margin: 0; font-size: 0.8125rem; overflow-wrap: anywhere }

@@ -1,5 +1,7 @@
 // A field for one length. It turns down what it can't use and says why, so the number that it shows
 // is always the one in the estimate.
+import widgets/toasts
+
 import ../state
 
 // `name` tells the field from others with the same label, as in "Wall 2 width".
@@ -11,10 +13,7 @@ pub view LengthField(
   most: Int,
   on.set: Int,
 ) {
-  var problem: Text? = none
-
   fn enter(typed: Str) {
-    @problem = none
     match state.units.read(typed) {
       some(length) if least <= length <= most => on.set(length)
       some(_) => refuse(typed, state.units.range(least, most))
@@ -22,15 +21,10 @@ pub view LengthField(
     }
   }
 
+  // A message in the form would move the button that's being pressed as the field is left.
   fn refuse(typed: Str, wanted: Str) {
-    opener = if typed.is_blank() { "This can't be blank." } else { "Can't use “{typed}”." }
-    @problem = "{opener} Enter {wanted}."
-  }
-
-  task forget_old_problem {
-    restart on mm, state.units
-
-    @problem = none
+    entry = if typed.is_blank() { "blank" } else { "“{typed.first_bytes(40)}”" }
+    toasts.show("{name else label} can't be {entry}. Enter {wanted}.", kind: :error, duration: 8s)
   }
 
   <label>
@@ -46,5 +40,4 @@ pub view LengthField(
       <span>{state.units.symbol}</span>
     </span>
   </label>
-  if @problem is some(problem) { <p class="problem danger" role="alert">{problem}</p> }
 }

@@ -3,5 +3,5 @@
 .heading { display: flex; align-items: center; justify-content: space-between; margin-bottom: -0.4rem }
 h3 { font-size: 1rem }
 h4 { font-size: 0.875rem }
-.link { justify-self: start }
+.link { min-height: 0; font-size: 0.8125rem }
 .stack { outline: none }

@@ -49,6 +49,9 @@ view WallFields(index: Size, wall: Wall) {
       on.remove={state.change(it => _ = it.walls.remove(index))}
     >
       <h3>{@name}</h3>
+      if @is_height_edited and state.project.walls.any(other => other.height != wall.height) {
+        <button class="link" on.click={share_height()}>"Give all walls this height"</button>
+      }
     </Heading>
     <div class="fields">
       <LengthField
@@ -68,9 +71,6 @@ view WallFields(index: Size, wall: Wall) {
         on.set={set_height(value)}
       />
     </div>
-    if @is_height_edited and state.project.walls.any(other => other.height != wall.height) {
-      <button class="link" on.click={share_height()}>"Use this height for every wall"</button>
-    }
     for at, opening in wall.openings key at {
       <OpeningFields
         name="{@name} {wall.opening_name(at).lower_ascii()}"
@@ -97,9 +97,9 @@ view WallFields(index: Size, wall: Wall) {
 }
 
 table explain(misfit: Misfit) -> Str {
-  :past_corner   => "This runs past the end of its wall"
-  :above_ceiling => "This reaches above the ceiling"
-  :overlapping   => "This overlaps another opening"
+  :past_corner   => "Runs past the corner"
+  :above_ceiling => "Goes above the ceiling"
+  :overlapping   => "Overlaps another"
 }
 
 view OpeningFields(
@@ -111,7 +111,10 @@ view OpeningFields(
   on.remove,
 ) {
   <div class="opening-fields">
-    <Heading name={name} on.remove={on.remove()}><h4>{title}</h4></Heading>
+    <Heading name={name} on.remove={on.remove()}>
+      <h4>{title}</h4>
+      if misfit is some(reason) { <span class="badge danger">{explain(reason)}</span> }
+    </Heading>
     <div class="fields">
       <LengthField
         label="Width"
@@ -146,12 +149,11 @@ view OpeningFields(
         />
       }
     </div>
-    if misfit is some(reason) {
-      <p class="alert warning" role="status">"{explain(reason)}, so it's counted as wall."</p>
-    }
   </div>
 }
 
+// Anything that an entry can bring up goes in this row, so that the buttons below don't move
+// between a press and its release.
 view Heading(name: Str, can_remove: Bool = true, children: view(), on.remove) {
   <div class="heading">
     children()

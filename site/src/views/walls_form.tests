@@ -1,4 +1,4 @@
-import test_tabs { css, open_tab }
+import test_tabs { browser_only, css, open_tab, wait }
 
 import ./steps { answer, enter, strip_numbers }
 
@@ -29,32 +29,33 @@ test "a door saves a strip only while it spans all of it" {
 
 test "an entry that can't be used is explained, and changes nothing" {
   (typed, problem) = each(
-    ("wide", "Can't use “wide”. Enter a length such as 240 or 2.4 m."),
-    ("3.6", "Can't use “3.6”. Enter 5 to 2000 cm."),
-    ("3600", "Can't use “3600”. Enter 5 to 2000 cm."),
-    ("", "This can't be blank. Enter a length such as 240 or 2.4 m."),
+    ("wide", "Wall 1 width can't be “wide”. Enter a length such as 240 or 2.4 m."),
+    ("3.6", "Wall 1 width can't be “3.6”. Enter 5 to 2000 cm."),
+    ("3600", "Wall 1 width can't be “3600”. Enter 5 to 2000 cm."),
+    ("", "Wall 1 width can't be blank. Enter a length such as 240 or 2.4 m."),
   )
   tab = open_tab("/")
   enter(tab, "Wall 1 width", typed)
-  expect tab.texts(css(".problem")) == [problem]
+  expect tab.is_visible(problem)
   expect tab.value("Wall 1 width") == "360" and answer(tab) == "Buy 8 rolls"
   enter(tab, "Wall 1 width", "4.25 m")
-  expect tab.count(css(".problem")) == 0 and tab.value("Wall 1 width") == "425"
+  wait(10s)
+  expect not tab.is_visible(problem) and tab.value("Wall 1 width") == "425"
 }
 
 test "one wall's new height can be given to them all" {
   tab = open_tab("/")
   enter(tab, "Wall 2 height", "280")
   expect tab.value("Wall 4 height") == "250"
-  tab.click("Use this height for every wall")
+  tab.click("Give all walls this height")
   expect tab.value("Wall 1 height") == "280" and tab.value("Wall 4 height") == "280"
-  expect not tab.is_visible("Use this height for every wall")
+  expect not tab.is_visible("Give all walls this height")
 }
 
 test "a door that no longer fits is flagged, and counted as wall" {
   tab = open_tab("/")
   enter(tab, "Wall 1 width", "120")
-  expect tab.is_visible("This runs past the end of its wall, so it's counted as wall.")
+  expect tab.is_visible("Runs past the corner")
   expect strip_numbers(tab).starts_with("1 2 3 ") and tab.count(css("#room .misfit")) == 1
   expect tab.is_visible("This ignores 1 opening that doesn't fit.")
   tab.click("Remove Wall 1 door")
@@ -67,4 +68,16 @@ test "a wall takes up to eight openings, each with its own name" {
   expect tab.is_disabled("Add a door to Wall 1")
   expect tab.value("Wall 1 window from left corner") == "140"
   expect tab.value("Wall 1 window 7 above floor") == "90"
+}
+
+test "the click that leaves a field still lands, whatever the entry brings up" {
+  browser_only()
+  (field, typed) = each(("Wall 1 width", "wide"), ("Wall 1 width", "120"), ("Wall 1 height", "280"))
+  tab = open_tab("/")
+  before = tab.bounding_box("Add a window to Wall 2")
+  tab.type(field, typed)
+  tab.click("Add a window to Wall 2")
+  expect tab.value("Wall 2 window width") == "120"
+  tab.click("Remove Wall 2 window")
+  expect tab.bounding_box("Add a window to Wall 2") == before
 }
