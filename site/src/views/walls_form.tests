@@ -1,4 +1,4 @@
-import test_tabs { browser_only, css, open_tab, wait }
+import test_tabs { css, open_tab, wait }
 
 import ./steps { answer, enter, strip_numbers }
 
@@ -71,7 +71,6 @@ test "a wall takes up to eight openings, each with its own name" {
 }
 
 test "the click that leaves a field still lands, whatever the entry brings up" {
-  browser_only()
   (field, typed) = each(("Wall 1 width", "wide"), ("Wall 1 width", "120"), ("Wall 1 height", "280"))
   tab = open_tab("/")
   before = tab.bounding_box("Add a window to Wall 2")
