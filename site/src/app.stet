@@ -1,4 +1,5 @@
 import site
+import widgets/dialog
 import widgets/shortcuts { Command }
 import widgets/toasts
 import widgets/tooltips
@@ -44,23 +45,28 @@ view Page() {
     </header>
     <div class="workspace">
       <Sidebar/>
-      <main>
-        <Motif paper={state.project.paper}/>
-        match state.outcome {
-          :planned(estimate) => {
-            <Verdict estimate={estimate}/>
-            <RoomDrawing estimate={estimate}/>
-            if not estimate.rolls.is_empty() {
-              <RollsDrawing estimate={estimate}/>
-              <Shortfall estimate={estimate}/>
-              <CutList estimate={estimate}/>
-            }
-          }
-          :refused(too_short) => <Refusal too_short={too_short}/>
-        }
-      </main>
+      <Plan/>
     </div>
+    <dialog.ConfirmDialog/>
     <toasts.ToastList/>
     <tooltips.Tooltips/>
   </div>
+}
+
+view Plan() {
+  <main>
+    <Motif paper={state.project.paper}/>
+    match state.outcome {
+      :planned(estimate) => {
+        <Verdict estimate={estimate}/>
+        <RoomDrawing estimate={estimate}/>
+        if not estimate.rolls.is_empty() {
+          <RollsDrawing estimate={estimate}/>
+          <Shortfall estimate={estimate}/>
+          <CutList estimate={estimate}/>
+        }
+      }
+      :refused(too_short) => <Refusal too_short={too_short}/>
+    }
+  </main>
 }

@@ -5,6 +5,7 @@ import widgets/menus
 import ../examples
 import ../rules/units { Units }
 import ../state
+import ./sharing { ShareButton }
 
 pub view Toolbar() {
   <div class="row toolbar">
@@ -26,6 +27,7 @@ pub view Toolbar() {
     >
       <Icon name={icons.redo_2}/>
     </button>
+    <ShareButton/>
     <menus.Menu class="ghost">
       view label() { "Start from" <Icon name={icons.chevron_down}/> }
       for example in examples.all {
