@@ -75,6 +75,8 @@ fn Estimate.holds_whole_strip(self, roll: Roll, from: Int, to: Int) -> Bool {
 }
 
 pub fn Estimate.stretches(self, roll: Roll) -> List<Stretch> {
+  claim result == unroll(roll, true) or result == unroll(roll, false)
+
   last = roll.cuts[roll.cuts.size - 1]
   unroll(roll, @holds_whole_strip(roll, last.end(), roll.paper.length))
 }

@@ -18,6 +18,7 @@ pub type Roll { pub readonly paper: Paper, pub readonly phase: Int, pub readonly
     every earlier in 0..later { @cuts[earlier].end() <= @cuts[later].start }
   }
   claim @cuts.size > 0
+  claim if @paper.roll_start is :pattern_top { @phase == 0 }
 
 // Whether the roll's pattern, at `start`, is at the point that the piece has to begin with.
 spec fn is_match(paper: Paper, roll_phase: Int, piece: Piece, start: Int) -> Bool {

@@ -80,11 +80,25 @@ pub type Room { pub readonly walls: List<Rect>, pub readonly openings: List<Rect
   claim every i in 1..@walls.size { @walls[i].left == @walls[i - 1].right }
   claim every wall in @walls { 0 <= wall.left < wall.right and wall.bottom == 0 < wall.top }
 
+spec fn is_opening_of(rect: Rect, wall: Wall, corner: Int) -> Bool {
+  rect.right <= corner + wall.width and rect.top <= wall.height and any opening in wall.openings {
+    rect.left == corner + opening.left
+      and rect.right == rect.left + opening.width
+      and rect.bottom == opening.sill
+      and rect.top == rect.bottom + opening.height
+  }
+}
+
 // An opening that doesn't fit is left out, so that a mistake is counted as solid wall.
 pub fn unfold(walls: Walls) -> Room {
   claim result.walls.size == walls.size
   claim every i, wall in walls {
     result.walls[i].width() == wall.width and result.walls[i].top == wall.height
+  }
+
+  // No opening is made up or moved, and none sticks out of its wall.
+  claim every rect in result.openings {
+    any i, wall in walls { is_opening_of(rect, wall, result.walls[i].left) }
   }
 
   var rects = List<Rect>(), openings = List<Rect>(), corner = 0
