@@ -8,7 +8,7 @@ import ./state
 import ./views/cut_list { CutList }
 import ./views/motif { Motif }
 import ./views/rolls_drawing { RollsDrawing }
-import ./views/room_drawing { RoomDrawing }
+import ./views/room_section { RoomSection }
 import ./views/shortfall { Shortfall }
 import ./views/sidebar { Sidebar }
 import ./views/toolbar { Toolbar }
@@ -59,7 +59,7 @@ view Plan() {
     match state.outcome {
       :planned(estimate) => {
         <Verdict estimate={estimate}/>
-        <RoomDrawing estimate={estimate}/>
+        <RoomSection estimate={estimate}/>
         if not estimate.rolls.is_empty() {
           <RollsDrawing estimate={estimate}/>
           <Shortfall estimate={estimate}/>

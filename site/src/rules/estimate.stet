@@ -62,11 +62,11 @@ fn for_strips(room: Room, strips: [Strip], paper: Paper, trim: Trim) -> List<Pie
 pub fn Estimate.whole_strip_count(self) -> Int { @pieces.count(piece => not piece.is_short()) }
 pub fn Estimate.short_piece_count(self) -> Int { @pieces.count(piece => piece.is_short()) }
 
-// Where hung paper lies over an opening, or above a ceiling that's lower than its strip.
-pub fn Estimate.cut_away(self) -> List<Rect> {
+// Where a hung piece lies over an opening, or above a ceiling that's lower than its strip.
+pub fn Estimate.cut_away(self, piece: Piece) -> List<Rect> {
   ceiling = @room.height()
   bare = @room.openings + @room.walls.map(wall => Rect { ..wall, bottom: wall.top, top: ceiling })
-  @pieces.flat_map(piece => bare.filter_map(rect => rect.intersection(piece.rect())))
+  bare.filter_map(rect => rect.intersection(piece.rect()))
 }
 
 // Whether any of the room's whole strips could be cut from this part of the roll.

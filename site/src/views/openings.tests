@@ -1,4 +1,4 @@
-import test_tabs { BrowserTab, css, open_tab }
+import test_tabs { BrowserTab, css, open_blank_tab, open_tab, wait }
 
 import ./steps { enter, strip_numbers }
 
@@ -51,4 +51,17 @@ test "Escape or Undo ends a drag, and puts the door back" {
   point(tab, 2200.0)
   tab.pointer_up()
   expect tab.value(door_field) == "45" and tab.value("Wall 2 width") == wall_width
+}
+
+test "a finger that rests on a door drags it, unless the browser takes the touch away" {
+  is_interrupted = each(false, true)
+  tab = open_blank_tab()
+  tab.add_touch_screen()
+  tab.visit("/")
+  tab.finger_down(css("#room"), 800.0, -1000.0)
+  wait(1s)
+  for mm in [1300.0, 1800.0] { tab.finger_move(css("#room"), mm, -1000.0) }
+  expect tab.value(door_field) == "145"
+  if is_interrupted { tab.cancel_touch() } else { tab.finger_up() }
+  expect tab.value(door_field) == if is_interrupted { "45" } else { "145" }
 }

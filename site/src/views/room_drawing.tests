@@ -1,4 +1,4 @@
-import test_tabs { BrowserTab, css }
+import test_tabs { BrowserTab, css, open_tab, wait }
 
 import ./steps { enter, open_study }
 
@@ -49,4 +49,15 @@ test "an opening is drawn where it is, under the paper that's cut away from it" 
   enter(tab, "Wall 2 window width", "70")
   expect attributes(tab, ".window", ["transform"]) == "translate(1800 -2100)"
   expect attributes(tab, ".cut-away", ["x", "y", "width", "height"]) == "1800, -2100, 200, 1200"
+}
+
+test "a printout has the whole room, even if it's zoomed in, and none of the fields" {
+  tab = open_tab("/")
+  tab.click("Zoom in")
+  wait(1s)
+  expect tab.bounding_box(css("#room")).width > tab.bounding_box(css(".frame")).width
+  tab.set_printing(true)
+  wait(1s)
+  expect tab.bounding_box(css("#room")).width == tab.bounding_box(css(".frame")).width
+  expect not tab.is_visible("Add a wall")
 }

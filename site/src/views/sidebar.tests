@@ -78,3 +78,11 @@ test "fresh strips at the corners, or a narrower first strip, move the seams" {
   tab.click("Carry the strip round")
   expect strip_numbers(tab).ends_with(" 26")
 }
+
+test "the first strip's width is saved once the slider is let go" {
+  tab = open_tab("/")
+  tab.click("Hanging")
+  tab.type("First strip's width", "50")
+  tab.reload()
+  expect strip_numbers(tab).starts_with("1 2 3 4 ")
+}
