@@ -99,11 +99,7 @@ fn cut_in_order(pieces: [Piece], paper: Paper) -> List<Roll> {
   claim if are_short_enough(pieces, paper) { succeeds }
 
   var rolls = List<Roll>()
-  for done, piece in pieces {
-    invariant is_cutting_plan(rolls, pieces[..done], paper)
-
-    cut_from_first_with_room(edit rolls, piece, paper)
-  }
+  for piece in pieces { cut_from_first_with_room(edit rolls, piece, paper) }
 
   rolls
 }
@@ -120,6 +116,8 @@ fn cut_from_first_with_room(edit rolls: List<Roll>, piece: Piece, paper: Paper) 
 
   for index in 0..rolls.size {
     invariant identical(rolls, old rolls)
+
+    // This is why no offcut is passed over.
     invariant every earlier in 0..index { rolls[earlier].is_too_full(piece) }
 
     if rolls[index].cut(piece) { return }

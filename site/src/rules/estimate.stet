@@ -50,7 +50,6 @@ fn for_strips(room: Room, strips: [Strip], paper: Paper, trim: Trim) -> List<Pie
 
   var pieces = List<Piece>()
   for done, strip in strips {
-    invariant every earlier in strips[..done] { is_papered(room, earlier, trim, pieces) }
     invariant every piece in pieces { piece.strip.number <= done }
 
     pieces.append(for_strip(room, strip, paper, trim))

@@ -1,6 +1,5 @@
 // Works out what has to be cut for each strip: how long it is, and where in the pattern it starts.
 import ./paper { Paper, Trim }
-import ./remainders
 import ./room { Rect, Room }
 import ./strips { Strip }
 
@@ -53,12 +52,7 @@ fn spans_to_paper(room: Room, strip: Strip, trim: Trim) -> List<Span> {
   }
 
   var spans = [Span { bottom: 0, top: strip.height }].filter(span => span.top > 0)
-  for index, opening in room.openings {
-    invariant every span in spans { 0 <= span.bottom < span.top <= strip.height }
-    invariant every height in 0..strip.height {
-      covers(spans, height) != is_open(room.openings[..index], strip, trim, height)
-    }
-
+  for opening in room.openings {
     if saves_paper(opening, strip, trim) { spans = without(spans, opening) }
   }
 
@@ -138,9 +132,12 @@ pub proof fn neighbors_match(
   spec lower = if paper.matching is :half_drop { half } else { 0 }
   claim shows(left, height, paper, trim) == shows(right, height - lower, paper, trim)
 
+  // What a piece shows depends only on the height and its strip's drop.
   shows_level_pattern(left, ceiling, paper, trim, height)
   shows_level_pattern(right, ceiling, paper, trim, height - lower)
-  remainders.ignores_whole_periods(ceiling + trim - height - paper.repeat / 2, 1, paper.period())
+
+  // From an even strip to an odd one, two half drops have made a whole repeat.
+  ignores_whole_periods(ceiling + trim - height - paper.repeat / 2, 1, paper.period())
 }
 
 proof fn shows_level_pattern(piece: Piece, ceiling: Int, paper: Paper, trim: Trim, height: Int) {
@@ -149,10 +146,9 @@ proof fn shows_level_pattern(piece: Piece, ceiling: Int, paper: Paper, trim: Tri
   spec drop = paper.drop(piece.strip.number)
   claim shows(piece, height, paper, trim)
     == (ceiling + trim - height - drop).floor_mod(paper.period())
+}
 
-  remainders.can_reduce_first(
-    ceiling - piece.span.top - drop,
-    trim + piece.span.top - height,
-    paper.period(),
-  )
+proof fn ignores_whole_periods(n: Int, count: Int, period: Int) {
+  require period > 0
+  claim (n + count * period).floor_mod(period) == n.floor_mod(period)
 }

@@ -1,7 +1,6 @@
 // One roll, and where it's cut.
 import ./paper { Paper }
 import ./pieces { Piece }
-import ./remainders
 
 // `start` is measured from the roll's loose end.
 pub data Cut { start: Int, piece: Piece }
@@ -123,10 +122,4 @@ pub proof fn works_wherever_the_roll_starts(roll: Roll, index: Size, real_phase:
   spec real_start = cut.start - (real_phase - roll.phase).floor_mod(period)
   claim 0 <= real_start and real_start + cut.piece.length <= roll.paper.length
   claim (cut.piece.phase - real_phase - real_start).floor_mod(period) == 0
-
-  remainders.can_reduce_first(
-    real_phase - roll.phase,
-    cut.piece.phase - real_phase - cut.start,
-    period,
-  )
 }
