@@ -46,3 +46,9 @@ test "an end is only spare if it would give a strip that matches" {
   for cut in plan.rolls[1].cuts[1..] { expect roll.cut(cut.piece) }
   expect plan.stretches(roll).last()?.content == some(:waste(waste))
 }
+
+test "a strip that wraps onto a lower wall is cut away above it" {
+  walls = [Wall { width: 300, height: 2600 }, Wall { width: 200, height: 2400 }]
+  plan = Estimate(Project { ..study, walls })
+  expect plan.cut_away(plan.pieces[0]) == [Rect { left: 300, right: 500, bottom: 2400, top: 2600 }]
+}

@@ -50,3 +50,12 @@ test "a piece that's picked on its roll is picked on the wall, and the other way
   tab.click("Strip 6: 250 cm")
   expect tab.count(css("#room .number.picked")) == 0
 }
+
+test "a roll's pattern is drawn from the point where its first piece needs it" {
+  // Roll 2 opens with strip 6, which starts half a repeat in.
+  tab = open_study()
+  tab.click("Half a repeat lower")
+  tab.click("Anywhere in the pattern")
+  expect parts(tab, 2)[..2] == ["Finding the pattern: 80 cm", "Strip 6: 250 cm"]
+  expect tab.attribute(css(".roll:nth-child(2) svg"), "viewBox") == "400 0 10000 500"
+}

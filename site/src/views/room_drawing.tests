@@ -61,3 +61,18 @@ test "a printout has the whole room, even if it's zoomed in, and none of the fie
   expect tab.bounding_box(css("#room")).width == tab.bounding_box(css(".frame")).width
   expect not tab.is_visible("Add a wall")
 }
+
+test "a flower on the paper's right edge is as much lower as the next strip hangs" {
+  tab = open_study()
+  expect tab.count(css("#motif .bloom[transform^='translate(0 200']")) == 2
+  expect tab.count(css("#motif .bloom[transform^='translate(500 200']")) == 2
+  tab.click("Half a repeat lower")
+  expect tab.count(css("#motif .bloom[transform^='translate(500 600']")) == 2
+}
+
+test "walls are named with their widths, and a number is in the middle of its piece" {
+  tab = open_study()
+  expect tab.texts(css(".wall-name")) == ["Wall 1 · 150 cm", "Wall 2 · 140 cm"]
+  tab.click("Piece 5b: 100 cm")
+  expect attributes(tab, ".number.picked", ["transform"]) == "translate(2250 -450)"
+}

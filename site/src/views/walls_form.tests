@@ -80,3 +80,10 @@ test "the click that leaves a field still lands, whatever the entry brings up" {
   tab.click("Remove Wall 2 window")
   expect tab.bounding_box("Add a window to Wall 2") == before
 }
+
+test "a window that's lowered to the floor has no piece under it" {
+  tab = open_tab("/")
+  enter(tab, "Wall 4 window above floor", "0")
+  expect strip_numbers(tab).ends_with(" 22 23a 24 25 26")
+  expect tab.is_visible("Piece 23a: 140 cm")
+}
