@@ -38,6 +38,7 @@ These hold for every room and paper that the page accepts. The files are in site
 - Walls are rectangles on one level floor, and the pattern is level with the highest ceiling. It won't match where the last strip meets the first, or at a corner that starts a fresh strip.
 - Each entry is rounded to a millimeter. So a wall or a roll that fits exactly in inches may come out a strip over. Inches are shown to the nearest sixteenth.
 - A room has up to 12 walls of up to 20 m, each with up to 8 openings. An entry that's out of range is refused, and its field goes back to the value in use.
+- A roll's end counts as a spare strip if it could give any of the room's whole strips, which may be only those for its lowest wall.
 - The flowers stand in for your pattern, at its width, repeat and match.
 
 ## The code

@@ -32,7 +32,11 @@ pub fn Paper.area(self) -> Int { @width * @length }
 
 // A point in the pattern is called a phase, and is a distance from the pattern's top that's less
 // than this period. Plain paper has only the phase 0, so it can be cut anywhere.
-pub fn Paper.period(self) -> Int { max(@repeat, 1) }
+pub fn Paper.period(self) -> Int {
+  claim result == if @repeat == 0 { 1 } else { @repeat }
+
+  max(@repeat, 1)
+}
 
 // What's set aside at the start of each roll, for finding the right point in the pattern.
 pub fn Paper.lead_in(self) -> Int {
