@@ -21,6 +21,14 @@ test "a roll that's shorter than the wall is refused" {
   expect Estimate(Project { ..study, paper: short }) fails TooShort { needed: 2500, .. }
 }
 
+test "a bare wall's strips are whole, however low or tall it is" {
+  height = each(50, 3100, 20_000)
+  paper = Paper { ..study.paper, length: 25_000 }
+  plan = Estimate(Project { walls: [Wall { width: 1000, height }], paper })
+  expect plan.pieces.map(piece => (piece.label(), piece.length))
+    == [("1", height + 100), ("2", height + 100)]
+}
+
 test "a wall that's all door needs no rolls" {
   door = Opening { kind: :door, left: 0, width: 900, height: 2000 }
   doorway = Project { ..study, walls: [Wall { width: 900, height: 2000, openings: [door] }] }

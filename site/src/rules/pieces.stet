@@ -44,9 +44,16 @@ spec fn is_open(openings: [Rect], strip: Strip, trim: Trim, height: Int) -> Bool
   }
 }
 
+// Whether the span is part of the strip, and stops only at the strip's ends or at an opening.
+pub spec fn is_unbroken(span: Span, room: Room, strip: Strip, trim: Trim) -> Bool {
+  0 <= span.bottom < span.top <= strip.height
+    and (span.top == strip.height or is_open(room.openings, strip, trim, span.top))
+    and (span.bottom == 0 or is_open(room.openings, strip, trim, span.bottom - 1))
+}
+
 // The parts of a strip that need paper, from the top down.
 fn spans_to_paper(room: Room, strip: Strip, trim: Trim) -> List<Span> {
-  claim every span in result { 0 <= span.bottom < span.top <= strip.height }
+  claim every span in result { is_unbroken(span, room, strip, trim) }
   claim every height in 0..strip.height {
     covers(result, height) != is_open(room.openings, strip, trim, height)
   }
@@ -94,6 +101,7 @@ pub spec fn is_papered(room: Room, strip: Strip, trim: Trim, pieces: [Piece]) ->
 
 pub fn for_strip(room: Room, strip: Strip, paper: Paper, trim: Trim) -> List<Piece> {
   claim is_papered(room, strip, trim, result)
+  claim every piece in result { is_unbroken(piece.span, room, strip, trim) }
   claim every piece in result { piece.length <= strip.height + 2 * trim }
   claim every piece in result {
     piece.strip == strip and is_measured(piece, room.height(), paper, trim)
