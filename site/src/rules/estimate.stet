@@ -1,7 +1,7 @@
 // Puts the steps together: the room's strips, their pieces, and the rolls that those are cut from.
 import ./cutting
 import ./paper { Paper, Trim }
-import ./pieces { Piece, for_strip, is_measured, is_papered, is_unbroken }
+import ./pieces { Piece, are_in_hanging_order, for_strip, is_measured, is_papered, is_unbroken }
 import ./project { Project }
 import ./roll { Cut, Roll }
 import ./room { Rect, Room, unfold }
@@ -22,6 +22,7 @@ pub type Estimate {
   claim every piece in @pieces { @strips.has(piece.strip) }
   claim every piece in @pieces { is_unbroken(piece.span, @room, piece.strip, @trim) }
   claim every piece in @pieces { is_measured(piece, @room.height(), @paper, @trim) }
+  claim are_in_hanging_order(@pieces)
   claim cutting.is_cutting_plan(@rolls, @pieces, @paper)
 
 pub fn Estimate.new(project: Project) -> Estimate {
@@ -44,6 +45,7 @@ pub fn Estimate.new(project: Project) -> Estimate {
 
 fn for_strips(room: Room, strips: [Strip], paper: Paper, trim: Trim) -> List<Piece> {
   proved require every i, strip in strips { strip.number == i + 1 }
+  claim are_in_hanging_order(result)
   claim every strip in strips { is_papered(room, strip, trim, result) }
   claim every piece in result { is_unbroken(piece.span, room, piece.strip, trim) }
   claim every piece in result { is_measured(piece, room.height(), paper, trim) }

@@ -12,6 +12,12 @@ spec fn covers(spans: [Span], height: Int) -> Bool {
   any span in spans { span.has(height) }
 }
 
+spec fn run_downward(spans: [Span]) -> Bool {
+  every lower in 0..spans.size {
+    every upper in 0..lower { spans[lower].top < spans[upper].bottom }
+  }
+}
+
 // One unbroken length of paper. It's a whole strip, or else a short piece above or below an
 // opening, and `part` counts those from the top. `length` and `phase` include the trim.
 pub data Piece { strip: Strip, part: Size, span: Span, length: Int, phase: Int } where length > 0
@@ -53,6 +59,7 @@ pub spec fn is_unbroken(span: Span, room: Room, strip: Strip, trim: Trim) -> Boo
 
 // The parts of a strip that need paper, from the top down.
 fn spans_to_paper(room: Room, strip: Strip, trim: Trim) -> List<Span> {
+  claim run_downward(result)
   claim every span in result { is_unbroken(span, room, strip, trim) }
   claim every height in 0..strip.height {
     covers(result, height) != is_open(room.openings, strip, trim, height)
@@ -99,7 +106,21 @@ pub spec fn is_papered(room: Room, strip: Strip, trim: Trim, pieces: [Piece]) ->
   }
 }
 
+// Whether they go strip by strip, and down each strip with a gap after every piece. If so, no two
+// overlap, and none is there twice.
+pub spec fn are_in_hanging_order(pieces: [Piece]) -> Bool {
+  every later in 0..pieces.size {
+    every earlier in 0..later { hangs_before(pieces[earlier], pieces[later]) }
+  }
+}
+
+spec fn hangs_before(first: Piece, next: Piece) -> Bool {
+  first.strip.number < next.strip.number
+    or (first.strip == next.strip and first.span.bottom > next.span.top and first.part < next.part)
+}
+
 pub fn for_strip(room: Room, strip: Strip, paper: Paper, trim: Trim) -> List<Piece> {
+  claim are_in_hanging_order(result)
   claim is_papered(room, strip, trim, result)
   claim every piece in result { is_unbroken(piece.span, room, strip, trim) }
   claim every piece in result { piece.length <= strip.height + 2 * trim }

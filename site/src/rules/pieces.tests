@@ -54,3 +54,13 @@ test "pieces are lettered from the top, whichever opening was entered first" {
   expect cut_for([door, fanlight]) == [("2a", 200, 0), ("2b", 200, 300)]
   expect cut_for([fanlight, door]) == cut_for([door, fanlight])
 }
+
+test "two openings that touch leave no piece between them" {
+  fanlight = Opening { ..window, sill: 2000, height: 200 }
+  expect cut_for([door, fanlight]) == [("2a", 300, 0)]
+}
+
+test "a wall's eight openings, one above another, leave nine pieces with a label each" {
+  slots = List.filled_by(8, i => Opening { ..window, sill: 50 + i * 300, height: 200 })
+  expect cut_for(slots).map(cut => cut.0).join(" ") == "2a 2b 2c 2d 2e 2f 2g 2h 2i"
+}
