@@ -1,27 +1,28 @@
 // Puts the steps together: the room's strips, their pieces, and the rolls that those are cut from.
 import ./cutting
-import ./paper { Paper, Trim }
+import ./paper { Hanging, Paper, Trim }
 import ./pieces { Piece, are_in_hanging_order, for_strip, is_measured, is_papered, is_unbroken }
 import ./project { Project }
 import ./roll { Cut, Roll }
 import ./room { Rect, Room, unfold }
 import ./stretches { Stretch, unroll }
-import ./strips { Strip, lay_out, line_walls }
+import ./strips { Strip, is_as_chosen, lay_out, line_walls }
 
 // The page draws only from an Estimate, so these claims and Roll's hold of every plan that it has.
 pub type Estimate {
   pub readonly room: Room,
   pub readonly paper: Paper,
-  pub readonly trim: Trim,
+  pub readonly hanging: Hanging,
   pub readonly strips: List<Strip>,
   pub readonly pieces: List<Piece>,
   pub readonly rolls: List<Roll>,
 }
   claim line_walls(@strips, @room, @paper.width, @room.width())
-  claim every strip in @strips { is_papered(@room, strip, @trim, @pieces) }
+  claim every strip in @strips { is_as_chosen(strip, @room, @paper.width, @hanging) }
+  claim every strip in @strips { is_papered(@room, strip, @hanging.trim, @pieces) }
   claim every piece in @pieces { @strips.has(piece.strip) }
-  claim every piece in @pieces { is_unbroken(piece.span, @room, piece.strip, @trim) }
-  claim every piece in @pieces { is_measured(piece, @room.height(), @paper, @trim) }
+  claim every piece in @pieces { is_unbroken(piece.span, @room, piece.strip, @hanging.trim) }
+  claim every piece in @pieces { is_measured(piece, @room.height(), @paper, @hanging.trim) }
   claim are_in_hanging_order(@pieces)
   claim cutting.is_cutting_plan(@rolls, @pieces, @paper)
 
@@ -29,18 +30,18 @@ pub fn Estimate.new(project: Project) -> Estimate {
   claim if succeeds {
     result.room == unfold(project.walls)
       and result.paper == project.paper
-      and result.trim == project.hanging.trim
+      and result.hanging == project.hanging
   }
 
   // A roll that holds the tallest wall's strip and one repeat is never refused.
   spec tallest = project.paper.length - project.paper.repeat - 2 * project.hanging.trim
   claim if (every wall in project.walls { wall.height <= tallest }) { succeeds }
 
-  (room, paper, trim) = (unfold(project.walls), project.paper, project.hanging.trim)
-  strips = lay_out(room, paper.width, project.hanging)
-  pieces = for_strips(room, strips, paper, trim)
+  (room, paper, hanging) = (unfold(project.walls), project.paper, project.hanging)
+  strips = lay_out(room, paper.width, hanging)
+  pieces = for_strips(room, strips, paper, hanging.trim)
   rolls = cutting.plan(pieces, paper)
-  Estimate { room, paper, trim, strips, pieces, rolls }
+  Estimate { room, paper, hanging, strips, pieces, rolls }
 }
 
 fn for_strips(room: Room, strips: [Strip], paper: Paper, trim: Trim) -> List<Piece> {

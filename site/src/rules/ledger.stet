@@ -16,7 +16,7 @@ pub fn rolls_by_area(estimate: Estimate) -> Int {
 // Every fate, with how much of the paper that's bought comes to it.
 pub fn entries(estimate: Estimate) -> List<Entry> {
   on_wall = estimate.room.area().ceil_div(estimate.paper.width)
-  trim = estimate.pieces.size * 2 * estimate.trim
+  trim = estimate.pieces.size * 2 * estimate.hanging.trim
   Fate.all.map(fate => {
     length = match fate {
       :on_wall => on_wall

@@ -26,10 +26,32 @@ spec fn reaches_ceilings(strip: Strip, room: Room) -> Bool {
   }
 }
 
+// Whether the strip is as wide as the choices allow, is slit on the side that meets no other strip,
+// and is no taller than it has to be. With `line_walls`, this allows only one layout.
+pub spec fn is_as_chosen(strip: Strip, room: Room, roll_width: Int, hanging: Hanging) -> Bool {
+  full = if strip.number == 1 { roll_width * hanging.first_strip_percent / 100 } else { roll_width }
+  width = strip.right - strip.left
+  (width == full or (width < full and is_stop(strip.right, room, hanging.corners)))
+    and (hanging.corners is :wrap or not has_corner_between(room, strip.left, strip.right))
+    and strip.inset == roll_width - full
+    and strip.height == room.height_between(strip.left, strip.right)
+}
+
+// Whether a run of matched strips ends at this point.
+spec fn is_stop(point: Int, room: Room, corners: Corners) -> Bool {
+  match corners {
+    :wrap => point == room.width()
+    :fresh_strip => any wall in room.walls { wall.right == point }
+  }
+}
+
+spec fn has_corner_between(room: Room, left: Int, right: Int) -> Bool {
+  any wall in room.walls { left < wall.right < right }
+}
+
 pub fn lay_out(room: Room, roll_width: RollWidth, hanging: Hanging) -> List<Strip> {
   claim line_walls(result, room, roll_width, room.width())
-
-  claim every strip in result { strip.height == room.height_between(strip.left, strip.right) }
+  claim every strip in result { is_as_chosen(strip, room, roll_width, hanging) }
 
   // Only the first strip, and one that ends at a corner, is ever slit.
   claim every strip in result {
@@ -41,6 +63,7 @@ pub fn lay_out(room: Room, roll_width: RollWidth, hanging: Hanging) -> List<Stri
   var strips = List<Strip>(), left = 0
   while left < room.width() {
     invariant if strips.is_empty() { left == 0 } else { line_walls(strips, room, roll_width, left) }
+    invariant every strip in strips { is_as_chosen(strip, room, roll_width, hanging) }
 
     width = if strips.is_empty() { hanging.first_width(roll_width) } else { roll_width }
     right = min(left + width, next_stop(room, left, hanging.corners))
@@ -57,6 +80,8 @@ fn next_stop(room: Room, left: Int, corners: Corners) -> Int {
   require left < room.width()
   claim left < result <= room.width()
   claim any wall in room.walls { wall.right == result }
+  claim is_stop(result, room, corners)
+  claim corners is :wrap or not has_corner_between(room, left, result)
 
   var stop = room.width()
   for wall in room.walls {

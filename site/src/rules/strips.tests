@@ -24,3 +24,9 @@ test "one more millimeter of wall takes one more strip" {
   expect lay_out(unfold([Wall { width: 1060, height: 2400 }]), 530, Hanging {}).size == 2
   expect lay_out(unfold([Wall { width: 1061, height: 2400 }]), 530, Hanging {}).size == 3
 }
+
+test "a narrowed first strip that a corner cuts short is slit on both sides" {
+  nook = unfold([Wall { width: 150, height: 2400 }, Wall { width: 600, height: 2400 }])
+  strips = lay_out(nook, 500, Hanging { corners: :fresh_strip, first_strip_percent: 40 })
+  expect strips.map(strip => (strip.inset, strip.width())) == [(300, 150), (0, 500), (0, 100)]
+}

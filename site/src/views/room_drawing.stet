@@ -56,7 +56,7 @@ view HungPaper(estimate: Estimate, source: Source, is_bare: Bool) {
   rect = source.cut.piece.rect()
   inset = source.cut.piece.strip.inset
   roll = estimate.rolls[source.roll_number - 1]
-  phase = (roll.phase + source.cut.start + estimate.trim).floor_mod(estimate.paper.period())
+  phase = (roll.phase + source.cut.start + estimate.hanging.trim).floor_mod(estimate.paper.period())
 
   // The keyboard picks a piece by its button on the roll.
   <rect

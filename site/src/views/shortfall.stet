@@ -86,7 +86,7 @@ fn explain(fate: Fate, estimate: Estimate) -> Text {
   match fate {
     :on_wall => "This is all that dividing by area counts."
     :cut_away => "Parts of strips that lie over a door or a window, or past a wall's edge."
-    :trim => "{state.units.length(estimate.trim)} at both ends of every piece."
+    :trim => "{state.units.length(estimate.hanging.trim)} at both ends of every piece."
     :lead_in => "Up to one repeat, since a roll may begin anywhere in the pattern."
     :matching => "Skipped before a cut, until the pattern comes round."
     :short_end => "Too short for another strip that matches."
