@@ -60,9 +60,27 @@ pub fn Wall.opening_name(self, index: Size) -> Text {
 
 pub type Misfit = past_corner | above_ceiling | overlapping
 
+// Whether the opening is within its wall, and clear of all those that were entered before it.
+spec fn Wall.has_room_for(self, index: Size) -> Bool {
+  require index < @openings.size
+
+  opening = @openings[index]
+  opening.left + opening.width <= @width
+    and opening.sill + opening.height <= @height
+    and every earlier in @openings[..index] { are_apart(earlier, opening) }
+}
+
+spec fn are_apart(a: Opening, b: Opening) -> Bool {
+  a.left + a.width <= b.left
+    or b.left + b.width <= a.left
+    or a.sill + a.height <= b.sill
+    or b.sill + b.height <= a.sill
+}
+
 // Says why an opening can't be where it was put. Of two that overlap, the later one is at fault.
 pub fn Wall.misfit(self, index: Size) -> Misfit? {
   require index < @openings.size
+  claim (result is none) == @has_room_for(index)
 
   rect = @openings[index].rect()
   if rect.right > @width { return :past_corner }
@@ -79,13 +97,36 @@ pub type Room { pub readonly walls: List<Rect>, pub readonly openings: List<Rect
   claim @walls.size > 0 and @walls[0].left == 0
   claim every i in 1..@walls.size { @walls[i].left == @walls[i - 1].right }
   claim every wall in @walls { 0 <= wall.left < wall.right and wall.bottom == 0 < wall.top }
+  claim none_overlap(@openings)
+
+spec fn none_overlap(rects: [Rect]) -> Bool {
+  every later in 0..rects.size {
+    every earlier in 0..later { not overlap(rects[earlier], rects[later]) }
+  }
+}
+
+spec fn overlap(a: Rect, b: Rect) -> Bool {
+  a.left < b.right and b.left < a.right and a.bottom < b.top and b.bottom < a.top
+}
+
+spec fn is_place_of(rect: Rect, opening: Opening, corner: Int) -> Bool {
+  rect.left == corner + opening.left
+    and rect.right == rect.left + opening.width
+    and rect.bottom == opening.sill
+    and rect.top == rect.bottom + opening.height
+}
 
 spec fn is_opening_of(rect: Rect, wall: Wall, corner: Int) -> Bool {
-  rect.right <= corner + wall.width and rect.top <= wall.height and any opening in wall.openings {
-    rect.left == corner + opening.left
-      and rect.right == rect.left + opening.width
-      and rect.bottom == opening.sill
-      and rect.top == rect.bottom + opening.height
+  any index, opening in wall.openings {
+    wall.has_room_for(index) and is_place_of(rect, opening, corner)
+  }
+}
+
+spec fn has_openings_of(rects: [Rect], wall: Wall, corner: Int) -> Bool {
+  every index, opening in wall.openings {
+    if wall.has_room_for(index) {
+      any rect in rects { is_place_of(rect, opening, corner) }
+    }
   }
 }
 
@@ -96,22 +137,40 @@ pub fn unfold(walls: Walls) -> Room {
     result.walls[i].width() == wall.width and result.walls[i].top == wall.height
   }
 
-  // No opening is made up or moved, and none sticks out of its wall.
+  // The openings that fit are counted, where they were put, and no others are.
+  claim every i, wall in walls { has_openings_of(result.openings, wall, result.walls[i].left) }
   claim every rect in result.openings {
     any i, wall in walls { is_opening_of(rect, wall, result.walls[i].left) }
   }
 
   var rects = List<Rect>(), openings = List<Rect>(), corner = 0
   for wall in walls {
-    rects.push(Rect { left: corner, right: corner + wall.width, bottom: 0, top: wall.height })
-    for index, opening in wall.openings {
-      if wall.misfit(index) is none { openings.push(opening.rect(corner)) }
-    }
+    invariant none_overlap(openings) and every rect in openings { rect.right <= corner }
 
+    rects.push(Rect { left: corner, right: corner + wall.width, bottom: 0, top: wall.height })
+    openings.append(wall.fitting_openings(corner))
     corner += wall.width
   }
 
   Room { walls: rects, openings }
+}
+
+fn Wall.fitting_openings(self, corner: Int) -> List<Rect> {
+  claim none_overlap(result) and has_openings_of(result, self, corner)
+  claim every rect in result { is_opening_of(rect, self, corner) }
+  claim every rect in result { corner <= rect.left and rect.right <= corner + @width }
+
+  var rects = List<Rect>()
+  for index, opening in @openings {
+    invariant none_overlap(rects)
+    invariant every rect in rects {
+      any earlier in 0..index { is_place_of(rect, @openings[earlier], corner) }
+    }
+
+    if @misfit(index) is none { rects.push(opening.rect(corner)) }
+  }
+
+  rects
 }
 
 pub fn Room.width(self) -> Int { @walls[@walls.size - 1].right }
