@@ -40,6 +40,8 @@ pub fn Paper.period(self) -> Int {
 
 // What's set aside at the start of each roll, for finding the right point in the pattern.
 pub fn Paper.lead_in(self) -> Int {
+  claim result == if @roll_start is :pattern_top { 0 } else { @repeat }
+
   match @roll_start {
     :anywhere => @repeat
     :pattern_top => 0

@@ -140,7 +140,7 @@ pub fn for_strip(room: Room, strip: Strip, paper: Paper, trim: Trim) -> List<Pie
 }
 
 // The point of the pattern that a hung piece shows at this height.
-spec fn shows(piece: Piece, height: Int, paper: Paper, trim: Trim) -> Int {
+pub spec fn shows(piece: Piece, height: Int, paper: Paper, trim: Trim) -> Int {
   (piece.phase + trim + piece.span.top - height).floor_mod(paper.period())
 }
 

@@ -1,7 +1,8 @@
 // What a homeowner would check as she cuts and hangs the paper, proved of every Estimate. These are
 // worded without the rules' own definitions, so a loophole in one of those is refused here.
 import ./estimate { Estimate }
-import ./pieces { Piece }
+import ./pieces { Piece, neighbors_match, shows }
+import ./roll { Cut, Roll }
 import ./strips { Strip }
 
 pub proof fn a_strip_comes_in_one_piece(plan: Estimate, strip: Strip) {
@@ -16,6 +17,19 @@ pub proof fn a_strip_comes_in_one_piece(plan: Estimate, strip: Strip) {
   }
 }
 
+pub proof fn no_wall_is_left_bare(plan: Estimate, x: Int, y: Int) {
+  require any wall in plan.room.walls { wall.left <= x < wall.right and 0 <= y < wall.top }
+  require every opening in plan.room.openings {
+    not (opening.left <= x < opening.right and opening.bottom <= y < opening.top)
+  }
+
+  claim any piece in plan.pieces {
+    piece.strip.left <= x < piece.strip.right and piece.span.bottom <= y < piece.span.top
+  }
+
+  some_strip_is_over(plan.strips, x)
+}
+
 pub proof fn no_wall_is_papered_twice(plan: Estimate, earlier: Size, later: Size) {
   require earlier < later < plan.pieces.size
 
@@ -27,6 +41,52 @@ pub proof fn no_wall_is_papered_twice(plan: Estimate, earlier: Size, later: Size
 pub proof fn each_piece_is_cut_once(plan: Estimate, piece: Piece) {
   claim plan.rolls.sum(roll => roll.cuts.count(cut => cut.piece == piece))
     == if plan.pieces.has(piece) { 1 } else { 0 }
+}
+
+// The point of the pattern that ends up at this height, going by where the cut is on its roll.
+spec fn printed_at(plan: Estimate, roll: Roll, cut: Cut, height: Int) -> Int {
+  along_roll = cut.start + plan.hanging.trim + cut.piece.span.top - height
+  (roll.phase + along_roll).floor_mod(max(plan.paper.repeat, 1))
+}
+
+pub proof fn seams_match_as_cut(
+  plan: Estimate,
+  left_roll: Roll,
+  left: Cut,
+  right_roll: Roll,
+  right: Cut,
+  height: Int,
+) {
+  require plan.rolls.has(left_roll) and left_roll.cuts.has(left)
+  require plan.rolls.has(right_roll) and right_roll.cuts.has(right)
+  require right.piece.strip.number == left.piece.strip.number + 1
+
+  spec seen = printed_at(plan, left_roll, left, height)
+  claim match plan.paper.matching {
+    :straight => seen == printed_at(plan, right_roll, right, height)
+    :half_drop => seen == printed_at(plan, right_roll, right, height - plan.paper.repeat / 2)
+      or seen == printed_at(plan, right_roll, right, height - (plan.paper.repeat + 1) / 2)
+  }
+
+  spec paper = plan.paper
+  only_planned_pieces_are_cut(plan, left_roll, left)
+  only_planned_pieces_are_cut(plan, right_roll, right)
+  prints_what_was_planned(plan, left_roll, left, height)
+  prints_what_was_planned(plan, right_roll, right, height)
+  prints_what_was_planned(plan, right_roll, right, height - paper.repeat / 2)
+  prints_what_was_planned(plan, right_roll, right, height - (paper.repeat + 1) / 2)
+  neighbors_match(left.piece, right.piece, plan.room.height(), paper, plan.hanging.trim, height)
+}
+
+proof fn prints_what_was_planned(plan: Estimate, roll: Roll, cut: Cut, height: Int) {
+  require plan.rolls.has(roll) and roll.cuts.has(cut)
+  claim printed_at(plan, roll, cut, height)
+    == shows(cut.piece, height, plan.paper, plan.hanging.trim)
+}
+
+proof fn only_planned_pieces_are_cut(plan: Estimate, roll: Roll, cut: Cut) {
+  require plan.rolls.has(roll) and roll.cuts.has(cut)
+  claim plan.pieces.has(cut.piece)
 }
 
 // The pattern only matches sideways where both strips still have the edge that they were made with.

@@ -14,9 +14,13 @@ pub type Roll { pub readonly paper: Paper, pub readonly phase: Int, pub readonly
   claim every cut in @cuts { can_start(@paper, @phase, cut.piece, cut.start) }
   // No paper is used twice, and no roll is bought for nothing.
   claim every later in 0..@cuts.size {
-    every earlier in 0..later { @cuts[earlier].end() <= @cuts[later].start }
+    every earlier in 0..later {
+      @cuts[earlier].start + @cuts[earlier].piece.length <= @cuts[later].start
+    }
   }
   claim @cuts.size > 0
+  // No more than one repeat is skipped before the first cut.
+  claim @cuts[0].start <= @paper.repeat
   claim if @paper.roll_start is :pattern_top { @phase == 0 }
 
 // Whether the roll's pattern, at `start`, is at the point that the piece has to begin with.

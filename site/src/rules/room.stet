@@ -134,7 +134,8 @@ spec fn has_openings_of(rects: [Rect], wall: Wall, corner: Int) -> Bool {
 pub fn unfold(walls: Walls) -> Room {
   claim result.walls.size == walls.size
   claim every i, wall in walls {
-    result.walls[i].width() == wall.width and result.walls[i].top == wall.height
+    result.walls[i].right - result.walls[i].left == wall.width
+      and result.walls[i].top == wall.height
   }
 
   // The openings that fit are counted, where they were put, and no others are.
@@ -173,9 +174,19 @@ fn Wall.fitting_openings(self, corner: Int) -> List<Rect> {
   rects
 }
 
-pub fn Room.width(self) -> Int { @walls[@walls.size - 1].right }
+pub fn Room.width(self) -> Int {
+  claim any wall in @walls { wall.right == result }
+  claim every wall in @walls { wall.right <= result }
 
-pub fn Room.height(self) -> Int { @height_between(0, @width()) }
+  @walls[@walls.size - 1].right
+}
+
+pub fn Room.height(self) -> Int {
+  claim any wall in @walls { wall.top == result }
+  claim every wall in @walls { wall.top <= result }
+
+  @height_between(0, @width())
+}
 
 // The height of the tallest wall that has any part between these two points.
 pub fn Room.height_between(self, left: Int, right: Int) -> Int {
