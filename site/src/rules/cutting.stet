@@ -23,6 +23,25 @@ spec fn times_cut(rolls: [Roll], piece: Piece) -> Int {
   rolls.sum(roll => roll.pieces().count(other => other == piece))
 }
 
+pub spec fn all_cut(rolls: [Roll]) -> [Piece] {
+  rolls.flat_map(roll => roll.cuts.map(cut => cut.piece))
+}
+
+pub proof fn cuts_are_the_pieces(rolls: [Roll], pieces: [Piece], paper: Paper) {
+  require is_cutting_plan(rolls, pieces, paper)
+  claim is_permutation(all_cut(rolls), pieces)
+
+  prove every piece: Piece { all_cut(rolls).count_of(piece) == pieces.count_of(piece) } by {
+    counts_cuts(rolls, piece)
+  }
+}
+
+proof fn counts_cuts(rolls: [Roll], piece: Piece) {
+  claim all_cut(rolls).count_of(piece) == times_cut(rolls, piece)
+
+  if rolls.size > 0 { counts_cuts(rolls[..rolls.size - 1], piece) }
+}
+
 spec fn uses_offcuts(rolls: [Roll]) -> Bool {
   every later in 0..rolls.size {
     every earlier in 0..later {

@@ -100,13 +100,21 @@ pub data Source { roll_number: Int, cut: Cut, is_offcut: Bool }
 
 // Every piece, in the order that they're hung.
 pub fn Estimate.sources(self) -> List<Source> {
-  var sources = List<Source>()
-  for index, roll in @rolls {
-    for cut in roll.cuts {
-      sources.push(Source { roll_number: index + 1, cut, is_offcut: @is_from_offcut(roll, cut) })
-    }
+  claim is_permutation(result.map(source => source.cut.piece), @pieces)
+  claim every source in result {
+    1 <= source.roll_number <= @rolls.size and @rolls[source.roll_number - 1].cuts.has(source.cut)
   }
 
+  var sources = List<Source>()
+  for index, roll in @rolls {
+    invariant sources.map(source => source.cut.piece) == cutting.all_cut(@rolls[..index])
+
+    sources.append(roll.cuts.map(cut => {
+      Source { roll_number: index + 1, cut, is_offcut: @is_from_offcut(roll, cut) }
+    }))
+  }
+
+  proof cutting.cuts_are_the_pieces(@rolls, @pieces, @paper)
   sources.sort_by(source => (source.cut.piece.strip.number, source.cut.piece.part))
   sources
 }
