@@ -1,6 +1,7 @@
 // Compares the real count with the one from dividing areas, and says where the difference goes.
+import ./cutting
 import ./estimate { Estimate }
-import ./stretches { Waste }
+import ./stretches { Stretch, Waste, waste_in }
 
 // What becomes of the paper. `cut_away` is hung or slit off, over an opening or past a wall's edge.
 pub type Fate = on_wall | cut_away | trim | lead_in | matching | short_end | spare
@@ -10,29 +11,54 @@ pub data Entry { key fate: Fate, length: Int }
 
 // The wall's area divided by a roll's, rounded up.
 pub fn rolls_by_area(estimate: Estimate) -> Int {
+  spec per_roll = estimate.paper.width * estimate.paper.length
+  claim (result - 1) * per_roll < estimate.room.area() <= result * per_roll
+
   estimate.room.area().ceil_div(estimate.paper.area())
 }
 
 // Every fate, with how much of the paper that's bought comes to it.
 pub fn entries(estimate: Estimate) -> List<Entry> {
+  claim result.sum(entry => entry.length) == estimate.rolls.size * estimate.paper.length
+
   on_wall = estimate.room.area().ceil_div(estimate.paper.width)
   trim = estimate.pieces.size * 2 * estimate.hanging.trim
+  stretches = unroll_all(estimate)
   Fate.all.map(fate => {
     length = match fate {
       :on_wall => on_wall
       :cut_away => estimate.pieces.sum(piece => piece.length) - trim - on_wall
       :trim => trim
-      :lead_in => wasted(estimate, :lead_in)
-      :matching => wasted(estimate, :matching)
-      :short_end => wasted(estimate, :short_end)
-      :spare => wasted(estimate, :spare)
+      :lead_in => length_of(stretches, :lead_in)
+      :matching => length_of(stretches, :matching)
+      :short_end => length_of(stretches, :short_end)
+      :spare => length_of(stretches, :spare)
     }
 
     Entry { fate, length }
   })
 }
 
-pub fn wasted(estimate: Estimate, waste: Waste) -> Int {
-  stretches = estimate.rolls.flat_map(roll => estimate.stretches(roll))
-  stretches.filter(stretch => stretch.content == :waste(waste)).sum(stretch => stretch.length)
+pub fn wasted(estimate: Estimate, waste: Waste) -> Int { length_of(unroll_all(estimate), waste) }
+
+fn length_of(stretches: [Stretch], waste: Waste) -> Int {
+  stretches.sum(stretch => if stretch.content == :waste(waste) { stretch.length } else { 0 })
+}
+
+// Every roll's stretches, one roll after another.
+fn unroll_all(estimate: Estimate) -> List<Stretch> {
+  claim estimate.pieces.sum(piece => piece.length) + waste_in(result)
+    == estimate.rolls.size * estimate.paper.length
+
+  var stretches = List<Stretch>()
+  for done, roll in estimate.rolls {
+    invariant cutting.all_cut(estimate.rolls[..done]).sum(piece => piece.length)
+        + waste_in(stretches)
+      == done * estimate.paper.length
+
+    stretches.append(estimate.stretches(roll))
+  }
+
+  proof cutting.cuts_are_the_pieces(estimate.rolls, estimate.pieces, estimate.paper)
+  stretches
 }

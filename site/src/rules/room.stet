@@ -208,5 +208,9 @@ pub fn Room.height_between(self, left: Int, right: Int) -> Int {
 
 // The area to cover, in square millimeters.
 pub fn Room.area(self) -> Int {
+  claim result
+    == @walls.sum(wall => (wall.right - wall.left) * wall.top)
+      - @openings.sum(rect => (rect.right - rect.left) * (rect.top - rect.bottom))
+
   @walls.sum(wall => wall.area()) - @openings.sum(opening => opening.area())
 }

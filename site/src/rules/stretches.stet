@@ -16,17 +16,23 @@ spec fn Stretch.as_cut(self) -> Cut? {
   }
 }
 
+pub spec fn waste_in(stretches: [Stretch]) -> Int {
+  stretches.sum(stretch => if stretch.is_waste() { stretch.length } else { 0 })
+}
+
 // The roll's cuts and waste, from its loose end to its core.
 pub fn unroll(roll: Roll, is_end_spare: Bool) -> List<Stretch> {
   claim result.sum(stretch => stretch.length) == roll.paper.length
   claim result.filter_map(stretch => stretch.as_cut()) == roll.cuts
   claim are_end_to_end(result, roll.paper.length)
+  claim roll.cuts.sum(cut => cut.piece.length) + waste_in(result) == roll.paper.length
 
   var stretches = List<Stretch>(), used = roll.paper.lead_in()
   add_waste(edit stretches, 0, used, :lead_in)
   for done, cut in roll.cuts {
     invariant used == if done == 0 { roll.paper.lead_in() } else { roll.cuts[done - 1].end() }
     invariant stretches.sum(stretch => stretch.length) == used and are_end_to_end(stretches, used)
+    invariant roll.cuts[..done].sum(it => it.piece.length) + waste_in(stretches) == used
 
     add_waste(edit stretches, used, cut.start, :matching)
     stretches.push(Stretch {
