@@ -4,7 +4,7 @@ import random
 
 import ./paper { Paper }
 import ./pieces { Piece }
-import ./roll { Roll }
+import ./roll { Roll, TooShort, is_true_refusal }
 
 // One try takes about as many steps as there are pairs of pieces, so a huge room gets fewer tries.
 const search_steps = 600_000
@@ -59,6 +59,9 @@ spec fn are_short_enough(pieces: [Piece], paper: Paper) -> Bool {
 pub fn plan(pieces: [Piece], paper: Paper) -> List<Roll> {
   claim if succeeds { is_cutting_plan(result, pieces, paper) }
   claim if are_short_enough(pieces, paper) { succeeds }
+  claim if fails TooShort(refusal) {
+    pieces.has(refusal.piece) and is_true_refusal(refusal, paper)
+  }
 
   plain = pieces.sorted_by(piece => -piece.length)
   grouped = pieces.sorted_by(piece => (-piece.length, piece.phase))
@@ -79,6 +82,9 @@ pub fn plan(pieces: [Piece], paper: Paper) -> List<Roll> {
 fn improve(take order: List<Piece>, paper: Paper) -> List<Piece> {
   claim if succeeds { is_permutation(result, old order) }
   claim if are_short_enough(old order, paper) { succeeds }
+  claim if fails TooShort(refusal) {
+    (old order).has(refusal.piece) and is_true_refusal(refusal, paper)
+  }
 
   var dice = random.new(1), best = cost(cut_in_order(order, paper))
   tries = if order.size < 2 { 0 } else { min(search_steps / order.size / order.size, max_tries) }
@@ -116,6 +122,9 @@ fn cost(rolls: [Roll]) -> (Int, Int) {
 fn cut_in_order(pieces: [Piece], paper: Paper) -> List<Roll> {
   claim if succeeds { is_cutting_plan(result, pieces, paper) }
   claim if are_short_enough(pieces, paper) { succeeds }
+  claim if fails TooShort(refusal) {
+    pieces.has(refusal.piece) and is_true_refusal(refusal, paper)
+  }
 
   var rolls = List<Roll>()
   for piece in pieces { cut_from_first_with_room(edit rolls, piece, paper) }
@@ -127,6 +136,7 @@ fn cut_from_first_with_room(edit rolls: List<Roll>, piece: Piece, paper: Paper) 
   proved require uses_offcuts(rolls) and every roll in rolls { roll.paper == paper }
   claim uses_offcuts(rolls) and every roll in rolls { roll.paper == paper }
   claim if piece.length + paper.repeat <= paper.length { succeeds }
+  claim if fails TooShort(refusal) { refusal.piece == piece and is_true_refusal(refusal, paper) }
   claim if succeeds {
     every other: Piece {
       times_cut(rolls, other) == times_cut(old rolls, other) + if other == piece { 1 } else { 0 }

@@ -3,7 +3,7 @@ import ./cutting
 import ./paper { Hanging, Paper, Trim }
 import ./pieces { Piece, are_in_hanging_order, for_strip, is_measured, is_papered, is_unbroken }
 import ./project { Project }
-import ./roll { Cut, Roll }
+import ./roll { Cut, Roll, TooShort, is_true_refusal }
 import ./room { Rect, Room, unfold }
 import ./stretches { Stretch, unroll }
 import ./strips { Strip, is_as_chosen, lay_out, line_walls }
@@ -37,11 +37,23 @@ pub fn Estimate.new(project: Project) -> Estimate {
   spec tallest = project.paper.length - project.paper.repeat - 2 * project.hanging.trim
   claim if (every wall in project.walls { wall.height <= tallest }) { succeeds }
 
+  // A refusal names a piece that the room needs, and that even a new roll can't give.
+  claim if fails TooShort(refusal) {
+    is_true_refusal(refusal, project.paper)
+      and is_needed(refusal.piece, unfold(project.walls), project)
+  }
+
   (room, paper, hanging) = (unfold(project.walls), project.paper, project.hanging)
   strips = lay_out(room, paper.width, hanging)
   pieces = for_strips(room, strips, paper, hanging.trim)
   rolls = cutting.plan(pieces, paper)
   Estimate { room, paper, hanging, strips, pieces, rolls }
+}
+
+spec fn is_needed(piece: Piece, room: Room, project: Project) -> Bool {
+  lay_out(room, project.paper.width, project.hanging).has(piece.strip)
+    and is_unbroken(piece.span, room, piece.strip, project.hanging.trim)
+    and is_measured(piece, room.height(), project.paper, project.hanging.trim)
 }
 
 fn for_strips(room: Room, strips: [Strip], paper: Paper, trim: Trim) -> List<Piece> {

@@ -21,6 +21,16 @@ test "a roll that's shorter than the wall is refused" {
   expect Estimate(Project { ..study, paper: short }) fails TooShort { needed: 2500, .. }
 }
 
+test "a roll that starts at the pattern's top needs only what its piece skips" {
+  // With a half drop, every second strip starts 400 into the pattern.
+  paper = Paper { ..study.paper, length: 2900, matching: :half_drop }
+  expect Estimate(Project { ..study, paper }).whole_strip_count() == 4
+  expect Estimate(Project { ..study, paper: Paper { ..paper, length: 2899 } }) fails TooShort {
+    needed: 2900,
+    ..,
+  }
+}
+
 test "a bare wall's strips are whole, however low or tall it is" {
   height = each(50, 3100, 20_000)
   paper = Paper { ..study.paper, length: 25_000 }

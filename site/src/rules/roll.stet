@@ -56,10 +56,23 @@ fn next_match(paper: Paper, roll_phase: Int, piece: Piece, from: Int) -> Int {
 // Even a new roll is too short for this piece. It would have to be `needed` long.
 pub data TooShort { piece: Piece, needed: Int }
 
+// How much of a new roll the piece takes, with what has to be skipped before it.
+pub spec fn length_needed(piece: Piece, paper: Paper) -> Int {
+  match paper.roll_start {
+    :anywhere => paper.repeat + piece.length
+    :pattern_top => piece.phase.floor_mod(paper.period()) + piece.length
+  }
+}
+
+pub spec fn is_true_refusal(refusal: TooShort, paper: Paper) -> Bool {
+  refusal.needed == length_needed(refusal.piece, paper) and refusal.needed > paper.length
+}
+
 // Unwraps a new roll, and cuts its first piece.
 pub fn Roll.new(paper: Paper, piece: Piece) -> Roll {
   claim if succeeds { result.paper == paper and result.pieces() == [piece] }
   claim if piece.length + paper.repeat <= paper.length { succeeds }
+  claim if fails TooShort(refusal) { refusal.piece == piece and is_true_refusal(refusal, paper) }
 
   phase = match paper.roll_start {
     :anywhere => piece.phase
