@@ -1,6 +1,6 @@
 import ./roll { TooShort }
 import ./room { Opening, Wall }
-import ./samples { study }
+import ./samples { random_project, study }
 import ./stretches { Waste }
 
 test "the study's plan is the one worked out by hand" {
@@ -69,4 +69,66 @@ test "a strip that wraps onto a lower wall is cut away above it" {
   walls = [Wall { width: 300, height: 2600 }, Wall { width: 200, height: 2400 }]
   plan = Estimate(Project { ..study, walls })
   expect plan.cut_away(plan.pieces[0]) == [Rect { left: 300, right: 500, bottom: 2400, top: 2600 }]
+}
+
+// The page finds a piece by its label, so no two may share one.
+test "in any room, a strip's pieces are lettered only if an opening spans it" (seed: u32) {
+  plan = Estimate(random_project(seed))
+  var labels = List<Text>()
+  for strip in plan.strips {
+    is_spanned = plan.room.openings.any(it => {
+      it.left <= strip.left and strip.right <= it.right and it.height() > 2 * plan.hanging.trim
+    })
+
+    letters = "abcdefghi".first_bytes(plan.pieces.count(piece => piece.strip == strip))
+    for letter in letters.chars {
+      labels.push(if is_spanned { "{strip.number}{letter}" } else { "{strip.number}" })
+    }
+  }
+
+  expect plan.sources().map(source => source.cut.piece.label()) == labels
+}
+
+// A decorator's rule of thumb. The first strip starts at `skip`, and the rest a whole number of
+// repeats after it.
+fn rolls_by_hand(strips: Int, length: Int, skip: Int, paper: Paper) -> Int {
+  pitch = length.round_up(max(paper.repeat, 1))
+  strips.ceil_div(1 + (paper.length - skip - length) / pitch)
+}
+
+test "a bare wall never takes more rolls than a decorator would count" (seed: u32) {
+  entered = random_project(seed)
+  wall = Wall { width: entered.walls[0].width * 3, height: entered.walls[0].height }
+  plan = Estimate(Project { ..entered, walls: [wall] })
+  (paper, strips, length) =
+    (entered.paper, plan.strips.size, wall.height + 2 * entered.hanging.trim)
+  (odd_skip, even_skip) = match paper.roll_start {
+    :anywhere => (paper.repeat, paper.repeat)
+    :pattern_top => (0, (paper.repeat + 1) / 2)
+  }
+
+  match paper.matching {
+    :straight => expect plan.rolls.size == rolls_by_hand(strips, length, odd_skip, paper)
+    :half_drop => {
+      // She'd give odd and even strips their own rolls, where mixing them may do better.
+      odd = rolls_by_hand((strips + 1) / 2, length, odd_skip, paper)
+      expect plan.rolls.size <= odd + rolls_by_hand(strips / 2, length, even_skip, paper)
+    }
+  }
+}
+
+test "a short piece from between two strips is an offcut, but one that opens a roll isn't" {
+  plan = Estimate(study)
+  (whole, over_door) = (plan.pieces[0], plan.pieces[1])
+  alone = Roll(study.paper, over_door)
+  expect not plan.is_from_offcut(alone, alone.cuts[0])
+
+  // The strips leave 2500 to 3200 between them, and enough after them for a third.
+  var roll = Roll(study.paper, whole)
+  for piece in [plan.pieces[2], Piece { ..over_door, phase: 100 }, over_door] {
+    expect roll.cut(piece)
+  }
+
+  expect roll.cuts.map(cut => (cut.start, plan.is_from_offcut(roll, cut)))
+    == [(0, false), (2500, true), (3200, false), (6400, false)]
 }

@@ -1,3 +1,4 @@
+import ./project { Project }
 import ./samples { random_project, study }
 
 test "the study's paper is accounted for as it was by hand" {
@@ -21,4 +22,27 @@ test "in any room, the entries add up to the rolls, and none is negative" {
   expect lengths.sum() == plan.rolls.size * plan.paper.length
   expect lengths.all(length => length >= 0)
   expect rolls_by_area(plan) <= plan.rolls.size
+}
+
+// The entry is whatever the others leave over, so they'd add up even if it were wrong.
+test "what's said to be cut away is what's shaded in the room, and what's slit off" (seed: u32) {
+  plan = Estimate(random_project(seed))
+  shaded = plan.pieces.flat_map(piece => plan.cut_away(piece)).sum(rect => rect.area())
+  slit = plan.pieces.sum(piece => (plan.paper.width - piece.strip.width()) * piece.rect().height())
+  expect entries(plan).has(Entry { fate: :cut_away, length: (shaded + slit) / plan.paper.width })
+}
+
+// A claim says nothing about a call that panics.
+test "even an unlikely project is planned or refused, and area never asks for more" (
+  entered: Project,
+) {
+  set_time_limit(120s)
+  plan = Estimate(entered) catch refusal {
+    expect refusal.needed > entered.paper.length
+    return
+  }
+
+  expect entries(plan).all(entry => entry.length >= 0)
+  expect rolls_by_area(plan) <= plan.rolls.size
+  expect Set.of(plan.sources().map(source => source.cut.piece.label())).size == plan.pieces.size
 }
