@@ -37,10 +37,29 @@ test "the search saves a roll that cutting the longest first would waste" {
   expect plan(pieces, Paper { ..from_top, repeat: 0 }).size == 2
 }
 
+test "a few pieces share one roll, even where no single swap leads there" {
+  pieces =
+    [600, 1400, 1200].map(length => piece_of(length, phase: 100)) + [piece_of(6000, phase: 600)]
+  expect plan(pieces, from_top).size == 1
+}
+
+test "the numbered orders are all different" {
+  pieces = half_drop_strips(6, 2000)
+  expect Set.of(List.filled_by(720, number => nth_order(pieces, number))).size == 720
+}
+
 test "after the search, pieces that are alike are still cut in the order that they're hung" {
   pieces = List.filled_by(6, i => piece_of(if i < 2 { 4000 } else { 3000 }, number: i + 1))
   cut = plan(pieces, Paper { ..from_top, repeat: 0 }).flat_map(roll => roll.pieces())
   expect cut.sorted_by(piece => -piece.length) == pieces
+}
+
+test "with too many pieces to try every order, swapping still saves a roll and is tidied up" {
+  // Longest first takes five rolls, where 4+3+3 four times will do.
+  pieces = List.filled_by(12, i => piece_of(if i < 4 { 4000 } else { 3000 }, number: i + 1))
+  rolls = plan(pieces, Paper { ..from_top, repeat: 0 })
+  expect rolls.size == 4
+  expect rolls.flat_map(roll => roll.pieces()).sorted_by(piece => -piece.length) == pieces
 }
 
 // A slow model, which tries every order and unrolls the paper 100 mm at a time until it matches.
