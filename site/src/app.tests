@@ -1,10 +1,9 @@
-import json
-import test_tabs { BrowserTab, css, open_blank_tab, open_tab }
+import test_tabs { css, open_blank_tab, open_tab }
 
 import ./rules/paper { Paper }
 import ./rules/project { Project }
 import ./rules/room { Opening, Wall }
-import ./views/steps { answer }
+import ./views/steps { answer, open_with }
 
 with test_tabs
 
@@ -32,13 +31,6 @@ test "the page fits a phone, where the count stays in sight beside the fields" {
   tab.focus("Wall 2 width")
   count = tab.bounding_box(css(".running-count", text: "8 rolls"))
   expect 0.0 < count.y < 740.0 - count.height
-}
-
-fn open_with(project: Project) -> BrowserTab {
-  tab = open_blank_tab()
-  tab.store(:local, "wallpaper.project", json.encode(project))
-  tab.visit("/")
-  tab
 }
 
 test "a wall that's all door needs no rolls" {

@@ -1,6 +1,9 @@
 import test_tabs { BrowserTab, css }
 
-import ./steps { enter, open_study }
+import ../rules/estimate { Estimate }
+import ../rules/samples { random_project }
+import ../rules/units { Units }
+import ./steps { answer, enter, open_study, open_with }
 
 with test_tabs
 
@@ -38,4 +41,29 @@ test "the list can be put in the order of hanging" {
   tab = open_study()
   tab.click(css("#cuts th:first-child button"))
   expect rows(tab).map(row => row.cut(' ').0).join(" ") == "1 2a 3 4 5a 5b 6"
+}
+
+fn millimeters(cell: Str) -> Int {
+  Units.metric.read(cell.strip_prefix("up to ") else cell) else panic("{cell} isn't a length")
+}
+
+test "in other rooms too, following the list makes just the cuts that were planned" {
+  project = random_project(each(0..12))
+  (plan, tab) = (Estimate(project), open_with(project))
+  expect answer(tab).starts_with("Buy {plan.rolls.size} roll")
+
+  has_pattern = project.paper.repeat > 0
+  listed = tab.texts(css("#cuts tbody td")).chunks(if has_pattern { 6 } else { 5 }).list()
+  expect listed.size == plan.pieces.size
+  for index, roll in plan.rolls {
+    var unrolled = 0, made = List<(Text, Int, Int, Int)>()
+    for cells in listed.filter(row => row[1] == "{index + 1}") {
+      (start, length) = (unrolled + millimeters(cells[2]), millimeters(cells[3]))
+      made.push((cells[0], start, length, if has_pattern { millimeters(cells[4]) } else { 0 }))
+      unrolled = start + length
+    }
+
+    expect made
+      == roll.cuts.map(it => (it.piece.label(), it.start, it.piece.length, it.piece.phase))
+  }
 }

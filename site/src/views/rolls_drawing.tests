@@ -1,6 +1,9 @@
 import test_tabs { BrowserTab, css }
 
-import ./steps { open_study }
+import ../rules/estimate { Estimate }
+import ../rules/samples { random_project }
+import ../rules/units { Units }
+import ./steps { open_study, open_with }
 
 with test_tabs
 
@@ -58,4 +61,17 @@ test "a roll's pattern is drawn from the point where its first piece needs it" {
   tab.click("Anywhere in the pattern")
   expect parts(tab, 2)[..2] == ["Finding the pattern: 80 cm", "Strip 6: 250 cm"]
   expect tab.attribute(css(".roll:nth-child(2) svg"), "viewBox") == "400 0 10000 500"
+}
+
+test "in other rooms too, the lengths shown on a roll add up to it, to the millimeter" {
+  project = random_project(each(0..12))
+  (plan, tab, length) = (Estimate(project), open_with(project), project.paper.length)
+  sums = tab.texts(css(".roll .sum"))
+  expect sums.size == plan.rolls.size
+  for index, roll in plan.rolls {
+    shown = parts(tab, index + 1).filter_map(name => Units.metric.read(try name.cut(':').1))
+    expect shown == plan.stretches(roll).map(stretch => stretch.length) and shown.sum() == length
+    cut = roll.pieces().sum(piece => piece.length)
+    expect sums[index].replace(",", "") == "{cut} cut + {length - cut} waste = {length} mm"
+  }
 }

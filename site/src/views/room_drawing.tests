@@ -1,6 +1,9 @@
 import test_tabs { BrowserTab, css, open_tab, wait }
 
-import ./steps { enter, open_study }
+import ../rules/estimate { Estimate }
+import ../rules/samples { random_project }
+import ./picking
+import ./steps { enter, open_study, open_with }
 
 with test_tabs
 
@@ -75,4 +78,17 @@ test "walls are named with their widths, and a number is in the middle of its pi
   expect tab.texts(css(".wall-name")) == ["Wall 1 · 150 cm", "Wall 2 · 140 cm"]
   tab.click("Piece 5b: 100 cm")
   expect attributes(tab, ".number.picked", ["transform"]) == "translate(2250 -450)"
+}
+
+test "in other rooms too, each piece is drawn in its place, with its own part of the pattern" {
+  project = random_project(each(0..12))
+  (plan, tab) = (Estimate(project), open_with(project))
+  expect tab.count(css("#room .hung")) == plan.pieces.size
+  for piece in plan.pieces {
+    (strip, span) = (piece.strip, piece.span)
+    into_pattern = (piece.phase + project.hanging.trim) % max(project.paper.repeat, 1)
+    corner = "translate({strip.left - strip.inset} {-span.top - into_pattern})"
+    expect paper_of(tab, picking.name(piece))
+      == "{corner}, {into_pattern}, {strip.right - strip.left}, {span.top - span.bottom}"
+  }
 }

@@ -1,5 +1,8 @@
-import test_tabs { open_tab }
+import codec
+import json
+import test_tabs { open_blank_tab, open_tab }
 
+import ../rules/samples { study }
 import ./steps { answer, enter, open_study, strip_numbers }
 
 with test_tabs
@@ -38,5 +41,25 @@ test "a link doesn't cost anyone their own room" {
 test "a link that's been cut short is refused" {
   tab = open_tab(link_to_study().first_bytes(87), browser: "friend")
   expect tab.is_visible("That link is damaged, so it wasn't opened.")
+  expect answer(tab) == "Buy 8 rolls"
+}
+
+// The proofs are for values that are in range, and these two ways in don't pass through a field.
+test "a room with a value that's out of range isn't used, from a link or from storage" {
+  (good, bad) = each(
+    (`"width":500`, `"width":0`),
+    (`"height":2400`, `"height":20001`),
+    (`"left":400`, `"left":-1`),
+    (`"repeat":800`, `"repeat":-800`),
+    (`"trim":50`, `"trim":-50`),
+    (`"first_strip_percent":100`, `"first_strip_percent":101`),
+  )
+  text = json.encode(study).replace(good, bad)
+  friend = open_tab("/#room={codec.base64(text)}", browser: "friend")
+  expect friend.is_visible("That link is damaged, so it wasn't opened.")
+
+  tab = open_blank_tab()
+  tab.store(:local, "wallpaper.project", text)
+  tab.visit("/")
   expect answer(tab) == "Buy 8 rolls"
 }

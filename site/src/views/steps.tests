@@ -1,5 +1,15 @@
 // Steps that the page tests share.
-import test_tabs { BrowserTab, css, open_tab }
+import json
+import test_tabs { BrowserTab, css, open_blank_tab, open_tab }
+
+import ../rules/project { Project }
+
+pub fn open_with(project: Project) -> BrowserTab {
+  tab = open_blank_tab()
+  tab.store(:local, "wallpaper.project", json.encode(project))
+  tab.visit("/")
+  tab
+}
 
 pub fn enter(tab: BrowserTab, field: Str, text: Str) {
   tab.type(field, text)
