@@ -26,6 +26,13 @@ fn would_fit(wall: Wall, opening: Opening) -> Bool {
 pub fn slide(edit wall: Wall, index: Size, distance: Int) {
   require index < wall.openings.size
 
+  // A drag changes no measurement but the one opening's distance from the corner.
+  spec held = (old wall).openings[index]
+  claim wall.width == old wall.width and wall.height == old wall.height
+  claim wall.openings
+    == (old wall.openings).with_item_at(index, Opening { ..held, left: wall.openings[index].left })
+  claim wall.openings[index].left == 0 or wall.openings[index].left + held.width <= wall.width
+
   furthest = max(wall.width - wall.openings[index].width, 0)
   edit opening = wall.openings[index]
   opening.left = (opening.left + distance).clamp(0, furthest)
