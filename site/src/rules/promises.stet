@@ -71,6 +71,8 @@ pub proof fn seams_match_as_cut(
   spec paper = plan.paper
   only_planned_pieces_are_cut(plan, left_roll, left)
   only_planned_pieces_are_cut(plan, right_roll, right)
+
+  // At each height that's compared, a cut shows what its piece was planned to, and those match.
   prints_what_was_planned(plan, left_roll, left, height)
   prints_what_was_planned(plan, right_roll, right, height)
   prints_what_was_planned(plan, right_roll, right, height - paper.repeat / 2)
@@ -112,10 +114,7 @@ pub proof fn a_fresh_strip_starts_every_wall(plan: Estimate, index: Size) {
   spec corner = plan.room.walls[index].left
   claim any strip in plan.strips { strip.left == corner }
 
-  prove index == 0 or plan.room.walls[index - 1].right == corner
-  prove every strip in plan.strips { strip.left >= 0 }
   prove every strip in plan.strips { not (strip.left < corner < strip.right) }
-  some_strip_is_over(plan.strips, corner)
 }
 
 proof fn some_strip_is_over(strips: [Strip], point: Int) {

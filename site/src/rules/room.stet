@@ -163,7 +163,6 @@ fn Wall.fitting_openings(self, corner: Int) -> List<Rect> {
 
   var rects = List<Rect>()
   for index, opening in @openings {
-    invariant none_overlap(rects)
     invariant every rect in rects {
       any earlier in 0..index { is_place_of(rect, @openings[earlier], corner) }
     }

@@ -34,6 +34,9 @@ pub fn unroll(roll: Roll, is_end_spare: Bool) -> List<Stretch> {
     invariant stretches.sum(stretch => stretch.length) == used and are_end_to_end(stretches, used)
     invariant roll.cuts[..done].sum(it => it.piece.length) + waste_in(stretches) == used
 
+    // Without this, the proof needs a long search.
+    invariant stretches.filter_map(stretch => stretch.as_cut()) == roll.cuts[..done]
+
     add_waste(edit stretches, used, cut.start, :matching)
     stretches.push(Stretch {
       start: cut.start,

@@ -63,7 +63,6 @@ pub fn lay_out(room: Room, roll_width: RollWidth, hanging: Hanging) -> List<Stri
   var strips = List<Strip>(), left = 0
   while left < room.width() {
     invariant if strips.is_empty() { left == 0 } else { line_walls(strips, room, roll_width, left) }
-    invariant every strip in strips { is_as_chosen(strip, room, roll_width, hanging) }
 
     width = if strips.is_empty() { hanging.first_width(roll_width) } else { roll_width }
     right = min(left + width, next_stop(room, left, hanging.corners))
