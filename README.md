@@ -11,23 +11,36 @@ Enter your walls, doors and windows, and then the roll's size, repeat and match,
 
 ## What's proved
 
-These hold for every room and paper that the page accepts. The files are in site/src/rules/, where estimate.stet ties them together.
+These hold of every plan, for any room and paper that the page accepts. The files are in site/src/rules/. estimate.stet ties them together, and promises.stet proves the main ones again as a homeowner would check them.
 
-- **The strips cover the walls.** They run edge to edge, none is wider than the roll, and each reaches every ceiling that it's under (strips.stet).
-- **An opening saves paper only where it spans a strip's full width.** Everywhere else, the strip has paper at every height. Where an opening does span it, and is taller than the two trims, it has none (pieces.stet). Each opening that's counted is one that was entered, and lies within its wall (room.stet).
-- **Every piece comes in one length from one roll.** It's cut exactly once, with its trim, and no two cuts overlap (cutting.stet, roll.stet).
-- **Every piece starts at the right point in the pattern,** so neighbors match straight across, or half a repeat lower to the nearest millimeter (roll.stet, pieces.stet).
+- **Every strip comes in one piece from one roll.** It breaks only at an opening that spans it, so any other strip is a single cut of its full height, with its trim (pieces.stet, promises.stet).
+- **An opening saves paper only where it spans a strip's full width.** Everywhere else, the strip has paper at every height. Where an opening does span it, and is taller than the two trims, it has none (pieces.stet).
+- **No wall is left bare, or papered twice.** The strips run edge to edge, and each is as tall as the tallest wall that it's on. Every piece lies within one of them, and no two pieces overlap (strips.stet, promises.stet).
+- **The strips follow your choices.** The first is as wide as you set it, and the rest are as wide as the roll. One is cut short only at the room's end, or at a corner if you chose fresh strips, and then every wall starts with one (strips.stet).
+- **No seam has a slit edge,** except at a corner that starts a fresh strip. A narrowed first strip is slit on its left, and one that's cut short on its right (promises.stet).
+- **The walls are as you entered them, and just the openings that fit are counted,** each once and where you put it (room.stet).
+- **Every piece is cut exactly once,** nothing else is cut, and no two cuts overlap (cutting.stet, roll.stet). The list that the room is drawn from has each piece once, with the roll that it's on (estimate.stet).
+- **Every piece starts at the right point in the pattern.** Going by where they're cut on their rolls, neighbors match straight across, or half a repeat lower to the nearest millimeter (promises.stet).
 - **The plan works wherever in the pattern a roll begins,** unless you've said that rolls begin at its top (roll.stet).
 - **Offcuts are used when the pattern allows.** No piece is cut from a roll if the waste between or after an earlier roll's cuts could give it (cutting.stet).
 - **Cuts and waste add up to each roll's length to the millimeter,** end to end (stretches.stet).
-- **A roll isn't refused as too short** if it holds the tallest wall's strip, its trim and one repeat (estimate.stet).
+- **A roll is refused as too short only if a new one can't give a piece that the room needs.** So it's never refused if it holds the tallest wall's strip, its trim and one repeat (estimate.stet).
+- **The count by area** is the walls' area less the openings', divided by a roll's and rounded up. **The breakdown of where the paper goes** adds up to the rolls that are bought (ledger.stet).
+
+The proofs begin with measurements in millimeters, and stop at the plan's numbers. They're about calls that finish, so they don't rule out a panic or a long wait.
 
 ## What's only tested
 
-- **That the count is low.** A search proposes the order of the cuts. On small generated cases it matches trying every order, but it can miss a plan with fewer rolls. That no piece is planned twice, and that every opening which fits is counted, are also only tested.
-- The sum by area, the causes of the waste, and which pieces are called offcuts.
+- **That the count is low.** A search proposes the order of the cuts. With up to six pieces it tries every order, and matches a slow model. On a bare wall it's no worse than a decorator's count by strips per roll. But with more than six pieces it can miss a plan with fewer rolls, so on rare occasions entering an opening adds a roll.
+- That planning finishes without a panic, on generated projects and on the longest room.
+- How the breakdown is split among its causes, and that the count by area is never the higher one.
+- The pieces' labels, and which pieces are called short or offcuts.
 - Reading and writing lengths.
-- All that the page draws and does. Page tests read its figures, drawings and cutting list back against a room that was worked out by hand, and try bad entries, interrupted drags, undo, two tabs and links.
+- All that the page draws and does. Page tests read its figures, drawings and cutting list back against a room that was worked out by hand, and against the plans for twelve generated rooms. They also try bad entries, interrupted drags, undo, two tabs and links.
+
+## What's checked as it runs
+
+Each measurement is checked against its range as it comes in, from a field, a link or the browser's storage. A link that's out of range isn't opened, and in place of such a saved room the page shows the example bedroom.
 
 ## Choices where the brief is silent
 
