@@ -1,6 +1,6 @@
 import ./roll { TooShort }
 import ./room { Opening, Wall }
-import ./samples { random_project, study }
+import ./samples { random_project, study, usual_project }
 import ./stretches { Waste }
 
 test "the study's plan is the one worked out by hand" {
@@ -131,4 +131,15 @@ test "a short piece from between two strips is an offcut, but one that opens a r
 
   expect roll.cuts.map(cut => (cut.start, plan.is_from_offcut(roll, cut)))
     == [(0, false), (2500, true), (3200, false), (6400, false)]
+}
+
+test "no roll is bought for two pieces that the other rolls can give" {
+  // Its 21 whole strips go three to a roll, and a piece under a window only fits before them.
+  expect Estimate(usual_project(522)).rolls.size == 7
+}
+
+test "entering a window doesn't add a roll" {
+  entered = random_project(3429)
+  bare = Project { ..entered, walls: entered.walls.map(wall => Wall { ..wall, openings: [] }) }
+  expect (Estimate(bare).rolls.size, Estimate(entered).rolls.size) == (6, 6)
 }

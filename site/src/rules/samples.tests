@@ -64,3 +64,27 @@ fn random_wall(edit dice: random.Rng) -> Wall {
 
   Wall { width: 50 + dice.below(5000), height: 2300 + dice.below(3) * 250, openings }
 }
+
+// Four walls with a door and two windows, in round numbers, and a roll of the commonest size.
+pub fn usual_project(seed: Int) -> Project {
+  var dice = random.new(seed)
+  (long, short) = (2500 + dice.below(30) * 100, 2500 + dice.below(20) * 100)
+  height = 2300 + dice.below(15) * 50
+  door = Opening { kind: :door, left: dice.below(150) * 10, width: 860, height: 2050 }
+  front = window(dice.below(60) * 10, 700 + dice.below(4) * 100, 900 + dice.below(10) * 100)
+  side = window(dice.below(60) * 10, 900, 900 + dice.below(10) * 100)
+  repeat = [0, 265, 320, 530, 610, 640, 760, 914][dice.below(8)]
+  Project {
+    walls: [
+      Wall { width: long, height, openings: [door] },
+      Wall { width: short, height },
+      Wall { width: long, height, openings: [front] },
+      Wall { width: short, height, openings: [side] },
+    ],
+    paper: Paper { width: 530, length: 10_050, repeat, matching: Matching.all[dice.below(2)] },
+  }
+}
+
+fn window(left: Int, sill: Int, width: Int) -> Opening {
+  Opening { kind: :window, left, sill, width, height: 1200 }
+}
