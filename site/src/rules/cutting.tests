@@ -93,3 +93,33 @@ test "a few pieces take as few rolls as trying every order does" (
   pieces = shapes.map(((length, phase)) => piece_of(length * 100, phase: phase * 100))
   expect plan(pieces, paper).size == fewest_more_rolls(pieces, paper, 0, 0)
 }
+
+// Slices a roll into three pieces with nothing left over.
+fn sliced_roll(paper: Paper, edit dice: random.Rng) -> List<Piece> {
+  (first, second) = (500 + dice.below(3500), 500 + dice.below(3500))
+  begins_at = if paper.roll_start is :anywhere { dice.below(paper.period()) } else { 0 }
+  ends = [0, first, first + second, paper.length - paper.lead_in()]
+  List.filled_by(3, i => {
+    piece_of(ends[i + 1] - ends[i], phase: (begins_at + ends[i]) % paper.period())
+  })
+}
+
+test "pieces that were sliced from some rolls take no more rolls than that" (
+  seed: u32,
+  roll_start: RollStart,
+  is_plain: Bool,
+) {
+  set_time_limit(120s)
+  paper = Paper { ..from_top, roll_start, repeat: if is_plain { 0 } else { 800 } }
+  var dice = random.new(seed), pieces = List<Piece>(), rolls = 0
+
+  // As in a room, many of the pieces are alike.
+  for _ in 0..2 {
+    (slices, copies) = (sliced_roll(paper, edit dice), 1 + dice.below(4))
+    for _ in 0..copies { pieces.extend(slices) }
+    rolls += copies
+  }
+
+  dice.shuffle(edit pieces)
+  expect plan(pieces, paper).size == rolls
+}
