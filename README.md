@@ -31,7 +31,7 @@ The proofs begin with measurements in millimeters, and stop at the plan's number
 
 ## What's only tested
 
-- **That the count is low.** A search proposes the order of the cuts. With up to six pieces it tries every order, and matches a slow model. On a bare wall it's no worse than a decorator's count by strips per roll. But with more than six pieces it can miss a plan with fewer rolls, so on rare occasions entering an opening adds a roll.
+- **That the count is the lowest there can be.** The search is exact (fewest.stet), and is tested against a slow model and on pieces whose best count is known. But a room with many different pieces is too much for it, which is about 1 in 25 of those with a door and two windows, and more of the larger ones. There a quicker search is used, which now and then asks for a roll too many, so entering an opening can add one.
 - That planning finishes without a panic, on generated projects and on the longest room.
 - How the breakdown is split among its causes, and that the count by area is never the higher one.
 - The pieces' labels, and which pieces are called short or offcuts.

@@ -2,6 +2,7 @@
 // its own, since `cut_in_order` keeps the rules for any order.
 import random
 
+import ./fewest
 import ./paper { Paper }
 import ./pieces { Piece }
 import ./roll { Roll, TooShort, is_true_refusal }
@@ -9,9 +10,6 @@ import ./roll { Roll, TooShort, is_true_refusal }
 // One try takes about as many steps as there are pairs of pieces, so a huge room gets fewer tries.
 const search_steps = 600_000
 const max_tries = 400
-
-// This many pieces have only 720 orders, so the search tries them all.
-const few_pieces = 6
 
 // Every piece is cut exactly once, and never from a roll if an earlier one's waste could give it.
 pub spec fn is_cutting_plan(rolls: [Roll], pieces: [Piece], paper: Paper) -> Bool {
@@ -67,11 +65,15 @@ pub fn plan(pieces: [Piece], paper: Paper) -> List<Roll> {
   }
 
   plain = pieces.sorted_by(piece => -piece.length)
-  grouped = pieces.sorted_by(piece => (-piece.length, piece.phase))
   var best = cut_in_order(plain, paper)
+  if fewest.best_order(plain, paper) is some(order) {
+    rolls = cut_in_order(tidy(order), paper)
+    return if rolls.size < best.size { rolls } else { best }
+  }
 
   // With a half drop, some lengths waste less if odd and even strips take turns, and others if
   // each kind has its own rolls.
+  grouped = pieces.sorted_by(piece => (-piece.length, piece.phase))
   for order in [plain, grouped] {
     rolls = cut_in_order(tidy(improve(order, paper)), paper)
     if rolls.size < best.size { best = rolls }
@@ -89,8 +91,6 @@ fn improve(take order: List<Piece>, paper: Paper) -> List<Piece> {
     (old order).has(refusal.piece) and is_true_refusal(refusal, paper)
   }
 
-  if order.size <= few_pieces { return best_order(order, paper) }
-
   var dice = random.new(1), best = cost(cut_in_order(order, paper))
   tries = if order.size < 2 { 0 } else { min(search_steps / order.size / order.size, max_tries) }
   for _ in 0..tries {
@@ -98,41 +98,6 @@ fn improve(take order: List<Piece>, paper: Paper) -> List<Piece> {
     order.swap(a, b)
     tried = cost(cut_in_order(order, paper))
     if tried <= best { best = tried } else { order.swap(a, b) }
-  }
-
-  order
-}
-
-// Single swaps can get stuck, where a roll is only saved by moving several pieces at once.
-fn best_order(pieces: [Piece], paper: Paper) -> List<Piece> {
-  require pieces.size <= few_pieces
-  claim if succeeds { is_permutation(result, pieces) }
-  claim if are_short_enough(pieces, paper) { succeeds }
-  claim if fails TooShort(refusal) {
-    pieces.has(refusal.piece) and is_true_refusal(refusal, paper)
-  }
-
-  var orders = 1
-  for size in 1..=pieces.size { orders *= size }
-
-  var best = 0, fewest = Int.max_value()
-  for number in 0..orders {
-    rolls = cut_in_order(nth_order(copy pieces, number), paper).size
-    if rolls < fewest { (best, fewest) = (number, rolls) }
-  }
-
-  nth_order(pieces, best)
-}
-
-// Each number below the count of orders gives a different one, and 0 changes nothing.
-fn nth_order(take order: List<Piece>, number: Int) -> List<Piece> {
-  claim is_permutation(result, old order)
-
-  var rest = number
-  for place in 0..order.size {
-    choices = order.size - place
-    order.swap(place, place + rest % choices)
-    rest /= choices
   }
 
   order

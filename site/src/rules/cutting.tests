@@ -43,21 +43,20 @@ test "a few pieces share one roll, even where no single swap leads there" {
   expect plan(pieces, from_top).size == 1
 }
 
-test "the numbered orders are all different" {
-  pieces = half_drop_strips(6, 2000)
-  expect Set.of(List.filled_by(720, number => nth_order(pieces, number))).size == 720
-}
-
 test "after the search, pieces that are alike are still cut in the order that they're hung" {
   pieces = List.filled_by(6, i => piece_of(if i < 2 { 4000 } else { 3000 }, number: i + 1))
   cut = plan(pieces, Paper { ..from_top, repeat: 0 }).flat_map(roll => roll.pieces())
   expect cut.sorted_by(piece => -piece.length) == pieces
 }
 
-test "with too many pieces to try every order, swapping still saves a roll and is tidied up" {
-  // Longest first takes five rolls, where 4+3+3 four times will do.
-  pieces = List.filled_by(12, i => piece_of(if i < 4 { 4000 } else { 3000 }, number: i + 1))
-  rolls = plan(pieces, Paper { ..from_top, repeat: 0 })
+test "with too many shapes to find the best order, swapping still saves a roll and is tidied up" {
+  // Longest first takes five rolls, where 4+3+3 four times will do, with room for the scraps.
+  strips = List.filled_by(12, i => piece_of(if i < 4 { 4000 } else { 3000 }, number: i + 1))
+  pieces = strips + List.filled_by(15, i => piece_of(20 - i, number: i + 13))
+  paper = Paper { ..from_top, length: 10_200, repeat: 0 }
+  expect fewest.best_order(pieces, paper) is none
+
+  rolls = plan(pieces, paper)
   expect rolls.size == 4
   expect rolls.flat_map(roll => roll.pieces()).sorted_by(piece => -piece.length) == pieces
 }

@@ -1,0 +1,92 @@
+// Finds an order of cuts that takes the fewest rolls there can be. A room has too many orders to
+// try, but most of its pieces are alike. So this goes through each tally of how many of each shape
+// have been cut, and keeps the way of getting there that spends the least paper.
+import ./paper { Paper }
+import ./pieces { Piece }
+
+// The plan is made again at each step of a drag, so it has to take only a moment.
+const max_states = 400_000
+
+data Shape { length: Int, phase: Int }
+
+fn shape_of(piece: Piece) -> Shape { Shape { length: piece.length, phase: piece.phase } }
+
+// All the pieces of one shape. A state is a number with a digit for each lot, which is worth
+// `stride`. Its lowest digit says which phase the open roll begins at, and is `roll_digit` for a
+// roll that this lot opens.
+data Lot { shape: Shape, count: Int, stride: Int, roll_digit: Int }
+
+// How a state was reached. `spent` includes the whole of each roll before the open one.
+data Step { spent: Int, previous: Int, lot: Int }
+
+// Returns none if the pieces have too many shapes.
+pub fn best_order(pieces: [Piece], paper: Paper) -> List<Piece>? {
+  claim if result is some(order) { is_permutation(order, pieces) }
+
+  var arranged = copy pieces
+  for place, shape in try best_shapes(pieces.map(shape_of), paper) {
+    ahead = arranged[place..].find_where(piece => shape_of(piece) == shape)
+    arranged.swap(place, place + (ahead else panic("there's a piece for each shape")))
+  }
+
+  arranged
+}
+
+fn best_shapes(shapes: [Shape], paper: Paper) -> List<Shape>? {
+  if shapes.is_empty() { return some([]) }
+
+  roll_phases = Set.of(shapes.map(shape => roll_phase(shape, paper))).keys()
+  var lots = List<Lot>(), states = roll_phases.size
+  for shape in Set.of(shapes) {
+    count = shapes.count(other => other == shape)
+    roll_digit = roll_phases.find(roll_phase(shape, paper)) else panic("every phase is listed")
+    lots.push(Lot { shape, count, stride: states, roll_digit })
+    states *= count + 1
+    if states > max_states { return none }
+  }
+
+  steps = cheapest_steps(lots, roll_phases, states, paper)
+  ends = List.filled_by(roll_phases.size, digit => states - 1 - digit)
+  var state = ends.min_by(end => steps[end].spent) else panic("there's always a phase")
+  var backward = List<Shape>()
+  while state > 0 {
+    backward.push(lots[steps[state].lot].shape)
+    state = steps[state].previous
+  }
+
+  backward.reversed()
+}
+
+// The point of the pattern at the loose end of a roll that this shape opens.
+fn roll_phase(first: Shape, paper: Paper) -> Int {
+  if paper.roll_start is :anywhere { first.phase } else { 0 }
+}
+
+// A cut always leads to a higher state, so each is settled by the time that it's reached.
+fn cheapest_steps(lots: [Lot], roll_phases: [Int], states: Int, paper: Paper) -> List<Step> {
+  unreached = Step { spent: Int.max_value(), previous: 0, lot: 0 }
+  var steps = List.filled(states, unreached)
+  steps[0].spent = 0
+  for state in 0..states {
+    spent = steps[state].spent
+    if spent == unreached.spent { continue }
+
+    roll_digit = state % roll_phases.size
+    left = spent.round_up(paper.length) - spent
+    phase = roll_phases[roll_digit] + paper.length - left
+    for index, lot in lots {
+      if state / lot.stride % (lot.count + 1) == lot.count { continue }
+
+      var next = state + lot.stride, skip = (lot.shape.phase - phase).floor_mod(paper.period())
+      if skip + lot.shape.length > left {
+        next += lot.roll_digit - roll_digit
+        skip = left + paper.lead_in() + lot.shape.phase - roll_phases[lot.roll_digit]
+      }
+
+      step = Step { spent: spent + skip + lot.shape.length, previous: state, lot: index }
+      if step.spent < steps[next].spent { steps[next] = step }
+    }
+  }
+
+  steps
+}
