@@ -143,3 +143,9 @@ test "entering a window doesn't add a roll" {
   bare = Project { ..entered, walls: entered.walls.map(wall => Wall { ..wall, openings: [] }) }
   expect (Estimate(bare).rolls.size, Estimate(entered).rolls.size) == (6, 6)
 }
+
+test "the piece over a door comes from an offcut, even if that's on a later roll" {
+  // The last roll's two strips leave 2350 mm, which is too short for a third.
+  over_door = Estimate(usual_project(408)).sources()[1]
+  expect over_door.cut.piece.label() == "2a" and over_door.is_offcut
+}
