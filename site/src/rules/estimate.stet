@@ -1,5 +1,6 @@
 // Puts the steps together: the room's strips, their pieces, and the rolls that those are cut from.
 import ./cutting
+import ./offcuts
 import ./paper { Hanging, Paper, Trim }
 import ./pieces { Piece, are_in_hanging_order, for_strip, is_measured, is_papered, is_unbroken }
 import ./project { Project }
@@ -25,6 +26,7 @@ pub type Estimate {
   claim every piece in @pieces { is_measured(piece, @room.height(), @paper, @hanging.trim) }
   claim are_in_hanging_order(@pieces)
   claim cutting.is_cutting_plan(@rolls, @pieces, @paper)
+  claim offcuts.are_used(@rolls, @pieces)
 
 pub fn Estimate.new(project: Project) -> Estimate {
   claim if succeeds {
@@ -86,25 +88,15 @@ pub fn Estimate.cut_away(self, piece: Piece) -> List<Rect> {
   bare.filter_map(rect => rect.intersection(piece.rect()))
 }
 
-// Whether any of the room's whole strips could be cut from this part of the roll.
-fn Estimate.holds_whole_strip(self, roll: Roll, from: Int, to: Int) -> Bool {
-  @pieces.any(piece => not piece.is_short() and roll.fit(piece, from, to) is not none)
-}
-
 pub fn Estimate.stretches(self, roll: Roll) -> List<Stretch> {
   claim result == unroll(roll, true) or result == unroll(roll, false)
 
   last = roll.cuts[roll.cuts.size - 1]
-  unroll(roll, @holds_whole_strip(roll, last.end(), roll.paper.length))
+  unroll(roll, offcuts.holds_whole_strip(roll, last.end(), roll.paper.length, @pieces))
 }
 
-// An offcut is paper that a roll's whole strips leave over, and that couldn't give another.
 pub fn Estimate.is_from_offcut(self, roll: Roll, cut: Cut) -> Bool {
-  whole = roll.cuts.filter(other => not other.piece.is_short())
-  if not cut.piece.is_short() or whole.is_empty() { return false }
-  from = whole.last_where(other => other.start < cut.start)?.end() else @paper.lead_in()
-  to = whole.first_where(other => other.start > cut.start)?.start else @paper.length
-  not @holds_whole_strip(roll, from, to)
+  offcuts.is_from_offcut(roll, cut, @pieces)
 }
 
 // A piece, and where it comes from. Rolls are numbered from 1.

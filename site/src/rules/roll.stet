@@ -101,6 +101,15 @@ pub fn Roll.fit(self, piece: Piece, from: Int, to: Int) -> Int? {
   if start + piece.length <= to { start } else { none }
 }
 
+// A gap is the waste before the cut with that index, and the last gap is the roll's end.
+pub fn Roll.fit_in_gap(self, piece: Piece, gap: Size) -> Int? {
+  require gap <= @cuts.size
+
+  from = if gap == 0 { @paper.lead_in() } else { @cuts[gap - 1].end() }
+  to = if gap == @cuts.size { @paper.length } else { @cuts[gap].start }
+  @fit(piece, from, to)
+}
+
 // Cuts the piece from the first waste that has it, which may be the offcut between two other cuts.
 // Returns false if none does.
 pub fn Roll.cut(edit self, piece: Piece) -> Bool {
@@ -118,9 +127,7 @@ pub fn Roll.cut(edit self, piece: Piece) -> Bool {
       }
     }
 
-    from = if index == 0 { @paper.lead_in() } else { @cuts[index - 1].end() }
-    to = if index == @cuts.size { @paper.length } else { @cuts[index].start }
-    if @fit(piece, from, to) is some(start) {
+    if @fit_in_gap(piece, index) is some(start) {
       @cuts.insert(index, Cut { start, piece })
       return true
     }

@@ -1,0 +1,40 @@
+// Tells offcuts from paper that could still give a whole strip. `pieces` is all of the room's.
+import ./pieces { Piece }
+import ./roll { Cut, Roll }
+
+// Whether any of the room's whole strips could be cut from this part of the roll.
+pub fn holds_whole_strip(roll: Roll, from: Int, to: Int, pieces: [Piece]) -> Bool {
+  pieces.any(piece => not piece.is_short() and roll.fit(piece, from, to) is not none)
+}
+
+// An offcut is paper that a roll's whole strips leave over, and that couldn't give another.
+pub fn is_from_offcut(roll: Roll, cut: Cut, pieces: [Piece]) -> Bool {
+  whole = roll.cuts.filter(other => not other.piece.is_short())
+  if not cut.piece.is_short() or whole.is_empty() { return false }
+  from = whole.last_where(other => other.start < cut.start)?.end() else roll.paper.lead_in()
+  to = whole.first_where(other => other.start > cut.start)?.start else roll.paper.length
+  not holds_whole_strip(roll, from, to, pieces)
+}
+
+// Whether this gap is an offcut that the piece could be cut from.
+fn is_offcut_for(piece: Piece, roll: Roll, gap: Size, pieces: [Piece]) -> Bool {
+  require gap <= roll.cuts.size
+
+  start = roll.fit_in_gap(piece, gap) else return false
+  is_from_offcut(roll, Cut { start, piece }, pieces)
+}
+
+spec fn has_no_offcut_for(piece: Piece, roll: Roll, pieces: [Piece]) -> Bool {
+  every gap in 0..=roll.cuts.size { not is_offcut_for(piece, roll, gap, pieces) }
+}
+
+// A short piece comes from an offcut, unless none that's left on any roll could give it.
+pub spec fn are_used(rolls: [Roll], pieces: [Piece]) -> Bool {
+  every roll in rolls {
+    every cut in roll.cuts {
+      if cut.piece.is_short() and not is_from_offcut(roll, cut, pieces) {
+        every other in rolls { has_no_offcut_for(cut.piece, other, pieces) }
+      }
+    }
+  }
+}
