@@ -22,7 +22,8 @@ These hold of every plan, for any room and paper that the page accepts. The file
 - **Every piece is cut exactly once,** nothing else is cut, and no two cuts overlap (cutting.stet, roll.stet). The list that the room is drawn from has each piece once, with the roll that it's on (estimate.stet).
 - **Every piece starts at the right point in the pattern.** Going by where they're cut on their rolls, neighbors match straight across, or half a repeat lower to the nearest millimeter (promises.stet).
 - **The plan works wherever in the pattern a roll begins,** unless you've said that rolls begin at its top (roll.stet).
-- **Offcuts are used when the pattern allows.** No piece is cut from a roll if the waste between or after an earlier roll's cuts could give it (cutting.stet).
+- **A short piece comes from an offcut,** unless none that's left on any roll could give it with the pattern matched (offcuts.stet). Which paper counts as an offcut is only tested.
+- **Rolls are used up in turn.** Unless it comes from an offcut, no piece is cut from a roll if the waste between or after an earlier roll's cuts could give it (cutting.stet).
 - **Cuts and waste add up to each roll's length to the millimeter,** end to end (stretches.stet).
 - **A roll is refused as too short only if a new one can't give a piece that the room needs.** So it's never refused if it holds the tallest wall's strip, its trim and one repeat (estimate.stet).
 - **The count by area** is the walls' area less the openings', divided by a roll's and rounded up. **The breakdown of where the paper goes** adds up to the rolls that are bought (ledger.stet).
@@ -51,6 +52,7 @@ Each measurement is checked against its range as it comes in, from a field, a li
 - Walls are rectangles on one level floor, and the pattern is level with the highest ceiling. It won't match where the last strip meets the first, or at a corner that starts a fresh strip.
 - Each entry is rounded to a millimeter. So a wall or a roll that fits exactly in inches may come out a strip over. Inches are shown to the nearest sixteenth.
 - A room has up to 12 walls of up to 20 m, each with up to 8 openings. An entry that's out of range is refused, and its field goes back to the value in use.
+- An offcut is paper that a roll's whole strips leave over, and that couldn't give another.
 - A roll's end counts as a spare strip if it could give any of the room's whole strips, which may be only those for its lowest wall.
 - The flowers stand in for your pattern, at its width, repeat and match.
 

@@ -26,6 +26,7 @@ pub type Estimate {
   claim every piece in @pieces { is_measured(piece, @room.height(), @paper, @hanging.trim) }
   claim are_in_hanging_order(@pieces)
   claim cutting.is_cutting_plan(@rolls, @pieces, @paper)
+  claim cutting.fills_rolls_in_turn(@rolls, @pieces)
   claim offcuts.are_used(@rolls, @pieces)
 
 pub fn Estimate.new(project: Project) -> Estimate {

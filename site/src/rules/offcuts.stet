@@ -24,8 +24,19 @@ fn is_offcut_for(piece: Piece, roll: Roll, gap: Size, pieces: [Piece]) -> Bool {
   is_from_offcut(roll, Cut { start, piece }, pieces)
 }
 
-spec fn has_no_offcut_for(piece: Piece, roll: Roll, pieces: [Piece]) -> Bool {
+pub spec fn has_no_offcut_for(piece: Piece, roll: Roll, pieces: [Piece]) -> Bool {
   every gap in 0..=roll.cuts.size { not is_offcut_for(piece, roll, gap, pieces) }
+}
+
+// The first of the roll's gaps that's an offcut, and that the piece could be cut from.
+pub fn first_for(piece: Piece, roll: Roll, pieces: [Piece]) -> Size? {
+  claim if result is none { has_no_offcut_for(piece, roll, pieces) }
+
+  for gap in 0..=roll.cuts.size {
+    if is_offcut_for(piece, roll, gap, pieces) { return gap }
+  }
+
+  none
 }
 
 // A short piece comes from an offcut, unless none that's left on any roll could give it.

@@ -110,30 +110,56 @@ pub fn Roll.fit_in_gap(self, piece: Piece, gap: Size) -> Int? {
   @fit(piece, from, to)
 }
 
+pub fn Roll.first_gap_for(self, piece: Piece) -> Size? {
+  claim if result is none { @is_too_full(piece) }
+
+  for gap in 0..=@cuts.size {
+    invariant every start: Int {
+      if gap > 0 and @has_room(piece, start) { gap <= @cuts.size and start >= @cuts[gap - 1].end() }
+    }
+
+    if @fit_in_gap(piece, gap) is not none { return gap }
+  }
+
+  none
+}
+
+pub fn Roll.cut_in_gap(edit self, piece: Piece, gap: Size) {
+  require gap <= @cuts.size
+  claim @paper == old @paper and is_permutation(@pieces(), old @pieces() + [piece])
+
+  start = @fit_in_gap(piece, gap) else panic("the piece fits the gap that was found for it")
+  @cuts.insert(gap, Cut { start, piece })
+}
+
 // Cuts the piece from the first waste that has it, which may be the offcut between two other cuts.
 // Returns false if none does.
 pub fn Roll.cut(edit self, piece: Piece) -> Bool {
   claim @paper == old @paper
   claim if result { is_permutation(@pieces(), old @pieces() + [piece]) }
   claim if not result { identical(self, old self) and @is_too_full(piece) }
-  claim every other: Piece {
-    if (old self).is_too_full(other) { @is_too_full(other) }
+
+  gap = @first_gap_for(piece) else return false
+  @cut_in_gap(piece, gap)
+  true
+}
+
+// Leaves out one cut. The others keep their order, and close up.
+pub fn Roll.without(self, index: Size) -> Roll {
+  require index < @cuts.size and @cuts.size > 1
+  claim result.paper == @paper
+  claim is_permutation(result.pieces() + [@cuts[index].piece], @pieces())
+
+  var others = @pieces()
+  _ = others.remove(index)
+  var roll = Roll(@paper, others[0]) catch _ { panic("it fitted further along the same roll") }
+  for next in 1..others.size {
+    invariant is_permutation(roll.pieces(), others[..next])
+
+    roll.cut_in_gap(others[next], roll.cuts.size)
   }
 
-  for index in 0..=@cuts.size {
-    invariant every start: Int {
-      if index > 0 and @has_room(piece, start) {
-        index <= @cuts.size and start >= @cuts[index - 1].end()
-      }
-    }
-
-    if @fit_in_gap(piece, index) is some(start) {
-      @cuts.insert(index, Cut { start, piece })
-      return true
-    }
-  }
-
-  false
+  roll
 }
 
 // The roll that's delivered may start at any `real_phase`. Every cut then moves the same distance

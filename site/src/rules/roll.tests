@@ -41,3 +41,11 @@ test "a piece that a new roll can't give is refused" {
   expect Roll(from_anywhere, piece_of(9200)).cuts.size == 1
   expect Roll(from_anywhere, piece_of(9201)) fails TooShort { needed: 10_001, .. }
 }
+
+test "the cuts close up when one is left out, and a roll that may start anywhere starts afresh" {
+  var roll = Roll(from_anywhere, piece_of(400))
+  for _ in 0..2 { expect roll.cut(piece_of(2500, phase: 300)) }
+  expect roll.cuts.map(cut => cut.start) == [800, 1900, 5100]
+  expect roll.without(0).cuts.map(cut => cut.start) == [800, 4000]
+  expect roll.without(1).cuts.map(cut => cut.start) == [800, 1900]
+}
