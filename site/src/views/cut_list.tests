@@ -43,6 +43,16 @@ test "the list can be put in the order of hanging" {
   expect rows(tab).map(row => row.cut(' ').0).join(" ") == "1 2a 3 4 5a 5b 6"
 }
 
+test "in the order of hanging, a skip says where it's measured from" {
+  // 2a is listed first of roll 2's pieces, but is cut last.
+  tab = open_study()
+  tab.click(css("#cuts th:first-child button"))
+  expect rows(tab)[..2] == [
+    "1 | 1 | 0 cm from the start | 250 cm | 0 cm | Wall 1",
+    "2a | 2 | 70 cm after 5b | 50 cm | 0 cm | Wall 1",
+  ]
+}
+
 fn millimeters(cell: Str) -> Int {
   Units.metric.read(cell.strip_prefix("up to ") else cell) else panic("{cell} isn't a length")
 }
