@@ -77,3 +77,36 @@ test "in other rooms too, following the list makes just the cuts that were plann
       == roll.cuts.map(it => (it.piece.label(), it.start, it.piece.length, it.piece.phase))
   }
 }
+
+// Where someone who follows the list starts this row's cut. Unless she's told otherwise, she
+// measures from the last cut that's listed above it for the same roll.
+fn start_of(listed: [List<Text>], row: Size) -> Int {
+  (roll, cell) = (listed[row][1], listed[row][2])
+  if cell.strip_suffix(" from the start") is some(first_skip) { return millimeters(first_skip) }
+
+  (skip, after) = cell.cut_text(" after ")
+  found = match after {
+    some(label) => listed.find_where(other => other[0] == label and other[1] == roll)
+    none => listed[..row].find_last_where(other => other[1] == roll)
+  }
+
+  previous = found else return millimeters(skip)
+  start_of(listed, previous) + millimeters(listed[previous][3]) + millimeters(skip)
+}
+
+test "however the list is sorted, following it starts each cut where it was planned" {
+  project = random_project(each(0..12))
+  (sources, tab) = (Estimate(project).sources(), open_with(project))
+  width = tab.count(css("#cuts th"))
+  for column in 1..=width {
+    header = css("#cuts th:nth-child({column}) button")
+    for _ in 0..2 * tab.count(header) {
+      tab.click(header)
+      listed = tab.texts(css("#cuts tbody td")).chunks(width).map(cells => copy cells)
+      for source in sources {
+        row = listed.find_where(cells => cells[0] == source.cut.piece.label())
+        expect row.map(it => start_of(listed, it)) == source.cut.start
+      }
+    }
+  }
+}
