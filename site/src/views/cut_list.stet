@@ -8,12 +8,13 @@ import ../rules/estimate { Estimate }
 import ../rules/roll { Cut, Roll }
 import ../state
 
-// The lengths are in millimeters. `skip` is the waste just before the cut, and `place` is where the
-// piece comes in the order of hanging.
+// The lengths are in millimeters. `skip` is the waste since the piece that this one `follows` on
+// its roll, and `place` is where it comes in the order of hanging.
 data Line {
   roll: Int,
   place: Int,
   label: Text,
+  follows: Text?,
   skip: Int,
   is_skip_exact: Bool,
   length: Int,
@@ -46,6 +47,7 @@ pub view CutList(estimate: Estimate) {
     default_sort: "roll",
     on.query: @query = value,
   )
+  live is_in_cutting_order = @table.sorts.all(sort => sort.field == "roll")
 
   <section class="stack" id="cuts">
     <header>
@@ -62,32 +64,43 @@ pub view CutList(estimate: Estimate) {
       </p>
     }
     <data_table.Table table={@table} label="Cuts" cards={false} class="cuts">
-      view cell(line, field) { {cell_text(line, field)} }
+      view cell(line, field) { {cell_text(line, field, @is_in_cutting_order)} }
     </data_table.Table>
   </section>
 }
 
-fn cell_text(line: Line, field: Str) -> Text {
+fn cell_text(line: Line, field: Str, is_in_cutting_order: Bool) -> Text {
   match field {
     "place" => line.label
     "roll" => "{line.roll}"
-    "skip" if not line.is_skip_exact => "up to {state.units.length(line.skip)}"
-    "skip" => state.units.length(line.skip)
+    "skip" => skip_text(line, is_in_cutting_order)
     "length" => state.units.length(line.length)
     "phase" => state.units.length(line.phase)
     else => line.notes
   }
 }
 
+// In any other order, the row above isn't the cut that the skip is measured from.
+fn skip_text(line: Line, is_in_cutting_order: Bool) -> Text {
+  length = state.units.length(line.skip)
+  skip = if line.is_skip_exact { length } else { "up to {length}" }
+  match line.follows {
+    _ if is_in_cutting_order => skip
+    some(label) => "{skip} after {label}"
+    none => "{skip} from the start"
+  }
+}
+
 fn lines(estimate: Estimate) -> List<Line> {
   var all = List<Line>()
   for index, roll in estimate.rolls {
-    var used = 0
+    var used = 0, follows: Text? = none
     for cut in roll.cuts {
       all.push(Line {
         roll: index + 1,
         place: estimate.pieces.find(cut.piece) else panic("only the room's pieces are cut"),
         label: cut.piece.label(),
+        follows,
         skip: cut.start - used,
         is_skip_exact: used > 0 or roll.paper.lead_in() == 0,
         length: cut.piece.length,
@@ -96,6 +109,7 @@ fn lines(estimate: Estimate) -> List<Line> {
       })
 
       used = cut.end()
+      follows = cut.piece.label()
     }
   }
 
