@@ -110,3 +110,7 @@ test "however the list is sorted, following it starts each cut where it was plan
     }
   }
 }
+
+test "a strip that's cut short at the room's end is slit on its right" {
+  expect open_study().is_visible("Wall 2, slit to 40 cm (take 10 cm off the right)")
+}
