@@ -1,7 +1,10 @@
 import test_tabs { BrowserTab, css }
 
 import ../rules/estimate { Estimate }
-import ../rules/samples { random_project }
+import ../rules/paper { Hanging }
+import ../rules/project { Project }
+import ../rules/room { Wall }
+import ../rules/samples { random_project, study }
 import ../rules/units { Units }
 import ./steps { answer, enter, open_study, open_with }
 
@@ -113,4 +116,25 @@ test "however the list is sorted, following it starts each cut where it was plan
 
 test "a strip that's cut short at the room's end is slit on its right" {
   expect open_study().is_visible("Wall 2, slit to 40 cm (take 10 cm off the right)")
+}
+
+// How much the notes say to take off this side.
+fn taken_off(notes: Str, side: Str) -> Int {
+  (before, some(_)) = notes.cut_text(" cm off the {side}") else return 0
+  millimeters(before.cut_last(' ').1 else before)
+}
+
+test "slitting as the list says leaves just the part of the paper that was planned" {
+  project = random_project(each(0..12))
+  (plan, tab) = (Estimate(project), open_with(project))
+  listed = tab.texts(css("#cuts tbody td:last-child"))
+  kept = listed.map(it => (taken_off(it, "left"), project.paper.width - taken_off(it, "right")))
+  strips = plan.rolls.flat_map(roll => roll.pieces()).map(piece => piece.strip)
+  expect kept == strips.map(strip => (strip.inset, strip.inset + strip.width()))
+}
+
+test "a narrowed first strip that a corner cuts short is told to lose both sides" {
+  walls = [Wall { width: 150, height: 2400 }]
+  tab = open_with(Project { ..study, walls, hanging: Hanging { first_strip_percent: 40 } })
+  expect tab.is_visible("Wall 1, slit to 15 cm (take 30 cm off the left and 5 cm off the right)")
 }
