@@ -6,6 +6,7 @@ import extra/data_table
 
 import ../rules/estimate { Estimate }
 import ../rules/roll { Cut, Roll }
+import ../rules/strips { Strip }
 import ../state
 
 // The lengths are in millimeters. `skip` is the waste since the piece that this one `follows` on
@@ -117,15 +118,23 @@ fn lines(estimate: Estimate) -> List<Line> {
 }
 
 fn notes(estimate: Estimate, roll: Roll, cut: Cut) -> Text {
-  (rect, inset) = (cut.piece.rect(), cut.piece.strip.inset)
+  rect = cut.piece.rect()
   var walls = List<Text>()
   for index, wall in estimate.room.walls {
     if wall.left < rect.right and rect.left < wall.right { walls.push("{index + 1}") }
   }
 
   var text = if walls.size == 1 { "Wall {walls[0]}" } else { "Walls {walls.join(" and ")}" }
-  if rect.width() < roll.paper.width { text += ", slit to {state.units.length(rect.width())}" }
-  if inset > 0 { text += " (take {state.units.length(inset)} off the left)" }
+  if rect.width() < roll.paper.width { text += ", {slitting(cut.piece.strip, roll.paper.width)}" }
   if estimate.is_from_offcut(roll, cut) { text += ", from an offcut" }
   text
+}
+
+// The side matters, since only an edge that isn't slit matches its neighbor.
+fn slitting(strip: Strip, roll_width: Int) -> Text {
+  (left, right) = (strip.inset, roll_width - strip.inset - strip.width())
+  var sides = List<Text>()
+  if left > 0 { sides.push("{state.units.length(left)} off the left") }
+  if right > 0 { sides.push("{state.units.length(right)} off the right") }
+  "slit to {state.units.length(strip.width())} (take {sides.join(" and ")})"
 }

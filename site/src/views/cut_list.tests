@@ -20,7 +20,7 @@ test "the list has each cut in order, with what to skip before it" {
     "3 | 1 | 70 cm | 250 cm | 0 cm | Wall 1",
     "4 | 1 | 70 cm | 250 cm | 0 cm | Wall 2",
     "5a | 1 | 70 cm | 40 cm | 0 cm | Wall 2, from an offcut",
-    "6 | 2 | 0 cm | 250 cm | 0 cm | Wall 2, slit to 40 cm",
+    "6 | 2 | 0 cm | 250 cm | 0 cm | Wall 2, slit to 40 cm (take 10 cm off the right)",
     "5b | 2 | 60 cm | 100 cm | 70 cm | Wall 2",
     "2a | 2 | 70 cm | 50 cm | 0 cm | Wall 1",
   ]
