@@ -1,4 +1,4 @@
-import test_tabs { BrowserTab, css }
+import test_tabs { BrowserTab, css, open_tab }
 
 import ../rules/estimate { Estimate }
 import ../rules/samples { random_project }
@@ -74,4 +74,8 @@ test "in other rooms too, the lengths shown on a roll add up to it, to the milli
     cut = roll.pieces().sum(piece => piece.length)
     expect sums[index].replace(",", "") == "{cut} cut + {length - cut} waste = {length} mm"
   }
+}
+
+test "a roll's end is given in words, since it may be too narrow to hold its number" {
+  expect open_tab("/").has_text(css(".roll:nth-child(2) h3"), "22 cm")
 }
