@@ -79,3 +79,14 @@ test "in other rooms too, the lengths shown on a roll add up to it, to the milli
 test "a roll's end is given in words, since it may be too narrow to hold its number" {
   expect open_tab("/").has_text(css(".roll:nth-child(2) h3"), "22 cm")
 }
+
+test "every length in a roll's tooltips can be read without a pointer" {
+  tab = open_with(random_project(each(0..12)))
+  listed = tab.texts(css("#cuts tbody td")).chunks(tab.count(css("#cuts th"))).list()
+  for index, heading in tab.texts(css(".roll h3")) {
+    cells = listed.filter(row => row[1] == "{index + 1}").flat_map(row => row[2..4])
+    written = "{heading} {cells.join(" ")}"
+    lengths = parts(tab, index + 1).map(tip => "{tip.cut(':').1 else tip}")
+    expect lengths.filter(length => not written.contains(length)) == []
+  }
+}
