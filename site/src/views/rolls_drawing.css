@@ -1,10 +1,11 @@
 header .row { gap: 0.2rem 1rem }
 ol { display: grid; gap: 0.6rem; margin: 0; padding: 0; list-style: none }
-.roll { display: grid; grid-template-columns: 1fr auto; align-items: baseline; gap: 0.15rem; margin: 0; break-inside: avoid }
+.roll { display: flex; flex-wrap: wrap; align-items: baseline; justify-content: space-between; gap: 0.15rem 1rem; margin: 0; break-inside: avoid }
 h3 { font-size: 0.8125rem }
+.end { color: var(--muted-foreground); font-size: 0.75rem; font-weight: 400 }
 .sum { margin: 0; color: var(--muted-foreground); font-size: 0.75rem; font-variant-numeric: tabular-nums }
 
-.paper { position: relative; grid-column: 1 / -1; display: flex; width: 100%; min-height: 1.9rem; aspect-ratio: 20; border-radius: 3px; overflow: hidden }
+.paper { position: relative; display: flex; width: 100%; min-height: 1.9rem; aspect-ratio: 20; border-radius: 3px; overflow: hidden }
 svg { position: absolute; width: 100%; height: 100% }
 
 /* A part has no padding or border, so that its width is exactly its share of the roll. */

@@ -32,9 +32,16 @@ view Unrolled(number: Int, roll: Roll, stretches: [Stretch]) {
   length = roll.paper.length
   cuts = roll.cuts.sum(cut => cut.piece.length)
   waste = stretches.filter(stretch => stretch.is_waste()).sum(stretch => stretch.length)
+  end = stretches[stretches.size - 1]
 
   <li class="roll">
-    <h3>"Roll {number}"</h3>
+    <h3>
+      "Roll {number}"
+      // The cutting list has the other stretches' lengths, for those who can't point at them.
+      if end.is_waste() {
+        <span class="end">" · {state.units.length(end.length)} left"</span>
+      }
+    </h3>
     <p class="sum">
       "{cuts.with_commas()} cut + {waste.with_commas()} waste = {length.with_commas()} mm"
     </p>
