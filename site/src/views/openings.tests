@@ -1,6 +1,9 @@
 import test_tabs { BrowserTab, css, open_blank_tab, open_tab, wait }
 
-import ./steps { enter, strip_numbers }
+import ../rules/paper { Paper }
+import ../rules/project { Project }
+import ../rules/samples { study }
+import ./steps { answer, enter, open_with, strip_numbers }
 
 with test_tabs
 
@@ -64,4 +67,32 @@ test "a finger that rests on a door drags it, unless the browser takes the touch
   expect tab.value(door_field) == "145"
   if is_interrupted { tab.cancel_touch() } else { tab.finger_up() }
   expect tab.value(door_field) == if is_interrupted { "45" } else { "145" }
+}
+
+// These rolls are too short for strip 2, unless the door spans it.
+const just_enough = Project {
+  walls: [study.walls[0]],
+  paper: Paper { ..study.paper, length: 2800, matching: :half_drop },
+}
+
+test "a drag that makes the rolls too short can be undone" {
+  tab = open_with(just_enough)
+  point(tab, 800.0)
+  tab.pointer_down()
+  point(tab, 1000.0)
+  tab.pointer_up()
+  expect answer(tab) == "These rolls are too short" and tab.value(door_field) == "60"
+  tab.click("Undo")
+  expect answer(tab) == "Buy 3 rolls" and tab.value(door_field) == "40"
+}
+
+test "a pressed door that Undo takes away isn't dragged" {
+  tab = open_tab("/")
+  tab.click("Add a door to Wall 2")
+  point(tab, 5100.0)
+  tab.pointer_down()
+  tab.press("ctrl+z")
+  point(tab, 5600.0)
+  tab.pointer_up()
+  expect tab.is_disabled("Undo") and tab.is_enabled("Redo")
 }
