@@ -1,7 +1,9 @@
+import json
 import test_tabs { BrowserTab, css, open_blank_tab, open_tab, wait }
 
 import ../rules/paper { Paper }
 import ../rules/project { Project }
+import ../rules/room { Wall }
 import ../rules/samples { study }
 import ./steps { answer, enter, open_with, strip_numbers }
 
@@ -95,4 +97,33 @@ test "a pressed door that Undo takes away isn't dragged" {
   point(tab, 5600.0)
   tab.pointer_up()
   expect tab.is_disabled("Undo") and tab.is_enabled("Redo")
+}
+
+fn below_toolbar(tab: BrowserTab) -> Text {
+  tab.screen().cut_text("Wall 1").1 else panic("there's always a wall")
+}
+
+type Interruption = escape | undo | other_tab | refusal
+
+test "whatever interrupts a drag, and whenever, the room that's shown is the one that's saved" {
+  (interruption, is_lifted) = (each(Interruption.all), each(false, true))
+  tab = open_with(just_enough)
+  enter(tab, "Wall 1 door height", "210")
+  point(tab, 800.0)
+  tab.pointer_down()
+  if is_lifted { point(tab, 700.0) }
+
+  no_door = Project { ..study, walls: [Wall { width: 1500, height: 2400 }] }
+  match interruption {
+    :escape => tab.press("escape")
+    :undo => tab.press("ctrl+z")
+    :other_tab => tab.store(:local, "wallpaper.project", json.encode(no_door))
+    :refusal => {}
+  }
+
+  point(tab, if interruption is :refusal { 1000.0 } else { 650.0 })
+  tab.pointer_up()
+  shown = below_toolbar(tab)
+  tab.reload()
+  expect below_toolbar(tab) == shown
 }
