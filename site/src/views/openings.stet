@@ -15,8 +15,10 @@ const step = 10
 // `drawing_width` is how many millimeters the whole drawing stands for.
 pub view Openings(room: Room, drawing_width: Int) {
   var pressed_at = 0.0
+  var counts_at_press = List<Int>()
   var held: Place? = none
 
+  live counts = state.project.walls.map(wall => Int(wall.openings.size))
   live drag = dragging.drag<Place>(
     on.lift: lift(value),
     on.follow: follow(),
@@ -27,10 +29,16 @@ pub view Openings(room: Room, drawing_width: Int) {
   fn press(place: Place, event: PointerEvent) {
     // The frame would otherwise pan the drawing too.
     event.stop_propagation()
-    if @drag.begin(place, event.handle) { @pressed_at = event.client_x }
+    if @drag.begin(place, event.handle) {
+      @pressed_at = event.client_x
+      @counts_at_press = @counts
+    }
   }
 
   fn lift(place: Place) {
+    // If a wall or an opening has come or gone since the press, this is no longer its place.
+    if @counts != @counts_at_press { return @drag.stop() }
+
     @held = place
     move(place)
   }
@@ -45,6 +53,9 @@ pub view Openings(room: Room, drawing_width: Int) {
     mm = (@drag.pointer.x - @pressed_at) * F64(drawing_width) / drawing.width
     steps = (mm / F64(step)).round().to_int() else return
     state.try_out(it => placing.slide(edit it.walls[place.wall], place.index, steps * step))
+
+    // A refusal takes the drawing away, so there will be no drop to wait for.
+    if state.outcome is :refused(_) { state.keep_trial() }
   }
 
   for wall_index, wall in state.project.walls key wall_index {

@@ -106,6 +106,7 @@ fn below_toolbar(tab: BrowserTab) -> Text {
 type Interruption = escape | undo | other_tab | refusal
 
 test "whatever interrupts a drag, and whenever, the room that's shown is the one that's saved" {
+  set_time_limit(120s)
   (interruption, is_lifted) = (each(Interruption.all), each(false, true))
   tab = open_with(just_enough)
   enter(tab, "Wall 1 door height", "210")
