@@ -38,6 +38,20 @@ test "a link doesn't cost anyone their own room" {
   expect friend.value("Wall 1 width") == "444"
 }
 
+test "a room that a link replaced can be brought back on another day" {
+  link = link_to_study()
+  friend = open_tab("/", browser: "friend")
+  enter(friend, "Wall 1 width", "444")
+  friend.visit(link)
+  friend.click("Open it")
+  friend.close()
+
+  later = open_tab("/", browser: "friend")
+  later.click("Start from")
+  later.click("Earlier room 1: 4 walls, 14.240 m")
+  expect later.value("Wall 1 width") == "444"
+}
+
 test "a link that's been cut short is refused" {
   tab = open_tab(link_to_study().first_bytes(87), browser: "friend")
   expect tab.is_visible("That link is damaged, so it wasn't opened.")
