@@ -1,6 +1,7 @@
 import codec
 import json
-import test_tabs { open_blank_tab, open_tab }
+import random
+import test_tabs { BrowserTab, open_blank_tab, open_tab, role }
 
 import ../rules/samples { study }
 import ./steps { answer, enter, open_study, strip_numbers }
@@ -76,4 +77,51 @@ test "a room with a value that's out of range isn't used, from a link or from st
   tab.store(:local, "wallpaper.project", text)
   tab.visit("/")
   expect answer(tab) == "Buy 8 rolls"
+}
+
+type Step = measure | open_link | start_from_example | reload | change_tabs
+
+// The first wall's width in the room that's open, and in each that "Start from" offers.
+fn widths_on_offer(tab: BrowserTab) -> List<Text> {
+  var widths: List<Text> = [tab.value("Wall 1 width")]
+  tab.click("Start from")
+  for title in tab.texts(role(:menuitem)) {
+    tab.click(title)
+    widths.push(tab.value("Wall 1 width"))
+    tab.click("Start from")
+  }
+
+  widths
+}
+
+test "no room that was measured is lost, however it comes to be replaced" {
+  set_time_limit(120s)
+  var dice = random.new(each(0..6)), tab = open_tab("/"), other = open_tab("/")
+  var measured = List<Text>(), is_own_room = false
+  for turn in 0..15 {
+    match Step.all[dice.below(Step.all.size)] {
+      :measure => {
+        // Measuring the same room again corrects it.
+        if is_own_room { _ = measured.pop() }
+        enter(tab, "Wall 1 width", "{400 + turn}")
+        measured.push("{400 + turn}")
+        is_own_room = true
+      }
+      :open_link => {
+        tab.visit("/#room={codec.base64(json.encode(study))}")
+        tab.click("Open it")
+        is_own_room = false
+      }
+      :start_from_example => {
+        tab.click("Start from")
+        tab.click("One feature wall")
+        is_own_room = false
+      }
+      :reload => tab.reload()
+      :change_tabs => (tab, other) = (other, tab)
+    }
+  }
+
+  on_offer = widths_on_offer(open_tab("/"))
+  expect measured.filter(width => not on_offer.has(width)) == []
 }
