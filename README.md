@@ -2,7 +2,7 @@
 
 A wallpaper estimator that counts real strips, with the pattern matched, and shows why dividing wall area by roll area comes up short. It runs in the browser, with no server. It's written in Stet, whose pages are experimental, and has only been tried in Chromium.
 
-Enter your walls, doors and windows, and then the roll's size, repeat and match, in centimeters or inches. The page says how many rolls to buy. It draws the unfolded room and each roll's cuts, says where the extra paper goes, and gives a cutting list to print. Pick a strip to find it on its roll, or drag a door and watch the plan change. Your room is saved in the browser, and a link can carry it to someone else.
+Enter your walls, doors and windows, and then the roll's size, repeat and match, in centimeters or inches. The page says how many rolls to buy. It draws the unfolded room and each roll's cuts, says where the extra paper goes, and gives a cutting list to print. Pick a strip to find it on its roll, or drag a door and watch the plan change. Your room is saved in the browser, and a link can carry it to someone else. If a link or an example replaces it, it's kept under "Start from".
 
     stet run --watch    # serves the page, and needs Node 22.15 or later
     stet test           # some tests need Chromium

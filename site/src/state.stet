@@ -18,10 +18,12 @@ var trial: Project? = none
 
 live saved = storage.slot("wallpaper.project", examples.bedroom, on.outside_change: forget_edits())
 live saved_units = storage.slot("wallpaper.units", Units.metric)
+live saved_earlier = storage.slot("wallpaper.earlier", List<Project>())
 
 pub live project = @trial else @saved.value
 pub live is_trying = @trial is not none
 pub live units = @saved_units.value
+pub live earlier_rooms = @saved_earlier.value
 pub live outcome = outcome_of(@project)
 pub live can_undo = @history.can_undo()
 pub live can_redo = @history.can_redo()
@@ -36,6 +38,16 @@ pub fn change(make_change: fn(edit Project)) {
   var next = copy @saved.value
   @history.change(edit next, make_change)
   @saved.set(next)
+}
+
+// Opens another room. Undo lasts only as long as the tab, so the one that it replaces is kept.
+pub fn start_from(next: Project) {
+  replaced = copy @saved.value
+  if replaced != next and not examples.all.any(example => example.project == replaced) {
+    @saved_earlier.change(rooms => if not rooms.has(replaced) { rooms.push(replaced) })
+  }
+
+  change(it => it = next)
 }
 
 // Shows a change without saving it. Each call starts again from the saved project.

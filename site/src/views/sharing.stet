@@ -31,9 +31,9 @@ fn decode(code: Str) -> Project? {
 fn offer_to_open(code: Str) {
   project =
     decode(code) else return toasts.show("That link is damaged, so it wasn't opened.", kind: :error)
-  detail = "It replaces the room that's saved in this browser. Undo brings that one back."
+  detail = "It replaces the room that's open. You can get that one back under “Start from”."
   if await dialog.confirm("Open the room in this link?", detail: detail, accept: "Open it") {
-    state.change(it => it = project)
+    state.start_from(project)
   }
 }
 

@@ -3,6 +3,7 @@ import icons { Icon }
 import widgets/menus
 
 import ../examples
+import ../rules/project { Project }
 import ../rules/units { Units }
 import ../state
 import ./sharing { ShareButton }
@@ -31,8 +32,13 @@ pub view Toolbar() {
     <menus.Menu class="ghost">
       view label() { "Start from" <Icon name={icons.chevron_down}/> }
       for example in examples.all {
-        <menus.MenuItem on.click={state.change(it => it = example.project)}>
+        <menus.MenuItem on.click={state.start_from(example.project)}>
           {example.title}
+        </menus.MenuItem>
+      }
+      for index, room in state.earlier_rooms key index {
+        <menus.MenuItem on.click={state.start_from(room)}>
+          "Earlier room {index + 1}: {describe(room)}"
         </menus.MenuItem>
       }
     </menus.Menu>
@@ -48,4 +54,9 @@ pub view Toolbar() {
       }
     </div>
   </div>
+}
+
+fn describe(room: Project) -> Text {
+  width = state.units.distance(room.walls.sum(wall => wall.width))
+  "{room.walls.size.with_noun("wall", "walls")}, {width}"
 }

@@ -1,4 +1,4 @@
-import test_tabs { css, open_blank_tab, open_tab }
+import test_tabs { css, open_blank_tab, open_tab, role }
 
 import ./steps { answer, enter }
 
@@ -32,6 +32,19 @@ test "starting from an example can be undone" {
   expect answer(tab) == "Buy 3 rolls" and tab.count(css("#room .number")) == 8
   tab.click("Undo")
   expect tab.value("Wall 1 width") == "412"
+}
+
+test "a replaced room is listed once, and an example isn't listed again" {
+  tab = open_tab("/")
+  enter(tab, "Wall 1 width", "412")
+  own = "Earlier room 1: 4 walls, 13.920 m"
+  for title in ["One feature wall", own, "Four bare walls"] {
+    tab.click("Start from")
+    tab.click(title)
+  }
+
+  tab.click("Start from")
+  expect tab.texts(role(:menuitem))[4..] == [own]
 }
 
 test "two tabs share the project, and neither can undo the other's work" {
