@@ -82,7 +82,7 @@ fn search(pieces: [Piece], paper: Paper) -> List<Roll> {
 
   plain = pieces.sorted_by(piece => -piece.length)
   var best = cut_in_order(plain, paper)
-  if fewest.best_order(plain, paper) is some(order) {
+  if fewest.best_order(plain, paper, best.size - 1) is some(order) {
     rolls = cut_in_order(tidy(order), paper)
     return if rolls.size < best.size { rolls } else { best }
   }

@@ -16,15 +16,17 @@ fn shape_of(piece: Piece) -> Shape { Shape { length: piece.length, phase: piece.
 // roll that this lot opens.
 data Lot { shape: Shape, count: Int, stride: Int, roll_digit: Int }
 
-// How a state was reached. `spent` includes the whole of each roll before the open one.
-data Step { spent: Int, previous: Int, lot: Int }
+// How a state was reached. `spent` includes the whole of each roll before the open one, and `uncut`
+// is the length of the pieces that remain.
+data Step { spent: Int, uncut: Int, previous: Int, lot: Int }
 
-// Returns none if the pieces have too many shapes.
-pub fn best_order(pieces: [Piece], paper: Paper) -> List<Piece>? {
+// Returns the pieces as they are if no order takes `max_rolls` or fewer, and none if they have too
+// many shapes to tell.
+pub fn best_order(pieces: [Piece], paper: Paper, max_rolls: Int) -> List<Piece>? {
   claim if result is some(order) { is_permutation(order, pieces) }
 
   var arranged = copy pieces
-  for place, shape in try best_shapes(pieces.map(shape_of), paper) {
+  for place, shape in try best_shapes(pieces.map(shape_of), paper, max_rolls) {
     ahead = arranged[place..].find_where(piece => shape_of(piece) == shape)
     arranged.swap(place, place + (ahead else panic("there's a piece for each shape")))
   }
@@ -32,7 +34,7 @@ pub fn best_order(pieces: [Piece], paper: Paper) -> List<Piece>? {
   arranged
 }
 
-fn best_shapes(shapes: [Shape], paper: Paper) -> List<Shape>? {
+fn best_shapes(shapes: [Shape], paper: Paper, max_rolls: Int) -> List<Shape>? {
   if shapes.is_empty() { return some([]) }
 
   roll_phases = Set.of(shapes.map(shape => roll_phase(shape, paper))).keys()
@@ -45,13 +47,13 @@ fn best_shapes(shapes: [Shape], paper: Paper) -> List<Shape>? {
     if states > max_states { return none }
   }
 
-  steps = cheapest_steps(lots, roll_phases, states, paper)
-  ends = List.filled_by(roll_phases.size, digit => states - 1 - digit)
-  var state = ends.min_by(end => steps[end].spent) else panic("there's always a phase")
-  var backward = List<Shape>()
-  while state > 0 {
-    backward.push(lots[steps[state].lot].shape)
-    state = steps[state].previous
+  steps = cheapest_steps(lots, roll_phases, states, paper, max_rolls)
+  endings = steps[states - roll_phases.size..].filter_map(it => it)
+  var step = endings.reversed().min_by(it => it.spent) else return shapes
+  var backward: List<Shape> = [lots[step.lot].shape]
+  while step.previous > 0 {
+    step = steps[step.previous] else panic("a step is only taken from a state that was reached")
+    backward.push(lots[step.lot].shape)
   }
 
   backward.reversed()
@@ -63,14 +65,23 @@ fn roll_phase(first: Shape, paper: Paper) -> Int {
 }
 
 // A cut always leads to a higher state, so each is settled by the time that it's reached.
-fn cheapest_steps(lots: [Lot], roll_phases: [Int], states: Int, paper: Paper) -> List<Step> {
-  unreached = Step { spent: Int.max_value(), previous: 0, lot: 0 }
-  var steps = List.filled(states, unreached)
-  steps[0].spent = 0
-  for state in 0..states {
-    spent = steps[state].spent
-    if spent == unreached.spent { continue }
+fn cheapest_steps(
+  lots: [Lot],
+  roll_phases: [Int],
+  states: Int,
+  paper: Paper,
+  max_rolls: Int,
+) -> List<Step?> {
+  var steps: List<Step?> = List.filled(states, none)
+  steps[0] = Step {
+    spent: 0,
+    uncut: lots.sum(lot => lot.count * lot.shape.length),
+    previous: 0,
+    lot: 0,
+  }
 
+  for state in 0..states {
+    Step { spent, uncut, .. } = steps[state] else continue
     roll_digit = state % roll_phases.size
     left = spent.round_up(paper.length) - spent
     phase = roll_phases[roll_digit] + paper.length - left
@@ -83,8 +94,15 @@ fn cheapest_steps(lots: [Lot], roll_phases: [Int], states: Int, paper: Paper) ->
         skip = left + paper.lead_in() + lot.shape.phase - roll_phases[lot.roll_digit]
       }
 
-      step = Step { spent: spent + skip + lot.shape.length, previous: state, lot: index }
-      if step.spent < steps[next].spent { steps[next] = step }
+      total = spent + skip + lot.shape.length
+      if spent + skip + uncut > max_rolls * paper.length { continue }
+      if steps[next] is some(known) and known.spent <= total { continue }
+      steps[next] = Step {
+        spent: total,
+        uncut: uncut - lot.shape.length,
+        previous: state,
+        lot: index,
+      }
     }
   }
 
