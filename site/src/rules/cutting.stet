@@ -91,7 +91,7 @@ fn search(pieces: [Piece], paper: Paper) -> List<Roll> {
   // each kind has its own rolls.
   grouped = pieces.sorted_by(piece => (-piece.length, piece.phase))
   for order in [plain, grouped] {
-    rolls = cut_in_order(tidy(improve(order, paper)), paper)
+    rolls = cut_in_order(improve(order, paper), paper)
     if rolls.size < best.size { best = rolls }
   }
 
@@ -107,8 +107,10 @@ fn improve(take order: List<Piece>, paper: Paper) -> List<Piece> {
     (old order).has(refusal.piece) and is_true_refusal(refusal, paper)
   }
 
-  var dice = random.new(1), best = cost(cut_in_order(order, paper))
   tries = if order.size < 2 { 0 } else { min(search_steps / order.size / order.size, max_tries) }
+  if tries == 0 { return order }
+
+  var dice = random.new(1), best = cost(cut_in_order(order, paper))
   for _ in 0..tries {
     (a, b) = (dice.below(order.size), dice.below(order.size))
     order.swap(a, b)
@@ -116,7 +118,7 @@ fn improve(take order: List<Piece>, paper: Paper) -> List<Piece> {
     if tried <= best { best = tried } else { order.swap(a, b) }
   }
 
-  order
+  tidy(order)
 }
 
 // Pieces of the same length and phase can trade places for free, so this undoes as much of the
