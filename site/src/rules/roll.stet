@@ -19,8 +19,11 @@ pub type Roll { pub readonly paper: Paper, pub readonly phase: Int, pub readonly
     }
   }
   claim @cuts.size > 0
-  // No more than one repeat is skipped before the first cut.
+  // No more than one repeat is skipped before the first cut, and less than one before any other.
   claim @cuts[0].start <= @paper.repeat
+  claim every i in 1..@cuts.size {
+    @cuts[i].start - @cuts[i - 1].start - @cuts[i - 1].piece.length < @paper.period()
+  }
   claim if @paper.roll_start is :pattern_top { @phase == 0 }
 
 // Whether the roll's pattern, at `start`, is at the point that the piece has to begin with.
@@ -47,7 +50,7 @@ pub spec fn Roll.is_too_full(self, piece: Piece) -> Bool {
 
 // The first point, at or after `from`, where the pattern is right for the piece.
 fn next_match(paper: Paper, roll_phase: Int, piece: Piece, from: Int) -> Int {
-  claim result >= from and is_match(paper, roll_phase, piece, result)
+  claim from <= result < from + paper.period() and is_match(paper, roll_phase, piece, result)
   claim every start in from..result { not is_match(paper, roll_phase, piece, start) }
 
   from + (piece.phase - roll_phase - from).floor_mod(paper.period())
