@@ -1,5 +1,5 @@
 header .row { gap: 0.2rem 1rem }
-ol { display: grid; gap: 0.6rem; margin: 0; padding: 0; list-style: none }
+ol { display: grid; grid-template-columns: minmax(0, 1fr); gap: 0.6rem; margin: 0; padding: 0; list-style: none }
 .roll { display: flex; flex-wrap: wrap; align-items: baseline; justify-content: space-between; gap: 0.15rem 1rem; margin: 0; break-inside: avoid }
 h3 { font-size: 0.8125rem }
 .end { color: var(--muted-foreground); font-size: 0.75rem; font-weight: 400 }
