@@ -114,6 +114,7 @@ pub proof fn a_fresh_strip_starts_every_wall(plan: Estimate, index: Size) {
   spec corner = plan.room.walls[index].left
   claim any strip in plan.strips { strip.left == corner }
 
+  // The strips leave no gap, so it's enough that none goes round the corner.
   prove every strip in plan.strips { not (strip.left < corner < strip.right) }
 }
 
