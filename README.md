@@ -17,7 +17,7 @@ These hold of every plan, for any room and paper that the page accepts. The file
 - **An opening saves paper only where it spans a strip's full width.** Everywhere else, the strip has paper at every height. Where an opening does span it, and is taller than the two trims, it has none (pieces.stet).
 - **No wall is left bare, or papered twice.** The strips run edge to edge, and each is as tall as the tallest wall that it's on. Every piece lies within one of them, and no two pieces overlap (strips.stet, promises.stet).
 - **The strips follow your choices.** The first is as wide as you set it, and the rest are as wide as the roll. One is cut short only at the room's end, or at a corner if you chose fresh strips, and then every wall starts with one (strips.stet).
-- **No seam has a slit edge,** except at a corner that starts a fresh strip. A narrowed first strip is slit on its left, and one that's cut short on its right (promises.stet).
+- **No seam has a slit edge,** except at a corner that starts a fresh strip, or where the last strip meets the first. A narrowed first strip is slit on its left, and one that's cut short on its right (promises.stet).
 - **The walls are as you entered them, and just the openings that fit are counted,** each once and where you put it (room.stet).
 - **Every piece is cut exactly once,** nothing else is cut, and no two cuts overlap (cutting.stet, roll.stet). The list that the room is drawn from has each piece once, with the roll that it's on (estimate.stet).
 - **Every piece starts at the right point in the pattern.** Going by where they're cut on their rolls, neighbors match straight across, or half a repeat lower to the nearest millimeter (promises.stet).
@@ -33,11 +33,11 @@ The proofs begin with measurements in millimeters, and stop at the plan's number
 ## What's only tested
 
 - **That the count is the lowest there can be.** The search is exact (fewest.stet), and is tested against a slow model and on pieces whose best count is known. But a room with many different pieces is too much for it, which is about 1 in 25 of those with a door and two windows, and more of the larger ones. There a quicker search is used, which now and then asks for a roll too many, so entering an opening can add one.
-- That planning finishes without a panic, on generated projects and on the longest room.
+- That planning finishes without a panic, on generated projects and on the longest room. Timed by hand, an edit takes about 0.1 s or less in a usual room, and 4 s in one of 8,640 pieces.
 - How the breakdown is split among its causes, and that the count by area is never the higher one.
 - The pieces' labels, and which pieces are called short or offcuts.
 - Reading and writing lengths.
-- All that the page draws and does. Page tests read its figures, drawings and cutting list back against a room that was worked out by hand, and against the plans for twelve generated rooms. They also try bad entries, interrupted drags, undo, two tabs and links.
+- All that the page draws and does. Page tests read its figures, drawings and cutting list back against a room that was worked out by hand, and against the plans for twelve generated rooms. They also try bad entries, the list's other orders, interrupted drags, undo, two tabs, links and replaced rooms.
 
 ## What's checked as it runs
 
@@ -50,7 +50,9 @@ Each measurement is checked against its range as it comes in, from a field, a li
 - A strip's "full width" is its width as hung, which is less than the roll's if it's slit to fit. Paper that's slit off, or cut away round an opening, isn't used again.
 - An opening that sticks out of its wall, or overlaps an earlier one, is flagged and counted as wall.
 - Walls are rectangles on one level floor, and the pattern is level with the highest ceiling. It won't match where the last strip meets the first, or at a corner that starts a fresh strip.
-- Each entry is rounded to a millimeter. So a wall or a roll that fits exactly in inches may come out a strip over. Inches are shown to the nearest sixteenth.
+- Each entry is rounded to a millimeter. So a wall or a roll that fits exactly in inches may come out a strip over, and rarely the count is a roll short. A rounded repeat is out by up to half a millimeter each time that it recurs, which adds up along a roll, so go by the pattern where it and the cutting list differ. Inches are shown to the nearest sixteenth.
+- An entry is used and saved when you press Enter or leave its field.
+- Replaced rooms are kept until the browser's storage is cleared.
 - A room has up to 12 walls of up to 20 m, each with up to 8 openings. An entry that's out of range is refused, and its field goes back to the value in use.
 - An offcut is paper that a roll's whole strips leave over, and that couldn't give another.
 - A roll's end counts as a spare strip if it could give any of the room's whole strips, which may be only those for its lowest wall.
