@@ -3,8 +3,9 @@ import json
 import random
 import test_tabs { BrowserTab, open_blank_tab, open_tab, role }
 
+import ../examples
 import ../rules/samples { study }
-import ./steps { answer, enter, open_study, strip_numbers }
+import ./steps { answer, enter, open_study, open_with, strip_numbers }
 
 with test_tabs
 
@@ -81,11 +82,11 @@ test "a room with a value that's out of range isn't used, from a link or from st
 
 type Step = measure | open_link | start_from_example | reload | change_tabs
 
-// The first wall's width in the room that's open, and in each that "Start from" offers.
+// The first wall's width in the room that's open, and in each that's offered after the examples.
 fn widths_on_offer(tab: BrowserTab) -> List<Text> {
   var widths: List<Text> = [tab.value("Wall 1 width")]
   tab.click("Start from")
-  for title in tab.texts(role(:menuitem)) {
+  for title in tab.texts(role(:menuitem))[examples.all.size..] {
     tab.click(title)
     widths.push(tab.value("Wall 1 width"))
     tab.click("Start from")
@@ -96,7 +97,7 @@ fn widths_on_offer(tab: BrowserTab) -> List<Text> {
 
 test "no room that was measured is lost, however it comes to be replaced" {
   set_time_limit(120s)
-  var dice = random.new(each(0..6)), tab = open_tab("/"), other = open_tab("/")
+  var dice = random.new(each(0..6)), tab = open_with(study), other = open_tab("/")
   var measured = List<Text>(), is_own_room = false
   for turn in 0..15 {
     match Step.all[dice.below(Step.all.size)] {
