@@ -1,0 +1,87 @@
+// Rooms that are measured in inches, and whose plans turn on less than a millimeter.
+import test_tabs { BrowserTab, css, open_tab }
+
+import ./views/steps { answer, enter, strip_numbers }
+
+with test_tabs
+
+// One bare wall with 2 in of trim. The match is straight, and a roll may begin anywhere.
+fn open_wall(size: (Str, Str), roll: (Str, Str), repeat: Str = "0") -> BrowserTab {
+  tab = open_tab("/")
+  for button in ["Start from", "One feature wall", "Inches"] { tab.click(button) }
+  enter(tab, "Wall 1 width", size.0)
+  enter(tab, "Wall 1 height", size.1)
+  tab.click("Hanging")
+  enter(tab, "Trim at each end", "2")
+  tab.click("Wallpaper")
+  enter(tab, "Roll width", roll.0)
+  enter(tab, "Roll length", roll.1)
+  enter(tab, "Pattern repeat", repeat)
+  tab
+}
+
+// A strip is 124 in, which is 1/4 in more than 15 repeats.
+fn open_ten_foot_wall() -> BrowserTab {
+  open_wall(("12 ft", "10 ft"), ("20 1/2", "33 ft"), repeat: "8 1/4")
+}
+
+fn skips(tab: BrowserTab) -> List<Text> { tab.texts(css("#cuts tbody td:nth-child(3)")) }
+fn cuts(tab: BrowserTab) -> List<Text> { tab.texts(css("#cuts tbody td:nth-child(4)")) }
+
+fn slits(tab: BrowserTab) -> List<Text> {
+  tab.texts(css("#cuts tbody td:last-child")).filter(notes => notes.contains("slit"))
+}
+
+test "a strip that's just over 15 repeats waits for the 16th, on a roll that's typed or picked" {
+  tab = open_ten_foot_wall()
+  if each(false, true) {
+    tab.click("Common roll sizes")
+    tab.click("US double, 20 1/2 in × 33 ft")
+  }
+
+  expect answer(tab) == "Buy 4 rolls"
+  expect cuts(tab) == List.filled(8, "124 in")
+  expect skips(tab).chunks(2).map(roll => roll.join(", ")) == List.filled(4, "up to 8 1/4 in, 8 in")
+  expect slits(tab) == ["Wall 1, slit to 1/2 in (take 20 in off the right)"]
+  expect tab.texts(css(".roll .end")) == List.filled(4, "· 131 3/4 in left")
+  expect tab.has_text(css(".verdict"), "with no whole strip to spare.")
+}
+
+test "a wall that's just eight strips wide takes no ninth" {
+  tab = open_wall(("144", "96"), ("18", "18 ft"))
+  expect (answer(tab), cuts(tab).size, slits(tab).size) == ("Buy 4 rolls", 8, 0)
+
+  tab.click("Walls")
+  enter(tab, "Wall 1 width", "144 1/16")
+  expect (answer(tab), cuts(tab).size) == ("Buy 5 rolls", 9)
+  expect slits(tab) == ["Wall 1, slit to 1/16 in (take 17 15/16 in off the right)"]
+
+  enter(tab, "Wall 1 width", "135")
+  tab.click("Hanging")
+  tab.type("First strip's width", "50")
+  expect (answer(tab), cuts(tab).size) == ("Buy 4 rolls", 8)
+}
+
+test "a door that ends just at a seam spans its strip" {
+  tab = open_wall(("123", "96"), ("20 1/2", "33 ft"))
+  tab.click("Walls")
+  tab.click("Add a door to Wall 1")
+  enter(tab, "Wall 1 door width", "32")
+  enter(tab, "Wall 1 door height", "80")
+  enter(tab, "Wall 1 door from left corner", "50")
+  expect strip_numbers(tab) == "1 2 3 4a 5 6"
+  expect tab.is_visible("Piece 4a: 20 in") and answer(tab) == "Buy 2 rolls"
+
+  enter(tab, "Wall 1 door from left corner", "49 15/16")
+  expect strip_numbers(tab) == "1 2 3 4 5 6"
+}
+
+test "a half drop that uses a roll to its very end needs no second" {
+  tab = open_wall(("41", "96"), ("20 1/2", "237 1/2"), repeat: "25")
+  tab.click("Half a repeat lower")
+  expect answer(tab) == "Buy 1 roll" and tab.texts(css(".roll h3")) == ["Roll 1"]
+  expect cuts(tab) == ["100 in", "100 in"] and skips(tab) == ["up to 25 in", "12 1/2 in"]
+
+  enter(tab, "Roll length", "237 7/16")
+  expect answer(tab) == "Buy 2 rolls"
+}
