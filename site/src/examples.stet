@@ -2,41 +2,44 @@
 import ./rules/paper { Hanging, Paper }
 import ./rules/project { Project }
 import ./rules/room { Opening, Wall }
+import ./rules/units { mm }
 
-fn door(left: Int) -> Opening { Opening { kind: :door, left, width: 860, height: 2050 } }
+fn door(left: Int) -> Opening {
+  Opening { kind: :door, left, width: 860 * mm, height: 2050 * mm }
+}
 
 fn window(left: Int, width: Int) -> Opening {
-  Opening { kind: :window, left, sill: 900, width, height: 1200 }
+  Opening { kind: :window, left, sill: 900 * mm, width, height: 1200 * mm }
 }
 
 pub const bedroom = Project {
   walls: [
-    Wall { width: 3600, height: 2500, openings: [door(450)] },
-    Wall { width: 3100, height: 2500 },
-    Wall { width: 3600, height: 2500, openings: [window(1000, 1400)] },
-    Wall { width: 3100, height: 2500, openings: [window(1000, 1000)] },
+    Wall { width: 3600 * mm, height: 2500 * mm, openings: [door(450 * mm)] },
+    Wall { width: 3100 * mm, height: 2500 * mm },
+    Wall { width: 3600 * mm, height: 2500 * mm, openings: [window(1000 * mm, 1400 * mm)] },
+    Wall { width: 3100 * mm, height: 2500 * mm, openings: [window(1000 * mm, 1000 * mm)] },
   ],
-  paper: Paper { width: 530, length: 10_050, repeat: 640, matching: :half_drop },
+  paper: Paper { width: 530 * mm, length: 10_050 * mm, repeat: 640 * mm, matching: :half_drop },
 }
 
 const feature_wall = Project {
-  walls: [Wall { width: 3800, height: 2500 }],
-  paper: Paper { width: 530, length: 10_050, repeat: 760 },
+  walls: [Wall { width: 3800 * mm, height: 2500 * mm }],
+  paper: Paper { width: 530 * mm, length: 10_050 * mm, repeat: 760 * mm },
 }
 
 const bay_room = Project {
   walls: [
-    Wall { width: 4800, height: 2900, openings: [door(600)] },
-    Wall { width: 3900, height: 2900, openings: [window(900, 2100)] },
-    Wall { width: 2400, height: 2300, openings: [window(300, 1800)] },
+    Wall { width: 4800 * mm, height: 2900 * mm, openings: [door(600 * mm)] },
+    Wall { width: 3900 * mm, height: 2900 * mm, openings: [window(900 * mm, 2100 * mm)] },
+    Wall { width: 2400 * mm, height: 2300 * mm, openings: [window(300 * mm, 1800 * mm)] },
   ],
-  paper: Paper { width: 686, length: 8230, repeat: 457, matching: :half_drop },
+  paper: Paper { width: 686 * mm, length: 8230 * mm, repeat: 457 * mm, matching: :half_drop },
   hanging: Hanging { corners: :fresh_strip },
 }
 
 const bare_walls = Project {
-  walls: List.filled(4, Wall { width: 3000, height: 2400 }),
-  paper: Paper { width: 530, length: 10_050 },
+  walls: List.filled(4, Wall { width: 3000 * mm, height: 2400 * mm }),
+  paper: Paper { width: 530 * mm, length: 10_050 * mm },
 }
 
 pub data Example { key title: Text, project: Project }

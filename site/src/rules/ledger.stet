@@ -2,6 +2,7 @@
 import ./cutting
 import ./estimate { Estimate }
 import ./stretches { Stretch, Waste, waste_in }
+import ./units { mm }
 
 // What becomes of the paper. `cut_away` is hung or slit off, over an opening or past a wall's edge.
 pub type Fate = on_wall | cut_away | trim | lead_in | matching | short_end | spare
@@ -21,13 +22,16 @@ pub fn rolls_by_area(estimate: Estimate) -> Int {
 pub fn entries(estimate: Estimate) -> List<Entry> {
   claim result.sum(entry => entry.length) == estimate.rolls.size * estimate.paper.length
 
-  on_wall = estimate.room.area().ceil_div(estimate.paper.width)
   trim = estimate.pieces.size * 2 * estimate.hanging.trim
+  trimmed = estimate.pieces.sum(piece => piece.length) - trim
+
+  // An area seldom comes to whole millimeters of roll, and the odd part counts as on the wall.
+  cut_away = (trimmed - estimate.room.area().ceil_div(estimate.paper.width)) / mm * mm
   stretches = unroll_all(estimate)
   Fate.all.map(fate => {
     length = match fate {
-      :on_wall => on_wall
-      :cut_away => estimate.pieces.sum(piece => piece.length) - trim - on_wall
+      :on_wall => trimmed - cut_away
+      :cut_away => cut_away
       :trim => trim
       :lead_in => length_of(stretches, :lead_in)
       :matching => length_of(stretches, :matching)

@@ -1,11 +1,12 @@
 // What a roll's label says, and how the paper is to be hung.
+import ./units { mm }
 
-pub const min_roll_width = 250
-pub const max_roll_width = 3000
-pub const min_roll_length = 1000
-pub const max_roll_length = 100_000
-pub const max_repeat = 5000
-pub const max_trim = 300
+pub const min_roll_width = 250 * mm
+pub const max_roll_width = 3000 * mm
+pub const min_roll_length = 1000 * mm
+pub const max_roll_length = 100_000 * mm
+pub const max_repeat = 5000 * mm
+pub const max_trim = 300 * mm
 
 pub type RollWidth = Int where min_roll_width <= it <= max_roll_width
 pub type RollLength = Int where min_roll_length <= it <= max_roll_length
@@ -60,7 +61,11 @@ pub fn Paper.drop(self, strip_number: Int) -> Int {
 pub type Corners = wrap | fresh_strip
 
 // `trim` is added at both ends of every piece. Narrowing the first strip moves the seams after it.
-pub data Hanging { trim: Trim = 50, corners: Corners = :wrap, first_strip_percent: Percent = 100 }
+pub data Hanging {
+  trim: Trim = 50 * mm,
+  corners: Corners = :wrap,
+  first_strip_percent: Percent = 100,
+}
 
 pub fn Hanging.first_width(self, roll_width: RollWidth) -> Int {
   roll_width * @first_strip_percent / 100

@@ -1,9 +1,12 @@
 // Chooses where an opening goes on its wall.
 import ./room { Opening, OpeningKind, Wall, max_openings }
+import ./units { mm }
+
+const spacing = 100 * mm
 
 table usual(kind: OpeningKind) -> Opening {
-  :door   => Opening { kind: :door, left: 0, width: 860, height: 2050 }
-  :window => Opening { kind: :window, left: 0, sill: 900, width: 1200, height: 1200 }
+  :door   => Opening { kind: :door, left: 0, width: 860 * mm, height: 2050 * mm }
+  :window => Opening { kind: :window, left: 0, sill: 900 * mm, width: 1200 * mm, height: 1200 * mm }
 }
 
 // Adds an opening of the usual size, as near the middle as it fits. If it fits nowhere it's added
@@ -12,8 +15,8 @@ pub fn add_opening(edit wall: Wall, kind: OpeningKind) {
   require wall.openings.size < max_openings
 
   opening = usual(kind)
-  middle = (wall.width - opening.width) / 2
-  places = List.filled_by(wall.width / 100, step => Opening { ..opening, left: step * 100 })
+  middle = (wall.width - opening.width) / 2 / mm * mm
+  places = List.filled_by(wall.width / spacing, step => Opening { ..opening, left: step * spacing })
   best = places.filter(place => would_fit(wall, place)).min_by(place => (place.left - middle).abs())
   wall.openings.push(best else opening)
 }

@@ -1,11 +1,12 @@
 // The room as it's measured, and as it looks with its walls laid side by side.
-// Here, and in all the rules, a length is a whole number of millimeters.
+// Here, and in all the rules, a length is a whole number of ticks (units.stet).
+import ./units { mm }
 
 // These limits are far beyond any home, and keep a slip of the finger from freezing the page.
 pub const max_walls = 12
 pub const max_openings = 8
-pub const min_extent = 50
-pub const max_extent = 20_000
+pub const min_extent = 50 * mm
+pub const max_extent = 20_000 * mm
 
 pub type Extent = Int where min_extent <= it <= max_extent
 pub type Offset = Int where 0 <= it <= max_extent
@@ -205,7 +206,7 @@ pub fn Room.height_between(self, left: Int, right: Int) -> Int {
   height
 }
 
-// The area to cover, in square millimeters.
+// The area to cover, in square ticks.
 pub fn Room.area(self) -> Int {
   claim result
     == @walls.sum(wall => (wall.right - wall.left) * wall.top)

@@ -1,6 +1,12 @@
 // Reads and writes lengths as people do. Whatever is typed is rounded to a millimeter.
 import json { Json }
 
+// The rules count every length in ticks, and this is how many there are in a millimeter.
+pub const mm = 1
+
+// The drawings are in millimeters.
+pub fn to_mm(length: Int) -> F64 { F64(length) / F64(mm) }
+
 const mm_per_inch = 25.4
 const mm_per_foot = 304.8
 
@@ -13,14 +19,14 @@ pub table Units | symbol: Str | label: Str    | hint: Str {
 pub Units is Json
 
 // The number alone, as it goes in a field. Inches are to the nearest sixteenth.
-pub fn Units.number(self, mm: Int) -> Text {
+pub fn Units.number(self, length: Int) -> Text {
   match self {
-    :metric => if mm % 10 == 0 { "{mm / 10}" } else { "{mm / 10}.{mm % 10}" }
-    :imperial => fraction(sixteenths(mm))
+    :metric => decimal(length / mm)
+    :imperial => fraction(sixteenths(length))
   }
 }
 
-pub fn Units.length(self, mm: Int) -> Text { "{@number(mm)} {@symbol}" }
+pub fn Units.length(self, length: Int) -> Text { "{@number(length)} {@symbol}" }
 
 // The limits are rounded inward to whole units, so that both of them can be entered.
 pub fn Units.range(self, least: Int, most: Int) -> Text {
@@ -33,21 +39,26 @@ pub fn Units.range(self, least: Int, most: Int) -> Text {
 }
 
 // A length that's better given in meters or feet, such as a total.
-pub fn Units.distance(self, mm: Int) -> Text {
+pub fn Units.distance(self, length: Int) -> Text {
   match self {
-    :metric => "{(F64(mm) / 1000.0).to_fixed(3)} m"
-    :imperial => "{(F64(mm) / mm_per_foot).to_fixed(1)} ft"
+    :metric => "{(to_mm(length) / 1000.0).to_fixed(3)} m"
+    :imperial => "{(to_mm(length) / mm_per_foot).to_fixed(1)} ft"
   }
 }
 
-pub fn Units.area(self, square_mm: Int) -> Text {
+pub fn Units.area(self, area: Int) -> Text {
+  square_mm = F64(area) / F64(mm * mm)
   match self {
-    :metric => "{(F64(square_mm) / 1_000_000.0).to_fixed(2)} m²"
-    :imperial => "{(F64(square_mm) / mm_per_foot / mm_per_foot).to_fixed(1)} ft²"
+    :metric => "{(square_mm / 1_000_000.0).to_fixed(2)} m²"
+    :imperial => "{(square_mm / mm_per_foot / mm_per_foot).to_fixed(1)} ft²"
   }
 }
 
-fn sixteenths(mm: Int) -> Int { (mm * 160 + 127) / 254 }
+fn sixteenths(length: Int) -> Int { (length / mm * 160 + 127) / 254 }
+
+fn decimal(tenths: Int) -> Text {
+  if tenths % 10 == 0 { "{tenths / 10}" } else { "{tenths / 10}.{tenths % 10}" }
+}
 
 fn fraction(count: Int) -> Text {
   whole = count / 16
@@ -57,10 +68,10 @@ fn fraction(count: Int) -> Text {
   if whole == 0 { "{above}/{below}" } else { "{whole} {above}/{below}" }
 }
 
-// Returns millimeters. A length that names its unit is understood in either system.
+// A length that names its unit is understood in either system.
 pub fn Units.read(self, typed: Str) -> Int? {
   text = respell(typed)
-  mm = if text.strip_suffix("mm") is some(rest) {
+  millimeters = if text.strip_suffix("mm") is some(rest) {
     try read_number(rest)
   } else if text.strip_suffix("cm") is some(rest) {
     10.0 * try read_number(rest)
@@ -72,7 +83,7 @@ pub fn Units.read(self, typed: Str) -> Int? {
     10.0 * try read_number(text)
   }
 
-  mm.round().to_int()
+  (millimeters.round() * F64(mm)).to_int()
 }
 
 // Phones turn quotation marks into curly ones.

@@ -36,8 +36,8 @@ test "what isn't one plain length is refused" {
 }
 
 test "lengths are written without needless digits" {
-  expect [0, 265, 2400].map(mm => Units.metric.length(mm)) == ["0 cm", "26.5 cm", "240 cm"]
-  expect [19, 521, 640, 2438].map(mm => Units.imperial.number(mm))
+  expect [0, 265, 2400].map(length => Units.metric.length(length)) == ["0 cm", "26.5 cm", "240 cm"]
+  expect [19, 521, 640, 2438].map(length => Units.imperial.number(length))
     == ["3/4", "20 1/2", "25 3/16", "96"]
   expect (Units.metric.distance(10_050), Units.imperial.distance(10_058)) == ("10.050 m", "33.0 ft")
   expect (Units.metric.area(5_326_500), Units.imperial.area(5_326_500)) == ("5.33 m²", "57.3 ft²")
@@ -46,11 +46,11 @@ test "lengths are written without needless digits" {
 expect Units.imperial.range(250, 3000) == "10 to 118 in"
 
 test "a field's own text reads back as the same text, and within a millimeter" (
-  mm: u16,
+  length: u16,
   units: Units,
 ) {
-  shown = units.number(mm)
+  shown = units.number(length)
   again = units.read(shown) else panic("unreadable")
   expect units.number(again) == shown
-  expect (again - mm).abs() <= if units is :metric { 0 } else { 1 }
+  expect (again - length).abs() <= if units is :metric { 0 } else { 1 }
 }

@@ -9,8 +9,8 @@ import ../rules/roll { Cut, Roll }
 import ../rules/strips { Strip }
 import ../state
 
-// The lengths are in millimeters. `skip` is the waste since the piece that this one `follows` on
-// its roll, and `place` is where it comes in the order of hanging.
+// `skip` is the waste since the piece that this one `follows` on its roll, and `place` is where it
+// comes in the order of hanging.
 data Line {
   roll: Int,
   place: Int,

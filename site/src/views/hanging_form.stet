@@ -11,7 +11,7 @@ pub view HangingForm() {
   <div class="stack">
     <LengthField
       label="Trim at each end"
-      mm={@hanging.trim}
+      length={@hanging.trim}
       most={max_trim}
       on.set={state.change(it => it.hanging.trim = value)}
     />

@@ -8,14 +8,14 @@ import ../state
 pub view LengthField(
   label: Str,
   name: Str? = none,
-  mm: Int,
+  length: Int,
   least: Int = 0,
   most: Int,
   on.set: Int,
 ) {
   fn enter(typed: Str) {
     match state.units.read(typed) {
-      some(length) if least <= length <= most => on.set(length)
+      some(entry) if least <= entry <= most => on.set(entry)
       some(_) => refuse(typed, state.units.range(least, most))
       none => refuse(typed, "a length such as {state.units.hint}")
     }
@@ -34,7 +34,7 @@ pub view LengthField(
         aria-label={name else label}
         inputmode={if state.units is :metric { "decimal" } else { "text" }}
         autocomplete="off"
-        value={state.units.number(mm)}
+        value={state.units.number(length)}
         on.change={enter(value)}
       />
       <span>{state.units.symbol}</span>

@@ -1,19 +1,21 @@
 // A stand-in pattern with the real paper's width, repeat and match. Any SVG shape with the class
 // "papered" is filled with it, and has the pattern's top left corner at its own origin.
 import ../rules/paper { Paper }
+import ../rules/units { to_mm }
 
 pub view Motif(paper: Paper) {
-  live height = if paper.repeat == 0 { paper.width } else { paper.repeat }
+  live width = to_mm(paper.width)
+  live height = if paper.repeat == 0 { @width } else { to_mm(paper.repeat) }
 
   <svg class="sr-only" aria-hidden="true">
-    <pattern id="motif" patternUnits="userSpaceOnUse" width={paper.width} height={@height}>
-      <rect class="ground" width={paper.width} height={@height}/>
+    <pattern id="motif" patternUnits="userSpaceOnUse" width={@width} height={@height}>
+      <rect class="ground" width={@width} height={@height}/>
       if paper.repeat == 0 {
-        <Stripes width={F64(paper.width)}/>
+        <Stripes width={@width}/>
       } else {
         // What spills over the bottom of one repeat comes in at the top of the next.
         for top in [-paper.repeat, 0] {
-          <g transform="translate(0 {top})"><Garland paper={paper}/></g>
+          <g transform="translate(0 {to_mm(top)})"><Garland paper={paper}/></g>
         }
       }
     </pattern>
@@ -28,10 +30,10 @@ view Stripes(width: F64) {
 
 // Each edge has half a flower, so a seam that didn't match would be plain to see.
 view Garland(paper: Paper) {
-  (width, repeat) = (F64(paper.width), F64(paper.repeat))
+  (width, repeat) = (to_mm(paper.width), to_mm(paper.repeat))
   size = min(width, repeat) / 100.0
   left = repeat / 4.0
-  right = left + F64(paper.drop(2))
+  right = left + to_mm(paper.drop(2))
   middle = (left + right) / 2.0
   sway = repeat * 0.4
 

@@ -6,11 +6,12 @@ import extra/sortable/dragging
 import ../rules/placing
 import ../rules/room { Opening, Room }
 import ../state
+import ../rules/units { mm, to_mm }
 
 data Place { wall: Size, index: Size }
 
 // A drag moves by whole centimeters.
-const step = 10
+const step = 10 * mm
 
 // `drawing_width` is how many millimeters the whole drawing stands for.
 pub view Openings(room: Room, drawing_width: Int) {
@@ -50,8 +51,8 @@ pub view Openings(room: Room, drawing_width: Int) {
 
   fn move(place: Place) {
     drawing = page.rect("#room") else return
-    mm = (@drag.pointer.x - @pressed_at) * F64(drawing_width) / drawing.width
-    steps = (mm / F64(step)).round().to_int() else return
+    millimeters = (@drag.pointer.x - @pressed_at) * F64(drawing_width) / drawing.width
+    steps = (millimeters / to_mm(step)).round().to_int() else return
     state.try_out(it => placing.slide(edit it.walls[place.wall], place.index, steps * step))
 
     // A refusal takes the drawing away, so there will be no drop to wait for.
@@ -64,7 +65,7 @@ pub view Openings(room: Room, drawing_width: Int) {
       <g
         class="opening {opening.kind.name}"
         class.misfit={wall.misfit(index) is not none}
-        transform="translate({rect.left} {-rect.top})"
+        transform="translate({to_mm(rect.left)} {to_mm(-rect.top)})"
         on.pointerdown={press(Place { wall: wall_index, index }, event)}
         on.touchmove={if @drag.is_lifted { event.prevent_default() }}
       >
@@ -76,7 +77,7 @@ pub view Openings(room: Room, drawing_width: Int) {
 
 // This is drawn on a square of 100, and stretched to the opening's size.
 view Joinery(opening: Opening) {
-  <g transform="scale({F64(opening.width) / 100.0} {F64(opening.height) / 100.0})">
+  <g transform="scale({to_mm(opening.width) / 100.0} {to_mm(opening.height) / 100.0})">
     <rect class="casing" width="100" height="100"/>
     match opening.kind {
       :door => {

@@ -12,13 +12,13 @@ with test_tabs
 const door_field = "Wall 1 door from left corner"
 
 // Points a meter above the floor, this far from the first corner.
-fn point(tab: BrowserTab, mm: F64) { tab.point_at(css("#room"), mm, -1000.0) }
+fn point(tab: BrowserTab, along: F64) { tab.point_at(css("#room"), along, -1000.0) }
 
-fn hold_door_and_move(tab: BrowserTab, mm: F64) {
+fn hold_door_and_move(tab: BrowserTab, along: F64) {
   point(tab, 800.0)
   tab.pointer_down()
-  point(tab, 800.0 + mm / 2.0)
-  point(tab, 800.0 + mm)
+  point(tab, 800.0 + along / 2.0)
+  point(tab, 800.0 + along)
 }
 
 test "the plan follows a dragged door, and the whole drag is one step to undo" {
@@ -65,7 +65,7 @@ test "a finger that rests on a door drags it, unless the browser takes the touch
   tab.visit("/")
   tab.finger_down(css("#room"), 800.0, -1000.0)
   wait(1s)
-  for mm in [1300.0, 1800.0] { tab.finger_move(css("#room"), mm, -1000.0) }
+  for along in [1300.0, 1800.0] { tab.finger_move(css("#room"), along, -1000.0) }
   expect tab.value(door_field) == "145"
   if is_interrupted { tab.cancel_touch() } else { tab.finger_up() }
   expect tab.value(door_field) == if is_interrupted { "45" } else { "145" }

@@ -6,13 +6,14 @@ import ../rules/paper { RollLength, RollWidth }
 import ../state
 import ./choice { Choice }
 import ./length_field { LengthField }
+import ../rules/units { mm }
 
 table RollSize  | label: Str                       | width: RollWidth | length: RollLength {
-  european      | "European, 53 cm × 10.05 m"      | 530              | 10_050
-  british       | "British, 52 cm × 10 m"          | 520              | 10_000
-  european_wide | "European wide, 70 cm × 10.05 m" | 700              | 10_050
-  american      | "US double, 20 1/2 in × 33 ft"   | 521              | 10_058
-  american_wide | "US wide double, 27 in × 27 ft"  | 686              | 8230
+  european      | "European, 53 cm × 10.05 m"      | 530 * mm         | 10_050 * mm
+  british       | "British, 52 cm × 10 m"          | 520 * mm         | 10_000 * mm
+  european_wide | "European wide, 70 cm × 10.05 m" | 700 * mm         | 10_050 * mm
+  american      | "US double, 20 1/2 in × 33 ft"   | 521 * mm         | 10_058 * mm
+  american_wide | "US wide double, 27 in × 27 ft"  | 686 * mm         | 8230 * mm
 }
 
 pub view PaperForm() {
@@ -23,14 +24,14 @@ pub view PaperForm() {
     <div class="fields">
       <LengthField
         label="Roll width"
-        mm={@chosen.width}
+        length={@chosen.width}
         least={paper.min_roll_width}
         most={paper.max_roll_width}
         on.set={state.change(it => it.paper.width = value)}
       />
       <LengthField
         label="Roll length"
-        mm={@chosen.length}
+        length={@chosen.length}
         least={paper.min_roll_length}
         most={paper.max_roll_length}
         on.set={state.change(it => it.paper.length = value)}
@@ -39,7 +40,7 @@ pub view PaperForm() {
     <RollSizes/>
     <LengthField
       label="Pattern repeat"
-      mm={@chosen.repeat}
+      length={@chosen.repeat}
       most={paper.max_repeat}
       on.set={state.change(it => it.paper.repeat = value)}
     />

@@ -5,6 +5,7 @@ import ../rules/stretches { Stretch, Waste }
 import ../state
 import ./fates
 import ./picking
+import ../rules/units { mm, to_mm }
 
 pub view RollsDrawing(estimate: Estimate) {
   <section class="stack" id="rolls">
@@ -43,21 +44,21 @@ view Unrolled(number: Int, roll: Roll, stretches: [Stretch]) {
       }
     </h3>
     <p class="sum">
-      "{cuts.with_commas()} cut + {waste.with_commas()} waste = {length.with_commas()} mm"
+      "{(cuts / mm).with_commas()} cut + {(waste / mm).with_commas()} waste = {(length / mm).with_commas()} mm"
     </p>
     <div class="paper">
       <svg
-        viewBox="{roll.phase} 0 {length} {roll.paper.width}"
+        viewBox="{to_mm(roll.phase)} 0 {to_mm(length)} {to_mm(roll.paper.width)}"
         preserveAspectRatio="none"
         aria-hidden="true"
       >
         <rect
           class="papered"
           transform="rotate(-90)"
-          x={-roll.paper.width}
-          y={roll.phase}
-          width={roll.paper.width}
-          height={length}
+          x={to_mm(-roll.paper.width)}
+          y={to_mm(roll.phase)}
+          width={to_mm(roll.paper.width)}
+          height={to_mm(length)}
         />
       </svg>
       for index, stretch in stretches key index { <Part stretch={stretch} roll_length={length}/> }

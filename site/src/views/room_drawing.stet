@@ -1,16 +1,17 @@
 // The unfolded room. The drawing's units are millimeters, and its y is minus the height above the
-// floor, so the rules' rectangles go into it as they are.
+// floor.
 import ../rules/estimate { Estimate, Source }
 import ../rules/room { Rect, Room }
 import ../state
 import ./openings { Openings }
 import ./picking
+import ../rules/units { mm, to_mm }
 
 // The wall is left bare wherever its paper would come from a roll after the first `rolls_hung`.
 pub view RoomDrawing(estimate: Estimate, sources: [Source], rolls_hung: Int) {
   frame = frame_round(estimate.room)
   text_size = frame.width() / 68
-  tag_size = min(text_size, estimate.paper.width * 2 / 5)
+  tag_size = min(text_size, estimate.paper.width / mm * 2 / 5)
 
   <svg
     id="room"
@@ -36,18 +37,25 @@ pub view RoomDrawing(estimate: Estimate, sources: [Source], rolls_hung: Int) {
 // The part of the drawing that shows. A narrow room gets wide margins, so that it isn't drawn
 // taller than the screen, and there's space below for the zoom buttons.
 pub fn frame_round(room: Room) -> Rect {
-  width = max(room.width(), room.height() * 3)
-  margin = (width - room.width()) / 2 + width / 50
+  (room_width, room_height) = (room.width() / mm, room.height() / mm)
+  width = max(room_width, room_height * 3)
+  margin = (width - room_width) / 2 + width / 50
   Rect {
     left: -margin,
-    right: room.width() + margin,
+    right: room_width + margin,
     bottom: -width / 16,
-    top: room.height() + width / 22,
+    top: room_height + width / 22,
   }
 }
 
 view Area(rect: Rect, ...rect) {
-  <rect x={rect.left} y={-rect.top} width={rect.width()} height={rect.height()} .../>
+  <rect
+    x={to_mm(rect.left)}
+    y={to_mm(-rect.top)}
+    width={to_mm(rect.width())}
+    height={to_mm(rect.height())}
+    ...
+  />
 }
 
 // The pattern is drawn from where the piece lies on its roll, and not from where it ought to be. So
@@ -64,11 +72,11 @@ view HungPaper(estimate: Estimate, source: Source, is_bare: Bool) {
     class.papered={not is_bare}
     class.bare={is_bare}
     role="presentation"
-    transform="translate({rect.left - inset} {-rect.top - phase})"
-    x={inset}
-    y={phase}
-    width={rect.width()}
-    height={rect.height()}
+    transform="translate({to_mm(rect.left - inset)} {to_mm(-rect.top - phase)})"
+    x={to_mm(inset)}
+    y={to_mm(phase)}
+    width={to_mm(rect.width())}
+    height={to_mm(rect.height())}
     data-tip={picking.describe(source)}
     on.click={picking.toggle(source.cut.piece)}
   />
@@ -84,13 +92,13 @@ view WallOutline(number: Int, wall: Rect, text_size: Int) {
   <Area class="wall" rect={wall}/>
   <text
     class="wall-name"
-    x={wall.left + wall.width() / 2}
-    y={-wall.top - text_size}
+    x={(wall.left + wall.width() / 2) / mm}
+    y={-wall.top / mm - text_size}
     font-size={text_size}
   >
-    if wall.width() > text_size * 10 {
+    if wall.width() / mm > text_size * 10 {
       "Wall {number} · {state.units.length(wall.width())}"
-    } else if wall.width() > text_size * 4 {
+    } else if wall.width() / mm > text_size * 4 {
       "Wall {number}"
     }
   </text>
@@ -102,14 +110,14 @@ view Tag(source: Source, size: Int, is_bare: Bool) {
   width = size * (3 + 4 * piece.label().size) / 7
 
   // A sliver's tag goes lower, where it won't cover its neighbors'.
-  lowered = if rect.width() < size * 2 and not piece.is_short() { size * 2 } else { 0 }
+  lowered = if rect.width() / mm < size * 2 and not piece.is_short() { size * 2 } else { 0 }
 
   if picking.is_picked(piece) { <Area class="highlight" rect={rect}/> }
   <g
     class="number"
     class.bare={is_bare}
     class.picked={picking.is_picked(piece)}
-    transform="translate({(rect.left + rect.right) / 2} {lowered - (rect.bottom + rect.top) / 2})"
+    transform="translate({(rect.left + rect.right) / 2 / mm} {lowered - (rect.bottom + rect.top) / 2 / mm})"
   >
     <rect x={-width / 2} y={-size * 7 / 10} width={width} height={size * 7 / 5} rx={size / 3}/>
     <text>{piece.label()}</text>

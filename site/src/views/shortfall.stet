@@ -3,6 +3,7 @@ import ../rules/estimate { Estimate }
 import ../rules/ledger { Entry, Fate }
 import ../state
 import ./fates
+import ../rules/units { to_mm }
 
 // Past this, the numbers under the bar would run together.
 const max_ticks = 20
@@ -65,7 +66,7 @@ view Bar(entries: [Entry], rolls: Int, by_area: Int) {
       for entry in entries {
         <div
           class="fate-{entry.fate.name}"
-          style.flex-grow="{entry.length}"
+          style.flex-grow="{to_mm(entry.length)}"
           data-tip={fates.title(entry.fate)}
         ></div>
       }

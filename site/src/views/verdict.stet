@@ -4,6 +4,7 @@ import ../rules/ledger
 import ../rules/paper { Paper }
 import ../rules/roll { TooShort }
 import ../state
+import ../rules/units { mm }
 
 // More than this many little rolls would be a blur, and not something to count.
 const max_rolls_drawn = 30
@@ -35,7 +36,11 @@ pub view Verdict(estimate: Estimate) {
     if @rolls <= max_rolls_drawn {
       <div class="shelf" aria-hidden="true">
         for number in 1..=@rolls {
-          <LittleRoll number={number} width={estimate.paper.width} is_missed={number > @by_area}/>
+          <LittleRoll
+            number={number}
+            width={estimate.paper.width / mm}
+            is_missed={number > @by_area}
+          />
         }
       </div>
     }

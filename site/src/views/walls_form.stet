@@ -57,7 +57,7 @@ view WallFields(index: Size, wall: Wall) {
       <LengthField
         label="Width"
         name="{@name} width"
-        mm={wall.width}
+        length={wall.width}
         least={min_extent}
         most={max_extent}
         on.set={state.change(it => it.walls[index].width = value)}
@@ -65,7 +65,7 @@ view WallFields(index: Size, wall: Wall) {
       <LengthField
         label="Height"
         name="{@name} height"
-        mm={wall.height}
+        length={wall.height}
         least={min_extent}
         most={max_extent}
         on.set={set_height(value)}
@@ -119,7 +119,7 @@ view OpeningFields(
       <LengthField
         label="Width"
         name="{name} width"
-        mm={opening.width}
+        length={opening.width}
         least={min_extent}
         most={max_extent}
         on.set={on.set(Opening { ..opening, width: value })}
@@ -127,7 +127,7 @@ view OpeningFields(
       <LengthField
         label="Height"
         name="{name} height"
-        mm={opening.height}
+        length={opening.height}
         least={min_extent}
         most={max_extent}
         on.set={on.set(Opening { ..opening, height: value })}
@@ -135,7 +135,7 @@ view OpeningFields(
       <LengthField
         label="From left corner"
         name="{name} from left corner"
-        mm={opening.left}
+        length={opening.left}
         most={max_extent}
         on.set={on.set(Opening { ..opening, left: value })}
       />
@@ -143,7 +143,7 @@ view OpeningFields(
         <LengthField
           label="Above floor"
           name="{name} above floor"
-          mm={opening.sill}
+          length={opening.sill}
           most={max_extent}
           on.set={on.set(Opening { ..opening, sill: value })}
         />
