@@ -4,6 +4,7 @@ import ./rules/paper { Paper }
 import ./rules/project { Project }
 import ./rules/room { Opening, Wall }
 import ./views/steps { answer, open_with }
+import ./rules/units { mm }
 
 with test_tabs
 
@@ -34,16 +35,20 @@ test "the page fits a phone, where the count stays in sight beside the fields" {
 }
 
 test "a wall that's all door needs no rolls" {
-  door = Opening { kind: :door, left: 0, width: 900, height: 2000 }
-  wall = Wall { width: 900, height: 2000, openings: [door] }
-  tab = open_with(Project { walls: [wall], paper: Paper { width: 530, length: 10_050 } })
+  door = Opening { kind: :door, left: 0, width: 900 * mm, height: 2000 * mm }
+  wall = Wall { width: 900 * mm, height: 2000 * mm, openings: [door] }
+  tab = open_with(Project { walls: [wall], paper: Paper { width: 530 * mm, length: 10_050 * mm } })
   expect answer(tab) == "Buy 0 rolls" and tab.count(css(".roll")) == 0
 }
 
 test "the longest room, in the narrowest paper, is planned and drawn" {
   set_time_limit(120s)
-  walls = List.filled(12, Wall { width: 20_000, height: 2400 })
-  tab = open_with(Project { walls, paper: Paper { width: 250, length: 10_050, repeat: 640 } })
+  walls = List.filled(12, Wall { width: 20_000 * mm, height: 2400 * mm })
+  tab = open_with(Project {
+    walls,
+    paper: Paper { width: 250 * mm, length: 10_050 * mm, repeat: 640 * mm },
+  })
+
   expect answer(tab) == "Buy 320 rolls"
   expect tab.count(css("#cuts tbody tr")) == 960
 }

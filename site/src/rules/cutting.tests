@@ -1,59 +1,67 @@
 import ./paper { RollStart }
 import ./samples { piece_of }
+import ./units { mm }
 
-const from_top = Paper { width: 500, length: 10_000, repeat: 800, roll_start: :pattern_top }
+const from_top = Paper {
+  width: 500 * mm,
+  length: 10_000 * mm,
+  repeat: 800 * mm,
+  roll_start: :pattern_top,
+}
 
 fn labels(rolls: [Roll]) -> List<Text> {
   rolls.map(roll => roll.pieces().map(piece => piece.label()).join(" "))
 }
 
 fn half_drop_strips(count: Int, length: Int) -> List<Piece> {
-  List.filled_by(count, i => piece_of(length, phase: i % 2 * 400, number: i + 1))
+  List.filled_by(count, i => piece_of(length, phase: i % 2 * 400 * mm, number: i + 1))
 }
 
 expect plan([], from_top).is_empty()
 
 test "a piece over a door comes from an offcut, and not from the open last roll" {
-  strips = List.filled_by(4, i => piece_of(2500, number: i + 2))
+  strips = List.filled_by(4, i => piece_of(2500 * mm, number: i + 2))
 
   // After three strips, the pattern's top next comes round at 9600.
-  expect labels(plan([piece_of(400)] + strips, from_top)) == ["2 3 4 1a", "5"]
-  expect labels(plan([piece_of(401)] + strips, from_top)) == ["2 3 4", "5 1a"]
+  expect labels(plan([piece_of(400 * mm)] + strips, from_top)) == ["2 3 4 1a", "5"]
+  expect labels(plan([piece_of(401 * mm)] + strips, from_top)) == ["2 3 4", "5 1a"]
 }
 
 test "half-drop strips take turns where that wastes less" {
   // Taking turns uses 2000 for each, where a roll of one kind would use 2400.
-  expect labels(plan(half_drop_strips(9, 2000), from_top)) == ["1 2 3 4 5", "6 7 8 9"]
+  expect labels(plan(half_drop_strips(9, 2000 * mm), from_top)) == ["1 2 3 4 5", "6 7 8 9"]
 }
 
 test "half-drop strips get rolls of their own where that wastes less" {
   // Taking turns uses 2800 for each, so a roll would give only three.
-  expect plan(half_drop_strips(24, 2400), from_top).size == 6
+  expect plan(half_drop_strips(24, 2400 * mm), from_top).size == 6
 }
 
 test "the search saves a roll that cutting the longest first would waste" {
   // Longest first makes 4+4, 3+3+3 and 3, where 4+3+3 twice will do.
-  pieces = [4000, 4000, 3000, 3000, 3000, 3000].map(length => piece_of(length))
+  pieces = [4000, 4000, 3000, 3000, 3000, 3000].map(length => piece_of(length * mm))
   expect plan(pieces, Paper { ..from_top, repeat: 0 }).size == 2
 }
 
 test "a few pieces share one roll, even where no single swap leads there" {
-  pieces =
-    [600, 1400, 1200].map(length => piece_of(length, phase: 100)) + [piece_of(6000, phase: 600)]
+  pieces = [600, 1400, 1200].map(length => piece_of(length * mm, phase: 100 * mm))
+    + [piece_of(6000 * mm, phase: 600 * mm)]
   expect plan(pieces, from_top).size == 1
 }
 
 test "after the search, pieces that are alike are still cut in the order that they're hung" {
-  pieces = List.filled_by(6, i => piece_of(if i < 2 { 4000 } else { 3000 }, number: i + 1))
+  pieces =
+    List.filled_by(6, i => piece_of(if i < 2 { 4000 * mm } else { 3000 * mm }, number: i + 1))
   cut = plan(pieces, Paper { ..from_top, repeat: 0 }).flat_map(roll => roll.pieces())
   expect cut.sorted_by(piece => -piece.length) == pieces
 }
 
 test "with too many shapes to find the best order, swapping still saves a roll and is tidied up" {
   // Longest first takes five rolls, where 4+3+3 four times will do, with room for the scraps.
-  strips = List.filled_by(12, i => piece_of(if i < 4 { 4000 } else { 3000 }, number: i + 1))
-  pieces = strips + List.filled_by(15, i => piece_of(20 - i, number: i + 13))
-  paper = Paper { ..from_top, length: 10_200, repeat: 0 }
+  strips =
+    List.filled_by(12, i => piece_of(if i < 4 { 4000 * mm } else { 3000 * mm }, number: i + 1))
+  pieces = strips + List.filled_by(15, i => piece_of((20 - i) * mm, number: i + 13))
+  paper = Paper { ..from_top, length: 10_200 * mm, repeat: 0 }
   expect fewest.best_order(pieces, paper, 4) is none
 
   rolls = plan(pieces, paper)
@@ -67,7 +75,7 @@ fn fewest_more_rolls(pieces: [Piece], paper: Paper, left: Int, phase: Int) -> In
   var counts = List<Int>()
   for index, piece in pieces {
     var skipped = 0
-    while (phase + skipped) % paper.repeat != piece.phase { skipped += 100 }
+    while (phase + skipped) % paper.repeat != piece.phase { skipped += 100 * mm }
     fits = skipped + piece.length <= left
     lost = if paper.roll_start is :anywhere { paper.repeat } else { piece.phase }
     rest = (if fits { left - skipped } else { paper.length - lost }) - piece.length
@@ -89,13 +97,13 @@ test "a few pieces take as few rolls as trying every order does" (
 ) {
   set_time_limit(120s)
   paper = Paper { ..from_top, roll_start }
-  pieces = shapes.map(((length, phase)) => piece_of(length * 100, phase: phase * 100))
+  pieces = shapes.map(((length, phase)) => piece_of(length * 100 * mm, phase: phase * 100 * mm))
   expect plan(pieces, paper).size == fewest_more_rolls(pieces, paper, 0, 0)
 }
 
 // Slices a roll into three pieces with nothing left over.
 fn sliced_roll(paper: Paper, edit dice: random.Rng) -> List<Piece> {
-  (first, second) = (500 + dice.below(3500), 500 + dice.below(3500))
+  (first, second) = (500 * mm + dice.below(3500 * mm), 500 * mm + dice.below(3500 * mm))
   begins_at = if paper.roll_start is :anywhere { dice.below(paper.period()) } else { 0 }
   ends = [0, first, first + second, paper.length - paper.lead_in()]
   List.filled_by(3, i => {

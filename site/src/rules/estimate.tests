@@ -1,54 +1,62 @@
 import ./roll { TooShort }
 import ./room { Opening, Wall }
-import ./samples { random_project, study, usual_project }
+import ./samples { exact_mm, random_project, study, usual_project }
 import ./stretches { Waste }
+import ./units { mm }
 
 test "the study's plan is the one worked out by hand" {
   sources = Estimate(study).sources().sorted_by(it => (it.roll_number, it.cut.start))
-  expect sources.map(it => (it.roll_number, it.cut.start, it.cut.piece.label(), it.is_offcut)) == [
-    (1, 0, "1", false),
-    (1, 3200, "3", false),
-    (1, 6400, "4", false),
-    (1, 9600, "5a", true),
-    (2, 0, "6", false),
-    (2, 3100, "5b", false),
-    (2, 4800, "2a", false),
-  ]
+  expect sources.map(
+    it => (it.roll_number, exact_mm(it.cut.start), it.cut.piece.label(), it.is_offcut)
+  )
+    == [
+      (1, 0, "1", false),
+      (1, 3200, "3", false),
+      (1, 6400, "4", false),
+      (1, 9600, "5a", true),
+      (2, 0, "6", false),
+      (2, 3100, "5b", false),
+      (2, 4800, "2a", false),
+    ]
 }
 
 test "a roll that's shorter than the wall is refused" {
-  short = Paper { ..study.paper, length: 2499 }
-  expect Estimate(Project { ..study, paper: short }) fails TooShort { needed: 2500, .. }
+  short = Paper { ..study.paper, length: 2499 * mm }
+  expect Estimate(Project { ..study, paper: short }) fails TooShort { needed: 2500 * mm, .. }
 }
 
 test "a roll that starts at the pattern's top needs only what its piece skips" {
   // With a half drop, every second strip starts 400 into the pattern.
-  paper = Paper { ..study.paper, length: 2900, matching: :half_drop }
+  paper = Paper { ..study.paper, length: 2900 * mm, matching: :half_drop }
   expect Estimate(Project { ..study, paper }).whole_strip_count() == 4
-  expect Estimate(Project { ..study, paper: Paper { ..paper, length: 2899 } }) fails TooShort {
-    needed: 2900,
+  expect Estimate(Project { ..study, paper: Paper { ..paper, length: 2899 * mm } }) fails TooShort {
+    needed: 2900 * mm,
     ..,
   }
 }
 
 test "a bare wall's strips are whole, however low or tall it is" {
-  height = each(50, 3100, 20_000)
-  paper = Paper { ..study.paper, length: 25_000 }
-  plan = Estimate(Project { walls: [Wall { width: 1000, height }], paper })
+  height = each(50, 3100, 20_000) * mm
+  paper = Paper { ..study.paper, length: 25_000 * mm }
+  plan = Estimate(Project { walls: [Wall { width: 1000 * mm, height }], paper })
   expect plan.pieces.map(piece => (piece.label(), piece.length))
-    == [("1", height + 100), ("2", height + 100)]
+    == [("1", height + 100 * mm), ("2", height + 100 * mm)]
 }
 
 test "a wall that's all door needs no rolls" {
-  door = Opening { kind: :door, left: 0, width: 900, height: 2000 }
-  doorway = Project { ..study, walls: [Wall { width: 900, height: 2000, openings: [door] }] }
+  door = Opening { kind: :door, left: 0, width: 900 * mm, height: 2000 * mm }
+  doorway = Project {
+    ..study,
+    walls: [Wall { width: 900 * mm, height: 2000 * mm, openings: [door] }],
+  }
+
   expect Estimate(doorway).rolls.is_empty()
 }
 
 test "a roll's waste is told apart by its cause" {
   plan = Estimate(Project { ..study, paper: Paper { ..study.paper, roll_start: :anywhere } })
   wastes = plan.stretches(plan.rolls[0]).filter(stretch => stretch.is_waste())
-  expect wastes.map(it => (it.start, it.length, it.content)) == [
+  expect wastes.map(it => (exact_mm(it.start), exact_mm(it.length), it.content)) == [
     (0, 800, :waste(:lead_in)),
     (3300, 700, :waste(:matching)),
     (6500, 700, :waste(:matching)),
@@ -58,7 +66,7 @@ test "a roll's waste is told apart by its cause" {
 
 test "an end is only spare if it would give a strip that matches" {
   // Roll 2's last cut ends at 5300, and the next strip would run from 5600 to 8100.
-  (length, waste) = each((8099, Waste.short_end), (8100, Waste.spare))
+  (length, waste) = each((8099 * mm, Waste.short_end), (8100 * mm, Waste.spare))
   plan = Estimate(study)
   var roll = Roll(Paper { ..study.paper, length }, plan.rolls[1].cuts[0].piece)
   for cut in plan.rolls[1].cuts[1..] { expect roll.cut(cut.piece) }
@@ -66,9 +74,10 @@ test "an end is only spare if it would give a strip that matches" {
 }
 
 test "a strip that wraps onto a lower wall is cut away above it" {
-  walls = [Wall { width: 300, height: 2600 }, Wall { width: 200, height: 2400 }]
+  walls = [Wall { width: 300 * mm, height: 2600 * mm }, Wall { width: 200 * mm, height: 2400 * mm }]
   plan = Estimate(Project { ..study, walls })
-  expect plan.cut_away(plan.pieces[0]) == [Rect { left: 300, right: 500, bottom: 2400, top: 2600 }]
+  expect plan.cut_away(plan.pieces[0])
+    == [Rect { left: 300 * mm, right: 500 * mm, bottom: 2400 * mm, top: 2600 * mm }]
 }
 
 // The page finds a piece by its label, so no two may share one.
@@ -125,11 +134,11 @@ test "a short piece from between two strips is an offcut, but one that opens a r
 
   // The strips leave 2500 to 3200 between them, and enough after them for a third.
   var roll = Roll(study.paper, whole)
-  for piece in [plan.pieces[2], Piece { ..over_door, phase: 100 }, over_door] {
+  for piece in [plan.pieces[2], Piece { ..over_door, phase: 100 * mm }, over_door] {
     expect roll.cut(piece)
   }
 
-  expect roll.cuts.map(cut => (cut.start, plan.is_from_offcut(roll, cut)))
+  expect roll.cuts.map(cut => (exact_mm(cut.start), plan.is_from_offcut(roll, cut)))
     == [(0, false), (2500, true), (3200, false), (6400, false)]
 }
 

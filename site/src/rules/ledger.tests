@@ -1,11 +1,11 @@
 import ./project { Project }
-import ./samples { random_project, study }
+import ./samples { exact_mm, random_project, study }
 
 test "the study's paper is accounted for as it was by hand" {
   // The walls have 6.96 m², less 1.6 for the door and 1.2 for the window. A roll has 5 m².
   plan = Estimate(study)
   expect (rolls_by_area(plan), plan.rolls.size) == (1, 2)
-  expect entries(plan).map(entry => (entry.fate, entry.length)) == [
+  expect entries(plan).map(entry => (entry.fate, exact_mm(entry.length))) == [
     (:on_wall, 8320),
     (:cut_away, 2880),
     (:trim, 700),
@@ -29,7 +29,8 @@ test "what's said to be cut away is what's shaded in the room, and what's slit o
   plan = Estimate(random_project(seed))
   shaded = plan.pieces.flat_map(piece => plan.cut_away(piece)).sum(rect => rect.area())
   slit = plan.pieces.sum(piece => (plan.paper.width - piece.strip.width()) * piece.rect().height())
-  expect entries(plan).has(Entry { fate: :cut_away, length: (shaded + slit) / plan.paper.width })
+  expect entries(plan)
+    .has(Entry { fate: :cut_away, length: (shaded + slit) / plan.paper.width / mm * mm })
 }
 
 // A claim says nothing about a call that panics.

@@ -6,10 +6,18 @@ import ./pieces { Piece, Span }
 import ./project { Project }
 import ./room { Opening, Wall }
 import ./strips { Strip }
+import ./units { mm }
+
+// For comparing a length with one that was worked out by hand. It never rounds.
+pub fn exact_mm(length: Int) -> Int {
+  require length % mm == 0
+
+  length / mm
+}
 
 // A piece with no trim. It's a whole strip if it's at least 2 m long, and otherwise a short piece.
 pub fn piece_of(length: Int, phase: Int = 0, number: Int = 1) -> Piece {
-  strip = Strip { number, left: 0, right: 500, height: max(length, 2000) }
+  strip = Strip { number, left: 0, right: 500 * mm, height: max(length, 2000 * mm) }
   Piece { strip, part: 0, span: Span { bottom: 0, top: length }, length, phase }
 }
 
@@ -19,17 +27,25 @@ pub fn piece_of(length: Int, phase: Int = 0, number: Int = 1) -> Piece {
 pub const study = Project {
   walls: [
     Wall {
-      width: 1500,
-      height: 2400,
-      openings: [Opening { kind: :door, left: 400, width: 800, height: 2000 }],
+      width: 1500 * mm,
+      height: 2400 * mm,
+      openings: [Opening { kind: :door, left: 400 * mm, width: 800 * mm, height: 2000 * mm }],
     },
     Wall {
-      width: 1400,
-      height: 2400,
-      openings: [Opening { kind: :window, left: 300, sill: 900, width: 1000, height: 1200 }],
+      width: 1400 * mm,
+      height: 2400 * mm,
+      openings: [
+        Opening {
+          kind: :window,
+          left: 300 * mm,
+          sill: 900 * mm,
+          width: 1000 * mm,
+          height: 1200 * mm,
+        },
+      ],
     },
   ],
-  paper: Paper { width: 500, length: 10_000, repeat: 800, roll_start: :pattern_top },
+  paper: Paper { width: 500 * mm, length: 10_000 * mm, repeat: 800 * mm, roll_start: :pattern_top },
 }
 
 // A room of a likely size, whose openings may overlap or stick out. Its rolls are long enough.
@@ -37,15 +53,15 @@ pub fn random_project(seed: Int) -> Project {
   var dice = random.new(seed)
   walls = List.filled_by(1 + dice.below(4), _ => random_wall(edit dice))
   paper = Paper {
-    width: 450 + dice.below(500),
-    length: 5000 + dice.below(6000),
-    repeat: if dice.below(5) == 0 { 0 } else { dice.below(1000) },
+    width: (450 + dice.below(500)) * mm,
+    length: (5000 + dice.below(6000)) * mm,
+    repeat: if dice.below(5) == 0 { 0 } else { dice.below(1000) * mm },
     matching: Matching.all[dice.below(2)],
     roll_start: RollStart.all[dice.below(2)],
   }
 
   hanging = Hanging {
-    trim: dice.below(100),
+    trim: dice.below(100) * mm,
     corners: Corners.all[dice.below(2)],
     first_strip_percent: 10 + dice.below(91),
   }
@@ -56,21 +72,27 @@ pub fn random_project(seed: Int) -> Project {
 fn random_wall(edit dice: random.Rng) -> Wall {
   openings = List.filled_by(dice.below(4), _ => Opening {
     kind: :window,
-    left: dice.below(3000),
-    sill: dice.below(3) * 700,
-    width: 50 + dice.below(1800),
-    height: 50 + dice.below(2000),
+    left: dice.below(3000) * mm,
+    sill: dice.below(3) * 700 * mm,
+    width: (50 + dice.below(1800)) * mm,
+    height: (50 + dice.below(2000)) * mm,
   })
 
-  Wall { width: 50 + dice.below(5000), height: 2300 + dice.below(3) * 250, openings }
+  Wall { width: (50 + dice.below(5000)) * mm, height: (2300 + dice.below(3) * 250) * mm, openings }
 }
 
 // Four walls with a door and two windows, in round numbers, and a roll of the commonest size.
 pub fn usual_project(seed: Int) -> Project {
   var dice = random.new(seed)
-  (long, short) = (2500 + dice.below(30) * 100, 2500 + dice.below(20) * 100)
-  height = 2300 + dice.below(15) * 50
-  door = Opening { kind: :door, left: dice.below(150) * 10, width: 860, height: 2050 }
+  (long, short) = ((2500 + dice.below(30) * 100) * mm, (2500 + dice.below(20) * 100) * mm)
+  height = (2300 + dice.below(15) * 50) * mm
+  door = Opening {
+    kind: :door,
+    left: dice.below(150) * 10 * mm,
+    width: 860 * mm,
+    height: 2050 * mm,
+  }
+
   front = window(dice.below(60) * 10, 700 + dice.below(4) * 100, 900 + dice.below(10) * 100)
   side = window(dice.below(60) * 10, 900, 900 + dice.below(10) * 100)
   repeat = [0, 265, 320, 530, 610, 640, 760, 914][dice.below(8)]
@@ -81,10 +103,15 @@ pub fn usual_project(seed: Int) -> Project {
       Wall { width: long, height, openings: [front] },
       Wall { width: short, height, openings: [side] },
     ],
-    paper: Paper { width: 530, length: 10_050, repeat, matching: Matching.all[dice.below(2)] },
+    paper: Paper {
+      width: 530 * mm,
+      length: 10_050 * mm,
+      repeat,
+      matching: Matching.all[dice.below(2)],
+    },
   }
 }
 
 fn window(left: Int, sill: Int, width: Int) -> Opening {
-  Opening { kind: :window, left, sill, width, height: 1200 }
+  Opening { kind: :window, left: left * mm, sill: sill * mm, width: width * mm, height: 1200 * mm }
 }

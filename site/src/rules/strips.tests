@@ -1,8 +1,14 @@
 import ./room { Wall, unfold }
+import ./samples { exact_mm }
+import ./units { mm }
 
 fn edges(hanging: Hanging) -> List<(Int, Int, Int)> {
-  two_walls = unfold([Wall { width: 1200, height: 2400 }, Wall { width: 800, height: 2700 }])
-  lay_out(two_walls, 500, hanging).map(strip => (strip.left, strip.right, strip.height))
+  two_walls = unfold([
+    Wall { width: 1200 * mm, height: 2400 * mm },
+    Wall { width: 800 * mm, height: 2700 * mm },
+  ])
+  lay_out(two_walls, 500 * mm, hanging)
+    .map(strip => (exact_mm(strip.left), exact_mm(strip.right), exact_mm(strip.height)))
 }
 
 test "a strip that goes round a corner is as tall as the taller wall" {
@@ -21,12 +27,18 @@ test "a narrower first strip moves the seams" {
 }
 
 test "one more millimeter of wall takes one more strip" {
-  expect lay_out(unfold([Wall { width: 1060, height: 2400 }]), 530, Hanging {}).size == 2
-  expect lay_out(unfold([Wall { width: 1061, height: 2400 }]), 530, Hanging {}).size == 3
+  expect lay_out(unfold([Wall { width: 1060 * mm, height: 2400 * mm }]), 530 * mm, Hanging {}).size
+    == 2
+  expect lay_out(unfold([Wall { width: 1061 * mm, height: 2400 * mm }]), 530 * mm, Hanging {}).size
+    == 3
 }
 
 test "a narrowed first strip that a corner cuts short is slit on both sides" {
-  nook = unfold([Wall { width: 150, height: 2400 }, Wall { width: 600, height: 2400 }])
-  strips = lay_out(nook, 500, Hanging { corners: :fresh_strip, first_strip_percent: 40 })
-  expect strips.map(strip => (strip.inset, strip.width())) == [(300, 150), (0, 500), (0, 100)]
+  nook = unfold([
+    Wall { width: 150 * mm, height: 2400 * mm },
+    Wall { width: 600 * mm, height: 2400 * mm },
+  ])
+  strips = lay_out(nook, 500 * mm, Hanging { corners: :fresh_strip, first_strip_percent: 40 })
+  expect strips.map(strip => (exact_mm(strip.inset), exact_mm(strip.width())))
+    == [(300, 150), (0, 500), (0, 100)]
 }

@@ -1,19 +1,20 @@
 test "metric lengths are read as people write them" {
-  expect Units.metric.read(each("240", " 240 CM ", "2.4m", "2,40 m", "2400 mm", "240.04")) == 2400
-  expect Units.metric.read("26,5") == 265
+  expect Units.metric.read(each("240", " 240 CM ", "2.4m", "2,40 m", "2400 mm", "240.04"))
+    == 2400 * mm
+  expect Units.metric.read("26,5") == 265 * mm
   expect Units.metric.read("0") == 0
 }
 
 test "feet and inches are read as people write them" {
   typed = each("102", `102"`, `8' 6"`, "8'6", "8 ft 6 in", "8.5 feet", "8’ 6”", "102 inches")
-  expect Units.imperial.read(typed) == 2591
-  expect Units.imperial.read(each("20 1/2", "20.5", "1 ft 8 1/2 in")) == 521
-  expect Units.imperial.read("3/4") == 19
+  expect Units.imperial.read(typed) == 2591 * mm
+  expect Units.imperial.read(each("20 1/2", "20.5", "1 ft 8 1/2 in")) == 521 * mm
+  expect Units.imperial.read("3/4") == 19 * mm
 }
 
 test "a named unit wins over the page's own" {
-  expect Units.imperial.read("53 cm") == 530
-  expect Units.metric.read("33 ft") == 10_058
+  expect Units.imperial.read("53 cm") == 530 * mm
+  expect Units.metric.read("33 ft") == 10_058 * mm
 }
 
 test "what isn't one plain length is refused" {
@@ -36,14 +37,17 @@ test "what isn't one plain length is refused" {
 }
 
 test "lengths are written without needless digits" {
-  expect [0, 265, 2400].map(length => Units.metric.length(length)) == ["0 cm", "26.5 cm", "240 cm"]
-  expect [19, 521, 640, 2438].map(length => Units.imperial.number(length))
+  expect [0, 265, 2400].map(length => Units.metric.length(length * mm))
+    == ["0 cm", "26.5 cm", "240 cm"]
+  expect [19, 521, 640, 2438].map(length => Units.imperial.number(length * mm))
     == ["3/4", "20 1/2", "25 3/16", "96"]
-  expect (Units.metric.distance(10_050), Units.imperial.distance(10_058)) == ("10.050 m", "33.0 ft")
-  expect (Units.metric.area(5_326_500), Units.imperial.area(5_326_500)) == ("5.33 m²", "57.3 ft²")
+  expect (Units.metric.distance(10_050 * mm), Units.imperial.distance(10_058 * mm))
+    == ("10.050 m", "33.0 ft")
+  expect (Units.metric.area(5_326_500 * mm * mm), Units.imperial.area(5_326_500 * mm * mm))
+    == ("5.33 m²", "57.3 ft²")
 }
 
-expect Units.imperial.range(250, 3000) == "10 to 118 in"
+expect Units.imperial.range(250 * mm, 3000 * mm) == "10 to 118 in"
 
 test "a field's own text reads back as the same text, and within a millimeter" (
   length: u16,

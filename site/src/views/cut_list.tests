@@ -5,7 +5,7 @@ import ../rules/paper { Hanging }
 import ../rules/project { Project }
 import ../rules/room { Wall }
 import ../rules/samples { random_project, study }
-import ../rules/units { Units }
+import ../rules/units { Units, mm }
 import ./steps { answer, enter, open_study, open_with }
 
 with test_tabs
@@ -56,7 +56,7 @@ test "in the order of hanging, a skip says where it's measured from" {
   ]
 }
 
-fn millimeters(cell: Str) -> Int {
+fn length_in(cell: Str) -> Int {
   Units.metric.read(cell.strip_prefix("up to ") else cell) else panic("{cell} isn't a length")
 }
 
@@ -71,8 +71,8 @@ test "in other rooms too, following the list makes just the cuts that were plann
   for index, roll in plan.rolls {
     var unrolled = 0, made = List<(Text, Int, Int, Int)>()
     for cells in listed.filter(row => row[1] == "{index + 1}") {
-      (start, length) = (unrolled + millimeters(cells[2]), millimeters(cells[3]))
-      made.push((cells[0], start, length, if has_pattern { millimeters(cells[4]) } else { 0 }))
+      (start, length) = (unrolled + length_in(cells[2]), length_in(cells[3]))
+      made.push((cells[0], start, length, if has_pattern { length_in(cells[4]) } else { 0 }))
       unrolled = start + length
     }
 
@@ -85,7 +85,7 @@ test "in other rooms too, following the list makes just the cuts that were plann
 // measures from the last cut that's listed above it for the same roll.
 fn start_of(listed: [List<Text>], row: Size) -> Int {
   (roll, cell) = (listed[row][1], listed[row][2])
-  if cell.strip_suffix(" from the start") is some(first_skip) { return millimeters(first_skip) }
+  if cell.strip_suffix(" from the start") is some(first_skip) { return length_in(first_skip) }
 
   (skip, after) = cell.cut_text(" after ")
   found = match after {
@@ -93,8 +93,8 @@ fn start_of(listed: [List<Text>], row: Size) -> Int {
     none => listed[..row].find_last_where(other => other[1] == roll)
   }
 
-  previous = found else return millimeters(skip)
-  start_of(listed, previous) + millimeters(listed[previous][3]) + millimeters(skip)
+  previous = found else return length_in(skip)
+  start_of(listed, previous) + length_in(listed[previous][3]) + length_in(skip)
 }
 
 test "however the list is sorted, following it starts each cut where it was planned" {
@@ -121,7 +121,7 @@ test "a strip that's cut short at the room's end is slit on its right" {
 // How much the notes say to take off this side.
 fn taken_off(notes: Str, side: Str) -> Int {
   (before, some(_)) = notes.cut_text(" cm off the {side}") else return 0
-  millimeters(before.cut_last(' ').1 else before)
+  length_in(before.cut_last(' ').1 else before)
 }
 
 test "slitting as the list says leaves just the part of the paper that was planned" {
@@ -134,7 +134,7 @@ test "slitting as the list says leaves just the part of the paper that was plann
 }
 
 test "a narrowed first strip that a corner cuts short is told to lose both sides" {
-  walls = [Wall { width: 150, height: 2400 }]
+  walls = [Wall { width: 150 * mm, height: 2400 * mm }]
   tab = open_with(Project { ..study, walls, hanging: Hanging { first_strip_percent: 40 } })
   expect tab.is_visible("Wall 1, slit to 15 cm (take 30 cm off the left and 5 cm off the right)")
 }

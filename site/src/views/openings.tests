@@ -74,7 +74,7 @@ test "a finger that rests on a door drags it, unless the browser takes the touch
 // These rolls are too short for strip 2, unless the door spans it.
 const just_enough = Project {
   walls: [study.walls[0]],
-  paper: Paper { ..study.paper, length: 2800, matching: :half_drop },
+  paper: Paper { ..study.paper, length: 2800 * mm, matching: :half_drop },
 }
 
 test "a drag that makes the rolls too short can be undone" {
@@ -114,7 +114,7 @@ test "whatever interrupts a drag, and whenever, the room that's shown is the one
   tab.pointer_down()
   if is_lifted { point(tab, 700.0) }
 
-  no_door = Project { ..study, walls: [Wall { width: 1500, height: 2400 }] }
+  no_door = Project { ..study, walls: [Wall { width: 1500 * mm, height: 2400 * mm }] }
   match interruption {
     :escape => tab.press("escape")
     :undo => tab.press("ctrl+z")

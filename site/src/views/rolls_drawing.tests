@@ -72,7 +72,8 @@ test "in other rooms too, the lengths shown on a roll add up to it, to the milli
     shown = parts(tab, index + 1).filter_map(name => Units.metric.read(try name.cut(':').1))
     expect shown == plan.stretches(roll).map(stretch => stretch.length) and shown.sum() == length
     cut = roll.pieces().sum(piece => piece.length)
-    expect sums[index].replace(",", "") == "{cut} cut + {length - cut} waste = {length} mm"
+    expect sums[index].replace(",", "")
+      == "{cut / mm} cut + {(length - cut) / mm} waste = {length / mm} mm"
   }
 }
 

@@ -87,8 +87,8 @@ test "in other rooms too, each piece is drawn in its place, with its own part of
   for piece in plan.pieces {
     (strip, span) = (piece.strip, piece.span)
     into_pattern = (piece.phase + project.hanging.trim) % max(project.paper.repeat, 1)
-    corner = "translate({strip.left - strip.inset} {-span.top - into_pattern})"
-    expect paper_of(tab, picking.name(piece))
-      == "{corner}, {into_pattern}, {strip.right - strip.left}, {span.top - span.bottom}"
+    corner = "translate({to_mm(strip.left - strip.inset)} {to_mm(-span.top - into_pattern)})"
+    size = "{to_mm(strip.right - strip.left)}, {to_mm(span.top - span.bottom)}"
+    expect paper_of(tab, picking.name(piece)) == "{corner}, {to_mm(into_pattern)}, {size}"
   }
 }

@@ -6,6 +6,7 @@ import test_tabs { BrowserTab, open_blank_tab, open_tab, role }
 import ../examples
 import ../rules/samples { study }
 import ./steps { answer, enter, open_study, open_with, strip_numbers }
+import ../rules/units { mm }
 
 with test_tabs
 
@@ -62,15 +63,15 @@ test "a link that's been cut short is refused" {
 
 // The proofs are for values that are in range, and these two ways in don't pass through a field.
 test "a room with a value that's out of range isn't used, from a link or from storage" {
-  (good, bad) = each(
-    (`"width":500`, `"width":0`),
-    (`"height":2400`, `"height":20001`),
-    (`"left":400`, `"left":-1`),
-    (`"repeat":800`, `"repeat":-800`),
-    (`"trim":50`, `"trim":-50`),
-    (`"first_strip_percent":100`, `"first_strip_percent":101`),
+  (field, good, bad) = each(
+    ("width", 500 * mm, 0),
+    ("height", 2400 * mm, 20_000 * mm + 1),
+    ("left", 400 * mm, -1),
+    ("repeat", 800 * mm, -800 * mm),
+    ("trim", 50 * mm, -50 * mm),
+    ("first_strip_percent", 100, 101),
   )
-  text = json.encode(study).replace(good, bad)
+  text = json.encode(study).replace("\"{field}\":{good}", "\"{field}\":{bad}")
   friend = open_tab("/#room={codec.base64(text)}", browser: "friend")
   expect friend.is_visible("That link is damaged, so it wasn't opened.")
 
