@@ -2,7 +2,7 @@
 import ./rules/paper { Hanging, Paper }
 import ./rules/project { Project }
 import ./rules/room { Opening, Wall }
-import ./rules/units { mm }
+import ./rules/units { foot, inch, mm }
 
 fn door(left: Int) -> Opening {
   Opening { kind: :door, left, width: 860 * mm, height: 2050 * mm }
@@ -33,7 +33,7 @@ const bay_room = Project {
     Wall { width: 3900 * mm, height: 2900 * mm, openings: [window(900 * mm, 2100 * mm)] },
     Wall { width: 2400 * mm, height: 2300 * mm, openings: [window(300 * mm, 1800 * mm)] },
   ],
-  paper: Paper { width: 686 * mm, length: 8230 * mm, repeat: 457 * mm, matching: :half_drop },
+  paper: Paper { width: 27 * inch, length: 27 * foot, repeat: 18 * inch, matching: :half_drop },
   hanging: Hanging { corners: :fresh_strip },
 }
 

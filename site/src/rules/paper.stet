@@ -10,9 +10,11 @@ pub const max_trim = 300 * mm
 
 pub type RollWidth = Int where min_roll_width <= it <= max_roll_width
 pub type RollLength = Int where min_roll_length <= it <= max_roll_length
-pub type Repeat = Int where 0 <= it <= max_repeat
 pub type Trim = Int where 0 <= it <= max_trim
 pub type Percent = Int where 10 <= it <= 100
+
+// A repeat is an even number of ticks, as every entry is, so that it has an exact half.
+pub type Repeat = Int where 0 <= it <= max_repeat and it % 2 == 0
 
 pub type Matching = straight | half_drop
 
@@ -49,8 +51,7 @@ pub fn Paper.lead_in(self) -> Int {
   }
 }
 
-// How much lower the pattern hangs on a strip than on strip 1. Two half drops make a whole repeat,
-// so the half millimeter that an odd repeat loses doesn't build up.
+// How much lower the pattern hangs on a strip than on strip 1. Two half drops make a whole repeat.
 pub fn Paper.drop(self, strip_number: Int) -> Int {
   match @matching {
     :straight => 0

@@ -145,7 +145,7 @@ pub spec fn shows(piece: Piece, height: Int, paper: Paper, trim: Trim) -> Int {
 }
 
 // What someone who looks at a seam would check. Whatever the two pieces' heights, the pattern runs
-// straight across, or is half a repeat lower on the right, to the nearest millimeter.
+// straight across, or is exactly half a repeat lower on the right.
 pub proof fn neighbors_match(
   left: Piece,
   right: Piece,
@@ -157,8 +157,7 @@ pub proof fn neighbors_match(
   require left.strip.number >= 1 and right.strip.number == left.strip.number + 1
   require is_measured(left, ceiling, paper, trim) and is_measured(right, ceiling, paper, trim)
 
-  spec half = if left.strip.number % 2 == 1 { paper.repeat / 2 } else { (paper.repeat + 1) / 2 }
-  spec lower = if paper.matching is :half_drop { half } else { 0 }
+  spec lower = if paper.matching is :half_drop { paper.repeat / 2 } else { 0 }
   claim shows(left, height, paper, trim) == shows(right, height - lower, paper, trim)
 
   // What a piece shows depends only on the height and its strip's drop.

@@ -47,8 +47,13 @@ test "the piece under a window picks the pattern up where the sill is" {
 test "a half drop starts every second strip half a repeat on" {
   half_drop = Paper { ..patterned, matching: :half_drop }
   expect cut_for([window], half_drop) == [("2a", 500, 300), ("2b", 1000, 0)]
-  expect cut_for([], Paper { ..half_drop, repeat: 601 * mm }) == [("2", 2500, 301)]
   expect cut_for([], Paper { ..half_drop, repeat: 0 }) == [("2", 2500, 0)]
+}
+
+test "half of an odd repeat keeps its half millimeter" {
+  paper = Paper { ..patterned, matching: :half_drop, repeat: 601 * mm }
+  wall = unfold([Wall { width: 2000 * mm, height: 2400 * mm }])
+  expect for_strip(wall, second, paper, 50 * mm).map(piece => 2 * piece.phase) == [601 * mm]
 }
 
 test "an opening from floor to ceiling needs no paper" {

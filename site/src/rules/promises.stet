@@ -4,6 +4,7 @@ import ./estimate { Estimate }
 import ./pieces { Piece, neighbors_match, shows }
 import ./roll { Cut, Roll }
 import ./strips { Strip }
+import ./units { mm }
 
 pub proof fn a_strip_comes_in_one_piece(plan: Estimate, strip: Strip) {
   require plan.strips.has(strip)
@@ -62,10 +63,11 @@ pub proof fn seams_match_as_cut(
   require right.piece.strip.number == left.piece.strip.number + 1
 
   spec seen = printed_at(plan, left_roll, left, height)
+  spec half = plan.paper.repeat / 2
   claim match plan.paper.matching {
     :straight => seen == printed_at(plan, right_roll, right, height)
-    :half_drop => seen == printed_at(plan, right_roll, right, height - plan.paper.repeat / 2)
-      or seen == printed_at(plan, right_roll, right, height - (plan.paper.repeat + 1) / 2)
+    :half_drop => half + half == plan.paper.repeat
+      and seen == printed_at(plan, right_roll, right, height - half)
   }
 
   spec paper = plan.paper
@@ -75,8 +77,7 @@ pub proof fn seams_match_as_cut(
   // At each height that's compared, a cut shows what its piece was planned to, and those match.
   prints_what_was_planned(plan, left_roll, left, height)
   prints_what_was_planned(plan, right_roll, right, height)
-  prints_what_was_planned(plan, right_roll, right, height - paper.repeat / 2)
-  prints_what_was_planned(plan, right_roll, right, height - (paper.repeat + 1) / 2)
+  prints_what_was_planned(plan, right_roll, right, height - half)
   neighbors_match(left.piece, right.piece, plan.room.height(), paper, plan.hanging.trim, height)
 }
 
@@ -106,6 +107,12 @@ pub proof fn a_slit_strip_fits_across_its_roll(plan: Estimate) {
   claim every strip in plan.strips {
     strip.inset >= 0 and strip.inset + strip.right - strip.left <= plan.paper.width
   }
+}
+
+// What's slit off its left is the share that she chose, to a hundredth of a millimeter.
+pub proof fn the_first_strip_is_narrowed_as_chosen(plan: Estimate) {
+  spec hundredfold = plan.paper.width * (100 - plan.hanging.first_strip_percent)
+  claim hundredfold - mm < 100 * plan.strips[0].inset < hundredfold + mm
 }
 
 pub proof fn a_fresh_strip_starts_every_wall(plan: Estimate, index: Size) {

@@ -1,6 +1,7 @@
-// Accounts for every millimeter of a roll.
+// Accounts for the whole length of a roll.
 import ./pieces { Piece }
 import ./roll { Cut, Roll }
+import ./units { mm, nearest_mm }
 
 // What's left at the end of a roll is `spare` if it could give another whole strip.
 pub type Waste = lead_in | matching | short_end | spare
@@ -49,6 +50,26 @@ pub fn unroll(roll: Roll, is_end_spare: Bool) -> List<Stretch> {
 
   add_waste(edit stretches, used, roll.paper.length, if is_end_spare { :spare } else { :short_end })
   stretches
+}
+
+// A roll's sum as it's shown, in whole millimeters.
+pub data Sum { cut: Int, waste: Int, length: Int }
+
+// The waste is what the other two figures leave, since three that were each rounded might not add
+// up.
+pub fn sum_of(roll: Roll) -> Sum {
+  claim result.cut + result.waste == result.length and result.waste >= 0
+  claim is_within(mm / 2, result.length, roll.paper.length)
+  claim is_within(mm / 2, result.cut, roll.cuts.sum(it => it.piece.length))
+  claim is_within(mm - 1, result.waste, waste_in(unroll(roll, false)))
+
+  cut = nearest_mm(roll.cuts.sum(it => it.piece.length))
+  length = nearest_mm(roll.paper.length)
+  Sum { cut, waste: length - cut, length }
+}
+
+spec fn is_within(margin: Int, millimeters: Int, length: Int) -> Bool {
+  length - margin <= millimeters * mm <= length + margin
 }
 
 fn add_waste(edit stretches: List<Stretch>, from: Int, to: Int, waste: Waste) {

@@ -1,28 +1,44 @@
-// Reads and writes lengths as people do. Whatever is typed is rounded to a millimeter.
+// Reads and writes lengths as people do.
 import json { Json }
 
-// The rules count every length in ticks, and this is how many there are in a millimeter.
-pub const mm = 1
+// The rules count every length in ticks. A millimeter, a sixteenth of an inch and a tenth of one
+// are each an even number of them, so half a repeat is exact too.
+pub const mm = 800
+pub const inch = 254 * mm / 10
+pub const foot = 12 * inch
+
+// An entry is rounded to the nearest multiple of this, which is 1/400 mm.
+const finest_entry = 2
+
+pub fn nearest_mm(length: Int) -> Int { Units.metric.rounded(length) / mm }
 
 // The drawings are in millimeters.
 pub fn to_mm(length: Int) -> F64 { F64(length) / F64(mm) }
 
-const mm_per_inch = 25.4
-const mm_per_foot = 304.8
-
-// `symbol` is the unit of a number that's typed without one.
-pub table Units | symbol: Str | label: Str    | hint: Str {
-  metric        | "cm"        | "Centimeters" | "240 or 2.4 m"
-  imperial      | "in"        | "Inches"      | "20 1/2 or 8 ft 6 in"
+// `symbol` is the unit of a number that's typed without one, and lengths are shown to the nearest
+// `step`.
+pub table Units | symbol: Str | label: Str    | step: Int | hint: Str {
+  metric        | "cm"        | "Centimeters" | mm        | "240 or 2.4 m"
+  imperial      | "in"        | "Inches"      | inch / 16 | "20 1/2 or 8 ft 6 in"
 }
 
 pub Units is Json
 
-// The number alone, as it goes in a field. Inches are to the nearest sixteenth.
+pub fn Units.rounded(self, length: Int) -> Int { (length + @step / 2) / @step * @step }
+
+// The length from one point of a roll to another, as it's shown. A half drop can leave lengths that
+// are midway between two steps. Those go up and down in turn, so that the halves don't build up.
+pub fn Units.between(self, from: Int, to: Int) -> Int {
+  is_midway = (to - from) % @step == @step / 2
+  if is_midway { @rounded(to) - @rounded(from) } else { @rounded(to - from) }
+}
+
+// The number alone, as it goes in a field.
 pub fn Units.number(self, length: Int) -> Text {
+  steps = @rounded(length) / @step
   match self {
-    :metric => decimal(length / mm)
-    :imperial => fraction(sixteenths(length))
+    :metric => decimal(steps)
+    :imperial => fraction(steps)
   }
 }
 
@@ -30,31 +46,28 @@ pub fn Units.length(self, length: Int) -> Text { "{@number(length)} {@symbol}" }
 
 // The limits are rounded inward to whole units, so that both of them can be entered.
 pub fn Units.range(self, least: Int, most: Int) -> Text {
-  tenths_of_mm = match self {
-    :metric => 100
-    :imperial => 254
+  unit = match self {
+    :metric => 10 * mm
+    :imperial => inch
   }
 
-  "{(least * 10).ceil_div(tenths_of_mm)} to {most * 10 / tenths_of_mm} {@symbol}"
+  "{least.ceil_div(unit)} to {most / unit} {@symbol}"
 }
 
 // A length that's better given in meters or feet, such as a total.
 pub fn Units.distance(self, length: Int) -> Text {
   match self {
     :metric => "{(to_mm(length) / 1000.0).to_fixed(3)} m"
-    :imperial => "{(to_mm(length) / mm_per_foot).to_fixed(1)} ft"
+    :imperial => "{(F64(length) / F64(foot)).to_fixed(1)} ft"
   }
 }
 
 pub fn Units.area(self, area: Int) -> Text {
-  square_mm = F64(area) / F64(mm * mm)
   match self {
-    :metric => "{(square_mm / 1_000_000.0).to_fixed(2)} m²"
-    :imperial => "{(square_mm / mm_per_foot / mm_per_foot).to_fixed(1)} ft²"
+    :metric => "{(F64(area) / F64(1_000_000 * mm * mm)).to_fixed(2)} m²"
+    :imperial => "{(F64(area) / F64(foot * foot)).to_fixed(1)} ft²"
   }
 }
-
-fn sixteenths(length: Int) -> Int { (length / mm * 160 + 127) / 254 }
 
 fn decimal(tenths: Int) -> Text {
   if tenths % 10 == 0 { "{tenths / 10}" } else { "{tenths / 10}.{tenths % 10}" }
@@ -71,19 +84,19 @@ fn fraction(count: Int) -> Text {
 // A length that names its unit is understood in either system.
 pub fn Units.read(self, typed: Str) -> Int? {
   text = respell(typed)
-  millimeters = if text.strip_suffix("mm") is some(rest) {
-    try read_number(rest)
+  length = if text.strip_suffix("mm") is some(rest) {
+    F64(mm) * try read_number(rest)
   } else if text.strip_suffix("cm") is some(rest) {
-    10.0 * try read_number(rest)
+    F64(10 * mm) * try read_number(rest)
   } else if text.strip_suffix("m") is some(rest) {
-    1000.0 * try read_number(rest)
+    F64(1000 * mm) * try read_number(rest)
   } else if self is :imperial or text.has('\'') or text.has('"') {
     try read_feet_and_inches(text)
   } else {
-    10.0 * try read_number(text)
+    F64(10 * mm) * try read_number(text)
   }
 
-  (millimeters.round() * F64(mm)).to_int()
+  ((length / F64(finest_entry)).round() * F64(finest_entry)).to_int()
 }
 
 // Phones turn quotation marks into curly ones.
@@ -99,9 +112,9 @@ fn respell(typed: Str) -> Text {
 
 fn read_feet_and_inches(text: Str) -> F64? {
   (first, rest) = text.cut('\'')
-  after_feet = rest else return mm_per_inch * try read_inches(first)
+  after_feet = rest else return F64(inch) * try read_inches(first)
   inches = if after_feet.is_blank() { 0.0 } else { try read_inches(after_feet) }
-  mm_per_foot * try read_number(first) + mm_per_inch * inches
+  F64(foot) * try read_number(first) + F64(inch) * inches
 }
 
 // Reads 20, 20.5, 20 1/2 or 1/2.

@@ -102,7 +102,7 @@ fn lines(estimate: Estimate) -> List<Line> {
         place: estimate.pieces.find(cut.piece) else panic("only the room's pieces are cut"),
         label: cut.piece.label(),
         follows,
-        skip: cut.start - used,
+        skip: state.units.between(used, cut.start),
         is_skip_exact: used > 0 or roll.paper.lead_in() == 0,
         length: cut.piece.length,
         phase: cut.piece.phase,
@@ -132,9 +132,11 @@ fn notes(estimate: Estimate, roll: Roll, cut: Cut) -> Text {
 
 // The side matters, since only an edge that isn't slit matches its neighbor.
 fn slitting(strip: Strip, roll_width: Int) -> Text {
-  (left, right) = (strip.inset, roll_width - strip.inset - strip.width())
+  (left, right) = (strip.inset, strip.inset + strip.width())
   var sides = List<Text>()
-  if left > 0 { sides.push("{state.units.length(left)} off the left") }
-  if right > 0 { sides.push("{state.units.length(right)} off the right") }
-  "slit to {state.units.length(strip.width())} (take {sides.join(" and ")})"
+  if left > 0 { sides.push("{across(0, left)} off the left") }
+  if right < roll_width { sides.push("{across(right, roll_width)} off the right") }
+  "slit to {across(left, right)} (take {sides.join(" and ")})"
 }
+
+fn across(from: Int, to: Int) -> Text { state.units.length(state.units.between(from, to)) }

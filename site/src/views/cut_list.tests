@@ -6,7 +6,7 @@ import ../rules/project { Project }
 import ../rules/room { Wall }
 import ../rules/samples { random_project, study }
 import ../rules/units { Units, mm }
-import ./steps { answer, enter, open_study, open_with }
+import ./steps { answer, enter, on_tape, open_study, open_with }
 
 with test_tabs
 
@@ -76,8 +76,9 @@ test "in other rooms too, following the list makes just the cuts that were plann
       unrolled = start + length
     }
 
-    expect made
-      == roll.cuts.map(it => (it.piece.label(), it.start, it.piece.length, it.piece.phase))
+    expect made == roll.cuts.map(
+      it => (it.piece.label(), on_tape(it.start), it.piece.length, on_tape(it.piece.phase))
+    )
   }
 }
 
@@ -108,7 +109,7 @@ test "however the list is sorted, following it starts each cut where it was plan
       listed = tab.texts(css("#cuts tbody td")).chunks(width).map(cells => copy cells)
       for source in sources {
         row = listed.find_where(cells => cells[0] == source.cut.piece.label())
-        expect row.map(it => start_of(listed, it)) == source.cut.start
+        expect row.map(it => start_of(listed, it)) == on_tape(source.cut.start)
       }
     }
   }
@@ -130,7 +131,7 @@ test "slitting as the list says leaves just the part of the paper that was plann
   listed = tab.texts(css("#cuts tbody td:last-child"))
   kept = listed.map(it => (taken_off(it, "left"), project.paper.width - taken_off(it, "right")))
   strips = plan.rolls.flat_map(roll => roll.pieces()).map(piece => piece.strip)
-  expect kept == strips.map(strip => (strip.inset, strip.inset + strip.width()))
+  expect kept == strips.map(strip => (on_tape(strip.inset), on_tape(strip.inset + strip.width())))
 }
 
 test "a narrowed first strip that a corner cuts short is told to lose both sides" {

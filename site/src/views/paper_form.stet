@@ -6,14 +6,14 @@ import ../rules/paper { RollLength, RollWidth }
 import ../state
 import ./choice { Choice }
 import ./length_field { LengthField }
-import ../rules/units { mm }
+import ../rules/units { foot, inch, mm }
 
 table RollSize  | label: Str                       | width: RollWidth | length: RollLength {
   european      | "European, 53 cm × 10.05 m"      | 530 * mm         | 10_050 * mm
   british       | "British, 52 cm × 10 m"          | 520 * mm         | 10_000 * mm
   european_wide | "European wide, 70 cm × 10.05 m" | 700 * mm         | 10_050 * mm
-  american      | "US double, 20 1/2 in × 33 ft"   | 521 * mm         | 10_058 * mm
-  american_wide | "US wide double, 27 in × 27 ft"  | 686 * mm         | 8230 * mm
+  american      | "US double, 20 1/2 in × 33 ft"   | 41 * inch / 2    | 33 * foot
+  american_wide | "US wide double, 27 in × 27 ft"  | 27 * inch        | 27 * foot
 }
 
 pub view PaperForm() {

@@ -1,11 +1,11 @@
 // Each roll laid out flat, with its cuts and its waste.
 import ../rules/estimate { Estimate }
 import ../rules/roll { Roll }
-import ../rules/stretches { Stretch, Waste }
+import ../rules/stretches { Stretch, Waste, sum_of }
 import ../state
 import ./fates
 import ./picking
-import ../rules/units { mm, to_mm }
+import ../rules/units { to_mm }
 
 pub view RollsDrawing(estimate: Estimate) {
   <section class="stack" id="rolls">
@@ -29,10 +29,15 @@ pub view RollsDrawing(estimate: Estimate) {
   </section>
 }
 
+// A piece is shown with the same length wherever it's cut.
+fn shown_length(stretch: Stretch) -> Int {
+  if not stretch.is_waste() { return stretch.length }
+  state.units.between(stretch.start, stretch.start + stretch.length)
+}
+
 view Unrolled(number: Int, roll: Roll, stretches: [Stretch]) {
   length = roll.paper.length
-  cuts = roll.cuts.sum(cut => cut.piece.length)
-  waste = stretches.filter(stretch => stretch.is_waste()).sum(stretch => stretch.length)
+  sum = sum_of(roll)
   end = stretches[stretches.size - 1]
 
   <li class="roll">
@@ -40,11 +45,11 @@ view Unrolled(number: Int, roll: Roll, stretches: [Stretch]) {
       "Roll {number}"
       // The cutting list has the other stretches' lengths, for those who can't point at them.
       if end.is_waste() {
-        <span class="end">" · {state.units.length(end.length)} left"</span>
+        <span class="end">" · {state.units.length(shown_length(end))} left"</span>
       }
     </h3>
     <p class="sum">
-      "{(cuts / mm).with_commas()} cut + {(waste / mm).with_commas()} waste = {(length / mm).with_commas()} mm"
+      "{sum.cut.with_commas()} cut + {sum.waste.with_commas()} waste = {sum.length.with_commas()} mm"
     </p>
     <div class="paper">
       <svg
@@ -68,7 +73,7 @@ view Unrolled(number: Int, roll: Roll, stretches: [Stretch]) {
 
 view Part(stretch: Stretch, roll_length: Int) {
   percent = 100.0 * F64(stretch.length) / F64(roll_length)
-  length = state.units.length(stretch.length)
+  length = state.units.length(shown_length(stretch))
 
   match stretch.content {
     :piece(piece) => {
@@ -94,7 +99,7 @@ view Part(stretch: Stretch, roll_length: Int) {
         aria-label={tip}
         data-tip={tip}
       >
-        <small>{state.units.number(stretch.length)}</small>
+        <small>{state.units.number(shown_length(stretch))}</small>
       </div>
     }
   }

@@ -2,8 +2,8 @@ import test_tabs { BrowserTab, css, open_tab }
 
 import ../rules/estimate { Estimate }
 import ../rules/samples { random_project }
-import ../rules/units { Units }
-import ./steps { open_study, open_with }
+import ../rules/units { Units, mm }
+import ./steps { on_tape, open_study, open_with }
 
 with test_tabs
 
@@ -70,7 +70,8 @@ test "in other rooms too, the lengths shown on a roll add up to it, to the milli
   expect sums.size == plan.rolls.size
   for index, roll in plan.rolls {
     shown = parts(tab, index + 1).filter_map(name => Units.metric.read(try name.cut(':').1))
-    expect shown == plan.stretches(roll).map(stretch => stretch.length) and shown.sum() == length
+    marked = plan.stretches(roll).map(it => on_tape(it.start + it.length) - on_tape(it.start))
+    expect shown == marked and shown.sum() == length
     cut = roll.pieces().sum(piece => piece.length)
     expect sums[index].replace(",", "")
       == "{cut / mm} cut + {(length - cut) / mm} waste = {length / mm} mm"

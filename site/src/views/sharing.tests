@@ -68,6 +68,7 @@ test "a room with a value that's out of range isn't used, from a link or from st
     ("height", 2400 * mm, 20_000 * mm + 1),
     ("left", 400 * mm, -1),
     ("repeat", 800 * mm, -800 * mm),
+    ("repeat", 800 * mm, 800 * mm + 1),
     ("trim", 50 * mm, -50 * mm),
     ("first_strip_percent", 100, 101),
   )

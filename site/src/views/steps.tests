@@ -3,6 +3,7 @@ import json
 import test_tabs { BrowserTab, css, open_blank_tab, open_tab }
 
 import ../rules/project { Project }
+import ../rules/units { mm }
 
 pub fn open_with(project: Project) -> BrowserTab {
   tab = open_blank_tab()
@@ -15,6 +16,9 @@ pub fn enter(tab: BrowserTab, field: Str, text: Str) {
   tab.type(field, text)
   tab.press("enter")
 }
+
+// The nearest mark on a metric tape.
+pub fn on_tape(length: Int) -> Int { (length + mm / 2) / mm * mm }
 
 pub fn answer(tab: BrowserTab) -> Text { tab.texts(css(".verdict h2")).join(" ") }
 
