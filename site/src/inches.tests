@@ -1,7 +1,9 @@
 // Rooms that are measured in inches, and whose plans turn on less than a millimeter.
-import test_tabs { BrowserTab, css, open_tab }
+import codec
+import test_tabs { BrowserTab, css, open_blank_tab, open_tab }
 
-import ./views/steps { answer, enter, strip_numbers }
+import ./views/steps { answer, enter, saved_project, strip_numbers }
+import ./rules/units { inch }
 
 with test_tabs
 
@@ -84,4 +86,96 @@ test "a half drop that uses a roll to its very end needs no second" {
 
   enter(tab, "Roll length", "237 7/16")
   expect answer(tab) == "Buy 2 rolls"
+}
+
+test "the US roll sizes, and the tall example's paper, are exact" {
+  tab = open_tab("/")
+  tab.click("Start from")
+  tab.click("A tall room with a low bay")
+  tall = saved_project(tab).paper
+  expect (tall.width, tall.length, tall.repeat) == (27 * inch, 324 * inch, 18 * inch)
+
+  tab.click("Wallpaper")
+  for (size, half_inches, inches) in [
+    ("US double, 20 1/2 in × 33 ft", 41, 396),
+    ("US wide double, 27 in × 27 ft", 54, 324),
+  ] {
+    tab.click("Common roll sizes")
+    tab.click(size)
+    paper = saved_project(tab).paper
+    expect (2 * paper.width, paper.length) == (half_inches * inch, inches * inch)
+  }
+}
+
+test "a roll's sum adds up as shown, where rounding each figure wouldn't" {
+  // The cuts are 7467.6 mm and the waste is 2590.8, of 10,058.4.
+  tab = open_wall(("60", "94"), ("20", "33 ft"))
+  expect tab.texts(css(".roll .sum")) == ["7,468 cut + 2,590 waste = 10,058 mm"]
+}
+
+test "lengths outlast other units, passing through the fields, Undo, Start from, a reload and a link" {
+  set_time_limit(120s)
+  tab = open_ten_foot_wall()
+  entered = saved_project(tab)
+  tab.click("Centimeters")
+  for topic in ["Walls", "Wallpaper", "Hanging"] {
+    tab.click(topic)
+    for _ in 0..10 { tab.press("tab") }
+  }
+
+  tab.press_in("Trim at each end", "enter")
+  expect saved_project(tab) == entered
+
+  enter(tab, "Trim at each end", "9")
+  for button in ["Undo", "Start from", "A bedroom"] { tab.click(button) }
+  tab.reload()
+  for button in ["Start from", "Earlier room 1: 1 wall, 3.658 m"] { tab.click(button) }
+  tab.reload()
+  expect answer(tab) == "Buy 4 rolls" and saved_project(tab) == entered
+
+  tab.click("Copy a link")
+  link = tab.copied() else panic("nothing was copied")
+  friend = open_tab("/#{link.cut('#').1 else panic("the link has no room")}", browser: "friend")
+  friend.click("Open it")
+  expect answer(friend) == "Buy 4 rolls" and saved_project(friend) == entered
+}
+
+// The ten-foot wall, as the page saved it when it rounded each entry to a millimeter.
+const old_save = `{"walls":[{"width":3658,"height":3048,"openings":[]}],"paper":{"width":521,`
+  + `"length":10058,"repeat":210,"matching":"straight","roll_start":"anywhere"},`
+  + `"hanging":{"trim":51,"corners":"wrap","first_strip_percent":100}}`
+
+type WayIn = storage | link | replaced_room
+
+fn open_old_save(way_in: WayIn) -> BrowserTab {
+  tab = open_blank_tab()
+  match way_in {
+    :storage => {
+      tab.store(:local, "wallpaper.project", old_save)
+      tab.visit("/")
+    }
+    :link => {
+      tab.visit("/#room={codec.base64(old_save)}")
+      tab.click("Open it")
+    }
+    :replaced_room => {
+      tab.store(:local, "wallpaper.earlier", "[{old_save}]")
+      tab.visit("/")
+
+      // Replacing another room saves the whole list again.
+      enter(tab, "Wall 1 width", "444")
+      for button in ["Start from", "A bedroom"] { tab.click(button) }
+      tab.reload()
+      for button in ["Start from", "Earlier room 1: 1 wall, 3.658 m"] { tab.click(button) }
+    }
+  }
+
+  tab
+}
+
+test "a room that was saved in millimeters opens with them" {
+  tab = open_old_save(each(WayIn.all))
+  expect (tab.value("Wall 1 width"), tab.value("Wall 1 height")) == ("365.8", "304.8")
+  expect tab.is_visible("52.1 × 1005.8 cm, 21 cm repeat, straight match, all from one batch.")
+  expect answer(tab) == "Buy 3 rolls" and cuts(tab) == List.filled(8, "315 cm")
 }

@@ -12,6 +12,11 @@ pub fn open_with(project: Project) -> BrowserTab {
   tab
 }
 
+pub fn saved_project(tab: BrowserTab) -> Project {
+  text = tab.stored(:local, "wallpaper.project") else panic("nothing was saved")
+  json.try_decode<Project>(text) else panic("what was saved can't be read")
+}
+
 pub fn enter(tab: BrowserTab, field: Str, text: Str) {
   tab.type(field, text)
   tab.press("enter")
