@@ -179,3 +179,11 @@ test "a room that was saved in millimeters opens with them" {
   expect tab.is_visible("52.1 × 1005.8 cm, 21 cm repeat, straight match, all from one batch.")
   expect answer(tab) == "Buy 3 rolls" and cuts(tab) == List.filled(8, "315 cm")
 }
+
+test "typing a repeat over the same figures makes it exact" {
+  tab = open_old_save(:storage)
+  for button in ["Inches", "Wallpaper"] { tab.click(button) }
+  expect tab.value("Pattern repeat") == "8 1/4" and answer(tab) == "Buy 3 rolls"
+  enter(tab, "Pattern repeat", "8 1/4")
+  expect answer(tab) == "Buy 4 rolls"
+}
