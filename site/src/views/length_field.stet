@@ -13,7 +13,12 @@ pub view LengthField(
   most: Int,
   on.set: Int,
 ) {
-  fn enter(typed: Str) {
+  // What she has typed and not yet entered. The figures that are shown may be rounded, so typing
+  // the same ones is an entry too, though the browser reports no change.
+  var draft: Text? = none
+
+  fn enter() {
+    typed = @draft.take() else return
     match state.units.read(typed) {
       some(entry) if least <= entry <= most => on.set(entry)
       some(_) => refuse(typed, state.units.range(least, most))
@@ -34,8 +39,11 @@ pub view LengthField(
         aria-label={name else label}
         inputmode={if state.units is :metric { "decimal" } else { "text" }}
         autocomplete="off"
-        value={state.units.number(length)}
-        on.change={enter(value)}
+        value={@draft else state.units.number(length)}
+        on.input={@draft = value}
+        on.change={enter()}
+        on.keydown.enter={enter()}
+        on.blur={enter()}
       />
       <span>{state.units.symbol}</span>
     </span>
