@@ -113,6 +113,21 @@ test "a roll's sum adds up as shown, where rounding each figure wouldn't" {
   expect tab.texts(css(".roll .sum")) == ["7,468 cut + 2,590 waste = 10,058 mm"]
 }
 
+test "a sliver that's too thin to show isn't called nothing" {
+  // Eight strips come to 3657.6 mm.
+  tab = open_wall(("3658 mm", "96"), ("18", "18 ft"))
+  expect slits(tab) == ["Wall 1, slit to under 1/16 in (take 18 in off the right)"]
+}
+
+test "a roll that's too short by less than can be shown is said to be" {
+  // The strip is 2565.4 mm.
+  tab = open_wall(("18", "97"), ("18", "2565 mm"))
+  expect tab.has_text(
+    css(".refusal"),
+    "takes just over 101 in of roll, and a roll has only 101 in.",
+  )
+}
+
 test "lengths outlast other units, passing through the fields, Undo, Start from, a reload and a link" {
   set_time_limit(120s)
   tab = open_ten_foot_wall()

@@ -139,4 +139,8 @@ fn slitting(strip: Strip, roll_width: Int) -> Text {
   "slit to {across(left, right)} (take {sides.join(" and ")})"
 }
 
-fn across(from: Int, to: Int) -> Text { state.units.length(state.units.between(from, to)) }
+// Mixed units can leave a sliver, and "slit to 0 in" would look like a strip that isn't needed.
+fn across(from: Int, to: Int) -> Text {
+  width = state.units.between(from, to)
+  if width == 0 { "under {state.units.length(state.units.step)}" } else { state.units.length(width) }
+}

@@ -83,8 +83,9 @@ view LittleRoll(number: Int, width: Int, is_missed: Bool) {
 }
 
 pub view Refusal(too_short: TooShort) {
-  live needed = state.units.length(too_short.needed)
+  live rounded = state.units.length(too_short.needed)
   live length = state.units.length(state.project.paper.length)
+  live needed = if @rounded == @length { "just over {@rounded}" } else { @rounded }
 
   <section class="verdict refusal">
     <div role="alert">
