@@ -28,6 +28,16 @@ test "a finer entry is rounded to the nearest 1/400 mm" {
   expect Units.metric.read("1.0013 mm") == mm + mm / 400
 }
 
+test "lengths are read as a plan or a label gives them" {
+  expect Units.imperial.read(`12'-6"`) == 150 * inch
+  expect Units.imperial.read(`12'-6 1/2"`) == 301 * inch / 2
+  expect Units.imperial.read(each("20-1/2", "20½", "20 ½")) == 41 * inch / 2
+  for units in Units.all {
+    expect units.read("11 yd") == 396 * inch and units.read("5.5 yards") == 198 * inch
+    expect units.read("-6") is none and units.read("20-30") is none
+  }
+}
+
 test "a named unit wins over the page's own" {
   expect Units.imperial.read("53 cm") == 530 * mm
   expect Units.metric.read("33 ft") == 396 * inch
