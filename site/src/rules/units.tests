@@ -38,6 +38,75 @@ test "lengths are read as a plan or a label gives them" {
   }
 }
 
+type Feet = Int where 0 <= it <= 330
+type Inches = Int where 0 <= it <= 11
+type Eighths = Int where 0 <= it <= 7
+
+// The ways to write a length in feet and inches, with no mark after the inches.
+fn spellings(feet: Feet, inches: Inches, eighths: Eighths) -> List<Text> {
+  plain = ["", "1/8", "1/4", "3/8", "1/2", "5/8", "3/4", "7/8"][eighths]
+  sign = ["", "⅛", "¼", "⅜", "½", "⅝", "¾", "⅞"][eighths]
+  var all = List<Text>()
+  for before in ["", "{feet}'", "{feet}' ", "{feet}'-", "{feet}’ - ", "{feet} ft-"] {
+    whole = if before.is_empty() { 12 * feet + inches } else { inches }
+    all.push("{before}{whole}{sign}")
+    if eighths == 0 { continue }
+    for part in [plain, sign] {
+      for joint in [" ", "-", " - "] { all.push("{before}{whole}{joint}{part}") }
+      if whole == 0 { all.push("{before}{part}") }
+    }
+  }
+
+  all
+}
+
+test "every spelling of feet and inches is read alike, and refused after a minus" (
+  feet: Feet,
+  inches: Inches,
+  eighths: Eighths,
+) {
+  length = (96 * feet + 8 * inches + eighths) * inch / 8
+  for typed in spellings(feet, inches, eighths) {
+    expect Units.imperial.read(typed) == length and Units.metric.read("{typed}\"") == length
+    expect Units.imperial.read("-{typed}") is none
+  }
+}
+
+test "yards are read in either system" (tenths: u16, units: Units) {
+  for name in ["yd", " yds", " Yard", " yards"] {
+    expect units.read("{tenths / 10}.{tenths % 10}{name}") == Int(tenths) * 36 * inch / 10
+    expect units.read("-{tenths}{name}") is none
+  }
+}
+
+test "a range is never taken for a length" {
+  ascending = [
+    "1/4",
+    "½",
+    "3/4",
+    "6",
+    `6"`,
+    "6½",
+    "6-3/4",
+    "1'",
+    `18"`,
+    "20",
+    "20 1/2",
+    "1 yd",
+    "8'",
+    `8'-6"`,
+    "108",
+    "11 yd",
+  ]
+  for index, low in ascending {
+    for high in ascending[index + 1..] {
+      for dash in ["-", " - ", "–"] {
+        expect Units.all.all(units => units.read("{low}{dash}{high}") is none)
+      }
+    }
+  }
+}
+
 test "a named unit wins over the page's own" {
   expect Units.imperial.read("53 cm") == 530 * mm
   expect Units.metric.read("33 ft") == 396 * inch
@@ -57,6 +126,14 @@ test "what isn't one plain length is refused" {
     "1/0",
     "201/2",
     "1.2.3",
+    "12'-",
+    "12'--6",
+    "20-",
+    "20--1/2",
+    "½5",
+    "½½",
+    "20.5½",
+    "yd",
     "99999999999999999999999",
   )
   expect each(Units.all).read(typed) is none
