@@ -90,6 +90,8 @@ pub fn Units.read(self, typed: Str) -> Int? {
     F64(10 * mm) * try read_number(rest)
   } else if text.strip_suffix("m") is some(rest) {
     F64(1000 * mm) * try read_number(rest)
+  } else if text.strip_suffix("yd") is some(rest) {
+    F64(3 * foot) * try read_number(rest)
   } else if self is :imperial or text.has('\'') or text.has('"') {
     try read_feet_and_inches(text)
   } else {
@@ -99,6 +101,10 @@ pub fn Units.read(self, typed: Str) -> Int? {
   ((length / F64(finest_entry)).round() * F64(finest_entry)).to_int()
 }
 
+const fraction_signs: [(Str, Str)] = [
+  ("¼", "1/4"), ("½", "1/2"), ("¾", "3/4"), ("⅛", "1/8"), ("⅜", "3/8"), ("⅝", "5/8"), ("⅞", "7/8"),
+]
+
 // Phones turn quotation marks into curly ones.
 fn respell(typed: Str) -> Text {
   var text = typed.trim().lower_ascii()
@@ -107,23 +113,36 @@ fn respell(typed: Str) -> Text {
     text = text.replace(spelling, "\"")
   }
 
+  for spelling in ["yards", "yard", "yds"] { text = text.replace(spelling, "yd") }
+
+  // The spaces keep a fraction's digits apart from those on either side.
+  for (sign, spelled) in fraction_signs { text = text.replace(sign, " {spelled} ") }
+
   text
 }
 
 fn read_feet_and_inches(text: Str) -> F64? {
   (first, rest) = text.cut('\'')
   after_feet = rest else return F64(inch) * try read_inches(first)
-  inches = if after_feet.is_blank() { 0.0 } else { try read_inches(after_feet) }
-  F64(foot) * try read_number(first) + F64(inch) * inches
+  F64(foot) * try read_number(first) + F64(inch) * try read_inches_after_feet(after_feet.trim())
 }
 
-// Reads 20, 20.5, 20 1/2 or 1/2.
+fn read_inches_after_feet(text: Str) -> F64? {
+  if text.is_empty() { return 0.0 }
+  after_hyphen = text.strip_prefix("-") else return read_inches(text)
+  inches = try read_inches(after_hyphen)
+
+  // 8'-6" is a length, but 8'-102" is a range.
+  if inches < 12.0 { inches } else { none }
+}
+
+// Reads 20, 20.5, 20 1/2, 20-1/2 or 1/2.
 fn read_inches(marked: Str) -> F64? {
   text = (marked.strip_suffix("\"") else marked).trim()
   (before, some(below)) = text.cut('/') else return read_number(text)
   divisor = try below.parse_digits(10)
-  (first, second) = before.cut(' ')
-  whole = if second is none { 0 } else { try first.parse_digits(10) }
+  (first, second) = if before.has('-') { before.cut('-') } else { before.cut(' ') }
+  whole = if second is none { 0 } else { try first.trim().parse_digits(10) }
   above = try (second else first).trim().parse_digits(10)
 
   // 201/2 is surely a slip for 20 1/2, and not a way to write 100.5.
