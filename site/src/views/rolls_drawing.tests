@@ -4,6 +4,9 @@ import ../rules/estimate { Estimate }
 import ../rules/samples { random_project }
 import ../rules/units { Units, mm }
 import ./steps { on_tape, open_study, open_with }
+import ../rules/paper { Paper }
+import ../rules/project { Project }
+import ../rules/room { Opening, Wall }
 
 with test_tabs
 
@@ -91,4 +94,15 @@ test "every length in a roll's tooltips can be read without a pointer" {
     lengths = parts(tab, index + 1).map(tip => "{tip.cut(':').1 else tip}")
     expect lengths.filter(length => not written.contains(length)) == []
   }
+}
+
+test "a roll with no whole strip has no offcuts" {
+  window = Opening { kind: :window, left: 0, sill: 900 * mm, width: 1000 * mm, height: 1200 * mm }
+  walls = [Wall { width: 1000 * mm, height: 2400 * mm, openings: [window] }]
+  tab = open_with(Project { walls, paper: Paper { width: 500 * mm, length: 5000 * mm } })
+  expect tab.count(css(".roll")) == 1
+  expect parts(tab, 1)[..4]
+    == ["Piece 1b: 100 cm", "Piece 2b: 100 cm", "Piece 1a: 40 cm", "Piece 2a: 40 cm"]
+  expect tab.is_visible("Short pieces that come from offcuts: 0 of 4.")
+  expect tab.texts(css("#cuts tbody td:last-child")) == List.filled(4, "Wall 1")
 }

@@ -1,13 +1,21 @@
-import test_tabs { css, open_tab }
+import test_tabs { BrowserTab, css, open_tab }
 
-import ./steps { enter, open_study }
+import ./steps { answer, enter, open_study, open_with }
+import ../rules/paper { Paper }
+import ../rules/project { Project }
+import ../rules/room { Wall }
+import ../rules/units { mm }
 
 with test_tabs
+
+fn breakdown(tab: BrowserTab) -> List<Text> {
+  tab.texts(css("#why li > :not(.reason)")).chunks(3).map(row => row.join(" | "))
+}
 
 test "the sum by area, and the paper that it leaves out, are as worked by hand" {
   tab = open_study()
   expect tab.texts(css(".division")) == ["4.16 m² of wall ÷ 5.00 m² a roll = 0.83 rolls, so 1."]
-  expect tab.texts(css("#why li > :not(.reason)")).chunks(3).map(row => row.join(" | ")) == [
+  expect breakdown(tab) == [
     "On the wall | 8.320 m | 0.83 rolls",
     "Cut away | 2.880 m | 0.29 rolls",
     "Trim | 0.700 m | 0.07 rolls",
@@ -45,4 +53,17 @@ test "the room can be shown with only the rolls that area asks for" {
 test "the answer says whether there's a strip to spare" {
   expect open_tab("/", browser: "other").has_text(css(".verdict"), "with no whole strip to spare.")
   expect open_study().has_text(css(".verdict"), "with enough left for a spare strip.")
+}
+
+test "a roll's end is spare if it could give a strip for the lower wall alone" {
+  walls = [Wall { width: 500 * mm, height: 2400 * mm }, Wall { width: 500 * mm, height: 1000 * mm }]
+  tab = open_with(Project { walls, paper: Paper { width: 500 * mm, length: 5000 * mm } })
+  expect answer(tab) == "Buy 1 roll"
+  expect tab.texts(css("#cuts tbody td:nth-child(4)")) == ["250 cm", "110 cm"]
+  expect breakdown(tab) == [
+    "On the wall | 3.400 m | 0.68 rolls",
+    "Trim | 0.200 m | 0.04 rolls",
+    "Spare | 1.400 m | 0.28 rolls",
+    "All the paper | 5.000 m | 1 roll",
+  ]
 }
