@@ -1,14 +1,25 @@
 // Tells offcuts from paper that could still give a whole strip. `pieces` is all of the room's.
 import ./pieces { Piece }
-import ./roll { Cut, Roll }
+import ./roll { Cut, Roll, is_match }
+
+spec fn is_whole(piece: Piece) -> Bool { piece.span.bottom + piece.strip.height <= piece.span.top }
 
 // Whether any of the room's whole strips could be cut from this part of the roll.
 pub fn holds_whole_strip(roll: Roll, from: Int, to: Int, pieces: [Piece]) -> Bool {
+  claim result == any piece in pieces {
+    is_whole(piece)
+      and any start in from..=to - piece.length { is_match(roll.paper, roll.phase, piece, start) }
+  }
+
   pieces.any(piece => not piece.is_short() and roll.fit(piece, from, to) is not none)
 }
 
 // An offcut is paper that a roll's whole strips leave over, and that couldn't give another.
 pub fn is_from_offcut(roll: Roll, cut: Cut, pieces: [Piece]) -> Bool {
+  claim if result {
+    not is_whole(cut.piece) and any other in roll.cuts { is_whole(other.piece) }
+  }
+
   whole = roll.cuts.filter(other => not other.piece.is_short())
   if not cut.piece.is_short() or whole.is_empty() { return false }
   from = whole.last_where(other => other.start < cut.start)?.end() else roll.paper.lead_in()

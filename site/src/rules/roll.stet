@@ -27,7 +27,7 @@ pub type Roll { pub readonly paper: Paper, pub readonly phase: Int, pub readonly
   claim if @paper.roll_start is :pattern_top { @phase == 0 }
 
 // Whether the roll's pattern, at `start`, is at the point that the piece has to begin with.
-spec fn is_match(paper: Paper, roll_phase: Int, piece: Piece, start: Int) -> Bool {
+pub spec fn is_match(paper: Paper, roll_phase: Int, piece: Piece, start: Int) -> Bool {
   (piece.phase - roll_phase - start).floor_mod(paper.period()) == 0
 }
 
