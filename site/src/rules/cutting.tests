@@ -117,7 +117,7 @@ test "pieces that were sliced from some rolls take no more rolls than that" (
   is_plain: Bool,
 ) {
   set_time_limit(120s)
-  paper = Paper { ..from_top, roll_start, repeat: if is_plain { 0 } else { 800 } }
+  paper = Paper { ..from_top, roll_start, repeat: if is_plain { 0 } else { 800 * mm } }
   var dice = random.new(seed), pieces = List<Piece>(), rolls = 0
 
   // As in a room, many of the pieces are alike.

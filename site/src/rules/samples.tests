@@ -95,7 +95,7 @@ pub fn usual_project(seed: Int) -> Project {
 
   front = window(dice.below(60) * 10, 700 + dice.below(4) * 100, 900 + dice.below(10) * 100)
   side = window(dice.below(60) * 10, 900, 900 + dice.below(10) * 100)
-  repeat = [0, 265, 320, 530, 610, 640, 760, 914][dice.below(8)]
+  repeat = [0, 265, 320, 530, 610, 640, 760, 914][dice.below(8)] * mm
   Project {
     walls: [
       Wall { width: long, height, openings: [door] },
