@@ -15,7 +15,7 @@ pub fn add_opening(edit wall: Wall, kind: OpeningKind) {
   require wall.openings.size < max_openings
 
   opening = usual(kind)
-  middle = (wall.width - opening.width) / 2 / mm * mm
+  middle = (wall.width - opening.width) / 2 / mm * mm  // A near tie goes to the left.
   places = List.filled_by(wall.width / spacing, step => Opening { ..opening, left: step * spacing })
   best = places.filter(place => would_fit(wall, place)).min_by(place => (place.left - middle).abs())
   wall.openings.push(best else opening)

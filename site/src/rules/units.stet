@@ -2,7 +2,8 @@
 import json { Json }
 
 // The rules count every length in ticks. A millimeter, a sixteenth of an inch and a tenth of one
-// are each an even number of them, so half a repeat is exact too.
+// are each an even number of them, so half a repeat is exact too. Projects are saved in
+// ticks, so changing this takes a new version of Project.
 pub const mm = 800
 pub const inch = 254 * mm / 10
 pub const foot = 12 * inch

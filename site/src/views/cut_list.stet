@@ -142,5 +142,9 @@ fn slitting(strip: Strip, roll_width: Int) -> Text {
 // Mixed units can leave a sliver, and "slit to 0 in" would look like a strip that isn't needed.
 fn across(from: Int, to: Int) -> Text {
   width = state.units.between(from, to)
-  if width == 0 { "under {state.units.length(state.units.step)}" } else { state.units.length(width) }
+  if width == 0 {
+    "under {state.units.length(state.units.step)}"
+  } else {
+    state.units.length(width)
+  }
 }
