@@ -16,27 +16,27 @@ These hold of every plan, for any room and paper that the page accepts. The file
 - **Every strip comes in one piece from one roll.** It breaks only at an opening that spans it, so any other strip is a single cut of its full height, with its trim (pieces.stet, promises.stet).
 - **An opening saves paper only where it spans a strip's full width.** Everywhere else, the strip has paper at every height. Where an opening does span it, and is taller than the two trims, it has none (pieces.stet).
 - **No wall is left bare, or papered twice.** The strips run edge to edge, and each is as tall as the tallest wall that it's on. Every piece lies within one of them, and no two pieces overlap (strips.stet, promises.stet).
-- **The strips follow your choices.** The first is as wide as you set it, and the rest are as wide as the roll. One is cut short only at the room's end, or at a corner if you chose fresh strips, and then every wall starts with one (strips.stet).
+- **The strips follow your choices.** The first is as wide as you set it, to a hundredth of a millimeter, and the rest are as wide as the roll. One is cut short only at the room's end, or at a corner if you chose fresh strips, and then every wall starts with one (strips.stet, promises.stet).
 - **No seam has a slit edge,** except at a corner that starts a fresh strip, or where the last strip meets the first. A narrowed first strip is slit on its left, and one that's cut short on its right (promises.stet).
 - **The walls are as you entered them, and just the openings that fit are counted,** each once and where you put it (room.stet).
 - **Every piece is cut exactly once,** nothing else is cut, and no two cuts overlap (cutting.stet, roll.stet). The list that the room is drawn from has each piece once, with the roll that it's on (estimate.stet).
-- **Every piece starts at the right point in the pattern.** Going by where they're cut on their rolls, neighbors match straight across, or half a repeat lower to the nearest millimeter (promises.stet).
+- **Every piece starts at the right point in the pattern.** Going by where they're cut on their rolls, neighbors match straight across, or exactly half a repeat lower (promises.stet).
 - **The plan works wherever in the pattern a roll begins,** unless you've said that rolls begin at its top (roll.stet).
-- **A short piece comes from an offcut,** unless none that's left on any roll could give it with the pattern matched (offcuts.stet). Which paper counts as an offcut is only tested.
+- **A short piece comes from an offcut,** unless none that's left on any roll could give it with the pattern matched (offcuts.stet). A piece is said to come from an offcut only if it's short and its roll has a whole strip. A length of roll counts as able to give a whole strip just if any one of the room's would fit there, with the pattern matched. Finding where an offcut begins and ends is only tested.
 - **Rolls are used up in turn.** Unless it comes from an offcut, no piece is cut from a roll if the waste between or after an earlier roll's cuts could give it (cutting.stet).
-- **Cuts and waste add up to each roll's length to the millimeter,** end to end (stretches.stet).
+- **Cuts and waste add up to each roll's length exactly,** end to end. So do the three figures of its sum in whole millimeters, and each is less than a millimeter out (stretches.stet).
 - **A roll is refused as too short only if a new one can't give a piece that the room needs.** So it's never refused if it holds the tallest wall's strip, its trim and one repeat (estimate.stet).
 - **The count by area** is the walls' area less the openings', divided by a roll's and rounded up. **The breakdown of where the paper goes** adds up to the rolls that are bought (ledger.stet).
 
-The proofs begin with measurements in millimeters, and stop at the plan's numbers. They're about calls that finish, so they don't rule out a panic or a long wait.
+The proofs begin with the measurements as they were read, and stop at the plan's numbers. They're about calls that finish, so they don't rule out a panic or a long wait.
 
 ## What's only tested
 
 - **That the count is the lowest there can be.** The search is exact (fewest.stet), and is tested against a slow model and on pieces whose best count is known. But a room with many different pieces is too much for it, which is about 1 in 25 of those with a door and two windows, and more of the larger ones. There a quicker search is used, which now and then asks for a roll too many, so entering an opening can add one.
 - That planning finishes without a panic, on generated projects and on the longest room. Timed by hand, an edit takes about 0.1 s or less in a usual room, and 4 s in one of 8,640 pieces.
 - How the breakdown is split among its causes, and that the count by area is never the higher one.
-- The pieces' labels, and which pieces are called short or offcuts.
-- Reading and writing lengths.
+- The pieces' labels, which pieces are called short or offcuts, and which roll ends are called spare.
+- Reading and writing lengths, and opening rooms that were saved earlier. Plans for generated rooms in mixed units are checked against the lengths that were typed (as_typed.tests).
 - All that the page draws and does. Page tests read its figures, drawings and cutting list back against a room that was worked out by hand, and against the plans for twelve generated rooms. They also try bad entries, the list's other orders, interrupted drags, undo, two tabs, links and replaced rooms.
 
 ## What's checked as it runs
@@ -50,8 +50,11 @@ Each measurement is checked against its range as it comes in, from a field, a li
 - A strip's "full width" is its width as hung, which is less than the roll's if it's slit to fit. Paper that's slit off, or cut away round an opening, isn't used again.
 - An opening that sticks out of its wall, or overlaps an earlier one, is flagged and counted as wall.
 - Walls are rectangles on one level floor, and the pattern is level with the highest ceiling. It won't match where the last strip meets the first, or at a corner that starts a fresh strip.
-- Each entry is rounded to a millimeter. So a wall or a roll that fits exactly in inches may come out a strip over, and rarely the count is a roll short. A rounded repeat is out by up to half a millimeter each time that it recurs, which adds up along a roll, so go by the pattern where it and the cutting list differ. Inches are shown to the nearest sixteenth.
-- An entry is used and saved when you press Enter or leave its field.
+- A length in whole millimeters, or in sixteenths or tenths of an inch, is used exactly, in any mix of units. Anything finer is rounded to the nearest 1/400 mm. The US roll sizes and the tall example's paper are exact too.
+- Rooms and links that were saved before inches were exact open with the millimeters that they hold. If you measured one in inches, type its lengths again, or it may still be a roll short.
+- Lengths are shown to the nearest millimeter or sixteenth of an inch, so the figures along a roll, or in the breakdown, may not quite add up if the lengths are finer than that. Each roll's sum always does: it's in whole millimeters, and its waste is what the other two figures leave. A sliver to slit that would show as 0 is given as "under 1/16 in" or "under 0.1 cm".
+- A length can be typed as `12'-6"`, `20-1/2`, `20½` or `11 yd`. Only inches take fractions. Negative lengths and ranges are refused, and so is a hyphen between feet and 12 or more inches, such as `8'-102"`.
+- An entry is used and saved when you press Enter or leave its field, even if you typed the figures that it already showed. Passing through a field without typing, or switching units, changes no length.
 - Replaced rooms are kept until the browser's storage is cleared.
 - A room has up to 12 walls of up to 20 m, each with up to 8 openings. An entry that's out of range is refused, and its field goes back to the value in use.
 - An offcut is paper that a roll's whole strips leave over, and that couldn't give another.
@@ -60,7 +63,7 @@ Each measurement is checked against its range as it comes in, from a field, a li
 
 ## The code
 
-site/src/rules/ has the rules, with no vars or views. site/src/state.stet has the saved project and its history, and site/src/views/ draws it.
+site/src/rules/ has the rules, with no vars or views. They count lengths in ticks of 1/800 mm (units.stet). site/src/state.stet has the saved project and its history, and site/src/views/ draws it.
 
 Of Stet's parts, it uses the look, icons, data_table, zoomable, undo, sortable's dragging, tabs, menus, tooltips, toasts, dialog and shortcuts. It leaves these:
 - data_table for the key to the waste bar, which is a legend in the bar's fixed order.
