@@ -9,6 +9,15 @@ Enter your walls, doors and windows, and then the roll's size, repeat and match,
     stet prove
     stet release        # writes the site to site/dist
 
+## Corners, centering and slivers
+
+These are on the Hanging tab. They're saved, go in links and can be undone.
+
+- **Overlap at corners** is 0 to 4 cm, and applies only when strips are carried round. The paper runs that far past each corner between two walls, which is the lap. It's slit there, and the rest is hung from the corner, over the lap. If a strip runs out first, the next one finishes the lap. A strip with any of a lap is at least as tall as the wall that the lap lies on, and no opening spans it. A slit strip is still one cut with one number. Laps count under "Cut away", and not in the count by area.
+- **Centering** puts a strip's middle, or a seam, at the middle of one wall, door or window, by narrowing the first strip on its left. With fresh strips that's the first strip of that wall, and every other wall starts with a full one. The plan names the strips, and says where to draw the plumb line. Centering follows its wall or opening through every edit, and ends if that's removed. While it's on an opening that doesn't fit, the slider's width is used.
+- **A sliver** is a strip under 10 cm wide, or such a part of a strip that turns a corner. A lap counts with the part before it. Slivers are counted beside the answer, and marked in the drawing and the cutting list.
+- **Find the best width** tries the first strip at its present width, and at 10%, 15% and so on to 100%. It picks the fewest rolls, then the fewest slivers, then the widest, and skips widths for which the rolls are too short. Stopping it or making an edit cancels it. It and the slider are disabled while centering is on.
+
 ## What's proved
 
 These hold of every plan, for any room and paper that the page accepts. The files are in site/src/rules/. estimate.stet ties them together, and promises.stet proves the main ones again as a homeowner would check them.
@@ -46,7 +55,10 @@ Each measurement is checked against its range as it comes in, from a field, a li
 ## Choices where the brief is silent
 
 - A roll may begin anywhere in the pattern, so one repeat of each is set aside. This is the choice most likely to add a roll, and the Wallpaper tab can turn it off.
-- Each piece has 5 cm of trim at both ends, and strips carry round corners with no overlap. The Hanging tab can change the trim, start each wall with a fresh strip, or narrow the first strip.
+- Each piece has 5 cm of trim at both ends, and strips carry round corners with no overlap. The Hanging tab can change the trim or the overlap, start each wall with a fresh strip, or narrow the first strip.
+- With no overlap, a strip is folded round a corner and isn't slit, but its parts on either side can still be slivers. Each narrow part is one sliver, even if it's nothing but the end of a lap. A strip that an opening leaves no paper in isn't one.
+- A centered strip's middle and left edge are those of its paper before it's slit, since that's what centers the pattern. An edge that falls in the lap counts as off the wall, since it's covered, so the plumb line goes at the strip's middle.
+- If a wider first strip does just as well as the present one, "Find the best width" takes it, and says that nothing was saved.
 - A strip's "full width" is its width as hung, which is less than the roll's if it's slit to fit. Paper that's slit off, or cut away round an opening, isn't used again.
 - An opening that sticks out of its wall, or overlaps an earlier one, is flagged and counted as wall.
 - Walls are rectangles on one level floor, and the pattern is level with the highest ceiling. It won't match where the last strip meets the first, or at a corner that starts a fresh strip.
