@@ -64,7 +64,7 @@ pub view CutList(estimate: Estimate) {
         "Check each piece against its neighbor before you cut, and write its number on the back."
       </p>
     }
-    <data_table.Table table={@table} label="Cuts" cards={false} class="cuts">
+    <data_table.Table table={@table} label="Cuts" class="cuts">
       view cell(line, field) { {cell_text(line, field, @is_in_cutting_order)} }
     </data_table.Table>
   </section>

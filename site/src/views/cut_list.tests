@@ -1,4 +1,4 @@
-import test_tabs { BrowserTab, css }
+import test_tabs { BrowserTab, css, open_tab }
 
 import ../rules/estimate { Estimate }
 import ../rules/paper { Hanging }
@@ -138,4 +138,19 @@ test "a narrowed first strip that a corner cuts short is told to lose both sides
   walls = [Wall { width: 150 * mm, height: 2400 * mm }]
   tab = open_with(Project { ..study, walls, hanging: Hanging { first_strip_percent: 40 } })
   expect tab.is_visible("Wall 1, slit to 15 cm (take 30 cm off the left and 5 cm off the right)")
+}
+
+// Whether every cell, and all that's in it, is within a phone's screen.
+fn fits_a_phone(tab: BrowserTab) -> Bool {
+  boxes = tab.bounding_boxes(css("#cuts tbody td, #cuts tbody td *"))
+  not tab.overflows_horizontally(css("html"))
+    and not tab.overflows_horizontally(css("#cuts .cuts"))
+    and boxes.all(box => 0.0 <= box.x and box.x + box.width <= 390.0)
+}
+
+test "on a phone, the whole list can be read without scrolling sideways" {
+  tab = open_tab("/")
+  tab.resize(390, 800)
+  expect tab.is_visible("Wall 4, slit to 15 cm (take 38 cm off the right)")
+  expect tab.count(css("#cuts tbody td")) == 29 * 6 and fits_a_phone(tab)
 }
