@@ -1,0 +1,58 @@
+// Rooms that were saved before there was an overlap to set, or anything to center.
+import codec
+import test_tabs { css, open_blank_tab }
+
+import ./examples
+import ./views/steps { answer, enter, saved_project }
+
+with test_tabs
+
+const bedroom = `{"stet_version":2,"walls":[{"width":2880000,"height":2000000,"openings":[`
+  + `{"kind":"door","left":360000,"sill":0,"width":688000,"height":1640000}]},`
+  + `{"width":2480000,"height":2000000,"openings":[]},{"width":2880000,"height":2000000,`
+  + `"openings":[{"kind":"window","left":800000,"sill":720000,"width":1120000,"height":960000}]},`
+  + `{"width":2480000,"height":2000000,"openings":[{"kind":"window","left":800000,"sill":720000,`
+  + `"width":800000,"height":960000}]}],"paper":{"width":424000,"length":8040000,"repeat":512000,`
+  + `"matching":"half_drop","roll_start":"anywhere"},`
+  + `"hanging":{"trim":40000,"corners":"wrap","first_strip_percent":100}}`
+
+// The piece, the roll, the skip and the length, as that page listed them.
+const cuts = [
+  "1 1 64 260, 3 1 60 260, 4 1 28 260",
+  "5 2 64 260, 6 2 28 260, 7 2 28 260, 2a 2 28 55",
+  "8 3 64 260, 9 3 28 260, 10 3 28 260, 17a 3 28 50",
+  "11 4 64 260, 12 4 28 260, 13 4 28 260, 16a 4 28 50",
+  "14 5 64 260, 15 5 28 260, 18 5 28 260, 23a 5 28 50",
+  "19 6 64 260, 20 6 28 260, 21 6 28 260",
+  "22 7 64 260, 24 7 60 260, 25 7 28 260",
+  "26 8 64 260, 16b 8 28 100, 17b 8 60 100, 23b 8 28 100",
+]
+
+type Way = storage | link | replaced_room
+
+test "the bedroom as it was saved then keeps its plan, whichever way it's opened" {
+  tab = open_blank_tab()
+  tab.store(:local, "wallpaper.earlier", "[{bedroom}]")
+  tab.visit("/")
+
+  // An unreadable room gives way to the example bedroom, so the tab starts with another.
+  enter(tab, "Wall 1 width", "900")
+  match each(Way.storage, Way.link, Way.replaced_room) {
+    :storage => {
+      tab.store(:local, "wallpaper.project", bedroom)
+      tab.reload()
+    }
+    :link => {
+      tab.visit("/#room={codec.base64(bedroom)}")
+      tab.click("Open it")
+    }
+    :replaced_room => {
+      tab.click("Start from")
+      tab.click("Earlier room 1: 4 walls, 13.400 m")
+    }
+  }
+
+  expect saved_project(tab) == examples.bedroom and answer(tab) == "Buy 8 rolls"
+  listed = tab.texts(css("#cuts tbody td")).chunks(6).map(row => row[..4].join(" ")).join(", ")
+  expect listed.replace("up to ", "").replace(" cm", "") == cuts.join(", ")
+}
