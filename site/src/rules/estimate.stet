@@ -2,28 +2,33 @@
 import ./cutting
 import ./offcuts
 import ./paper { Hanging, Paper, Trim }
+import ./parts { Part }
 import ./pieces { Piece, are_in_hanging_order, for_strip, is_measured, is_papered, is_unbroken }
 import ./project { Project }
 import ./roll { Cut, Roll, TooShort, is_true_refusal }
-import ./room { Rect, Room, unfold }
+import ./room { Rect, Room, Walls, unfold }
 import ./stretches { Stretch, unroll }
 import ./strips { Strip, is_as_chosen, lay_out, line_walls }
 
 // The page draws only from an Estimate, so these claims and Roll's hold of every plan that it has.
+// Strips are measured along the `run`, and their parts in the `room`.
 pub type Estimate {
+  pub readonly walls: Walls,
   pub readonly room: Room,
+  pub readonly run: Room,
   pub readonly paper: Paper,
   pub readonly hanging: Hanging,
   pub readonly strips: List<Strip>,
   pub readonly pieces: List<Piece>,
   pub readonly rolls: List<Roll>,
 }
-  claim line_walls(@strips, @room, @paper.width, @room.width())
-  claim every strip in @strips { is_as_chosen(strip, @room, @paper.width, @hanging) }
-  claim every strip in @strips { is_papered(@room, strip, @hanging.trim, @pieces) }
+  claim @room == unfold(@walls) and @run == unfold(@walls, lap: @hanging.lap())
+  claim line_walls(@strips, @run, @paper.width, @run.width())
+  claim every strip in @strips { is_as_chosen(strip, @run, @paper.width, @hanging) }
+  claim every strip in @strips { is_papered(@run, strip, @hanging.trim, @pieces) }
   claim every piece in @pieces { @strips.has(piece.strip) }
-  claim every piece in @pieces { is_unbroken(piece.span, @room, piece.strip, @hanging.trim) }
-  claim every piece in @pieces { is_measured(piece, @room.height(), @paper, @hanging.trim) }
+  claim every piece in @pieces { is_unbroken(piece.span, @run, piece.strip, @hanging.trim) }
+  claim every piece in @pieces { is_measured(piece, @run.height(), @paper, @hanging.trim) }
   claim are_in_hanging_order(@pieces)
   claim cutting.is_cutting_plan(@rolls, @pieces, @paper)
   claim cutting.fills_rolls_in_turn(@rolls, @pieces)
@@ -31,7 +36,7 @@ pub type Estimate {
 
 pub fn Estimate.new(project: Project) -> Estimate {
   claim if succeeds {
-    result.room == unfold(project.walls)
+    result.walls == project.walls
       and result.paper == project.paper
       and result.hanging == project.hanging
   }
@@ -43,20 +48,21 @@ pub fn Estimate.new(project: Project) -> Estimate {
   // A refusal names a piece that the room needs, and that even a new roll can't give.
   claim if fails TooShort(refusal) {
     is_true_refusal(refusal, project.paper)
-      and is_needed(refusal.piece, unfold(project.walls), project)
+      and is_needed(refusal.piece, unfold(project.walls, lap: project.hanging.lap()), project)
   }
 
-  (room, paper, hanging) = (unfold(project.walls), project.paper, project.hanging)
-  strips = lay_out(room, paper.width, hanging)
-  pieces = for_strips(room, strips, paper, hanging.trim)
+  Project { walls, paper, hanging } = project
+  run = unfold(walls, lap: hanging.lap())
+  strips = lay_out(run, paper.width, hanging)
+  pieces = for_strips(run, strips, paper, hanging.trim)
   rolls = cutting.plan(pieces, paper)
-  Estimate { room, paper, hanging, strips, pieces, rolls }
+  Estimate { walls, room: unfold(walls), run, paper, hanging, strips, pieces, rolls }
 }
 
-spec fn is_needed(piece: Piece, room: Room, project: Project) -> Bool {
-  lay_out(room, project.paper.width, project.hanging).has(piece.strip)
-    and is_unbroken(piece.span, room, piece.strip, project.hanging.trim)
-    and is_measured(piece, room.height(), project.paper, project.hanging.trim)
+spec fn is_needed(piece: Piece, run: Room, project: Project) -> Bool {
+  lay_out(run, project.paper.width, project.hanging).has(piece.strip)
+    and is_unbroken(piece.span, run, piece.strip, project.hanging.trim)
+    and is_measured(piece, run.height(), project.paper, project.hanging.trim)
 }
 
 fn for_strips(room: Room, strips: [Strip], paper: Paper, trim: Trim) -> List<Piece> {
@@ -82,11 +88,31 @@ fn for_strips(room: Room, strips: [Strip], paper: Paper, trim: Trim) -> List<Pie
 pub fn Estimate.whole_strip_count(self) -> Int { @pieces.count(piece => not piece.is_short()) }
 pub fn Estimate.short_piece_count(self) -> Int { @pieces.count(piece => piece.is_short()) }
 
+pub fn Estimate.parts(self, strip: Strip) -> List<Part> { parts.of(strip, @room, @hanging.lap()) }
+
+// The parts that are hung separately. With no overlap, a strip is folded round its corners whole.
+pub fn Estimate.slit_parts(self, strip: Strip) -> List<Part> {
+  all = @parts(strip)
+  if @hanging.lap() > 0 { all } else { [Part { ..all[0], right: strip.right }] }
+}
+
+// The least that holds all of a hung piece's parts.
+pub fn Estimate.outline(self, piece: Piece) -> Rect {
+  rects = @parts(piece.strip).map(part => piece.rect(part))
+  var outline = copy rects[0]
+  for rect in rects {
+    (outline.left, outline.right) = (min(outline.left, rect.left), max(outline.right, rect.right))
+  }
+
+  outline
+}
+
 // Where a hung piece lies over an opening, or above a ceiling that's lower than its strip.
 pub fn Estimate.cut_away(self, piece: Piece) -> List<Rect> {
   ceiling = @room.height()
   bare = @room.openings + @room.walls.map(wall => Rect { ..wall, bottom: wall.top, top: ceiling })
-  bare.filter_map(rect => rect.intersection(piece.rect()))
+  @slit_parts(piece.strip)
+    .flat_map(part => bare.filter_map(rect => rect.intersection(piece.rect(part))))
 }
 
 pub fn Estimate.stretches(self, roll: Roll) -> List<Stretch> {

@@ -4,7 +4,8 @@ import ./estimate { Estimate }
 import ./stretches { Stretch, Waste, waste_in }
 import ./units { mm }
 
-// What becomes of the paper. `cut_away` is hung or slit off, over an opening or past a wall's edge.
+// What becomes of the paper. `cut_away` is hung or slit off, over an opening or past a wall's edge,
+// and that includes the laps.
 pub type Fate = on_wall | cut_away | trim | lead_in | matching | short_end | spare
 
 // `length` is a length of roll, so an area counts as the length that it has at the roll's width.

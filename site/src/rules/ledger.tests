@@ -1,5 +1,6 @@
 import ./project { Project }
-import ./samples { exact_mm, random_project, study }
+import ./room { Rect }
+import ./samples { exact_mm, fussy_project, random_project, study }
 
 test "the study's paper is accounted for as it was by hand" {
   // The walls have 6.96 m², less 1.6 for the door and 1.2 for the window. A roll has 5 m².
@@ -25,12 +26,20 @@ test "in any room, the entries add up to the rolls, and none is negative" {
 }
 
 // The entry is whatever the others leave over, so they'd add up even if it were wrong.
-test "what's said to be cut away is what's shaded in the room, and what's slit off" (seed: u32) {
-  plan = Estimate(random_project(seed))
+test "what's said to be cut away is what's shaded in the room, slit off or in a lap" (seed: u32) {
+  plan = Estimate(each(random_project(seed), fussy_project(seed)))
   shaded = plan.pieces.flat_map(piece => plan.cut_away(piece)).sum(rect => rect.area())
-  slit = plan.pieces.sum(piece => (plan.paper.width - piece.strip.width()) * piece.rect().height())
+  slit =
+    plan.pieces.sum(it => (plan.paper.width - it.strip.width()) * (it.span.top - it.span.bottom))
+
+  // Where a lap lies over an opening, it's already shaded.
+  laps = plan.room.walls[1..].map(wall => Rect { ..wall, right: wall.left + plan.hanging.lap() })
+  lapped = laps.sum(lap => {
+    lap.area() - plan.room.openings.filter_map(it => it.intersection(lap)).sum(it => it.area())
+  })
+
   expect entries(plan)
-    .has(Entry { fate: :cut_away, length: (shaded + slit) / plan.paper.width / mm * mm })
+    .has(Entry { fate: :cut_away, length: (shaded + slit + lapped) / plan.paper.width / mm * mm })
 }
 
 // A claim says nothing about a call that panics.

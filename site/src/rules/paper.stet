@@ -7,10 +7,12 @@ pub const min_roll_length = 1000 * mm
 pub const max_roll_length = 100_000 * mm
 pub const max_repeat = 5000 * mm
 pub const max_trim = 300 * mm
+pub const max_overlap = 40 * mm
 
 pub type RollWidth = Int where min_roll_width <= it <= max_roll_width
 pub type RollLength = Int where min_roll_length <= it <= max_roll_length
 pub type Trim = Int where 0 <= it <= max_trim
+pub type Overlap = Int where 0 <= it <= max_overlap
 pub type Percent = Int where 10 <= it <= 100
 
 // A repeat is an even number of ticks, as every entry is, so that it has an exact half.
@@ -66,6 +68,17 @@ pub data Hanging {
   trim: Trim = 50 * mm,
   corners: Corners = :wrap,
   first_strip_percent: Percent = 100,
+  overlap: Overlap = 0,
+}
+
+// How far the paper runs past each corner between two walls.
+pub fn Hanging.lap(self) -> Overlap {
+  claim result == if @corners is :fresh_strip { 0 } else { @overlap }
+
+  match @corners {
+    :wrap => @overlap
+    :fresh_strip => 0
+  }
 }
 
 pub fn Hanging.first_width(self, roll_width: RollWidth) -> Int {

@@ -1,5 +1,6 @@
 // Works out what has to be cut for each strip: how long it is, and where in the pattern it starts.
 import ./paper { Paper, Trim }
+import ./parts { Part }
 import ./room { Rect, Room }
 import ./strips { Strip }
 
@@ -24,9 +25,9 @@ pub data Piece { strip: Strip, part: Size, span: Span, length: Int, phase: Int }
 
 pub fn Piece.is_short(self) -> Bool { @span.top - @span.bottom < @strip.height }
 
-// Where the piece is on the unfolded room, once it's trimmed.
-pub fn Piece.rect(self) -> Rect {
-  Rect { left: @strip.left, right: @strip.right, bottom: @span.bottom, top: @span.top }
+// Where this part of the piece is on the unfolded room, once it's trimmed.
+pub fn Piece.rect(self, part: Part) -> Rect {
+  Rect { left: part.left, right: part.right, bottom: @span.bottom, top: @span.top }
 }
 
 // What's written on the back of the piece, such as "7", or "8a" for a short one.

@@ -1,5 +1,6 @@
 // The room as it's measured, and as it looks with its walls laid side by side.
 // Here, and in all the rules, a length is a whole number of ticks (units.stet).
+import ./paper { Overlap }
 import ./units { mm }
 
 // These limits are far beyond any home, and keep a slip of the finger from freezing the page.
@@ -132,26 +133,35 @@ spec fn has_openings_of(rects: [Rect], wall: Wall, corner: Int) -> Bool {
 }
 
 // An opening that doesn't fit is left out, so that a mistake is counted as solid wall.
-pub fn unfold(walls: Walls) -> Room {
+//
+// With a `lap`, this is the run: all that the paper has to cover, laid side by side. A lap lies on
+// the wall after its corner, so there each wall but the first begins with that much solid wall.
+pub fn unfold(walls: Walls, lap: Overlap = 0) -> Room {
   claim result.walls.size == walls.size
   claim every i, wall in walls {
-    result.walls[i].right - result.walls[i].left == wall.width
+    result.walls[i].right - result.walls[i].left == wall.width + (if i == 0 { 0 } else { lap })
       and result.walls[i].top == wall.height
   }
 
   // The openings that fit are counted, where they were put, and no others are.
-  claim every i, wall in walls { has_openings_of(result.openings, wall, result.walls[i].left) }
+  claim every i, wall in walls {
+    has_openings_of(result.openings, wall, result.walls[i].right - wall.width)
+  }
+
   claim every rect in result.openings {
-    any i, wall in walls { is_opening_of(rect, wall, result.walls[i].left) }
+    any i, wall in walls {
+      is_opening_of(rect, wall, result.walls[i].right - wall.width)
+    }
   }
 
   var rects = List<Rect>(), openings = List<Rect>(), corner = 0
   for wall in walls {
     invariant none_overlap(openings) and every rect in openings { rect.right <= corner }
 
-    rects.push(Rect { left: corner, right: corner + wall.width, bottom: 0, top: wall.height })
-    openings.append(wall.fitting_openings(corner))
-    corner += wall.width
+    past_lap = if rects.is_empty() { corner } else { corner + lap }
+    rects.push(Rect { left: corner, right: past_lap + wall.width, bottom: 0, top: wall.height })
+    openings.append(wall.fitting_openings(past_lap))
+    corner = past_lap + wall.width
   }
 
   Room { walls: rects, openings }

@@ -81,6 +81,36 @@ fn random_wall(edit dice: random.Rng) -> Wall {
   Wall { width: (50 + dice.below(5000)) * mm, height: (2300 + dice.below(3) * 250) * mm, openings }
 }
 
+// Bare walls of these widths in millimeters, and plain paper of the commonest size.
+pub fn bare_room(widths: [Int]) -> Project {
+  Project {
+    walls: widths.map(width => Wall { width: width * mm, height: 2400 * mm }),
+    paper: Paper { width: 530 * mm, length: 10_050 * mm },
+  }
+}
+
+// A random project with an overlap. Half of them are in round numbers, so that seams, corners, laps
+// and openings often meet.
+pub fn fussy_project(seed: Int) -> Project {
+  var dice = random.new(seed + 1), project = random_project(seed)
+  project.hanging.overlap = dice.below(41) * mm
+  if dice.below(2) == 0 { project.hanging.corners = :wrap }
+  if dice.below(2) == 0 { return project }
+
+  project.paper.width = 500 * mm
+  project.hanging.overlap = dice.below(3) * 20 * mm
+  project.hanging.first_strip_percent = 100 - dice.below(3) * 4
+  for edit wall in project.walls {
+    wall.width = (dice.below(6) * 500 + [60, 460, 480, 500][dice.below(4)]) * mm
+    for edit opening in wall.openings {
+      opening.left = [0, 20, 480, 500][dice.below(4)] * mm
+      opening.width = [480, 500, 1000][dice.below(3)] * mm
+    }
+  }
+
+  project
+}
+
 // Four walls with a door and two windows, in round numbers, and a roll of the commonest size.
 pub fn usual_project(seed: Int) -> Project {
   var dice = random.new(seed)

@@ -1,4 +1,5 @@
-// Divides the unfolded room into strips, from left to right.
+// Divides the run into strips, from left to right. That's the unfolded room, with its laps
+// (room.stet).
 import ./paper { Corners, Hanging, RollWidth }
 import ./room { Rect, Room }
 

@@ -118,14 +118,14 @@ fn lines(estimate: Estimate) -> List<Line> {
 }
 
 fn notes(estimate: Estimate, roll: Roll, cut: Cut) -> Text {
-  rect = cut.piece.rect()
+  strip = cut.piece.strip
   var walls = List<Text>()
-  for index, wall in estimate.room.walls {
-    if wall.left < rect.right and rect.left < wall.right { walls.push("{index + 1}") }
+  for index, wall in estimate.run.walls {
+    if wall.left < strip.right and strip.left < wall.right { walls.push("{index + 1}") }
   }
 
   var text = if walls.size == 1 { "Wall {walls[0]}" } else { "Walls {walls.join(" and ")}" }
-  if rect.width() < roll.paper.width { text += ", {slitting(cut.piece.strip, roll.paper.width)}" }
+  if strip.width() < roll.paper.width { text += ", {slitting(strip, roll.paper.width)}" }
   if estimate.is_from_offcut(roll, cut) { text += ", from an offcut" }
   text
 }

@@ -29,7 +29,12 @@ pub view RoomDrawing(estimate: Estimate, sources: [Source], rolls_hung: Int) {
       <WallOutline number={index + 1} wall={wall} text_size={text_size}/>
     }
     for source in sources key source.cut.piece.label() {
-      <Tag source={source} size={tag_size} is_bare={source.roll_number > rolls_hung}/>
+      <Tag
+        estimate={estimate}
+        source={source}
+        size={tag_size}
+        is_bare={source.roll_number > rolls_hung}
+      />
     }
   </svg>
 }
@@ -61,25 +66,26 @@ view Area(rect: Rect, ...rect) {
 // The pattern is drawn from where the piece lies on its roll, and not from where it ought to be. So
 // the seams only match here if they would on the wall.
 view HungPaper(estimate: Estimate, source: Source, is_bare: Bool) {
-  rect = source.cut.piece.rect()
-  inset = source.cut.piece.strip.inset
   roll = estimate.rolls[source.roll_number - 1]
   phase = (roll.phase + source.cut.start + estimate.hanging.trim).floor_mod(estimate.paper.period())
 
   // The keyboard picks a piece by its button on the roll.
-  <rect
-    class="hung"
-    class.papered={not is_bare}
-    class.bare={is_bare}
-    role="presentation"
-    transform="translate({to_mm(rect.left - inset)} {to_mm(-rect.top - phase)})"
-    x={to_mm(inset)}
-    y={to_mm(phase)}
-    width={to_mm(rect.width())}
-    height={to_mm(rect.height())}
-    data-tip={picking.describe(source)}
-    on.click={picking.toggle(source.cut.piece)}
-  />
+  for part in estimate.slit_parts(source.cut.piece.strip) key part.wall {
+    (rect, inset) = (source.cut.piece.rect(part), part.inset)
+    <rect
+      class="hung"
+      class.papered={not is_bare}
+      class.bare={is_bare}
+      role="presentation"
+      transform="translate({to_mm(rect.left - inset)} {to_mm(-rect.top - phase)})"
+      x={to_mm(inset)}
+      y={to_mm(phase)}
+      width={to_mm(rect.width())}
+      height={to_mm(rect.height())}
+      data-tip={picking.describe(source)}
+      on.click={picking.toggle(source.cut.piece)}
+    />
+  }
 }
 
 view CutAway(rects: [Rect]) {
@@ -104,9 +110,9 @@ view WallOutline(number: Int, wall: Rect, text_size: Int) {
   </text>
 }
 
-view Tag(source: Source, size: Int, is_bare: Bool) {
+view Tag(estimate: Estimate, source: Source, size: Int, is_bare: Bool) {
   piece = source.cut.piece
-  rect = piece.rect()
+  rect = estimate.outline(piece)
   width = size * (3 + 4 * piece.label().size) / 7
 
   // A sliver's tag goes lower, where it won't cover its neighbors'.
