@@ -88,12 +88,14 @@ fn for_strips(room: Room, strips: [Strip], paper: Paper, trim: Trim) -> List<Pie
 pub fn Estimate.whole_strip_count(self) -> Int { @pieces.count(piece => not piece.is_short()) }
 pub fn Estimate.short_piece_count(self) -> Int { @pieces.count(piece => piece.is_short()) }
 
+pub fn Estimate.has_laps(self) -> Bool { @hanging.lap() > 0 and @walls.size > 1 }
+
 pub fn Estimate.parts(self, strip: Strip) -> List<Part> { parts.of(strip, @room, @hanging.lap()) }
 
 // The parts that are hung separately. With no overlap, a strip is folded round its corners whole.
 pub fn Estimate.slit_parts(self, strip: Strip) -> List<Part> {
   all = @parts(strip)
-  if @hanging.lap() > 0 { all } else { [Part { ..all[0], right: strip.right }] }
+  if @has_laps() { all } else { [Part { ..all[0], right: strip.right }] }
 }
 
 // The least that holds all of a hung piece's parts.

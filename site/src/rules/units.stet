@@ -45,14 +45,16 @@ pub fn Units.number(self, length: Int) -> Text {
 
 pub fn Units.length(self, length: Int) -> Text { "{@number(length)} {@symbol}" }
 
-// The limits are rounded inward to whole units, so that both of them can be entered.
+// The limits are rounded inward to whole units, so that both of them can be entered. That would
+// lose too much of a limit under two units, which is rounded to a step.
 pub fn Units.range(self, least: Int, most: Int) -> Text {
   unit = match self {
     :metric => 10 * mm
     :imperial => inch
   }
 
-  "{least.ceil_div(unit)} to {most / unit} {@symbol}"
+  limit = if most < 2 * unit { @number(most / @step * @step) } else { "{most / unit}" }
+  "{least.ceil_div(unit)} to {limit} {@symbol}"
 }
 
 // A length that's better given in meters or feet, such as a total.

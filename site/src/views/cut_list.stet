@@ -5,6 +5,7 @@ import icons { Icon }
 import extra/data_table
 
 import ../rules/estimate { Estimate }
+import ../rules/parts { Part }
 import ../rules/roll { Cut, Roll }
 import ../rules/strips { Strip }
 import ../state
@@ -62,6 +63,13 @@ pub view CutList(estimate: Estimate) {
           "piece starts in the pattern, and measure on from there. "
         }
         "Check each piece against its neighbor before you cut, and write its number on the back."
+      </p>
+    }
+    if estimate.has_laps() {
+      <p class="note">
+        "A slit strip's parts are given from the left. Run the paper "
+        "{across(0, estimate.hanging.lap())} past each corner, and hang the rest from the corner, "
+        "over that lap."
       </p>
     }
     <data_table.Table table={@table} label="Cuts" class="cuts">
@@ -125,7 +133,10 @@ fn notes(estimate: Estimate, roll: Roll, cut: Cut) -> Text {
   }
 
   var text = if walls.size == 1 { "Wall {walls[0]}" } else { "Walls {walls.join(" and ")}" }
-  if strip.width() < roll.paper.width { text += ", {slitting(strip, roll.paper.width)}" }
+  is_narrowed = strip.width() < roll.paper.width
+  if is_narrowed { text += ", {slitting(strip, roll.paper.width)}" }
+  parts = estimate.slit_parts(strip)
+  if parts.size > 1 { text += ", {if is_narrowed { "then" } else { "slit" }} into {widths(parts)}" }
   if estimate.is_from_offcut(roll, cut) { text += ", from an offcut" }
   text
 }
@@ -137,6 +148,11 @@ fn slitting(strip: Strip, roll_width: Int) -> Text {
   if left > 0 { sides.push("{across(0, left)} off the left") }
   if right < roll_width { sides.push("{across(right, roll_width)} off the right") }
   "slit to {across(left, right)} (take {sides.join(" and ")})"
+}
+
+fn widths(parts: [Part]) -> Text {
+  all = parts.map(part => across(part.inset, part.inset + part.width()))
+  "{all[..all.size - 1].join(", ")} and {all[all.size - 1]}"
 }
 
 // Mixed units can leave a sliver, and "slit to 0 in" would look like a strip that isn't needed.

@@ -1,5 +1,6 @@
 // The fields for how the paper will be hung.
-import ../rules/paper { max_trim }
+import ../rules/paper { max_overlap, max_trim }
+import ../rules/units { mm }
 import ../state
 import ./choice { Choice }
 import ./length_field { LengthField }
@@ -23,7 +24,7 @@ pub view HangingForm() {
       <Choice
         group="corners"
         title="Carry the strip round"
-        detail="The pattern runs on, with no overlap."
+        detail="The pattern runs on to the next wall."
         is_chosen={@hanging.corners is :wrap}
         on.choose={state.change(it => it.hanging.corners = :wrap)}
       />
@@ -35,6 +36,16 @@ pub view HangingForm() {
         on.choose={state.change(it => it.hanging.corners = :fresh_strip)}
       />
     </fieldset>
+    <LengthField
+      label="Overlap at corners"
+      length={@hanging.overlap}
+      most={max_overlap}
+      on.set={state.change(it => it.hanging.overlap = value)}
+    />
+    <p class="note">
+      "No corner is plumb, so {state.units.number(10 * mm)} to {state.units.length(25 * mm)} is "
+      "usual. It applies only when strips are carried round."
+    </p>
     <label>
       "First strip's width: {@first_width}"
       <input

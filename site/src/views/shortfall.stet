@@ -86,7 +86,10 @@ view Bar(entries: [Entry], rolls: Int, by_area: Int) {
 fn explain(fate: Fate, estimate: Estimate) -> Text {
   match fate {
     :on_wall => "This is all that dividing by area counts."
-    :cut_away => "Parts of strips that lie over a door or a window, or past a wall's edge."
+    :cut_away => {
+      laps = if estimate.has_laps() { ", and the laps at corners" } else { "" }
+      "Parts of strips that lie over a door or a window, or past a wall's edge{laps}."
+    }
     :trim => "{state.units.length(estimate.hanging.trim)} at both ends of every piece."
     :lead_in => "Up to one repeat, since a roll may begin anywhere in the pattern."
     :matching => "Skipped before a cut, until the pattern comes round."

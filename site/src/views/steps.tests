@@ -29,6 +29,12 @@ pub fn answer(tab: BrowserTab) -> Text { tab.texts(css(".verdict h2")).join(" ")
 
 pub fn strip_numbers(tab: BrowserTab) -> Text { tab.texts(css("#room .number")).join(" ") }
 
+// What the cutting list says of the piece with this label.
+pub fn notes_of(tab: BrowserTab, label: Str) -> Text {
+  row = tab.texts(css("#cuts tbody td:first-child")).find(label) else panic("{label} isn't listed")
+  tab.texts(css("#cuts tbody td:last-child"))[row]
+}
+
 // Enters the room that rules/samples.tests calls the study, whose plan was worked out by hand.
 pub fn open_study() -> BrowserTab {
   tab = open_tab("/")
