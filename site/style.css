@@ -15,6 +15,7 @@
   --paper-bloom: #f2a98c;
   --paper-bud: #f4e6c3;
   --picked: #ffd23f;
+  --sliver: #f0483e;
 }
 
 h1, h2, h3, h4, p { margin: 0 }

@@ -44,7 +44,7 @@ test "a strip that's just over 15 repeats waits for the 16th, on a roll that's t
   expect answer(tab) == "Buy 4 rolls"
   expect cuts(tab) == List.filled(8, "124 in")
   expect skips(tab).chunks(2).map(roll => roll.join(", ")) == List.filled(4, "up to 8 1/4 in, 8 in")
-  expect slits(tab) == ["Wall 1, slit to 1/2 in (take 20 in off the right)"]
+  expect slits(tab) == ["Wall 1, slit to 1/2 in (take 20 in off the right) Sliver"]
   expect tab.texts(css(".roll .end")) == List.filled(4, "· 131 3/4 in left")
   expect tab.has_text(css(".verdict"), "with no whole strip to spare.")
 }
@@ -56,7 +56,7 @@ test "a wall that's just eight strips wide takes no ninth" {
   tab.click("Walls")
   enter(tab, "Wall 1 width", "144 1/16")
   expect (answer(tab), cuts(tab).size) == ("Buy 5 rolls", 9)
-  expect slits(tab) == ["Wall 1, slit to 1/16 in (take 17 15/16 in off the right)"]
+  expect slits(tab) == ["Wall 1, slit to 1/16 in (take 17 15/16 in off the right) Sliver"]
 
   enter(tab, "Wall 1 width", "135")
   tab.click("Hanging")
@@ -116,7 +116,7 @@ test "a roll's sum adds up as shown, where rounding each figure wouldn't" {
 test "a sliver that's too thin to show isn't called nothing" {
   // Eight strips come to 3657.6 mm.
   tab = open_wall(("3658 mm", "96"), ("18", "18 ft"))
-  expect slits(tab) == ["Wall 1, slit to under 1/16 in (take 18 in off the right)"]
+  expect slits(tab) == ["Wall 1, slit to under 1/16 in (take 18 in off the right) Sliver"]
 }
 
 test "a roll that's too short by less than can be shown is said to be" {

@@ -3,6 +3,8 @@
 import ./estimate { Estimate }
 import ./project { Project }
 import ./samples { fussy_project }
+import ./slivers
+import ./units { mm }
 
 // Each part is its left and right in the room, and how far it is from the paper's left edge.
 data Hung { parts: List<(Int, Int, Int)> = [], height: Int = 0, has_lap: Bool = false }
@@ -51,6 +53,7 @@ test "the strips are those that a paperhanger would hang, going round the room" 
   project = fussy_project(seed)
   (plan, hung, trim) = (Estimate(project), hang(project), project.hanging.trim)
   expect plan.strips.size == hung.size
+  var narrow = 0
   for index, strip in plan.strips {
     model = hung[index]
     expect plan.parts(strip).map(part => (part.left, part.right, part.inset)) == model.parts
@@ -64,5 +67,10 @@ test "the strips are those that a paperhanger would hang, going round the room" 
     saved = spanning.filter(it => it.height() > 2 * trim).sum(it => it.height())
     pieces = plan.pieces.filter(piece => piece.strip == strip)
     expect pieces.sum(piece => piece.length - 2 * trim) == model.height - saved
+    if saved < model.height {
+      narrow += model.parts.count(part => part.1 - part.0 < 100 * mm)
+    }
   }
+
+  expect slivers.of(plan).size == narrow
 }

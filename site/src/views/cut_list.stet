@@ -7,8 +7,10 @@ import extra/data_table
 import ../rules/estimate { Estimate }
 import ../rules/parts { Part }
 import ../rules/roll { Cut, Roll }
+import ../rules/slivers { Sliver }
 import ../rules/strips { Strip }
 import ../state
+import ./wording { series }
 
 // `skip` is the waste since the piece that this one `follows` on its roll, and `place` is where it
 // comes in the order of hanging.
@@ -22,6 +24,7 @@ data Line {
   length: Int,
   phase: Int,
   notes: Text,
+  sliver_marks: List<Text>,
 }
 
 Line is fields.Fields
@@ -73,7 +76,14 @@ pub view CutList(estimate: Estimate) {
       </p>
     }
     <data_table.Table table={@table} label="Cuts" class="cuts">
-      view cell(line, field) { {cell_text(line, field, @is_in_cutting_order)} }
+      view cell(line, field) {
+        {cell_text(line, field, @is_in_cutting_order)}
+        if field == "notes" {
+          for index, text in line.sliver_marks key index {
+            " " <span class="badge danger">{text}</span>
+          }
+        }
+      }
     </data_table.Table>
   </section>
 }
@@ -101,6 +111,7 @@ fn skip_text(line: Line, is_in_cutting_order: Bool) -> Text {
 }
 
 fn lines(estimate: Estimate) -> List<Line> {
+  narrow = slivers.of(estimate)
   var all = List<Line>()
   for index, roll in estimate.rolls {
     var used = 0, follows: Text? = none
@@ -115,6 +126,7 @@ fn lines(estimate: Estimate) -> List<Line> {
         length: cut.piece.length,
         phase: cut.piece.phase,
         notes: notes(estimate, roll, cut),
+        sliver_marks: narrow.filter(sliver => sliver.strip == cut.piece.strip).map(mark),
       })
 
       used = cut.end()
@@ -136,7 +148,10 @@ fn notes(estimate: Estimate, roll: Roll, cut: Cut) -> Text {
   is_narrowed = strip.width() < roll.paper.width
   if is_narrowed { text += ", {slitting(strip, roll.paper.width)}" }
   parts = estimate.slit_parts(strip)
-  if parts.size > 1 { text += ", {if is_narrowed { "then" } else { "slit" }} into {widths(parts)}" }
+  if parts.size > 1 {
+    text += ", {if is_narrowed { "then" } else { "slit" }} into {series(parts.map(width_of))}"
+  }
+
   if estimate.is_from_offcut(roll, cut) { text += ", from an offcut" }
   text
 }
@@ -150,9 +165,15 @@ fn slitting(strip: Strip, roll_width: Int) -> Text {
   "slit to {across(left, right)} (take {sides.join(" and ")})"
 }
 
-fn widths(parts: [Part]) -> Text {
-  all = parts.map(part => across(part.inset, part.inset + part.width()))
-  "{all[..all.size - 1].join(", ")} and {all[all.size - 1]}"
+fn width_of(part: Part) -> Text { across(part.inset, part.inset + part.width()) }
+
+// A strip's notes already give its width, but not that of a part that's folded round a corner.
+fn mark(sliver: Sliver) -> Text {
+  if sliver.part.width() == sliver.strip.width() {
+    "Sliver"
+  } else {
+    "Sliver of {width_of(sliver.part)}"
+  }
 }
 
 // Mixed units can leave a sliver, and "slit to 0 in" would look like a strip that isn't needed.

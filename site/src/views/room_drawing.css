@@ -7,6 +7,8 @@ text { text-anchor: middle; dominant-baseline: central }
 .cut-away { fill: var(--fate); fill-opacity: 0.6; pointer-events: none }
 .wall { fill: none; stroke: var(--card); stroke-width: 4; pointer-events: none }
 .wall-name { fill: var(--muted-foreground) }
+.sliver { fill: var(--sliver); pointer-events: none }
+.sliver rect { fill-opacity: 0.5; stroke: var(--sliver); stroke-width: 1.5 }
 .highlight { fill: none; stroke: var(--picked); stroke-width: 3; pointer-events: none }
 
 .number { pointer-events: none }

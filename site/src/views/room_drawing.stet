@@ -2,6 +2,7 @@
 // floor.
 import ../rules/estimate { Estimate, Source }
 import ../rules/room { Rect, Room }
+import ../rules/slivers { Sliver }
 import ../state
 import ./openings { Openings }
 import ./picking
@@ -27,6 +28,9 @@ pub view RoomDrawing(estimate: Estimate, sources: [Source], rolls_hung: Int) {
     }
     for index, wall in estimate.room.walls key index {
       <WallOutline number={index + 1} wall={wall} text_size={text_size}/>
+    }
+    for index, sliver in slivers.of(estimate) key index {
+      <SliverMark estimate={estimate} sliver={sliver} size={text_size}/>
     }
     for source in sources key source.cut.piece.label() {
       <Tag
@@ -108,6 +112,18 @@ view WallOutline(number: Int, wall: Rect, text_size: Int) {
       "Wall {number}"
     }
   </text>
+}
+
+// A sliver may be too thin to see, so an arrow points to it from below the floor.
+view SliverMark(estimate: Estimate, sliver: Sliver, size: Int) {
+  middle = to_mm(sliver.part.left + sliver.part.right) / 2.0
+
+  <g class="sliver">
+    for piece in estimate.pieces.filter(piece => piece.strip == sliver.strip) key piece.part {
+      <Area rect={piece.rect(sliver.part)}/>
+    }
+    <path d="M 0 0.2 L 0.5 1 H -0.5 Z" transform="translate({middle} 0) scale({size})"/>
+  </g>
 }
 
 view Tag(estimate: Estimate, source: Source, size: Int, is_bare: Bool) {

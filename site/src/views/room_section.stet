@@ -4,6 +4,7 @@ import extra/zoomable { Zoom, Zoomable }
 import ../rules/estimate { Estimate, Source }
 import ../rules/ledger
 import ../rules/room { Rect }
+import ../rules/slivers
 import ./fates
 import ./picking
 import ./room_drawing { RoomDrawing, frame_round }
@@ -30,6 +31,9 @@ pub view RoomSection(estimate: Estimate) {
     <footer>
       <p class="note">
         <fates.Key fate={:cut_away}/>": an opening only saves paper where it spans a whole strip."
+        if not slivers.of(estimate).is_empty() {
+          <span class="sliver-key"><span aria-hidden="true">"▲"</span>" Sliver"</span>
+        }
       </p>
       if @by_area < estimate.rolls.size {
         <label>

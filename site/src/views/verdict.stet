@@ -3,7 +3,9 @@ import ../rules/estimate { Estimate }
 import ../rules/ledger
 import ../rules/paper { Paper }
 import ../rules/roll { TooShort }
+import ../rules/slivers { Sliver }
 import ../state
+import ./wording { series }
 import ../rules/units { mm }
 
 // More than this many little rolls would be a blur, and not something to count.
@@ -12,6 +14,7 @@ const max_rolls_drawn = 30
 pub view Verdict(estimate: Estimate) {
   live rolls = estimate.rolls.size
   live by_area = ledger.rolls_by_area(estimate)
+  live narrow = slivers.of(estimate)
   live misfits = state.project.walls.sum(wall => wall.openings.size) - estimate.room.openings.size
 
   <section class="verdict">
@@ -27,6 +30,7 @@ pub view Verdict(estimate: Estimate) {
       } else {
         <p>"This time, wall area ÷ roll area says {@by_area} too."</p>
       }
+      if not @narrow.is_empty() { <p class="slivers">{describe_slivers(@narrow)}</p> }
       if @misfits > 0 {
         <p class="warning">
           "This ignores {@misfits.with_noun("opening that doesn't", "openings that don't")} fit."
@@ -71,6 +75,13 @@ fn describe_pieces(estimate: Estimate) -> Text {
   has_spare = ledger.wasted(estimate, :spare) > 0
   spare = if has_spare { "enough left for a spare strip" } else { "no whole strip to spare" }
   "You'll hang {pieces}, with {spare}."
+}
+
+fn describe_slivers(narrow: [Sliver]) -> Text {
+  numbers = Set.of(narrow.map(sliver => "{sliver.strip.number}")).keys()
+  count = narrow.size.with_noun("sliver", "slivers")
+  strips = "{if numbers.size == 1 { "strip" } else { "strips" }} {series(numbers)}"
+  "{count} under {state.units.length(slivers.good_width)} wide, in {strips}."
 }
 
 view LittleRoll(number: Int, width: Int, is_missed: Bool) {
