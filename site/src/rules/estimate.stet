@@ -1,4 +1,5 @@
 // Puts the steps together: the room's strips, their pieces, and the rolls that those are cut from.
+import ./centering { Center, narrowing }
 import ./cutting
 import ./offcuts
 import ./paper { Hanging, Paper, Trim }
@@ -18,13 +19,22 @@ pub type Estimate {
   pub readonly run: Room,
   pub readonly paper: Paper,
   pub readonly hanging: Hanging,
+  pub readonly center: Center?,
   pub readonly strips: List<Strip>,
   pub readonly pieces: List<Piece>,
   pub readonly rolls: List<Roll>,
 }
   claim @room == unfold(@walls) and @run == unfold(@walls, lap: @hanging.lap())
   claim line_walls(@strips, @run, @paper.width, @run.width())
-  claim every strip in @strips { is_as_chosen(strip, @run, @paper.width, @hanging) }
+  claim every strip in @strips {
+    is_as_chosen(
+      strip,
+      @run,
+      @paper.width,
+      @hanging.corners,
+      narrowing(@center, @room, @paper.width, @hanging),
+    )
+  }
   claim every strip in @strips { is_papered(@run, strip, @hanging.trim, @pieces) }
   claim every piece in @pieces { @strips.has(piece.strip) }
   claim every piece in @pieces { is_unbroken(piece.span, @run, piece.strip, @hanging.trim) }
@@ -39,6 +49,7 @@ pub fn Estimate.new(project: Project) -> Estimate {
     result.walls == project.walls
       and result.paper == project.paper
       and result.hanging == project.hanging
+      and result.center == project.center()
   }
 
   // A roll that holds the tallest wall's strip and one repeat is never refused.
@@ -47,22 +58,24 @@ pub fn Estimate.new(project: Project) -> Estimate {
 
   // A refusal names a piece that the room needs, and that even a new roll can't give.
   claim if fails TooShort(refusal) {
-    is_true_refusal(refusal, project.paper)
-      and is_needed(refusal.piece, unfold(project.walls, lap: project.hanging.lap()), project)
+    is_true_refusal(refusal, project.paper) and is_needed(refusal.piece, project)
   }
 
-  Project { walls, paper, hanging } = project
-  run = unfold(walls, lap: hanging.lap())
-  strips = lay_out(run, paper.width, hanging)
+  Project { walls, paper, hanging, .. } = project
+  (room, run, center) = (unfold(walls), unfold(walls, lap: hanging.lap()), project.center())
+  strips = lay_out(run, paper.width, hanging.corners, narrowing(center, room, paper.width, hanging))
   pieces = for_strips(run, strips, paper, hanging.trim)
   rolls = cutting.plan(pieces, paper)
-  Estimate { walls, room: unfold(walls), run, paper, hanging, strips, pieces, rolls }
+  Estimate { walls, room, run, paper, hanging, center, strips, pieces, rolls }
 }
 
-spec fn is_needed(piece: Piece, run: Room, project: Project) -> Bool {
-  lay_out(run, project.paper.width, project.hanging).has(piece.strip)
-    and is_unbroken(piece.span, run, piece.strip, project.hanging.trim)
-    and is_measured(piece, run.height(), project.paper, project.hanging.trim)
+spec fn is_needed(piece: Piece, project: Project) -> Bool {
+  (paper, hanging) = (project.paper, project.hanging)
+  run = unfold(project.walls, lap: hanging.lap())
+  narrowed = narrowing(project.center(), unfold(project.walls), paper.width, hanging)
+  lay_out(run, paper.width, hanging.corners, narrowed).has(piece.strip)
+    and is_unbroken(piece.span, run, piece.strip, hanging.trim)
+    and is_measured(piece, run.height(), paper, hanging.trim)
 }
 
 fn for_strips(room: Room, strips: [Strip], paper: Paper, trim: Trim) -> List<Piece> {

@@ -1,6 +1,7 @@
 // Values that the rules' tests share.
 import random
 
+import ./centering { Anchor, Centering, Target }
 import ./paper { Corners, Hanging, Matching, Paper, RollStart }
 import ./pieces { Piece, Span }
 import ./project { Project }
@@ -89,12 +90,27 @@ pub fn bare_room(widths: [Int]) -> Project {
   }
 }
 
-// A random project with an overlap. Half of them are in round numbers, so that seams, corners, laps
-// and openings often meet.
+// A seam is centered on the window, which is past a lap of 2 cm.
+pub const window_room = Project {
+  walls: [
+    Wall { width: 2000 * mm, height: 2400 * mm },
+    Wall { width: 3000 * mm, height: 2400 * mm, openings: [window(800, 900, 1200)] },
+  ],
+  paper: Paper { width: 530 * mm, length: 10_050 * mm },
+  hanging: Hanging { overlap: 20 * mm },
+  centering: Centering { target: Target { wall: 1, opening: 0 }, anchor: :seam },
+}
+
+// A random project with an overlap, and often something to center. Half of them are in round
+// numbers, so that seams, corners, laps and openings often meet.
 pub fn fussy_project(seed: Int) -> Project {
   var dice = random.new(seed + 1), project = random_project(seed)
   project.hanging.overlap = dice.below(41) * mm
   if dice.below(2) == 0 { project.hanging.corners = :wrap }
+  if dice.below(2) == 0 {
+    project.centering = random_centering(project.walls, edit dice)
+  }
+
   if dice.below(2) == 0 { return project }
 
   project.paper.width = 500 * mm
@@ -109,6 +125,13 @@ pub fn fussy_project(seed: Int) -> Project {
   }
 
   project
+}
+
+fn random_centering(walls: [Wall], edit dice: random.Rng) -> Centering {
+  wall = dice.below(walls.size)
+  index = dice.below(walls[wall].openings.size + 1)
+  target = Target { wall, opening: if index < walls[wall].openings.size { index } else { none } }
+  Centering { target, anchor: Anchor.all[dice.below(2)] }
 }
 
 // Four walls with a door and two windows, in round numbers, and a roll of the commonest size.

@@ -1,6 +1,6 @@
 // Divides the run into strips, from left to right. That's the unfolded room, with its laps
 // (room.stet).
-import ./paper { Corners, Hanging, RollWidth }
+import ./paper { Corners, RollWidth }
 import ./room { Rect, Room }
 
 // `right - left` is the width as hung, which is less than the roll's if the strip is slit to fit.
@@ -8,6 +8,10 @@ import ./room { Rect, Room }
 pub data Strip { number: Int, left: Int, right: Int, height: Int, inset: Int = 0 }
 
 pub fn Strip.width(self) -> Int { @right - @left }
+
+// The strip that starts at `left` is slit on its left, to this width. That moves the seams after
+// it.
+pub data Narrowing { left: Int, width: Int } where width > 0
 
 // Whether the strips run edge to edge from 0 to `end`, and reach every ceiling that they're
 // under.
@@ -29,11 +33,17 @@ spec fn reaches_ceilings(strip: Strip, room: Room) -> Bool {
 
 // Whether the strip is as wide as the choices allow, is slit on the side that meets no other strip,
 // and is no taller than it has to be. With `line_walls`, this allows only one layout.
-pub spec fn is_as_chosen(strip: Strip, room: Room, roll_width: Int, hanging: Hanging) -> Bool {
-  full = if strip.number == 1 { roll_width * hanging.first_strip_percent / 100 } else { roll_width }
+pub spec fn is_as_chosen(
+  strip: Strip,
+  room: Room,
+  roll_width: Int,
+  corners: Corners,
+  narrowing: Narrowing,
+) -> Bool {
+  full = if strip.left == narrowing.left { narrowing.width } else { roll_width }
   width = strip.right - strip.left
-  (width == full or (width < full and is_stop(strip.right, room, hanging.corners)))
-    and (hanging.corners is :wrap or not has_corner_between(room, strip.left, strip.right))
+  (width == full or (width < full and is_stop(strip.right, room, corners)))
+    and (corners is :wrap or not has_corner_between(room, strip.left, strip.right))
     and strip.inset == roll_width - full
     and strip.height == room.height_between(strip.left, strip.right)
 }
@@ -50,14 +60,20 @@ spec fn has_corner_between(room: Room, left: Int, right: Int) -> Bool {
   any wall in room.walls { left < wall.right < right }
 }
 
-pub fn lay_out(room: Room, roll_width: RollWidth, hanging: Hanging) -> List<Strip> {
+pub fn lay_out(
+  room: Room,
+  roll_width: RollWidth,
+  corners: Corners,
+  narrowing: Narrowing,
+) -> List<Strip> {
+  require narrowing.width <= roll_width
   claim line_walls(result, room, roll_width, room.width())
-  claim every strip in result { is_as_chosen(strip, room, roll_width, hanging) }
+  claim every strip in result { is_as_chosen(strip, room, roll_width, corners, narrowing) }
 
-  // Only the first strip, and one that ends at a corner, is ever slit.
+  // Only the narrowed strip, and one that ends at a corner, is ever slit.
   claim every strip in result {
     strip.width() == roll_width
-      or strip.number == 1
+      or strip.left == narrowing.left
       or any wall in room.walls { wall.right == strip.right }
   }
 
@@ -65,8 +81,8 @@ pub fn lay_out(room: Room, roll_width: RollWidth, hanging: Hanging) -> List<Stri
   while left < room.width() {
     invariant if strips.is_empty() { left == 0 } else { line_walls(strips, room, roll_width, left) }
 
-    width = if strips.is_empty() { hanging.first_width(roll_width) } else { roll_width }
-    right = min(left + width, next_stop(room, left, hanging.corners))
+    width = if left == narrowing.left { narrowing.width } else { roll_width }
+    right = min(left + width, next_stop(room, left, corners))
     height = room.height_between(left, right)
     strips.push(Strip { number: strips.size + 1, left, right, height, inset: roll_width - width })
     left = right

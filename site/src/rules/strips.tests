@@ -1,13 +1,19 @@
+import ./centering
+import ./paper { Hanging }
 import ./room { Wall, unfold }
 import ./samples { exact_mm }
 import ./units { mm }
+
+fn uncentered(room: Room, roll_width: RollWidth, hanging: Hanging) -> List<Strip> {
+  lay_out(room, roll_width, hanging.corners, centering.narrowing(none, room, roll_width, hanging))
+}
 
 fn edges(hanging: Hanging) -> List<(Int, Int, Int)> {
   two_walls = unfold([
     Wall { width: 1200 * mm, height: 2400 * mm },
     Wall { width: 800 * mm, height: 2700 * mm },
   ])
-  lay_out(two_walls, 500 * mm, hanging)
+  uncentered(two_walls, 500 * mm, hanging)
     .map(strip => (exact_mm(strip.left), exact_mm(strip.right), exact_mm(strip.height)))
 }
 
@@ -27,10 +33,16 @@ test "a narrower first strip moves the seams" {
 }
 
 test "one more millimeter of wall takes one more strip" {
-  expect lay_out(unfold([Wall { width: 1060 * mm, height: 2400 * mm }]), 530 * mm, Hanging {}).size
-    == 2
-  expect lay_out(unfold([Wall { width: 1061 * mm, height: 2400 * mm }]), 530 * mm, Hanging {}).size
-    == 3
+  expect uncentered(
+    unfold([Wall { width: 1060 * mm, height: 2400 * mm }]),
+    530 * mm,
+    Hanging {},
+  ).size == 2
+  expect uncentered(
+    unfold([Wall { width: 1061 * mm, height: 2400 * mm }]),
+    530 * mm,
+    Hanging {},
+  ).size == 3
 }
 
 test "a narrowed first strip that a corner cuts short is slit on both sides" {
@@ -38,7 +50,7 @@ test "a narrowed first strip that a corner cuts short is slit on both sides" {
     Wall { width: 150 * mm, height: 2400 * mm },
     Wall { width: 600 * mm, height: 2400 * mm },
   ])
-  strips = lay_out(nook, 500 * mm, Hanging { corners: :fresh_strip, first_strip_percent: 40 })
+  strips = uncentered(nook, 500 * mm, Hanging { corners: :fresh_strip, first_strip_percent: 40 })
   expect strips.map(strip => (exact_mm(strip.inset), exact_mm(strip.width())))
     == [(300, 150), (0, 500), (0, 100)]
 }

@@ -46,7 +46,7 @@ view WallFields(index: Size, wall: Wall) {
     <Heading
       name={@name}
       can_remove={state.project.walls.size > 1}
-      on.remove={state.change(it => _ = it.walls.remove(index))}
+      on.remove={state.change(it => it.remove_wall(index))}
     >
       <h3>{@name}</h3>
       if @is_height_edited and state.project.walls.any(other => other.height != wall.height) {
@@ -78,7 +78,7 @@ view WallFields(index: Size, wall: Wall) {
         opening={opening}
         misfit={wall.misfit(at)}
         on.set={state.change(it => it.walls[index].openings[at] = value)}
-        on.remove={state.change(it => _ = it.walls[index].openings.remove(at))}
+        on.remove={state.change(it => it.remove_opening(index, at))}
       />
     }
     <div class="row">

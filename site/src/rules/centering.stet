@@ -1,0 +1,60 @@
+// Puts a strip's middle, or a seam, at the middle of a wall or an opening.
+import ./paper { Hanging, RollWidth }
+import ./room { Room, Wall, max_openings, max_walls }
+import ./strips { Narrowing }
+
+pub type WallIndex = Int where 0 <= it < max_walls
+pub type OpeningIndex = Int where 0 <= it < max_openings
+
+// A wall, or one of its openings.
+pub data Target { wall: WallIndex, opening: OpeningIndex? = none }
+
+pub fn Target.is_in(self, walls: [Wall]) -> Bool {
+  @wall < walls.size and (@opening is not some(index) or index < walls[@wall].openings.size)
+}
+
+// What goes at the target's middle.
+pub type Anchor = strip | seam
+
+pub data Centering { target: Target, anchor: Anchor = :strip }
+
+// The target's middle, which is `from_corner` to the right of its wall's left corner.
+pub data Center { wall: Size, from_corner: Int, anchor: Anchor }
+
+// Returns none for an opening that doesn't fit.
+pub fn Centering.center(self, walls: [Wall]) -> Center? {
+  require @target.is_in(walls)
+
+  wall = walls[@target.wall]
+  from_corner = match @target.opening {
+    none => wall.width / 2
+    some(index) if wall.misfit(index) is not none => return none
+    some(index) => wall.openings[index].left + wall.openings[index].width / 2
+  }
+
+  Center { wall: @target.wall, from_corner, anchor: @anchor }
+}
+
+// Each corner up to its wall's has put a lap before it.
+pub fn Center.along_run(self, room: Room, hanging: Hanging) -> Int {
+  room.walls[@wall].left + @wall * hanging.lap() + @from_corner
+}
+
+// Which strip is narrowed, and to what width. With nothing to center, that's up to the slider.
+pub fn narrowing(
+  center: Center?,
+  room: Room,
+  roll_width: RollWidth,
+  hanging: Hanging,
+) -> Narrowing {
+  middle = center else return Narrowing { left: 0, width: hanging.first_width(roll_width) }
+  left = match hanging.corners {
+    :wrap => 0
+    :fresh_strip => room.walls[middle.wall].left
+  }
+
+  seam = middle.along_run(room, hanging) - if middle.anchor is :strip { roll_width / 2 } else { 0 }
+
+  // Whole strips lead from the narrowed one to that seam.
+  Narrowing { left, width: roll_width - (left - seam).floor_mod(roll_width) }
+}
