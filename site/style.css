@@ -15,6 +15,7 @@
   --paper-bloom: #f2a98c;
   --paper-bud: #f4e6c3;
   --picked: #ffd23f;
+  --plumb: #22b8ff;
   --sliver: #f0483e;
 }
 

@@ -2,8 +2,10 @@
 import ../rules/paper { max_overlap, max_trim }
 import ../rules/units { mm }
 import ../state
+import ./centering_form { CenteringForm }
 import ./choice { Choice }
 import ./length_field { LengthField }
+import ./plumb_note { MisfitNote }
 
 pub view HangingForm() {
   live hanging = state.project.hanging
@@ -46,6 +48,7 @@ pub view HangingForm() {
       "No corner is plumb, so {state.units.number(10 * mm)} to {state.units.length(25 * mm)} is "
       "usual. It applies only when strips are carried round."
     </p>
+    <CenteringForm/>
     <label>
       "First strip's width: {@first_width}"
       <input
@@ -54,14 +57,21 @@ pub view HangingForm() {
         aria-valuetext={@first_width}
         min="10"
         max="100"
+        disabled={state.project.centering is not none}
         value={@hanging.first_strip_percent}
         on.input={state.try_out(it => it.hanging.first_strip_percent = value)}
         on.change={state.keep_trial()}
       />
     </label>
-    <p class="note">
-      "A narrower first strip moves the seams after it. That can let a window span one more strip, "
-      "and sometimes saves a roll."
-    </p>
+    if state.project.centering is none {
+      <p class="note">
+        "A narrower first strip moves the seams after it. That can let a window span one more strip, "
+        "and sometimes saves a roll."
+      </p>
+    } else if state.project.center() is none {
+      <MisfitNote/>
+    } else {
+      <p class="note">"Centering narrows the first strip for you, so this width isn't used."</p>
+    }
   </div>
 }

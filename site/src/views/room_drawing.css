@@ -9,6 +9,7 @@ text { text-anchor: middle; dominant-baseline: central }
 .wall-name { fill: var(--muted-foreground) }
 .sliver { fill: var(--sliver); pointer-events: none }
 .sliver rect { fill-opacity: 0.5; stroke: var(--sliver); stroke-width: 1.5 }
+.plumb { stroke: var(--plumb); stroke-width: 2; stroke-dasharray: 7 4; vector-effect: non-scaling-stroke; pointer-events: none }
 .highlight { fill: none; stroke: var(--picked); stroke-width: 3; pointer-events: none }
 
 .number { pointer-events: none }

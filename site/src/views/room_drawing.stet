@@ -1,6 +1,7 @@
 // The unfolded room. The drawing's units are millimeters, and its y is minus the height above the
 // floor.
 import ../rules/estimate { Estimate, Source }
+import ../rules/plumb
 import ../rules/room { Rect, Room }
 import ../rules/slivers { Sliver }
 import ../state
@@ -28,6 +29,11 @@ pub view RoomDrawing(estimate: Estimate, sources: [Source], rolls_hung: Int) {
     }
     for index, wall in estimate.room.walls key index {
       <WallOutline number={index + 1} wall={wall} text_size={text_size}/>
+    }
+    if plumb.line(estimate) is some(line) {
+      wall = estimate.room.walls[line.wall]
+      x = to_mm(wall.left + line.from_corner)
+      <line class="plumb" x1={x} x2={x} y1={to_mm(-wall.top)} y2={text_size}/>
     }
     for index, sliver in slivers.of(estimate) key index {
       <SliverMark estimate={estimate} sliver={sliver} size={text_size}/>

@@ -7,6 +7,7 @@ import ../rules/room { Rect }
 import ../rules/slivers
 import ./fates
 import ./picking
+import ./plumb_note { PlumbNote }
 import ./room_drawing { RoomDrawing, frame_round }
 
 pub view RoomSection(estimate: Estimate) {
@@ -42,6 +43,7 @@ pub view RoomSection(estimate: Estimate) {
         </label>
       }
     </footer>
+    <PlumbNote estimate={estimate}/>
   </section>
 }
 

@@ -7,6 +7,7 @@ import ../rules/room {
 }
 import ../state
 import ./length_field { LengthField }
+import ./wording { explain }
 
 pub view WallsForm() {
   live walls = state.project.walls
@@ -94,12 +95,6 @@ view WallFields(index: Size, wall: Wall) {
       }
     </div>
   </div>
-}
-
-table explain(misfit: Misfit) -> Str {
-  :past_corner   => "Runs past the corner"
-  :above_ceiling => "Goes above the ceiling"
-  :overlapping   => "Overlaps another"
 }
 
 view OpeningFields(
