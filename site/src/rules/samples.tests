@@ -101,6 +101,18 @@ pub const window_room = Project {
   centering: Centering { target: Target { wall: 1, opening: 0 }, anchor: :seam },
 }
 
+// It takes two rolls, or one if the door spans two strips.
+pub const door_wall = Project {
+  walls: [
+    Wall {
+      width: 2500 * mm,
+      height: 2400 * mm,
+      openings: [Opening { kind: :door, left: 400 * mm, width: 1100 * mm, height: 2050 * mm }],
+    },
+  ],
+  paper: Paper { width: 530 * mm, length: 10_050 * mm },
+}
+
 // A random project with an overlap, and often something to center. Half of them are in round
 // numbers, so that seams, corners, laps and openings often meet.
 pub fn fussy_project(seed: Int) -> Project {
