@@ -16,6 +16,9 @@ var history = History<Project>.new()
 // What the project would be if the drag that's under way were let go.
 var trial: Project? = none
 
+// This goes up at every edit, so that slow work can tell when it's out of date.
+pub var edit_count = 0
+
 live saved = storage.slot("wallpaper.project", examples.bedroom, on.outside_change: forget_edits())
 live saved_units = storage.slot("wallpaper.units", Units.metric)
 live saved_earlier = storage.slot("wallpaper.earlier", List<Project>())
@@ -37,7 +40,12 @@ pub fn change(make_change: fn(edit Project)) {
   drop_trial()
   var next = copy @saved.value
   @history.change(edit next, make_change)
+  save(next)
+}
+
+fn save(next: Project) {
   @saved.set(next)
+  @edit_count += 1
 }
 
 // Opens another room. Undo lasts only as long as the tab, so the one that it replaces is kept.
@@ -55,6 +63,7 @@ pub fn try_out(make_change: fn(edit Project)) {
   var next = @saved.value
   make_change(edit next)
   @trial = next
+  @edit_count += 1
 }
 
 pub fn keep_trial() {
@@ -67,18 +76,19 @@ pub fn drop_trial() { @trial = none }
 fn forget_edits() {
   drop_trial()
   @history.clear()
+  @edit_count += 1
 }
 
 pub fn go_back() {
   drop_trial()
   var next = copy @saved.value
-  if @history.undo(edit next) { @saved.set(next) }
+  if @history.undo(edit next) { save(next) }
 }
 
 pub fn go_forward() {
   drop_trial()
   var next = copy @saved.value
-  if @history.redo(edit next) { @saved.set(next) }
+  if @history.redo(edit next) { save(next) }
 }
 
 pub fn set_units(chosen: Units) { @saved_units.set(chosen) }

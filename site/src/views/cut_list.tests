@@ -4,7 +4,7 @@ import ../rules/estimate { Estimate }
 import ../rules/paper { Hanging }
 import ../rules/project { Project }
 import ../rules/room { Wall }
-import ../rules/samples { random_project, study }
+import ../rules/samples { bare_room, random_project, study }
 import ../rules/units { Units, mm }
 import ./steps { answer, enter, on_tape, open_study, open_with }
 
@@ -153,4 +153,13 @@ test "on a phone, the whole list can be read without scrolling sideways" {
   tab.resize(390, 800)
   expect tab.is_visible("Wall 4, slit to 15 cm (take 38 cm off the right)")
   expect tab.count(css("#cuts tbody td")) == 29 * 6 and fits_a_phone(tab)
+}
+
+test "on a phone, the longest notes and skips fit too" {
+  hanging = Hanging { overlap: 21 * mm, first_strip_percent: 99 }
+  tab = open_with(Project { ..bare_room([50, 51, 52, 53, 54, 900]), paper: study.paper, hanging })
+  tab.click("Inches")
+  tab.click(css("#cuts th:first-child button"))
+  tab.resize(390, 800)
+  expect tab.count(css("#cuts .badge")) == 5 and fits_a_phone(tab)
 }

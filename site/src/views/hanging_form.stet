@@ -6,6 +6,7 @@ import ./centering_form { CenteringForm }
 import ./choice { Choice }
 import ./length_field { LengthField }
 import ./plumb_note { MisfitNote }
+import ./width_finder { WidthFinder }
 
 pub view HangingForm() {
   live hanging = state.project.hanging
@@ -73,5 +74,6 @@ pub view HangingForm() {
     } else {
       <p class="note">"Centering narrows the first strip for you, so this width isn't used."</p>
     }
+    <WidthFinder/>
   </div>
 }
