@@ -1,6 +1,7 @@
 // The unfolded room. The drawing's units are millimeters, and its y is minus the height above the
 // floor.
 import ../rules/estimate { Estimate, Source }
+import ../rules/pieces { Piece }
 import ../rules/plumb
 import ../rules/room { Rect, Room }
 import ../rules/slivers { Sliver }
@@ -40,8 +41,8 @@ pub view RoomDrawing(estimate: Estimate, sources: [Source], rolls_hung: Int) {
     }
     for source in sources key source.cut.piece.label() {
       <Tag
-        estimate={estimate}
-        source={source}
+        piece={source.cut.piece}
+        rect={estimate.outline(source.cut.piece)}
         size={tag_size}
         is_bare={source.roll_number > rolls_hung}
       />
@@ -132,9 +133,7 @@ view SliverMark(estimate: Estimate, sliver: Sliver, size: Int) {
   </g>
 }
 
-view Tag(estimate: Estimate, source: Source, size: Int, is_bare: Bool) {
-  piece = source.cut.piece
-  rect = estimate.outline(piece)
+view Tag(piece: Piece, rect: Rect, size: Int, is_bare: Bool) {
   width = size * (3 + 4 * piece.label().size) / 7
 
   // A sliver's tag goes lower, where it won't cover its neighbors'.
