@@ -10,20 +10,20 @@ fn finished(project: Project) -> Search {
 
 test "a width that lets the door span two strips saves a roll" {
   search = finished(door_wall)
-  expect search.present == Trial { percent: 100, rolls: 2, slivers: 0 }
-  expect search.best == Trial { percent: 80, rolls: 1, slivers: 0 }
+  expect search.present() == Trial { percent: 100, rolls: 2, slivers: 0 }
+  expect search.best() == Trial { percent: 80, rolls: 1, slivers: 0 }
 }
 
 test "with as many rolls, the widest that has no sliver is picked" {
   search = finished(bare_room([3200]))
-  expect search.present == Trial { percent: 100, rolls: 2, slivers: 1 }
-  expect search.best == Trial { percent: 80, rolls: 2, slivers: 0 }
+  expect search.present() == Trial { percent: 100, rolls: 2, slivers: 1 }
+  expect search.best() == Trial { percent: 80, rolls: 2, slivers: 0 }
 }
 
 test "the present width is tried, even if it's between two of the others" {
   // At 80% the wall takes a fifth strip, and at 85% there's a sliver before the corner.
   search = finished(with_width(bare_room([1080, 940]), 82))
-  expect search.best == Trial { percent: 82, rolls: 1, slivers: 0 }
+  expect search.best() == Trial { percent: 82, rolls: 1, slivers: 0 }
 }
 
 test "widths for which the rolls are too short are skipped" {
@@ -37,8 +37,8 @@ test "widths for which the rolls are too short are skipped" {
   }
 
   search = finished(with_width(Project { ..bare_room([500]), paper }, 50))
-  expect search.present is none and search.best == Trial { percent: 100, rolls: 1, slivers: 0 }
-  expect finished(Project { ..bare_room([600]), paper }).best is none
+  expect search.present() is none and search.best() == Trial { percent: 100, rolls: 1, slivers: 0 }
+  expect finished(Project { ..bare_room([600]), paper }).best() is none
 }
 
 test "in any room, no width that's tried does better than the one that's picked" (seed: u32) {
@@ -50,7 +50,7 @@ test "in any room, no width that's tried does better than the one that's picked"
     centering: none,
   }
 
-  best = finished(project).best else panic("its rolls are long enough")
+  best = finished(project).best() else panic("its rolls are long enough")
   var results = List<(Int, Int, Int)>()
   for percent in [Int(project.hanging.first_strip_percent)] + List.filled_by(19, i => 100 - 5 * i) {
     project.hanging.first_strip_percent = percent

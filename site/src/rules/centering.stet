@@ -21,9 +21,29 @@ pub data Centering { target: Target, anchor: Anchor = :strip }
 // The target's middle, which is `from_corner` to the right of its wall's left corner.
 pub data Center { wall: Size, from_corner: Int, anchor: Anchor }
 
+pub spec fn Center.is_in(self, walls: [Wall]) -> Bool {
+  @wall < walls.size and 0 < @from_corner < walls[@wall].width
+}
+
 // Returns none for an opening that doesn't fit.
 pub fn Centering.center(self, walls: [Wall]) -> Center? {
   require @target.is_in(walls)
+
+  spec own = walls[@target.wall]
+  claim (result is none) == (@target.opening is some(index) and not own.has_room_for(index))
+
+  // It's as far from one side as from the other, to a tick.
+  spec sides = match @target.opening {
+    none => (0, own.width)
+    some(index) => (own.openings[index].left, own.openings[index].left + own.openings[index].width)
+  }
+
+  claim if result is some(center) {
+    center.wall == @target.wall
+      and center.anchor == @anchor
+      and center.is_in(walls)
+      and 0 <= (sides.1 - center.from_corner) - (center.from_corner - sides.0) <= 1
+  }
 
   wall = walls[@target.wall]
   from_corner = match @target.opening {
@@ -40,6 +60,27 @@ pub fn Center.along_run(self, room: Room, hanging: Hanging) -> Int {
   room.walls[@wall].left + @wall * hanging.lap() + @from_corner
 }
 
+// Whether the narrowed strip is the one that she chose, and is as wide as she set it, or else puts
+// a seam where the center needs one.
+pub spec fn is_narrowing_for(
+  narrowed: Narrowing,
+  center: Center?,
+  room: Room,
+  roll_width: RollWidth,
+  hanging: Hanging,
+) -> Bool {
+  middle = center
+    else return narrowed.left == 0
+      and narrowed.width == roll_width * hanging.first_strip_percent / 100
+  if middle.wall >= room.walls.size { return false }
+  corner = room.walls[middle.wall].left
+  past_seam =
+    corner + middle.wall * hanging.lap() + middle.from_corner - narrowed.left - narrowed.width
+  narrowed.left == (if hanging.corners is :wrap { 0 } else { corner })
+    and narrowed.width <= roll_width
+    and past_seam.floor_mod(roll_width) == if middle.anchor is :seam { 0 } else { roll_width / 2 }
+}
+
 // Which strip is narrowed, and to what width. With nothing to center, that's up to the slider.
 pub fn narrowing(
   center: Center?,
@@ -47,6 +88,8 @@ pub fn narrowing(
   roll_width: RollWidth,
   hanging: Hanging,
 ) -> Narrowing {
+  claim is_narrowing_for(result, center, room, roll_width, hanging)
+
   middle = center else return Narrowing { left: 0, width: hanging.first_width(roll_width) }
   left = match hanging.corners {
     :wrap => 0

@@ -1,5 +1,5 @@
 // Puts the steps together: the room's strips, their pieces, and the rolls that those are cut from.
-import ./centering { Center, narrowing }
+import ./centering { Center }
 import ./cutting
 import ./offcuts
 import ./paper { Hanging, Paper, Trim }
@@ -9,7 +9,7 @@ import ./project { Project }
 import ./roll { Cut, Roll, TooShort, is_true_refusal }
 import ./room { Rect, Room, Walls, unfold }
 import ./stretches { Stretch, unroll }
-import ./strips { Strip, is_as_chosen, lay_out, line_walls }
+import ./strips { Narrowing, Strip, is_as_chosen, lay_out, line_walls }
 
 // The page draws only from an Estimate, so these claims and Roll's hold of every plan that it has.
 // Strips are measured along the `run`, and their parts in the `room`.
@@ -20,20 +20,17 @@ pub type Estimate {
   pub readonly paper: Paper,
   pub readonly hanging: Hanging,
   pub readonly center: Center?,
+  pub readonly narrowing: Narrowing,
   pub readonly strips: List<Strip>,
   pub readonly pieces: List<Piece>,
   pub readonly rolls: List<Roll>,
 }
   claim @room == unfold(@walls) and @run == unfold(@walls, lap: @hanging.lap())
+  claim if @center is some(center) { center.is_in(@walls) }
   claim line_walls(@strips, @run, @paper.width, @run.width())
+  claim centering.is_narrowing_for(@narrowing, @center, @room, @paper.width, @hanging)
   claim every strip in @strips {
-    is_as_chosen(
-      strip,
-      @run,
-      @paper.width,
-      @hanging.corners,
-      narrowing(@center, @room, @paper.width, @hanging),
-    )
+    is_as_chosen(strip, @run, @paper.width, @hanging.corners, @narrowing)
   }
   claim every strip in @strips { is_papered(@run, strip, @hanging.trim, @pieces) }
   claim every piece in @pieces { @strips.has(piece.strip) }
@@ -63,17 +60,18 @@ pub fn Estimate.new(project: Project) -> Estimate {
 
   Project { walls, paper, hanging, .. } = project
   (room, run, center) = (unfold(walls), unfold(walls, lap: hanging.lap()), project.center())
-  strips = lay_out(run, paper.width, hanging.corners, narrowing(center, room, paper.width, hanging))
+  narrowing = centering.narrowing(center, room, paper.width, hanging)
+  strips = lay_out(run, paper.width, hanging.corners, narrowing)
   pieces = for_strips(run, strips, paper, hanging.trim)
   rolls = cutting.plan(pieces, paper)
-  Estimate { walls, room, run, paper, hanging, center, strips, pieces, rolls }
+  Estimate { walls, room, run, paper, hanging, center, narrowing, strips, pieces, rolls }
 }
 
 spec fn is_needed(piece: Piece, project: Project) -> Bool {
   (paper, hanging) = (project.paper, project.hanging)
   run = unfold(project.walls, lap: hanging.lap())
-  narrowed = narrowing(project.center(), unfold(project.walls), paper.width, hanging)
-  lay_out(run, paper.width, hanging.corners, narrowed).has(piece.strip)
+  narrowing = centering.narrowing(project.center(), unfold(project.walls), paper.width, hanging)
+  lay_out(run, paper.width, hanging.corners, narrowing).has(piece.strip)
     and is_unbroken(piece.span, run, piece.strip, hanging.trim)
     and is_measured(piece, run.height(), paper, hanging.trim)
 }

@@ -63,7 +63,7 @@ pub fn Wall.opening_name(self, index: Size) -> Text {
 pub type Misfit = past_corner | above_ceiling | overlapping
 
 // Whether the opening is within its wall, and clear of all those that were entered before it.
-spec fn Wall.has_room_for(self, index: Size) -> Bool {
+pub spec fn Wall.has_room_for(self, index: Size) -> Bool {
   require index < @openings.size
 
   opening = @openings[index]
@@ -118,13 +118,13 @@ spec fn is_place_of(rect: Rect, opening: Opening, corner: Int) -> Bool {
     and rect.top == rect.bottom + opening.height
 }
 
-spec fn is_opening_of(rect: Rect, wall: Wall, corner: Int) -> Bool {
+pub spec fn is_opening_of(rect: Rect, wall: Wall, corner: Int) -> Bool {
   any index, opening in wall.openings {
     wall.has_room_for(index) and is_place_of(rect, opening, corner)
   }
 }
 
-spec fn has_openings_of(rects: [Rect], wall: Wall, corner: Int) -> Bool {
+pub spec fn has_openings_of(rects: [Rect], wall: Wall, corner: Int) -> Bool {
   every index, opening in wall.openings {
     if wall.has_room_for(index) {
       any rect in rects { is_place_of(rect, opening, corner) }

@@ -34,10 +34,10 @@ task try_widths {
 }
 
 fn use_best(done: Search) {
-  best = done.best
+  best = done.best()
     else return toasts.show("These rolls are too short at every width.", kind: :error, duration: 8s)
   chosen = best_width.with_width(done.project, best.percent)
-  var message = saving(done.present, best)
+  var message = saving(done.present(), best)
   if chosen != done.project {
     state.change(it => it = chosen)
     width = state.units.length(chosen.hanging.first_width(chosen.paper.width))
@@ -68,8 +68,8 @@ pub view WidthFinder() {
     </button>
     if @is_searching and @search is some(so_far) {
       <div class="progress note">
-        "{so_far.tried} of {width_count}"
-        <progress aria-label="Widths tried" max={width_count} value={so_far.tried}></progress>
+        "{so_far.trials.size} of {width_count}"
+        <progress aria-label="Widths tried" max={width_count} value={so_far.trials.size}></progress>
       </div>
       <button on.click={stop()}>"Stop"</button>
     }
