@@ -177,7 +177,7 @@ proof fn shows_level_pattern(piece: Piece, ceiling: Int, paper: Paper, trim: Tri
     == (ceiling + trim - height - drop).floor_mod(paper.period())
 }
 
-pub proof fn ignores_whole_periods(n: Int, count: Int, period: Int) {
+proof fn ignores_whole_periods(n: Int, count: Int, period: Int) {
   require period > 0
   claim (n + count * period).floor_mod(period) == n.floor_mod(period)
 }

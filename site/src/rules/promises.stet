@@ -44,7 +44,6 @@ proof fn spans_every_part(plan: Estimate, strip: Strip, rect: Rect) {
 
   run_lemmas.opening_is_on_a_wall(plan, rect)
   prove every part in plan.parts(strip) { run_lemmas.is_on_wall(plan, rect, part.wall) } by {
-    part_is_placed(plan, strip, part)
     opening_is_on_this_wall(plan, rect, part.wall, part.left)
   }
 
@@ -106,10 +105,6 @@ pub proof fn a_strip_with_a_lap_is_whole_and_tall_enough(plan: Estimate, strip: 
   part_is_placed(plan, strip, part)
   wall_is_set_back(plan, part.wall)
   prove strip.right <= plan.run.walls[plan.walls.size - 1].right
-  prove part.wall + 1 < plan.walls.size
-  wall_is_set_back(plan, part.wall + 1)
-  prove plan.run.walls[part.wall + 1].left < strip.right
-    and strip.left < plan.run.walls[part.wall + 1].right
   prove every rect in plan.run.openings { rect.left > strip.left or rect.right < strip.right } by {
     if rect.left <= strip.left and strip.right <= rect.right {
       opening_is_on_this_wall(plan, rect, part.wall, part.right - 1)
@@ -147,7 +142,6 @@ pub proof fn no_wall_is_left_bare(plan: Estimate, index: Size, x: Int, y: Int) {
 
   spec point = x + index * plan.hanging.lap()
   wall_is_set_back(plan, index)
-  if index > 0 { wall_is_set_back(plan, index - 1) }
   prove every rect in plan.run.openings {
     not (rect.left <= point < rect.right and rect.bottom <= y < rect.top)
   } by {
@@ -184,10 +178,6 @@ proof fn solid_run_is_papered(plan: Estimate, index: Size, on: Size, x: Int, y: 
     prove if strip.left <= point < strip.right { y < strip.height }
   }
 
-  prove any piece in plan.pieces {
-    piece.strip.left <= point < piece.strip.right and piece.span.bottom <= y < piece.span.top
-  }
-
   prove every piece in plan.pieces {
     if piece.strip.left <= point < piece.strip.right and piece.span.bottom <= y < piece.span.top {
       any part in plan.parts(piece.strip) {
@@ -211,7 +201,6 @@ pub proof fn every_corner_has_its_lap(plan: Estimate, index: Size, x: Int, y: In
 
   spec point = x + (index - 1) * plan.hanging.lap()
   wall_is_set_back(plan, index - 1)
-  wall_is_set_back(plan, index)
   prove every rect in plan.run.openings { not (rect.left <= point < rect.right) } by {
     if rect.left <= point < rect.right { opening_is_on_this_wall(plan, rect, index - 1, x) }
   }
@@ -261,7 +250,6 @@ proof fn pieces_are_apart(plan: Estimate, a: Piece, b: Piece) {
 
   spec i = plan.pieces.find(a) else 0
   spec j = plan.pieces.find(b) else 0
-  prove plan.pieces[i] == a and plan.pieces[j] == b
   if i < j { no_piece_is_hung_twice(plan, i, j) } else { no_piece_is_hung_twice(plan, j, i) }
 }
 
@@ -271,7 +259,6 @@ pub proof fn no_paper_passes_the_rooms_ends(plan: Estimate, strip: Strip, part: 
 
   part_is_placed(plan, strip, part)
   wall_is_set_back(plan, part.wall)
-  prove strip.right <= plan.run.walls[plan.walls.size - 1].right
   if part.wall + 1 < plan.walls.size { wall_is_set_back(plan, part.wall + 1) }
 }
 
@@ -331,14 +318,14 @@ proof fn the_strip_over_the_center_is_centered(plan: Estimate, center: Center, i
 
   wall_is_set_back(plan, center.wall)
   whole_widths_lead_to(plan, center, index)
-  a_slit_strip_fits_across_its_roll(plan)
   spec into_paper = point - strip.left + strip.inset
-  prove 0 <= into_paper < plan.paper.width
   run_lemmas.keeps_remainder(
     strip.left - strip.inset - plan.narrowing.left - plan.narrowing.width,
     into_paper,
     plan.paper.width,
   )
+
+  // The center is the same distance into its strip as the narrowing left it past a seam.
   prove into_paper == if center.anchor is :seam { 0 } else { plan.paper.width / 2 }
   some_part_is_over(plan, strip, center.wall, x)
 }

@@ -124,7 +124,7 @@ pub spec fn is_opening_of(rect: Rect, wall: Wall, corner: Int) -> Bool {
   }
 }
 
-pub spec fn has_openings_of(rects: [Rect], wall: Wall, corner: Int) -> Bool {
+spec fn has_openings_of(rects: [Rect], wall: Wall, corner: Int) -> Bool {
   every index, opening in wall.openings {
     if wall.has_room_for(index) {
       any rect in rects { is_place_of(rect, opening, corner) }

@@ -49,7 +49,6 @@ pub proof fn opening_is_on_a_wall(plan: Estimate, rect: Rect) {
     }
   } by {
     wall_is_set_back(plan, index)
-    prove room.has_openings_of(plan.room.openings, wall, plan.room.walls[index].left)
   }
 }
 
@@ -102,23 +101,12 @@ pub proof fn one_piece_reaches_the_floor(all: [Piece], number: Int) {
 
   claim all.count(piece => piece.strip.number == number) <= 1
 
-  if all.size > 0 {
-    spec rest = all[..all.size - 1]
-    one_piece_reaches_the_floor(rest, number)
-    prove if all[all.size - 1].strip.number == number {
-      every piece in rest { piece.strip.number != number }
-    }
-  }
+  if all.size > 0 { one_piece_reaches_the_floor(all[..all.size - 1], number) }
 }
 
 proof fn no_corner_is_within(room: Room, index: Size, x: Int) {
   require index < room.walls.size and room.walls[index].left < x < room.walls[index].right
   claim every wall in room.walls { wall.right != x }
-
-  prove every other, wall in room.walls { wall.right != x } by {
-    if other < index { walls_are_in_order(room, 0, other, index) }
-    if other > index { walls_are_in_order(room, 0, index, other) }
-  }
 }
 
 // From the narrowed strip to the center, each strip's paper begins a roll's width after the last's.
@@ -133,25 +121,13 @@ pub proof fn whole_widths_lead_to(plan: Estimate, center: Center, index: Size) {
   claim first.left <= strip.left
   claim (strip.left - strip.inset - first.left - first.width).floor_mod(plan.paper.width) == 0
 
-  wall_is_set_back(plan, center.wall)
   prove if plan.hanging.corners is :fresh_strip { first.left == plan.run.walls[center.wall].left }
   prove strips.is_as_chosen(strip, plan.run, plan.paper.width, plan.hanging.corners, first)
-  prove first.left <= strip.left
   if first.left < strip.left {
-    spec before = plan.strips[index - 1]
     whole_widths_lead_to(plan, center, index - 1)
-    prove strips.is_as_chosen(before, plan.run, plan.paper.width, plan.hanging.corners, first)
     if plan.hanging.corners is :fresh_strip {
       no_corner_is_within(plan.run, center.wall, strip.left)
     }
-
-    prove before.right == strip.left and strip.right <= plan.run.width()
-    prove strip.inset == 0 and strip.left == before.left - before.inset + plan.paper.width
-    pieces.ignores_whole_periods(
-      before.left - before.inset - first.left - first.width,
-      1,
-      plan.paper.width,
-    )
   }
 }
 
