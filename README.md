@@ -2,7 +2,7 @@
 
 A wallpaper estimator that counts real strips, with the pattern matched, and shows why dividing wall area by roll area comes up short. It runs in the browser, with no server. It's written in Stet, whose pages are experimental, and has only been tried in Chromium.
 
-Enter your walls, doors and windows, and then the roll's size, repeat and match, in centimeters or inches. The page says how many rolls to buy. It draws the unfolded room and each roll's cuts, says where the extra paper goes, and gives a cutting list to print. Pick a strip to find it on its roll, or drag a door and watch the plan change. Your room is saved in the browser, and a link can carry it to someone else. If a link or an example replaces it, it's kept under "Start from".
+Enter your walls, doors and windows, and then the roll's size, repeat and match, in centimeters or inches. The page says how many rolls to buy. It draws the unfolded room and each roll's cuts, says where the extra paper goes, and gives a cutting list to print. It can overlap the corners, center the pattern and warn of slivers. Pick a strip to find it on its roll, or drag a door and watch the plan change. Your room is saved in the browser, and a link can carry it to someone else. If a link or an example replaces it, it's kept under "Start from".
 
     stet run --watch    # serves the page, and needs Node 22.15 or later
     stet test           # some tests need Chromium
@@ -24,9 +24,12 @@ These hold of every plan, for any room and paper that the page accepts. The file
 
 - **Every strip comes in one piece from one roll.** It breaks only at an opening that spans it, so any other strip is a single cut of its full height, with its trim (pieces.stet, promises.stet).
 - **An opening saves paper only where it spans a strip's full width.** Everywhere else, the strip has paper at every height. Where an opening does span it, and is taller than the two trims, it has none (pieces.stet).
-- **No wall is left bare, or papered twice.** The strips run edge to edge, and each is as tall as the tallest wall that it's on. Every piece lies within one of them, and no two pieces overlap (strips.stet, promises.stet).
-- **The strips follow your choices.** The first is as wide as you set it, to a hundredth of a millimeter, and the rest are as wide as the roll. One is cut short only at the room's end, or at a corner if you chose fresh strips, and then every wall starts with one (strips.stet, promises.stet).
-- **No seam has a slit edge,** except at a corner that starts a fresh strip, or where the last strip meets the first. A narrowed first strip is slit on its left, and one that's cut short on its right (promises.stet).
+- **Every wall is papered, and only the laps are papered twice,** each by exactly the overlap, from floor to ceiling. No paper passes the room's two ends. Each strip is as tall as the tallest wall that it's on, and one with any of a lap is a single cut, at least as tall as the wall that the lap lies on (strips.stet, parts.stet, promises.stet).
+- **The strips follow your choices.** With nothing centered, the first is as wide as you set it, to a hundredth of a millimeter. No other is narrowed on its left, except that with fresh strips and centering, the first on the centered wall is narrowed in its place. One is cut short only at the room's end, or at a corner if you chose fresh strips, and then every wall starts with one (strips.stet, promises.stet).
+- **What you center is centered,** to 1/800 mm on the wall, and the plan names the right strip and puts the plumb line on that wall, at its seam, left edge or middle. Only an opening that doesn't fit goes uncentered. Removing a wall or an opening leaves centering on the same thing, or turns it off if that's what was removed (centering.stet, project.stet, promises.stet). The choice between the edge and the middle is only tested.
+- **The slivers that are counted** are just the parts under 10 cm wide, in strips that have any paper (slivers.stet).
+- **"Find the best width" never adds a roll.** It tries the present width and every fifth percent, and picks the fewest rolls, then the fewest slivers, then the widest (best_width.stet). Putting that width to use, saying what it saved, and canceling are only tested.
+- **No seam between two strips has a slit edge,** except at a corner that starts a fresh strip, or where the last strip meets the first. A narrowed first strip is slit on its left, and one that's cut short on its right (promises.stet).
 - **The walls are as you entered them, and just the openings that fit are counted,** each once and where you put it (room.stet).
 - **Every piece is cut exactly once,** nothing else is cut, and no two cuts overlap (cutting.stet, roll.stet). The list that the room is drawn from has each piece once, with the roll that it's on (estimate.stet).
 - **Every piece starts at the right point in the pattern.** Going by where they're cut on their rolls, neighbors match straight across, or exactly half a repeat lower (promises.stet).
@@ -42,15 +45,16 @@ The proofs begin with the measurements as they were read, and stop at the plan's
 ## What's only tested
 
 - **That the count is the lowest there can be.** The search is exact (fewest.stet), and is tested against a slow model and on pieces whose best count is known. But a room with many different pieces is too much for it, which is about 1 in 25 of those with a door and two windows, and more of the larger ones. There a quicker search is used, which now and then asks for a roll too many, so entering an opening can add one.
-- That planning finishes without a panic, on generated projects and on the longest room. Timed by hand, an edit takes about 0.1 s or less in a usual room, and 4 s in one of 8,640 pieces.
+- That planning finishes without a panic, on generated projects and on the longest room. Timed by hand, an edit takes about 0.1 s or less in a usual room, and 4 or 5 s in one of about 8,600 pieces. Finding the best width takes 0.2 s in the example bedroom, and about a minute in that largest room. It runs in a worker, so the page can be used meanwhile.
+- That the strips, their parts, the slivers and the plumb line agree with a slow model, which hangs generated rooms wall by wall (paperhanger.tests).
 - How the breakdown is split among its causes, and that the count by area is never the higher one.
 - The pieces' labels, which pieces are called short or offcuts, and which roll ends are called spare.
 - Reading and writing lengths, and opening rooms that were saved earlier. Plans for generated rooms in mixed units are checked against the lengths that were typed (as_typed.tests).
-- All that the page draws and does. Page tests read its figures, drawings and cutting list back against a room that was worked out by hand, and against the plans for twelve generated rooms. They also try bad entries, the list's other orders, interrupted drags, undo, two tabs, links and replaced rooms.
+- All that the page draws and does. Page tests read its figures, drawings and cutting list back against a room that was worked out by hand, and against the plans for twelve generated rooms. They also try bad entries, the list's other orders, interrupted drags, undo, two tabs, links, replaced rooms, interrupted searches and the list on a phone.
 
 ## What's checked as it runs
 
-Each measurement is checked against its range as it comes in, from a field, a link or the browser's storage. A link that's out of range isn't opened, and in place of such a saved room the page shows the example bedroom.
+Each measurement is checked against its range as it comes in, from a field, a link or the browser's storage, and what's centered has to be in the room. A link that's out of range isn't opened, and in place of such a saved room the page shows the example bedroom.
 
 ## Choices where the brief is silent
 
@@ -61,7 +65,7 @@ Each measurement is checked against its range as it comes in, from a field, a li
 - If a wider first strip does just as well as the present one, "Find the best width" takes it, and says that nothing was saved.
 - A strip's "full width" is its width as hung, which is less than the roll's if it's slit to fit. Paper that's slit off, or cut away round an opening, isn't used again.
 - An opening that sticks out of its wall, or overlaps an earlier one, is flagged and counted as wall.
-- Walls are rectangles on one level floor, and the pattern is level with the highest ceiling. It won't match where the last strip meets the first, or at a corner that starts a fresh strip.
+- Walls are rectangles on one level floor, and the pattern is level with the highest ceiling. It won't match where the last strip meets the first, or at a corner that starts a fresh strip. At a lapped corner it stays level, and the lap's width of it is hidden.
 - A length in whole millimeters, or in sixteenths or tenths of an inch, is used exactly, in any mix of units. Anything finer is rounded to the nearest 1/400 mm. The US roll sizes and the tall example's paper are exact too.
 - Rooms and links that were saved before inches were exact open with the millimeters that they hold. If you measured one in inches, type its lengths again, or it may still be a roll short.
 - Lengths are shown to the nearest millimeter or sixteenth of an inch, so the figures along a roll, or in the breakdown, may not quite add up if the lengths are finer than that. Each roll's sum always does: it's in whole millimeters, and its waste is what the other two figures leave. A sliver to slit that would show as 0 is given as "under 1/16 in" or "under 0.1 cm".
@@ -75,9 +79,10 @@ Each measurement is checked against its range as it comes in, from a field, a li
 
 ## The code
 
-site/src/rules/ has the rules, with no vars or views. They count lengths in ticks of 1/800 mm (units.stet). site/src/state.stet has the saved project and its history, and site/src/views/ draws it.
+site/src/rules/ has the rules, with no vars or views. They count lengths in ticks of 1/800 mm (units.stet). Strips are laid along the run, which is the unfolded room with a lap added at each corner (room.stet), and parts.stet says where they land on the walls. site/src/state.stet has the saved project and its history, and site/src/views/ draws it.
 
 Of Stet's parts, it uses the look, icons, data_table, zoomable, undo, sortable's dragging, tabs, menus, tooltips, toasts, dialog and shortcuts. It leaves these:
 - data_table for the key to the waste bar, which is a legend in the bar's fixed order.
 - Sortable for the walls, which are named only by their position, and are entered in order.
+- combobox for "Center on", which is a short list of plain names, so the browser's own select does.
 - panes, since the page scrolls and prints as one document, and doesn't fill a fixed frame.
