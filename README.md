@@ -18,6 +18,15 @@ These are on the Hanging tab. They're saved, go in links and can be undone.
 - **A sliver** is a strip under 10 cm wide, or such a part of a strip that turns a corner. A lap counts with the part before it. Slivers are counted beside the answer, and marked in the drawing and the cutting list.
 - **Find the best width** tries the first strip at its present width, and at 10%, 15% and so on to 100%. It picks the fewest rolls, then the fewest slivers, then the widest, and skips widths for which the rolls are too short. Stopping it or making an edit cancels it. It and the slider are disabled while centering is on.
 
+## The spoiled start of each roll
+
+A roll's outer turn often arrives scuffed, or marked by its tape and label. **Spoiled at each roll's start**, on the Wallpaper tab, is 0 to 100 cm. It's saved, goes in links and can be undone, and picking a common roll size leaves it as it is. Earlier rooms and links open with 0, at which the page shows none of this.
+
+- That much is thrown away from the loose end of every roll. "Roll length" is still what the label says, and the count by area uses all of it.
+- It's drawn as "Spoiled" at the start of each roll, and has its own row in the breakdown.
+- A note above the cutting list says to cut it off first. Each roll's first "Skip" is measured from that cut.
+- If the rolls are too short, the length that a strip is said to take includes it.
+
 ## What's proved
 
 These hold of every plan, for any room and paper that the page accepts. The files are in site/src/rules/. estimate.stet ties them together, and promises.stet proves the main ones again as a homeowner would check them.
@@ -59,6 +68,7 @@ Each measurement is checked against its range as it comes in, from a field, a li
 ## Choices where the brief is silent
 
 - A roll may begin anywhere in the pattern, so one repeat of each is set aside. This is the choice most likely to add a roll, and the Wallpaper tab can turn it off.
+- The repeat that's set aside comes after the spoiled paper, since the right point in the pattern may fall in what's cut off. A roll that begins at the pattern's top does so before it's cut, so a piece that needs the top waits for it to come round again, and that skip counts as "Matching".
 - Each piece has 5 cm of trim at both ends, and strips carry round corners with no overlap. The Hanging tab can change the trim or the overlap, start each wall with a fresh strip, or narrow the first strip.
 - With no overlap, a strip is folded round a corner and isn't slit, but its parts on either side can still be slivers. Each narrow part is one sliver, even if it's nothing but the end of a lap. A strip that an opening leaves no paper in isn't one.
 - A centered strip's middle and left edge are those of its paper before it's slit, since that's what centers the pattern. An edge that falls in the lap counts as off the wall, since it's covered, so the plumb line goes at the strip's middle.
