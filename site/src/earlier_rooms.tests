@@ -1,4 +1,4 @@
-// Rooms that were saved before there was an overlap to set, or anything to center.
+// Rooms that were saved before there was an overlap, a center or a spoiled length to set.
 import codec
 import test_tabs { css, open_blank_tab }
 
@@ -7,7 +7,7 @@ import ./views/steps { answer, enter, saved_project }
 
 with test_tabs
 
-const bedroom = `{"stet_version":2,"walls":[{"width":2880000,"height":2000000,"openings":[`
+const before_overlap = `{"stet_version":2,"walls":[{"width":2880000,"height":2000000,"openings":[`
   + `{"kind":"door","left":360000,"sill":0,"width":688000,"height":1640000}]},`
   + `{"width":2480000,"height":2000000,"openings":[]},{"width":2880000,"height":2000000,`
   + `"openings":[{"kind":"window","left":800000,"sill":720000,"width":1120000,"height":960000}]},`
@@ -16,7 +16,9 @@ const bedroom = `{"stet_version":2,"walls":[{"width":2880000,"height":2000000,"o
   + `"matching":"half_drop","roll_start":"anywhere"},`
   + `"hanging":{"trim":40000,"corners":"wrap","first_strip_percent":100}}`
 
-// The piece, the roll, the skip and the length, as that page listed them.
+const before_spoiled = before_overlap.replace(`percent":100`, `percent":100,"overlap":0`)
+
+// The piece, the roll, the skip and the length, as those pages listed them.
 const cuts = [
   "1 1 64 260, 3 1 60 260, 4 1 28 260",
   "5 2 64 260, 6 2 28 260, 7 2 28 260, 2a 2 28 55",
@@ -31,6 +33,7 @@ const cuts = [
 type Way = storage | link | replaced_room
 
 test "the bedroom as it was saved then keeps its plan, whichever way it's opened" {
+  bedroom = each(before_overlap, before_spoiled)
   tab = open_blank_tab()
   tab.store(:local, "wallpaper.earlier", "[{bedroom}]")
   tab.visit("/")
