@@ -49,6 +49,7 @@ test "a plan is right by the lengths that were typed, in any mix of units" (seed
   door_width = mark_near(2 * across, in_use, edit dice)
   door_height = mark_near(2000 * millimeter, in_use, edit dice)
   (matching, roll_start) = (Matching.all[dice.below(2)], RollStart.all[dice.below(2)])
+  spoiled = each(0, mark_near((1 + dice.below(2)) * repeat / 2, in_use, edit dice))
 
   door = Opening {
     kind: :door,
@@ -65,6 +66,7 @@ test "a plan is right by the lengths that were typed, in any mix of units" (seed
       repeat: typed(repeat),
       matching,
       roll_start,
+      spoiled: typed(spoiled),
     },
     hanging: Hanging { trim: typed(trim) },
   })
@@ -78,7 +80,7 @@ test "a plan is right by the lengths that were typed, in any mix of units" (seed
 
       is_spanned = door_left <= (number - 1) * across and number * across <= door_left + door_width
       needed = height + 2 * trim - if is_spanned { door_height } else { 0 }
-      expect real(cut.piece.length) == needed and real(cut.start) + needed <= along
+      expect real(cut.piece.length) == needed and spoiled <= real(cut.start) <= along - needed
     }
 
     expect real(plan.stretches(roll).sum(stretch => stretch.length)) == along

@@ -54,7 +54,7 @@ pub spec fn fills_rolls_in_turn(rolls: [Roll], pieces: [Piece]) -> Bool {
 }
 
 spec fn are_short_enough(pieces: [Piece], paper: Paper) -> Bool {
-  every piece in pieces { piece.length + paper.repeat <= paper.length }
+  every piece in pieces { paper.spoiled + piece.length + paper.repeat <= paper.length }
 }
 
 pub fn plan(pieces: [Piece], paper: Paper) -> List<Roll> {
@@ -158,7 +158,7 @@ fn cut_in_order(pieces: [Piece], paper: Paper) -> List<Roll> {
 fn cut_from_first_with_room(edit rolls: List<Roll>, piece: Piece, paper: Paper) {
   proved require every roll in rolls { roll.paper == paper }
   claim every roll in rolls { roll.paper == paper }
-  claim if piece.length + paper.repeat <= paper.length { succeeds }
+  claim if paper.spoiled + piece.length + paper.repeat <= paper.length { succeeds }
   claim if fails TooShort(refusal) { refusal.piece == piece and is_true_refusal(refusal, paper) }
   claim if succeeds {
     every other: Piece {

@@ -1,4 +1,4 @@
-import ./paper { RollStart }
+import ./paper { RollStart, Spoiled }
 import ./samples { piece_of }
 import ./units { mm }
 
@@ -77,7 +77,13 @@ fn fewest_more_rolls(pieces: [Piece], paper: Paper, left: Int, phase: Int) -> In
     var skipped = 0
     while (phase + skipped) % paper.repeat != piece.phase { skipped += 100 * mm }
     fits = skipped + piece.length <= left
-    lost = if paper.roll_start is :anywhere { paper.repeat } else { piece.phase }
+    var lost = if paper.roll_start is :anywhere {
+      paper.spoiled + paper.repeat
+    } else {
+      piece.phase
+    }
+
+    while lost < paper.spoiled { lost += paper.repeat }
     rest = (if fits { left - skipped } else { paper.length - lost }) - piece.length
     others = pieces[..index] + pieces[index + 1..]
     more = fewest_more_rolls(others, paper, rest, (piece.phase + piece.length) % paper.repeat)
@@ -88,24 +94,26 @@ fn fewest_more_rolls(pieces: [Piece], paper: Paper, left: Int, phase: Int) -> In
 }
 
 type Decimeters = Int where 3 <= it <= 60
+type SpoiledDecimeters = Int where 0 <= it <= 10
 type Eighths = Int where 0 <= it <= 7
 type FewShapes = List<(Decimeters, Eighths)> where it.size <= 6
 
 test "a few pieces take as few rolls as trying every order does" (
   shapes: FewShapes,
   roll_start: RollStart,
+  spoiled: SpoiledDecimeters,
 ) {
   set_time_limit(120s)
-  paper = Paper { ..from_top, roll_start }
+  paper = Paper { ..from_top, roll_start, spoiled: each(0, spoiled * 100 * mm) }
   pieces = shapes.map(((length, phase)) => piece_of(length * 100 * mm, phase: phase * 100 * mm))
   expect plan(pieces, paper).size == fewest_more_rolls(pieces, paper, 0, 0)
 }
 
-// Slices a roll into three pieces with nothing left over.
+// Slices a roll's good paper into three pieces with nothing left over.
 fn sliced_roll(paper: Paper, edit dice: random.Rng) -> List<Piece> {
   (first, second) = (500 * mm + dice.below(3500 * mm), 500 * mm + dice.below(3500 * mm))
-  begins_at = if paper.roll_start is :anywhere { dice.below(paper.period()) } else { 0 }
-  ends = [0, first, first + second, paper.length - paper.lead_in()]
+  begins_at = if paper.roll_start is :anywhere { dice.below(paper.period()) } else { paper.spoiled }
+  ends = [0, first, first + second, paper.length - paper.spoiled - paper.lead_in()]
   List.filled_by(3, i => {
     piece_of(ends[i + 1] - ends[i], phase: (begins_at + ends[i]) % paper.period())
   })
@@ -115,9 +123,11 @@ test "pieces that were sliced from some rolls take no more rolls than that" (
   seed: u32,
   roll_start: RollStart,
   is_plain: Bool,
+  spoiled: Spoiled,
 ) {
   set_time_limit(120s)
-  paper = Paper { ..from_top, roll_start, repeat: if is_plain { 0 } else { 800 * mm } }
+  repeat = if is_plain { 0 } else { 800 * mm }
+  paper = Paper { ..from_top, roll_start, repeat, spoiled: each(0, spoiled) }
   var dice = random.new(seed), pieces = List<Piece>(), rolls = 0
 
   // As in a room, many of the pieces are alike.

@@ -49,8 +49,9 @@ pub fn Estimate.new(project: Project) -> Estimate {
       and result.center == project.center()
   }
 
-  // A roll that holds the tallest wall's strip and one repeat is never refused.
-  spec tallest = project.paper.length - project.paper.repeat - 2 * project.hanging.trim
+  // A roll whose good paper holds the tallest wall's strip and one repeat is never refused.
+  spec good_length = project.paper.length - project.paper.spoiled
+  spec tallest = good_length - project.paper.repeat - 2 * project.hanging.trim
   claim if (every wall in project.walls { wall.height <= tallest }) { succeeds }
 
   // A refusal names a piece that the room needs, and that even a new roll can't give.

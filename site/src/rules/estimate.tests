@@ -1,6 +1,6 @@
 import ./roll { TooShort }
 import ./room { Opening, Wall }
-import ./samples { exact_mm, random_project, study, usual_project }
+import ./samples { exact_mm, piece_of, random_project, spoiled_project, study, usual_project }
 import ./stretches { Waste }
 import ./units { mm }
 
@@ -157,4 +157,42 @@ test "the piece over a door comes from an offcut, even if that's on a later roll
   // The last roll's two strips leave 2350 mm, which is too short for a third.
   over_door = Estimate(usual_project(408)).sources()[1]
   expect over_door.cut.piece.label() == "2a" and over_door.is_offcut
+}
+
+// Each cut's roll, where it starts after `from`, and whether it's from an offcut.
+fn cuts_after(from: Int, project: Project) -> List<(Int, Int, Bool)> {
+  Estimate(project).sources().map(it => (it.roll_number, it.cut.start - from, it.is_offcut))
+}
+
+test "a roll that may begin anywhere is cut just like one that's shorter by what's spoiled" (
+  seed: u32,
+) {
+  set_time_limit(120s)
+  var entered = spoiled_project(seed)
+  entered.paper.roll_start = :anywhere
+  Paper { length, spoiled, .. } = entered.paper
+  shorter = Project {
+    ..entered,
+    paper: Paper { ..entered.paper, length: length - spoiled, spoiled: 0 },
+  }
+
+  expect cuts_after(spoiled, entered) == cuts_after(0, shorter)
+}
+
+test "spoiled paper doesn't make an offcut long enough to give a whole strip" {
+  // The strip waits until 3000 for the pattern. Another could start at 0, if that weren't spoiled.
+  paper = Paper { ..study.paper, repeat: 3000 * mm, spoiled: 250 * mm }
+  pieces = [piece_of(2500 * mm), piece_of(400 * mm, phase: 300 * mm, number: 2)]
+  var roll = Roll(paper, pieces[0])
+  expect roll.cut(pieces[1]) and roll.cuts.map(cut => exact_mm(cut.start)) == [300, 3000]
+  expect offcuts.is_from_offcut(roll, roll.cuts[0], pieces)
+}
+
+test "a roll that's all spoiled is refused, unless the room needs no paper" {
+  paper = Paper { width: 530 * mm, length: 1000 * mm, spoiled: 1000 * mm }
+  wall = Wall { width: 900 * mm, height: 500 * mm }
+  expect Estimate(Project { walls: [wall], paper }) fails TooShort { needed: 1600 * mm, .. }
+
+  door = Opening { kind: :door, left: 0, width: wall.width, height: wall.height }
+  expect Estimate(Project { walls: [Wall { ..wall, openings: [door] }], paper }).rolls.is_empty()
 }

@@ -1,6 +1,7 @@
 // Finds an order of cuts that takes the fewest rolls there can be. A room has too many orders to
 // try, but most of its pieces are alike. So this goes through each tally of how many of each shape
-// have been cut, and keeps the way of getting there that spends the least paper.
+// have been cut, and keeps the way of getting there that spends the least paper. Here a roll
+// is only its good paper, and begins where the spoiled start is cut off.
 import ./paper { Paper }
 import ./pieces { Piece }
 
@@ -59,9 +60,9 @@ fn best_shapes(shapes: [Shape], paper: Paper, max_rolls: Int) -> List<Shape>? {
   backward.reversed()
 }
 
-// The point of the pattern at the loose end of a roll that this shape opens.
+// The point of the pattern at the beginning of a roll that this shape opens.
 fn roll_phase(first: Shape, paper: Paper) -> Int {
-  if paper.roll_start is :anywhere { first.phase } else { 0 }
+  if paper.roll_start is :anywhere { first.phase } else { paper.spoiled % paper.period() }
 }
 
 // A cut always leads to a higher state, so each is settled by the time that it's reached.
@@ -72,6 +73,7 @@ fn cheapest_steps(
   paper: Paper,
   max_rolls: Int,
 ) -> List<Step?> {
+  good_length = paper.length - paper.spoiled
   var steps: List<Step?> = List.filled(states, none)
   steps[0] = Step {
     spent: 0,
@@ -83,19 +85,20 @@ fn cheapest_steps(
   for state in 0..states {
     Step { spent, uncut, .. } = steps[state] else continue
     roll_digit = state % roll_phases.size
-    left = spent.round_up(paper.length) - spent
-    phase = roll_phases[roll_digit] + paper.length - left
+    left = spent.round_up(good_length) - spent
+    phase = roll_phases[roll_digit] + good_length - left
     for index, lot in lots {
       if state / lot.stride % (lot.count + 1) == lot.count { continue }
 
       var next = state + lot.stride, skip = (lot.shape.phase - phase).floor_mod(paper.period())
       if skip + lot.shape.length > left {
         next += lot.roll_digit - roll_digit
-        skip = left + paper.lead_in() + lot.shape.phase - roll_phases[lot.roll_digit]
+        to_match = (lot.shape.phase - roll_phases[lot.roll_digit]).floor_mod(paper.period())
+        skip = left + paper.lead_in() + to_match
       }
 
       total = spent + skip + lot.shape.length
-      if spent + skip + uncut > max_rolls * paper.length { continue }
+      if spent + skip + uncut > max_rolls * good_length { continue }
       if steps[next] is some(known) and known.spent <= total { continue }
       steps[next] = Step {
         spent: total,

@@ -6,7 +6,7 @@ import ./units { mm }
 
 // What becomes of the paper. `cut_away` is hung or slit off, over an opening or past a wall's edge,
 // and that includes the laps.
-pub type Fate = on_wall | cut_away | trim | lead_in | matching | short_end | spare
+pub type Fate = on_wall | cut_away | trim | spoiled | lead_in | matching | short_end | spare
 
 // `length` is a length of roll, so an area counts as the length that it has at the roll's width.
 pub data Entry { key fate: Fate, length: Int }
@@ -34,6 +34,7 @@ pub fn entries(estimate: Estimate) -> List<Entry> {
       :on_wall => trimmed - cut_away
       :cut_away => cut_away
       :trim => trim
+      :spoiled => length_of(stretches, :spoiled)
       :lead_in => length_of(stretches, :lead_in)
       :matching => length_of(stretches, :matching)
       :short_end => length_of(stretches, :short_end)

@@ -1,6 +1,7 @@
+import ./paper { Paper }
 import ./project { Project }
 import ./room { Rect }
-import ./samples { exact_mm, fussy_project, random_project, study }
+import ./samples { exact_mm, fussy_project, random_project, spoiled_project, study }
 
 test "the study's paper is accounted for as it was by hand" {
   // The walls have 6.96 m², less 1.6 for the door and 1.2 for the window. A roll has 5 m².
@@ -10,6 +11,7 @@ test "the study's paper is accounted for as it was by hand" {
     (:on_wall, 8320),
     (:cut_away, 2880),
     (:trim, 700),
+    (:spoiled, 0),
     (:lead_in, 0),
     (:matching, 3 * 700 + 600 + 700),
     (:short_end, 0),
@@ -17,8 +19,23 @@ test "the study's paper is accounted for as it was by hand" {
   ]
 }
 
+test "the study's spoiled paper is told apart from the matching that it leads to" {
+  // Each roll's first strip now waits 550 for the pattern's top, which leaves no room for 5a on
+  // roll 1.
+  plan = Estimate(Project { ..study, paper: Paper { ..study.paper, spoiled: 250 * mm } })
+  expect (rolls_by_area(plan), plan.rolls.size) == (1, 2)
+  expect entries(plan)[3..].map(entry => (entry.fate, exact_mm(entry.length))) == [
+    (:spoiled, 2 * 250),
+    (:lead_in, 0),
+    (:matching, 550 + 2 * 700 + 550 + 600 + 700 + 300),
+    (:short_end, 300),
+    (:spare, 3200),
+  ]
+}
+
 test "in any room, the entries add up to the rolls, and none is negative" {
-  plan = Estimate(random_project(each(0..150)))
+  seed = each(0..150)
+  plan = Estimate(each(random_project(seed), spoiled_project(seed)))
   lengths = entries(plan).map(entry => entry.length)
   expect lengths.sum() == plan.rolls.size * plan.paper.length
   expect lengths.all(length => length >= 0)

@@ -22,7 +22,7 @@ pub fn is_from_offcut(roll: Roll, cut: Cut, pieces: [Piece]) -> Bool {
 
   whole = roll.cuts.filter(other => not other.piece.is_short())
   if not cut.piece.is_short() or whole.is_empty() { return false }
-  from = whole.last_where(other => other.start < cut.start)?.end() else roll.paper.lead_in()
+  from = whole.last_where(other => other.start < cut.start)?.end() else roll.paper.earliest_cut()
   to = whole.first_where(other => other.start > cut.start)?.start else roll.paper.length
   not holds_whole_strip(roll, from, to, pieces)
 }

@@ -6,11 +6,13 @@ pub const max_roll_width = 3000 * mm
 pub const min_roll_length = 1000 * mm
 pub const max_roll_length = 100_000 * mm
 pub const max_repeat = 5000 * mm
+pub const max_spoiled = 1000 * mm
 pub const max_trim = 300 * mm
 pub const max_overlap = 40 * mm
 
 pub type RollWidth = Int where min_roll_width <= it <= max_roll_width
 pub type RollLength = Int where min_roll_length <= it <= max_roll_length
+pub type Spoiled = Int where 0 <= it <= max_spoiled
 pub type Trim = Int where 0 <= it <= max_trim
 pub type Overlap = Int where 0 <= it <= max_overlap
 pub type Percent = Int where 10 <= it <= 100
@@ -24,13 +26,15 @@ pub type Matching = straight | half_drop
 // all start at its top.
 pub type RollStart = anywhere | pattern_top
 
-// Paper with nothing to match has a `repeat` of 0.
+// Paper with nothing to match has a `repeat` of 0. `spoiled` is thrown away from the loose end of
+// every roll, and is part of its `length`.
 pub data Paper {
   width: RollWidth,
   length: RollLength,
   repeat: Repeat = 0,
   matching: Matching = :straight,
   roll_start: RollStart = :anywhere,
+  spoiled: Spoiled = 0,
 }
 
 pub fn Paper.area(self) -> Int { @width * @length }
@@ -43,7 +47,7 @@ pub fn Paper.period(self) -> Int {
   max(@repeat, 1)
 }
 
-// What's set aside at the start of each roll, for finding the right point in the pattern.
+// What's set aside after each roll's spoiled paper, for finding the right point in the pattern.
 pub fn Paper.lead_in(self) -> Int {
   claim result == if @roll_start is :pattern_top { 0 } else { @repeat }
 
@@ -52,6 +56,9 @@ pub fn Paper.lead_in(self) -> Int {
     :pattern_top => 0
   }
 }
+
+// No piece starts nearer than this to a roll's loose end.
+pub fn Paper.earliest_cut(self) -> Int { @spoiled + @lead_in() }
 
 // How much lower the pattern hangs on a strip than on strip 1. Two half drops make a whole repeat.
 pub fn Paper.drop(self, strip_number: Int) -> Int {

@@ -8,7 +8,7 @@ pub data Cut { start: Int, piece: Piece }
 pub fn Cut.end(self) -> Int { @start + @piece.length }
 
 // `phase` is the point of the pattern at the loose end. A roll that may start anywhere is planned
-// for the worst case, in which it has just missed the point that its first piece needs.
+// for the worst case, in which its good paper has just missed the point that its first piece needs.
 pub type Roll { pub readonly paper: Paper, pub readonly phase: Int, pub readonly cuts: List<Cut> }
   // Each piece lies wholly on the roll, and starts at its own point in the pattern.
   claim every cut in @cuts { can_start(@paper, @phase, cut.piece, cut.start) }
@@ -19,8 +19,9 @@ pub type Roll { pub readonly paper: Paper, pub readonly phase: Int, pub readonly
     }
   }
   claim @cuts.size > 0
-  // No more than one repeat is skipped before the first cut, and less than one before any other.
-  claim @cuts[0].start <= @paper.repeat
+  // No more than one repeat of good paper is skipped before the first cut, and less than one before
+  // any other.
+  claim @cuts[0].start <= @paper.spoiled + @paper.repeat
   claim every i in 1..@cuts.size {
     @cuts[i].start - @cuts[i - 1].start - @cuts[i - 1].piece.length < @paper.period()
   }
@@ -32,7 +33,7 @@ pub spec fn is_match(paper: Paper, roll_phase: Int, piece: Piece, start: Int) ->
 }
 
 spec fn can_start(paper: Paper, roll_phase: Int, piece: Piece, start: Int) -> Bool {
-  paper.lead_in() <= start
+  paper.spoiled + paper.lead_in() <= start
     and start + piece.length <= paper.length
     and is_match(paper, roll_phase, piece, start)
 }
@@ -59,12 +60,14 @@ fn next_match(paper: Paper, roll_phase: Int, piece: Piece, from: Int) -> Int {
 // Even a new roll is too short for this piece. It would have to be `needed` long.
 pub data TooShort { piece: Piece, needed: Int }
 
-// How much of a new roll the piece takes, with what has to be skipped before it.
+// How much of a new roll the piece takes, with what's spoiled or has to be skipped before it.
 pub spec fn length_needed(piece: Piece, paper: Paper) -> Int {
-  match paper.roll_start {
-    :anywhere => paper.repeat + piece.length
-    :pattern_top => piece.phase.floor_mod(paper.period()) + piece.length
+  skipped = match paper.roll_start {
+    :anywhere => paper.repeat
+    :pattern_top => (piece.phase - paper.spoiled).floor_mod(paper.period())
   }
+
+  paper.spoiled + skipped + piece.length
 }
 
 pub spec fn is_true_refusal(refusal: TooShort, paper: Paper) -> Bool {
@@ -74,15 +77,15 @@ pub spec fn is_true_refusal(refusal: TooShort, paper: Paper) -> Bool {
 // Unwraps a new roll, and cuts its first piece.
 pub fn Roll.new(paper: Paper, piece: Piece) -> Roll {
   claim if succeeds { result.paper == paper and result.pieces() == [piece] }
-  claim if piece.length + paper.repeat <= paper.length { succeeds }
+  claim if paper.spoiled + piece.length + paper.repeat <= paper.length { succeeds }
   claim if fails TooShort(refusal) { refusal.piece == piece and is_true_refusal(refusal, paper) }
 
   phase = match paper.roll_start {
-    :anywhere => piece.phase
+    :anywhere => (piece.phase - paper.spoiled).floor_mod(paper.period())
     :pattern_top => 0
   }
 
-  cut = Cut { start: next_match(paper, phase, piece, paper.lead_in()), piece }
+  cut = Cut { start: next_match(paper, phase, piece, paper.earliest_cut()), piece }
   if cut.end() > paper.length { fail TooShort { piece, needed: cut.end() } }
   Roll { paper, phase, cuts: [cut] }
 }
@@ -108,7 +111,7 @@ pub fn Roll.fit(self, piece: Piece, from: Int, to: Int) -> Int? {
 pub fn Roll.fit_in_gap(self, piece: Piece, gap: Size) -> Int? {
   require gap <= @cuts.size
 
-  from = if gap == 0 { @paper.lead_in() } else { @cuts[gap - 1].end() }
+  from = if gap == 0 { @paper.earliest_cut() } else { @cuts[gap - 1].end() }
   to = if gap == @cuts.size { @paper.length } else { @cuts[gap].start }
   @fit(piece, from, to)
 }
@@ -166,13 +169,13 @@ pub fn Roll.without(self, index: Size) -> Roll {
 }
 
 // The roll that's delivered may start at any `real_phase`. Every cut then moves the same distance
-// toward the loose end, and is still on the roll and on the pattern.
+// toward the loose end, and is still on the roll's good paper and on the pattern.
 pub proof fn works_wherever_the_roll_starts(roll: Roll, index: Size, real_phase: Int) {
   require roll.paper.roll_start is :anywhere and index < roll.cuts.size
 
   spec period = max(roll.paper.repeat, 1)
   spec cut = roll.cuts[index]
   spec real_start = cut.start - (real_phase - roll.phase).floor_mod(period)
-  claim 0 <= real_start and real_start + cut.piece.length <= roll.paper.length
+  claim roll.paper.spoiled <= real_start and real_start + cut.piece.length <= roll.paper.length
   claim (cut.piece.phase - real_phase - real_start).floor_mod(period) == 0
 }

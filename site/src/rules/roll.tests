@@ -56,3 +56,25 @@ test "the cuts close up when one is left out, and a roll that may start anywhere
   expect roll.without(0).cuts.map(cut => exact_mm(cut.start)) == [800, 4000]
   expect roll.without(1).cuts.map(cut => exact_mm(cut.start)) == [800, 1900]
 }
+
+test "the spoiled start comes before the repeat that's set aside, and no piece is cut from it" {
+  paper = Paper { ..from_anywhere, spoiled: 300 * mm }
+  expect fill(paper, piece_of(2500 * mm, phase: each(0, 300) * mm)) == [1100, 4300, 7500]
+  expect fill(Paper { ..paper, spoiled: 301 * mm }, piece_of(2500 * mm)) == [1101, 4301]
+  expect fill(Paper { ..paper, repeat: 0, length: 1000 * mm }, piece_of(300 * mm)) == [300, 600]
+}
+
+test "a roll that begins at the pattern's top is further into it once its start is cut off" {
+  paper = Paper { ..from_top, spoiled: 300 * mm }
+  expect fill(paper, piece_of(2500 * mm)) == [800, 4000, 7200]
+  expect fill(paper, piece_of(2500 * mm, phase: 300 * mm)) == [300, 3500, 6700]
+  expect fill(paper, piece_of(2500 * mm, phase: 299 * mm)) == [1099, 4299, 7499]
+  expect fill(Paper { ..paper, spoiled: 900 * mm }, piece_of(2500 * mm)) == [1600, 4800]
+}
+
+test "a refusal counts what's spoiled, and the wait for the pattern after it" {
+  (paper, longest) = each((from_anywhere, 8900), (from_top, 9200))
+  spoiled = Paper { ..paper, spoiled: 300 * mm }
+  expect Roll(spoiled, piece_of(longest * mm)).cuts.size == 1
+  expect Roll(spoiled, piece_of((longest + 1) * mm)) fails TooShort { needed: 10_001 * mm, .. }
+}

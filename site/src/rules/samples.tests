@@ -146,6 +146,13 @@ fn random_centering(walls: [Wall], edit dice: random.Rng) -> Centering {
   Centering { target, anchor: Anchor.all[dice.below(2)] }
 }
 
+// A random project with up to a meter spoiled. Its rolls are still long enough.
+pub fn spoiled_project(seed: Int) -> Project {
+  var dice = random.new(seed + 2), project = random_project(seed)
+  project.paper.spoiled = (1 + dice.below(1000)) * mm
+  project
+}
+
 // Four walls with a door and two windows, in round numbers, and a roll of the commonest size.
 pub fn usual_project(seed: Int) -> Project {
   var dice = random.new(seed)

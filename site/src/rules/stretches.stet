@@ -4,7 +4,7 @@ import ./roll { Cut, Roll }
 import ./units { mm, nearest_mm }
 
 // What's left at the end of a roll is `spare` if it could give another whole strip.
-pub type Waste = lead_in | matching | short_end | spare
+pub type Waste = spoiled | lead_in | matching | short_end | spare
 pub type Content = piece(Piece) | waste(Waste)
 pub data Stretch { start: Int, length: Int, content: Content }
 
@@ -28,10 +28,11 @@ pub fn unroll(roll: Roll, is_end_spare: Bool) -> List<Stretch> {
   claim are_end_to_end(result, roll.paper.length)
   claim roll.cuts.sum(cut => cut.piece.length) + waste_in(result) == roll.paper.length
 
-  var stretches = List<Stretch>(), used = roll.paper.lead_in()
-  add_waste(edit stretches, 0, used, :lead_in)
+  var stretches = List<Stretch>(), used = roll.paper.earliest_cut()
+  add_waste(edit stretches, 0, roll.paper.spoiled, :spoiled)
+  add_waste(edit stretches, roll.paper.spoiled, used, :lead_in)
   for done, cut in roll.cuts {
-    invariant used == if done == 0 { roll.paper.lead_in() } else { roll.cuts[done - 1].end() }
+    invariant used == if done == 0 { roll.paper.earliest_cut() } else { roll.cuts[done - 1].end() }
     invariant stretches.sum(stretch => stretch.length) == used and are_end_to_end(stretches, used)
     invariant roll.cuts[..done].sum(it => it.piece.length) + waste_in(stretches) == used
 

@@ -6,6 +6,7 @@ pub table title(fate: Fate) -> Str {
   :on_wall   => "On the wall"
   :cut_away  => "Cut away"
   :trim      => "Trim"
+  :spoiled   => "Spoiled"
   :lead_in   => "Finding the pattern"
   :matching  => "Matching"
   :short_end => "Roll ends"
@@ -13,6 +14,7 @@ pub table title(fate: Fate) -> Str {
 }
 
 pub table of(waste: Waste) -> Fate {
+  :spoiled   => :spoiled
   :lead_in   => :lead_in
   :matching  => :matching
   :short_end => :short_end

@@ -12,7 +12,11 @@ pub view RollsDrawing(estimate: Estimate) {
     <header>
       <h2>"The rolls, cut by cut"</h2>
       <div class="row note">
-        for waste in Waste.all { <fates.Key fate={fates.of(waste)}/> }
+        for waste in Waste.all {
+          if waste is not :spoiled or estimate.paper.spoiled > 0 {
+            <fates.Key fate={fates.of(waste)}/>
+          }
+        }
       </div>
     </header>
     <ol>

@@ -91,6 +91,7 @@ fn explain(fate: Fate, estimate: Estimate) -> Text {
       "Parts of strips that lie over a door or a window, or past a wall's edge{laps}."
     }
     :trim => "{state.units.length(estimate.hanging.trim)} at both ends of every piece."
+    :spoiled => "{state.units.length(estimate.paper.spoiled)} cut off the start of every roll."
     :lead_in => "Up to one repeat, since a roll may begin anywhere in the pattern."
     :matching => "Skipped before a cut, until the pattern comes round."
     :short_end => "Too short for another strip that matches."
