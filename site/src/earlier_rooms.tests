@@ -58,4 +58,6 @@ test "the bedroom as it was saved then keeps its plan, whichever way it's opened
   expect saved_project(tab) == examples.bedroom and answer(tab) == "Buy 8 rolls"
   listed = tab.texts(css("#cuts tbody td")).chunks(6).map(row => row[..4].join(" ")).join(", ")
   expect listed.replace("up to ", "").replace(" cm", "") == cuts.join(", ")
+  tab.click("Wallpaper")
+  expect tab.value("Spoiled at each roll's start") == "0"
 }

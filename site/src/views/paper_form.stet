@@ -1,4 +1,4 @@
-// The fields for what the roll's label says.
+// The fields for what the roll's label says, and for how much of each roll is spoiled.
 import icons { Icon }
 import widgets/menus
 
@@ -48,6 +48,16 @@ pub view PaperForm() {
       "The distance after which the pattern recurs. Enter 0 if there's nothing to match."
     </p>
     if @chosen.repeat > 0 { <PatternChoices/> }
+    <LengthField
+      label="Spoiled at each roll's start"
+      length={@chosen.spoiled}
+      most={paper.max_spoiled}
+      on.set={state.change(it => it.paper.spoiled = value)}
+    />
+    <p class="note">
+      "A roll's outer turn is often scuffed, or marked by its tape and label. One turn is about "
+      if state.units is :metric { "25 cm." } else { "10 in." }
+    </p>
   </div>
 }
 

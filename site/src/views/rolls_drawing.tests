@@ -1,24 +1,14 @@
-import test_tabs { BrowserTab, css, open_tab }
+import test_tabs { css, open_tab }
 
 import ../rules/estimate { Estimate }
 import ../rules/samples { random_project }
 import ../rules/units { Units, mm }
-import ./steps { on_tape, open_study, open_with }
+import ./steps { on_tape, open_study, open_with, parts }
 import ../rules/paper { Paper }
 import ../rules/project { Project }
 import ../rules/room { Opening, Wall }
 
 with test_tabs
-
-fn parts(tab: BrowserTab, number: Int) -> List<Text> {
-  roll = ".roll:nth-child({number})"
-
-  // The roll's first child is its pattern.
-  List.filled_by(
-    tab.count(css("{roll} .part")),
-    i => tab.name_of(css("{roll} .part:nth-child({i + 2})")),
-  )
-}
 
 test "each roll shows its cuts and waste, and they add up" {
   tab = open_study()

@@ -72,6 +72,8 @@ test "a room with a value that's out of range isn't used, from a link or from st
     ("trim", 50 * mm, -50 * mm),
     ("first_strip_percent", 100, 101),
     ("overlap", 0, 40 * mm + 1),
+    ("spoiled", 0, 1000 * mm + 1),
+    ("spoiled", 0, -1),
   )
   text = json.encode(study).replace("\"{field}\":{good}", "\"{field}\":{bad}")
   friend = open_tab("/#room={codec.base64(text)}", browser: "friend")

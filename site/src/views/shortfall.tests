@@ -1,16 +1,12 @@
-import test_tabs { BrowserTab, css, open_tab }
+import test_tabs { css, open_tab }
 
-import ./steps { answer, enter, open_study, open_with }
+import ./steps { answer, breakdown, enter, open_study, open_with }
 import ../rules/paper { Paper }
 import ../rules/project { Project }
 import ../rules/room { Wall }
 import ../rules/units { mm }
 
 with test_tabs
-
-fn breakdown(tab: BrowserTab) -> List<Text> {
-  tab.texts(css("#why li > :not(.reason)")).chunks(3).map(row => row.join(" | "))
-}
 
 test "the sum by area, and the paper that it leaves out, are as worked by hand" {
   tab = open_study()

@@ -29,6 +29,21 @@ pub fn answer(tab: BrowserTab) -> Text { tab.texts(css(".verdict h2")).join(" ")
 
 pub fn strip_numbers(tab: BrowserTab) -> Text { tab.texts(css("#room .number")).join(" ") }
 
+// The cuts and waste that are drawn on the roll with this number.
+pub fn parts(tab: BrowserTab, number: Int) -> List<Text> {
+  roll = ".roll:nth-child({number})"
+
+  // The roll's first child is its pattern.
+  List.filled_by(
+    tab.count(css("{roll} .part")),
+    i => tab.name_of(css("{roll} .part:nth-child({i + 2})")),
+  )
+}
+
+pub fn breakdown(tab: BrowserTab) -> List<Text> {
+  tab.texts(css("#why li > :not(.reason)")).chunks(3).map(row => row.join(" | "))
+}
+
 // What the cutting list says of the piece with this label.
 pub fn notes_of(tab: BrowserTab, label: Str) -> Text {
   row = tab.texts(css("#cuts tbody td:first-child")).find(label) else panic("{label} isn't listed")

@@ -96,6 +96,7 @@ view LittleRoll(number: Int, width: Int, is_missed: Bool) {
 pub view Refusal(too_short: TooShort) {
   live rounded = state.units.length(too_short.needed)
   live length = state.units.length(state.project.paper.length)
+  live spoiled = if state.project.paper.spoiled > 0 { ", with what's spoiled" } else { "" }
   live needed = if @rounded == @length { "just over {@rounded}" } else { @rounded }
 
   <section class="verdict refusal">
@@ -103,7 +104,7 @@ pub view Refusal(too_short: TooShort) {
       <h2>"These rolls are too short"</h2>
       <p>
         "Strip {too_short.piece.label()} has to come in one piece. With its trim and any pattern "
-        "matching it takes {@needed} of roll, and a roll has only {@length}."
+        "matching it takes {@needed} of roll{@spoiled}, and a roll has only {@length}."
       </p>
       <p>"Check the roll's length and the walls' heights."</p>
     </div>
