@@ -12,8 +12,8 @@ import ../rules/strips { Strip }
 import ../state
 import ./wording { series }
 
-// `skip` is the waste since the piece that this one `follows` on its roll, and `place` is where it
-// comes in the order of hanging.
+// `skip` is the waste since what this piece `follows` on its roll, which is another piece or the
+// spoiled start. `place` is where it comes in the order of hanging.
 data Line {
   roll: Int,
   place: Int,
@@ -59,6 +59,12 @@ pub view CutList(estimate: Estimate) {
       <h2>"The cutting list"</h2>
       <button on.click={Window.print()}><Icon name={icons.printer}/>"Print the plan"</button>
     </header>
+    if estimate.paper.spoiled > 0 {
+      <p class="note">
+        <strong>"Cut {across(0, estimate.paper.spoiled)} off each roll first,"</strong>
+        " since its start is spoiled. Each roll's first “Skip” is measured from that cut."
+      </p>
+    }
     if estimate.paper.repeat > 0 {
       <p class="note">
         if estimate.paper.roll_start is :anywhere {
@@ -114,15 +120,16 @@ fn lines(estimate: Estimate) -> List<Line> {
   narrow = slivers.of(estimate)
   var all = List<Line>()
   for index, roll in estimate.rolls {
-    var used = 0, follows: Text? = none
-    for cut in roll.cuts {
+    var used: Int = roll.paper.spoiled
+    var follows: Text? = if used > 0 { "the spoiled start" } else { none }
+    for turn, cut in roll.cuts {
       all.push(Line {
         roll: index + 1,
         place: estimate.pieces.find(cut.piece) else panic("only the room's pieces are cut"),
         label: cut.piece.label(),
         follows,
         skip: state.units.between(used, cut.start),
-        is_skip_exact: used > 0 or roll.paper.lead_in() == 0,
+        is_skip_exact: turn > 0 or roll.paper.lead_in() == 0,
         length: cut.piece.length,
         phase: cut.piece.phase,
         notes: notes(estimate, roll, cut),

@@ -1,10 +1,10 @@
 import test_tabs { BrowserTab, css, open_tab }
 
 import ../rules/estimate { Estimate }
-import ../rules/paper { Hanging }
+import ../rules/paper { Hanging, Paper }
 import ../rules/project { Project }
 import ../rules/room { Wall }
-import ../rules/samples { bare_room, random_project, study }
+import ../rules/samples { bare_room, random_project, spoiled_project, study }
 import ../rules/units { Units, mm }
 import ./steps { answer, enter, on_tape, open_study, open_with }
 
@@ -56,12 +56,44 @@ test "in the order of hanging, a skip says where it's measured from" {
   ]
 }
 
+const spoiled_study = Project { ..study, paper: Paper { ..study.paper, spoiled: 250 * mm } }
+
+test "a roll's first skip is measured from where its spoiled start is cut off" {
+  tab = open_with(spoiled_study)
+  expect rows(tab)[..2]
+    == ["1 | 1 | 55 cm | 250 cm | 0 cm | Wall 1", "3 | 1 | 70 cm | 250 cm | 0 cm | Wall 1"]
+
+  for button in ["Wallpaper", "Anywhere in the pattern"] { tab.click(button) }
+  expect rows(tab)[..2]
+    == ["1 | 1 | up to 80 cm | 250 cm | 0 cm | Wall 1", "3 | 1 | 70 cm | 250 cm | 0 cm | Wall 1"]
+
+  tab.click(css("#cuts th:first-child button"))
+  expect rows(tab)[0] == "1 | 1 | up to 80 cm after the spoiled start | 250 cm | 0 cm | Wall 1"
+  tab.resize(390, 800)
+  expect fits_a_phone(tab)
+}
+
+test "the note to cut off the spoiled start comes first, and is printed" {
+  tab = open_with(spoiled_study)
+  tab.set_printing(true)
+  note = "Cut 25 cm off each roll first, since its start is spoiled. "
+    + "Each roll's first “Skip” is measured from that cut."
+  expect tab.is_visible(note) and tab.texts(css("#cuts .note"))[0] == note
+}
+
+// How much the note above the list says to cut off each roll first.
+fn cut_off_first(tab: BrowserTab) -> Int {
+  note = tab.texts(css("#cuts .note")).first_where(it => it.starts_with("Cut ")) else return 0
+  length_in(note.cut_text(" off each roll").0.replace("Cut ", ""))
+}
+
 fn length_in(cell: Str) -> Int {
   Units.metric.read(cell.strip_prefix("up to ") else cell) else panic("{cell} isn't a length")
 }
 
 test "in other rooms too, following the list makes just the cuts that were planned" {
-  project = random_project(each(0..12))
+  seed = each(0..18)
+  project = if seed < 12 { random_project(seed) } else { spoiled_project(seed) }
   (plan, tab) = (Estimate(project), open_with(project))
   expect answer(tab).starts_with("Buy {plan.rolls.size} roll")
 
@@ -69,7 +101,7 @@ test "in other rooms too, following the list makes just the cuts that were plann
   listed = tab.texts(css("#cuts tbody td")).chunks(if has_pattern { 6 } else { 5 }).list()
   expect listed.size == plan.pieces.size
   for index, roll in plan.rolls {
-    var unrolled = 0, made = List<(Text, Int, Int, Int)>()
+    var unrolled = cut_off_first(tab), made = List<(Text, Int, Int, Int)>()
     for cells in listed.filter(row => row[1] == "{index + 1}") {
       (start, length) = (unrolled + length_in(cells[2]), length_in(cells[3]))
       made.push((cells[0], start, length, if has_pattern { length_in(cells[4]) } else { 0 }))

@@ -65,7 +65,7 @@ test "a spoiled length that's over 100 cm, or negative, is refused" {
   expect tab.is_visible("{field} can't be “40”. Enter 0 to 39 in.")
 }
 
-test "the spoiled paper is drawn first, and has a key and a row, until it's undone" {
+test "the spoiled paper is drawn first, and has a key, a row and a note, until it's undone" {
   tab = open_paper_tab(bare_room([1590]))
   enter(tab, field, "30")
   expect answer(tab) == "Buy 1 roll"
@@ -82,6 +82,8 @@ test "the spoiled paper is drawn first, and has a key and a row, until it's undo
     "Roll ends | 2.250 m | 0.22 rolls",
     "All the paper | 10.050 m | 1 roll",
   ]
+  expect tab.has_text(css("#cuts .note"), "Cut 30 cm off each roll first,")
+  expect tab.texts(css("#cuts tbody td:nth-child(3)")) == ["0 cm", "0 cm", "0 cm"]
 
   tab.click("Undo")
   expect tab.value(field) == "0" and tab.texts(css(".roll .end")) == ["· 255 cm left"]
