@@ -27,7 +27,7 @@ h2 { font-size: 1.4rem }
 .fate-on_wall { --fate: #2f7d72 }
 .fate-cut_away { --fate: #d9607c }
 .fate-trim { --fate: #5b9bd5 }
-.fate-spoiled { --fate: #a58a6f }
+.fate-spoiled { --fate: #7d5a3c }
 .fate-lead_in { --fate: #a487d0 }
 .fate-matching { --fate: #eeb440 }
 .fate-short_end { --fate: #e07b45 }
