@@ -335,6 +335,20 @@ pub proof fn each_piece_is_cut_once(plan: Estimate, piece: Piece) {
     == if plan.pieces.has(piece) { 1 } else { 0 }
 }
 
+// A piece's paper runs from the top of its upper trim to the bottom of its lower one.
+pub proof fn no_piece_has_spoiled_paper(plan: Estimate, roll: Roll, cut: Cut, height: Int) {
+  require plan.rolls.has(roll) and roll.cuts.has(cut)
+
+  spec trim = plan.hanging.trim
+
+  require cut.piece.span.bottom - trim <= height <= cut.piece.span.top + trim
+
+  spec along_roll = cut.start + trim + cut.piece.span.top - height
+  claim plan.paper.spoiled <= along_roll <= plan.paper.length
+
+  only_planned_pieces_are_cut(plan, roll, cut)
+}
+
 // The point of the pattern that ends up at this height, going by where the cut is on its roll.
 spec fn printed_at(plan: Estimate, roll: Roll, cut: Cut, height: Int) -> Int {
   along_roll = cut.start + plan.hanging.trim + cut.piece.span.top - height

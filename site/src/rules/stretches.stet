@@ -21,12 +21,31 @@ pub spec fn waste_in(stretches: [Stretch]) -> Int {
   stretches.sum(stretch => if stretch.is_waste() { stretch.length } else { 0 })
 }
 
+pub spec fn wasted_as(waste: Waste, stretches: [Stretch]) -> Int {
+  stretches.sum(stretch => if stretch.content == :waste(waste) { stretch.length } else { 0 })
+}
+
+pub proof fn all_waste_has_a_cause(stretches: [Stretch]) {
+  claim waste_in(stretches)
+    == wasted_as(:spoiled, stretches)
+      + wasted_as(:lead_in, stretches)
+      + wasted_as(:matching, stretches)
+      + wasted_as(:short_end, stretches)
+      + wasted_as(:spare, stretches)
+
+  if stretches.size > 0 { all_waste_has_a_cause(stretches[..stretches.size - 1]) }
+}
+
 // The roll's cuts and waste, from its loose end to its core.
 pub fn unroll(roll: Roll, is_end_spare: Bool) -> List<Stretch> {
   claim result.sum(stretch => stretch.length) == roll.paper.length
   claim result.filter_map(stretch => stretch.as_cut()) == roll.cuts
   claim are_end_to_end(result, roll.paper.length)
   claim roll.cuts.sum(cut => cut.piece.length) + waste_in(result) == roll.paper.length
+  claim wasted_as(:spoiled, result) == roll.paper.spoiled
+  claim if roll.paper.spoiled > 0 {
+    result[0] == Stretch { start: 0, length: roll.paper.spoiled, content: :waste(:spoiled) }
+  }
 
   var stretches = List<Stretch>(), used = roll.paper.earliest_cut()
   add_waste(edit stretches, 0, roll.paper.spoiled, :spoiled)
@@ -35,6 +54,7 @@ pub fn unroll(roll: Roll, is_end_spare: Bool) -> List<Stretch> {
     invariant used == if done == 0 { roll.paper.earliest_cut() } else { roll.cuts[done - 1].end() }
     invariant stretches.sum(stretch => stretch.length) == used and are_end_to_end(stretches, used)
     invariant roll.cuts[..done].sum(it => it.piece.length) + waste_in(stretches) == used
+    invariant wasted_as(:spoiled, stretches) == roll.paper.spoiled
 
     // Without this, the proof needs a long search.
     invariant stretches.filter_map(stretch => stretch.as_cut()) == roll.cuts[..done]
@@ -64,9 +84,19 @@ pub fn sum_of(roll: Roll) -> Sum {
   claim is_within(mm / 2, result.cut, roll.cuts.sum(it => it.piece.length))
   claim is_within(mm - 1, result.waste, waste_in(unroll(roll, false)))
 
+  proof cuts_fit_before_their_end(roll, roll.cuts.size)
   cut = nearest_mm(roll.cuts.sum(it => it.piece.length))
   length = nearest_mm(roll.paper.length)
   Sum { cut, waste: length - cut, length }
+}
+
+proof fn cuts_fit_before_their_end(roll: Roll, count: Size) {
+  require 0 < count <= roll.cuts.size
+
+  spec last = roll.cuts[count - 1]
+  claim roll.cuts[..count].sum(it => it.piece.length) <= last.start + last.piece.length
+
+  if count > 1 { cuts_fit_before_their_end(roll, count - 1) }
 }
 
 spec fn is_within(margin: Int, millimeters: Int, length: Int) -> Bool {
