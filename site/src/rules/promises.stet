@@ -382,6 +382,8 @@ pub proof fn seams_match_as_cut(
   // At each height that's compared, a cut shows what its piece was planned to, and those match.
   prints_what_was_planned(plan, left_roll, left, height)
   prints_what_was_planned(plan, right_roll, right, height)
+
+  // A half drop is compared lower down.
   prints_what_was_planned(plan, right_roll, right, height - half)
   neighbors_match(left.piece, right.piece, plan.room.height(), paper, plan.hanging.trim, height)
 }

@@ -121,7 +121,6 @@ pub proof fn whole_widths_lead_to(plan: Estimate, center: Center, index: Size) {
   claim first.left <= strip.left
   claim (strip.left - strip.inset - first.left - first.width).floor_mod(plan.paper.width) == 0
 
-  prove if plan.hanging.corners is :fresh_strip { first.left == plan.run.walls[center.wall].left }
   prove strips.is_as_chosen(strip, plan.run, plan.paper.width, plan.hanging.corners, first)
   if first.left < strip.left {
     whole_widths_lead_to(plan, center, index - 1)
