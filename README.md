@@ -2,7 +2,7 @@
 
 A wallpaper estimator that counts real strips, with the pattern matched, and shows why dividing wall area by roll area comes up short. It runs in the browser, with no server. It's written in Stet, whose pages are experimental, and has only been tried in Chromium.
 
-Enter your walls, doors and windows, and then the roll's size, repeat and match, in centimeters or inches. The page says how many rolls to buy. It draws the unfolded room and each roll's cuts, says where the extra paper goes, and gives a cutting list to print. It can overlap the corners, center the pattern and warn of slivers. Pick a strip to find it on its roll, or drag a door and watch the plan change. Your room is saved in the browser, and a link can carry it to someone else. If a link or an example replaces it, it's kept under "Start from".
+Enter your walls, doors and windows, and then the roll's size, repeat and match, in centimeters or inches. The page says how many rolls to buy. It draws the unfolded room and each roll's cuts, says where the extra paper goes, and gives a cutting list to print. It can overlap the corners, center the pattern, warn of slivers and allow for the spoiled start of each roll. Pick a strip to find it on its roll, or drag a door and watch the plan change. Your room is saved in the browser, and a link can carry it to someone else. If a link or an example replaces it, it's kept under "Start from".
 
     stet run --watch    # serves the page, and needs Node 22.15 or later
     stet test           # some tests need Chromium
@@ -42,12 +42,13 @@ These hold of every plan, for any room and paper that the page accepts. The file
 - **The walls are as you entered them, and just the openings that fit are counted,** each once and where you put it (room.stet).
 - **Every piece is cut exactly once,** nothing else is cut, and no two cuts overlap (cutting.stet, roll.stet). The list that the room is drawn from has each piece once, with the roll that it's on (estimate.stet).
 - **Every piece starts at the right point in the pattern.** Going by where they're cut on their rolls, neighbors match straight across, or exactly half a repeat lower (promises.stet).
+- **No piece, with its trim, has any spoiled paper in it,** wherever in the pattern its roll really begins. Each roll's cuts and waste start with just that length as "Spoiled" (roll.stet, stretches.stet, promises.stet). The note to cut it off, and the skips that are measured from there, are only tested.
 - **The plan works wherever in the pattern a roll begins,** unless you've said that rolls begin at its top (roll.stet).
 - **A short piece comes from an offcut,** unless none that's left on any roll could give it with the pattern matched (offcuts.stet). A piece is said to come from an offcut only if it's short and its roll has a whole strip. A length of roll counts as able to give a whole strip just if any one of the room's would fit there, with the pattern matched. Finding where an offcut begins and ends is only tested.
 - **Rolls are used up in turn.** Unless it comes from an offcut, no piece is cut from a roll if the waste between or after an earlier roll's cuts could give it (cutting.stet).
 - **Cuts and waste add up to each roll's length exactly,** end to end. So do the three figures of its sum in whole millimeters, and each is less than a millimeter out (stretches.stet).
-- **A roll is refused as too short only if a new one can't give a piece that the room needs.** So it's never refused if it holds the tallest wall's strip, its trim and one repeat (estimate.stet).
-- **The count by area** is the walls' area less the openings', divided by a roll's and rounded up. **The breakdown of where the paper goes** adds up to the rolls that are bought (ledger.stet).
+- **A roll is refused as too short only if a new one can't give a piece that the room needs.** So it's never refused if it holds the tallest wall's strip, its trim, one repeat and what's spoiled. The length that the piece is said to take is just what it needs of a new roll, with what's spoiled (estimate.stet).
+- **The count by area** is the walls' area less the openings', divided by a roll's and rounded up. **The breakdown of where the paper goes** adds up to the rolls that are bought, and its "Spoiled" is exactly that length times the number of rolls (ledger.stet).
 
 The proofs begin with the measurements as they were read, and stop at the plan's numbers. They're about calls that finish, so they don't rule out a panic or a long wait.
 
@@ -56,10 +57,11 @@ The proofs begin with the measurements as they were read, and stop at the plan's
 - **That the count is the lowest there can be.** The search is exact (fewest.stet), and is tested against a slow model and on pieces whose best count is known. But a room with many different pieces is too much for it, which is about 1 in 25 of those with a door and two windows, and more of the larger ones. There a quicker search is used, which now and then asks for a roll too many, so entering an opening can add one.
 - That planning finishes without a panic, on generated projects and on the longest room. Timed by hand, an edit takes about 0.1 s or less in a usual room, and 4 or 5 s in one of about 8,600 pieces. Finding the best width takes 0.2 s in the example bedroom, and about a minute in that largest room. It runs in a worker, so the page can be used meanwhile.
 - That the strips, their parts, the slivers and the plumb line agree with a slow model, which hangs generated rooms wall by wall (paperhanger.tests).
-- How the breakdown is split among its causes, and that the count by area is never the higher one.
+- That a roll which may begin anywhere is cut just like one that's shorter by what's spoiled.
+- How the breakdown is split among its other causes, and that the count by area is never the higher one.
 - The pieces' labels, which pieces are called short or offcuts, and which roll ends are called spare.
 - Reading and writing lengths, and opening rooms that were saved earlier. Plans for generated rooms in mixed units are checked against the lengths that were typed (as_typed.tests).
-- All that the page draws and does. Page tests read its figures, drawings and cutting list back against a room that was worked out by hand, and against the plans for twelve generated rooms. They also try bad entries, the list's other orders, interrupted drags, undo, two tabs, links, replaced rooms, interrupted searches and the list on a phone.
+- All that the page draws and does. Page tests read its figures, drawings and cutting list back against a room that was worked out by hand, and against the plans for twelve generated rooms, or for the list's cuts, six more with spoiled rolls. They also try bad entries, the list's other orders, interrupted drags, undo, two tabs, links, replaced rooms, interrupted searches and the list on a phone.
 
 ## What's checked as it runs
 
@@ -68,7 +70,7 @@ Each measurement is checked against its range as it comes in, from a field, a li
 ## Choices where the brief is silent
 
 - A roll may begin anywhere in the pattern, so one repeat of each is set aside. This is the choice most likely to add a roll, and the Wallpaper tab can turn it off.
-- The repeat that's set aside comes after the spoiled paper, since the right point in the pattern may fall in what's cut off. A roll that begins at the pattern's top does so before it's cut, so a piece that needs the top waits for it to come round again, and that skip counts as "Matching".
+- The repeat that's set aside comes after the spoiled paper, since the right point in the pattern may fall in what's cut off. A roll that begins at the pattern's top does so before it's cut, so a piece that needs the top waits for it to come round again, and that skip counts as "Matching". In inches, the field's note gives one turn as about 10 in.
 - Each piece has 5 cm of trim at both ends, and strips carry round corners with no overlap. The Hanging tab can change the trim or the overlap, start each wall with a fresh strip, or narrow the first strip.
 - With no overlap, a strip is folded round a corner and isn't slit, but its parts on either side can still be slivers. Each narrow part is one sliver, even if it's nothing but the end of a lap. A strip that an opening leaves no paper in isn't one.
 - A centered strip's middle and left edge are those of its paper before it's slit, since that's what centers the pattern. An edge that falls in the lap counts as off the wall, since it's covered, so the plumb line goes at the strip's middle.
