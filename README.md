@@ -55,7 +55,7 @@ The proofs begin with the measurements as they were read, and stop at the plan's
 ## What's only tested
 
 - **That the count is the lowest there can be.** The search is exact (fewest.stet), and is tested against a slow model and on pieces whose best count is known. But a room with many different pieces is too much for it, which is about 1 in 25 of those with a door and two windows, and more of the larger ones. There a quicker search is used, which now and then asks for a roll too many, so entering an opening can add one.
-- That planning finishes without a panic, on generated projects and on the longest room. Timed by hand, an edit takes about 0.1 s or less in a usual room, and 4 or 5 s in one of about 8,600 pieces. Finding the best width takes 0.2 s in the example bedroom, and about a minute in that largest room. It runs in a worker, so the page can be used meanwhile.
+- That planning finishes without a panic, on generated projects and on the longest room. Timed by hand, an edit takes about 0.1 s or less in a usual room, and mostly 4 to 9 s in one of about 8,600 pieces. Finding the best width takes 0.2 s in the example bedroom, and about a minute in that largest room. It runs in a worker, so the page can be used meanwhile.
 - That the strips, their parts, the slivers and the plumb line agree with a slow model, which hangs generated rooms wall by wall (paperhanger.tests).
 - That a roll which may begin anywhere is cut just like one that's shorter by what's spoiled.
 - How the breakdown is split among its other causes, and that the count by area is never the higher one.
