@@ -29,28 +29,41 @@ A roll's outer turn often arrives scuffed, or marked by its tape and label. **Sp
 
 ## What's proved
 
-These hold of every plan, for any room and paper that the page accepts. The files are in site/src/rules/. estimate.stet ties them together, and promises.stet proves the main ones again as a homeowner would check them.
+These rules hold of every plan, for any room and paper that the page accepts. They have three limits:
 
-- **Every strip comes in one piece from one roll.** It breaks only at an opening that spans it, so any other strip is a single cut of its full height, with its trim (pieces.stet, promises.stet).
-- **An opening saves paper only where it spans a strip's full width.** Everywhere else, the strip has paper at every height. Where an opening does span it, and is taller than the two trims, it has none (pieces.stet).
-- **Every wall is papered, and only the laps are papered twice,** each by exactly the overlap, from floor to ceiling. No paper passes the room's two ends. Each strip is as tall as the tallest wall that it's on, and one with any of a lap is a single cut, at least as tall as the wall that the lap lies on (strips.stet, parts.stet, promises.stet).
-- **The strips follow your choices.** With nothing centered, the first is as wide as you set it, to a hundredth of a millimeter. No other is narrowed on its left, except that with fresh strips and centering, the first on the centered wall is narrowed in its place. One is cut short only at the room's end, or at a corner if you chose fresh strips, and then every wall starts with one (strips.stet, promises.stet).
-- **What you center is centered,** to 1/800 mm on the wall, and the plan names the right strip and puts the plumb line on that wall, at its seam, left edge or middle. Only an opening that doesn't fit goes uncentered. Removing a wall or an opening leaves centering on the same thing, or turns it off if that's what was removed (centering.stet, project.stet, promises.stet). The choice between the edge and the middle is only tested.
-- **The slivers that are counted** are just the parts under 10 cm wide, in strips that have any paper (slivers.stet).
-- **"Find the best width" never adds a roll.** It tries the present width and every fifth percent, and picks the fewest rolls, then the fewest slivers, then the widest (best_width.stet). Putting that width to use, saying what it saved, and canceling are only tested.
-- **No seam between two strips has a slit edge,** except at a corner that starts a fresh strip, or where the last strip meets the first. A narrowed first strip is slit on its left, and one that's cut short on its right (promises.stet).
-- **The walls are as you entered them, and just the openings that fit are counted,** each once and where you put it (room.stet).
-- **Every piece is cut exactly once,** nothing else is cut, and no two cuts overlap (cutting.stet, roll.stet). The list that the room is drawn from has each piece once, with the roll that it's on (estimate.stet).
-- **Every piece starts at the right point in the pattern.** Going by where they're cut on their rolls, neighbors match straight across, or exactly half a repeat lower (promises.stet).
-- **No piece, with its trim, has any spoiled paper in it,** wherever in the pattern its roll really begins. Each roll's cuts and waste start with just that length as "Spoiled" (roll.stet, stretches.stet, promises.stet). The note to cut it off, and the skips that are measured from there, are only tested.
+- They begin with your measurements as the page read them, and end at the plan's numbers. Reading what you type is only tested, and so is all that's shown or printed, including the cutting list's skips, slits and notes.
+- They show that the rolls are enough. That no fewer would do is only tested.
+- They don't rule out a crash or a long wait.
+
+The files named below are in site/src/rules/. estimate.stet ties the rules together, and promises.stet proves the main ones again as a homeowner would check them.
+
+### On the walls
+
+- **The plan uses your walls, and just the openings that fit,** each once and where you put it (room.stet).
+- **Every wall is papered, and only the laps are papered twice.** Each lap is exactly the overlap wide, from floor to ceiling. No paper passes the room's two ends (strips.stet, parts.stet).
+- **Every strip comes in one piece from one roll,** unless an opening spans its full width. It's as tall as the tallest wall that it or its lap lies on, with its trim added (pieces.stet, strips.stet).
+- **An opening saves paper only where it spans a strip's full width.** There it always does, if it's taller than the two trims and the strip has no lap (pieces.stet).
+- **Every piece starts at the right point in the pattern.** As they're cut from their rolls, neighbors match straight across, or exactly half a repeat lower (promises.stet).
+- **Strips are narrowed only as you chose.** The first is slit on its left, to the width that you set or that centering needs. With fresh strips, every wall starts a new one, and centering narrows the first on its own wall instead. A strip is slit on its right only at the room's end, or before a fresh strip (strips.stet).
+- **No seam between two strips has a slit edge,** except at a corner that starts a fresh strip, or where the last strip meets the first (promises.stet).
+- **What you center is centered,** unless it's an opening that doesn't fit. The plan names the right strip, and puts the plumb line on that wall, at the seam, left edge or middle that it names. The choice between the edge and the middle is only tested (centering.stet, promises.stet).
+- **Removing a wall or an opening leaves centering on the same thing,** or turns it off if that's what was removed (project.stet).
+- **The slivers that are counted are just the parts under 10 cm wide,** in strips that have any paper (slivers.stet).
+
+### On the rolls
+
+- **Every piece is cut exactly once,** and listed with the roll that it's on. Nothing else is cut, and no two cuts overlap (cutting.stet, roll.stet, estimate.stet).
 - **The plan works wherever in the pattern a roll begins,** unless you've said that rolls begin at its top (roll.stet).
-- **A short piece comes from an offcut,** unless none that's left on any roll could give it with the pattern matched (offcuts.stet). A piece is said to come from an offcut only if it's short and its roll has a whole strip. A length of roll counts as able to give a whole strip just if any one of the room's would fit there, with the pattern matched. Finding where an offcut begins and ends is only tested.
-- **Rolls are used up in turn.** Unless it comes from an offcut, no piece is cut from a roll if the waste between or after an earlier roll's cuts could give it (cutting.stet).
-- **Cuts and waste add up to each roll's length exactly,** end to end. So do the three figures of its sum in whole millimeters, and each is less than a millimeter out (stretches.stet).
-- **A roll is refused as too short only if a new one can't give a piece that the room needs.** So it's never refused if it holds the tallest wall's strip, its trim, one repeat and what's spoiled. The length that the piece is said to take is just what it needs of a new roll, with what's spoiled (estimate.stet).
-- **The count by area** is the walls' area less the openings', divided by a roll's and rounded up. **The breakdown of where the paper goes** adds up to the rolls that are bought, and its "Spoiled" is exactly that length times the number of rolls (ledger.stet).
+- **No piece, with its trim, has any spoiled paper in it.** Each roll starts with just that length as "Spoiled" (roll.stet, stretches.stet).
+- **Cuts and waste add up to each roll's length exactly.** The roll's sum in whole millimeters adds up too, and each of its figures is less than a millimeter out (stretches.stet).
+- **Offcuts are used, and rolls are used up in turn.** A short piece comes from an offcut, unless none that's left could give it with the pattern matched. No other piece is cut from a roll if an earlier roll's waste could give it. Both rules rest on telling which paper is an offcut, and that's only tested (offcuts.stet, cutting.stet).
+- **Rolls are refused as too short only if a piece needs more than a new one has,** and the length that it's said to take is exact. That length counts its trim, what's spoiled and the skip to the pattern, which is a whole repeat if rolls may begin anywhere (estimate.stet, roll.stet).
 
-The proofs begin with the measurements as they were read, and stop at the plan's numbers. They're about calls that finish, so they don't rule out a panic or a long wait.
+### In the totals
+
+- **The count by area** is the walls' area less the openings', divided by a roll's and rounded up (ledger.stet).
+- **The breakdown adds up to the rolls that are bought.** Its "Spoiled" is exactly that length times the number of rolls (ledger.stet).
+- **The width that "Find the best width" picks never adds a roll.** Of the present width and every fifth percent, it has the fewest rolls, then the fewest slivers, and then is the widest (best_width.stet). Putting it to use is only tested.
 
 ## What's only tested
 
