@@ -49,6 +49,15 @@ test "a strip that's just over 15 repeats waits for the 16th, on a roll that's t
   expect tab.has_text(css(".verdict"), "with no whole strip to spare.")
 }
 
+test "a height with a dot after its feet keeps its inches" {
+  tab = open_tab("/")
+  for button in ["Start from", "Four bare walls", "Inches"] { tab.click(button) }
+  enter(tab, "Wall 1 height", "7ft.11in")
+  tab.click("Give all walls this height")
+  expect (tab.value("Wall 4 height"), answer(tab)) == ("95", "Buy 8 rolls")
+  expect cuts(tab) == List.filled(23, "98 15/16 in")
+}
+
 test "a wall that's just eight strips wide takes no ninth" {
   tab = open_wall(("144", "96"), ("18", "18 ft"))
   expect (answer(tab), cuts(tab).size, slits(tab).size) == ("Buy 4 rolls", 8, 0)

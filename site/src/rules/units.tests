@@ -38,6 +38,18 @@ test "lengths are read as a plan or a label gives them" {
   }
 }
 
+test "a dot or comma straight after ft, or a dot after in, is only punctuation" {
+  typed = each("7ft.11in", "7 ft.11 in", "7ft,11in", "7 ft. 11 in.", "7 ft, 11 in", "95 in.")
+  expect Units.imperial.read(typed) == 95 * inch and Units.metric.read(typed) == 2413 * mm
+  expect Units.imperial.read("8ft.6in") == 102 * inch and Units.imperial.read("8 ft.") == 96 * inch
+}
+
+test "after feet, a decimal needs a digit before its mark" {
+  expect each(Units.all).read(each(`8'.5"`, "8 ft .5 in", "8 ft. ,5", `8'-.5"`)) is none
+  expect Units.imperial.read("8 ft 0.5 in") == 193 * inch / 2
+  expect Units.imperial.read("8.5 ft") == 102 * inch and Units.imperial.read(".5 in") == inch / 2
+}
+
 type Feet = Int where 0 <= it <= 330
 type Inches = Int where 0 <= it <= 11
 type Eighths = Int where 0 <= it <= 7
