@@ -84,6 +84,39 @@ test "every spelling of feet and inches is read alike, and refused after a minus
   }
 }
 
+// The text with a dot or a comma put in at each place in turn, except between two digits or before
+// the first, where it's a decimal mark.
+fn punctuated(text: Str) -> List<Text> {
+  var all = List<Text>()
+  for at in 1..=text.size {
+    if at < text.size and text[at - 1].is_digit() and text[at].is_digit() { continue }
+    before = text.first_bytes(at)
+    after = text.strip_prefix(before) else panic("it's the start of the text")
+    for mark in [".", ",", ". ", ", "] { all.push("{before}{mark}{after}") }
+  }
+
+  all
+}
+
+test "stray dots and commas never change a length, though they may get it refused" (
+  feet: Feet,
+  inches: Inches,
+  units: Units,
+) {
+  set_time_limit(120s)
+  for after_feet in ["'", "’ ", "′-", "ft", " FT ", " ft - ", " feet ", "foot"] {
+    for after_inches in ["", `"`, "in", " inches"] {
+      for once in punctuated("{feet}{after_feet}{inches}{after_inches}") {
+        twice = if after_inches == "in" { punctuated(once) } else { [] }
+        for typed in twice + [once] {
+          length = units.read(typed) else continue
+          expect (typed, length) == (typed, feet * foot + inches * inch)
+        }
+      }
+    }
+  }
+}
+
 test "yards are read in either system" (tenths: u16, units: Units) {
   for name in ["yd", " yds", " Yard", " yards"] {
     expect units.read("{tenths / 10}.{tenths % 10}{name}") == Int(tenths) * 36 * inch / 10
