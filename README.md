@@ -73,7 +73,7 @@ The files named below are in site/src/rules/. estimate.stet ties the rules toget
 - That a roll which may begin anywhere is cut just like one that's shorter by what's spoiled.
 - How the breakdown is split among its other causes, and that the count by area is never the higher one.
 - The pieces' labels, which pieces are called short or offcuts, and which roll ends are called spare.
-- Reading and writing lengths, and opening rooms that were saved earlier. Plans for generated rooms in mixed units are checked against the lengths that were typed (as_typed.tests).
+- Reading and writing lengths, including that no stray dot or comma changes one, and opening rooms that were saved earlier. Plans for generated rooms in mixed units are checked against the lengths that were typed (as_typed.tests).
 - All that the page draws and does. Page tests read its figures, drawings and cutting list back against a room that was worked out by hand, and against the plans for twelve generated rooms, or for the list's cuts, six more with spoiled rolls. They also try bad entries, the list's other orders, interrupted drags, undo, two tabs, links, replaced rooms, interrupted searches and the list on a phone.
 
 ## What's checked as it runs
@@ -95,6 +95,7 @@ Each measurement is checked against its range as it comes in, from a field, a li
 - Rooms and links that were saved before inches were exact open with the millimeters that they hold. If you measured one in inches, type its lengths again, or it may still be a roll short.
 - Lengths are shown to the nearest millimeter or sixteenth of an inch, so the figures along a roll, or in the breakdown, may not quite add up if the lengths are finer than that. Each roll's sum always does: it's in whole millimeters, and its waste is what the other two figures leave. A sliver to slit that would show as 0 is given as "under 1/16 in" or "under 0.1 cm".
 - A length can be typed as `12'-6"`, `20-1/2`, `20½` or `11 yd`. Only inches take fractions. Negative lengths and ranges are refused, and so is a hyphen between feet and 12 or more inches, such as `8'-102"`.
+- A dot or comma straight after "ft", or a dot straight after "in", is only punctuation, so `7ft.11in` is 95 in. Other inches after feet that begin with a dot or comma, such as `8'.5"`, could be meant either way, and are refused.
 - An entry is used and saved when you press Enter or leave its field, even if you typed the figures that it already showed. Passing through a field without typing, or switching units, changes no length.
 - Replaced rooms are kept until the browser's storage is cleared.
 - A room has up to 12 walls of up to 20 m, each with up to 8 openings. An entry that's out of range is refused, and its field goes back to the value in use.

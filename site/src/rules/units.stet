@@ -108,11 +108,14 @@ const fraction_signs: [(Str, Str)] = [
   ("¼", "1/4"), ("½", "1/2"), ("¾", "3/4"), ("⅛", "1/8"), ("⅜", "3/8"), ("⅝", "5/8"), ("⅞", "7/8"),
 ]
 
-// Phones turn quotation marks into curly ones.
+// Phones turn quotation marks into curly ones. An abbreviation takes its punctuation with it.
 fn respell(typed: Str) -> Text {
   var text = typed.trim().lower_ascii()
-  for spelling in ["feet", "foot", "ft", "’", "′"] { text = text.replace(spelling, "'") }
-  for spelling in ["inches", "inch", "in", "”", "\u{2033}", "''"] {
+  for spelling in ["feet", "foot", "ft.", "ft,", "ft", "’", "′"] {
+    text = text.replace(spelling, "'")
+  }
+
+  for spelling in ["inches", "inch", "in.", "in", "”", "\u{2033}", "''"] {
     text = text.replace(spelling, "\"")
   }
 
@@ -132,11 +135,14 @@ fn read_feet_and_inches(text: Str) -> F64? {
 
 fn read_inches_after_feet(text: Str) -> F64? {
   if text.is_empty() { return 0.0 }
-  after_hyphen = text.strip_prefix("-") else return read_inches(text)
-  inches = try read_inches(after_hyphen)
+  figures = (text.strip_prefix("-") else text).trim()
+
+  // 8'.5" could mean five inches, or half of one.
+  if figures.starts_with(".") or figures.starts_with(",") { return none }
+  inches = try read_inches(figures)
 
   // 8'-6" is a length, but 8'-102" is a range.
-  if inches < 12.0 { inches } else { none }
+  if text.starts_with("-") and inches >= 12.0 { none } else { inches }
 }
 
 // Reads 20, 20.5, 20 1/2, 20-1/2 or 1/2.
