@@ -2,7 +2,7 @@
 import codec
 import test_tabs { BrowserTab, css, open_blank_tab, open_tab }
 
-import ./views/steps { answer, enter, saved_project, strip_numbers }
+import ./views/steps { answer, copy_link, enter, saved_project, strip_numbers }
 import ./rules/units { inch }
 
 with test_tabs
@@ -157,9 +157,7 @@ test "lengths outlast other units, passing through the fields, Undo, Start from,
   tab.reload()
   expect answer(tab) == "Buy 4 rolls" and saved_project(tab) == entered
 
-  tab.click("Copy a link")
-  link = tab.copied() else panic("nothing was copied")
-  friend = open_tab("/#{link.cut('#').1 else panic("the link has no room")}", browser: "friend")
+  friend = open_tab(copy_link(tab), browser: "friend")
   friend.click("Open it")
   expect answer(friend) == "Buy 4 rolls" and saved_project(friend) == entered
 }

@@ -7,7 +7,7 @@ import ../rules/project { Project }
 import ../rules/room { Wall }
 import ../rules/samples { bare_room, window_room }
 import ../rules/units { inch }
-import ./steps { answer, enter, notes_of, open_with, saved_project, strip_numbers }
+import ./steps { answer, copy_link, enter, notes_of, open_with, saved_project, strip_numbers }
 
 with test_tabs
 
@@ -137,9 +137,7 @@ test "a centered plan is the same after a reload, or by a link" {
   tab.reload()
   expect (cuts(tab), plumb_note(tab)) == planned
 
-  tab.click("Copy a link")
-  link = tab.copied() else panic("nothing was copied")
-  friend = open_tab("/#{link.cut('#').1 else panic("the link has no room")}", browser: "friend")
+  friend = open_tab(copy_link(tab), browser: "friend")
   friend.click("Open it")
   expect (cuts(friend), plumb_note(friend)) == planned
 }

@@ -1,22 +1,29 @@
 import codec
 import json
 import random
-import test_tabs { BrowserTab, open_blank_tab, open_tab, role }
+import test_tabs { BrowserTab, css, open_blank_tab, open_tab, role }
 
 import ../examples
 import ../rules/samples { study }
-import ./steps { answer, enter, open_study, open_with, strip_numbers }
+import ./steps { answer, copy_link, enter, open_study, open_with, strip_numbers }
 import ../rules/units { mm }
 
 with test_tabs
 
 const question = "Open the room in this link?"
 
-fn link_to_study() -> Text {
-  tab = open_study()
-  tab.click("Copy a link")
-  link = tab.copied() else panic("nothing was copied")
-  "/#{link.cut('#').1 else panic("the link has no room")}"
+fn link_to_study() -> Text { copy_link(open_study()) }
+
+test "a link has the address that the page was opened at, even if that was by a link" {
+  address = each("/", "/index.html", "/?from=shop")
+  tab = open_tab(address)
+  for button in ["Start from", "One feature wall"] { tab.click(button) }
+  link = copy_link(tab)
+  expect link.starts_with("{address}#room=")
+
+  friend = open_tab(link, browser: "friend")
+  friend.click("Open it")
+  expect friend.texts(css("main")) == tab.texts(css("main")) and copy_link(friend) == link
 }
 
 test "a friend who opens a link gets the same plan, and is asked only once" {

@@ -4,7 +4,7 @@ import ../rules/project { Project }
 import ../rules/room { Opening, Wall }
 import ../rules/samples { bare_room }
 import ../rules/units { mm }
-import ./steps { answer, breakdown, enter, open_with, parts }
+import ./steps { answer, breakdown, copy_link, enter, open_with, parts }
 
 with test_tabs
 
@@ -143,9 +143,7 @@ test "the spoiled length outlasts a reload, and goes in a link" {
   tab = open_door_wall()
   enter(tab, field, "30")
   tab.reload()
-  tab.click("Copy a link")
-  link = tab.copied() else panic("nothing was copied")
-  friend = open_tab("/#{link.cut('#').1 else panic("the link has no room")}", browser: "friend")
+  friend = open_tab(copy_link(tab), browser: "friend")
   friend.click("Open it")
   for opened in [tab, friend] {
     opened.click("Wallpaper")

@@ -22,6 +22,16 @@ pub fn enter(tab: BrowserTab, field: Str, text: Str) {
   tab.press("enter")
 }
 
+// Where a test's tabs are served from.
+const origin = "https://page.test"
+
+// Copies a link, which has to lead to this site. A tab is sent there by what follows the origin.
+pub fn copy_link(tab: BrowserTab) -> Text {
+  tab.click("Copy a link")
+  link = tab.copied() else panic("nothing was copied")
+  link.strip_prefix(origin) else panic("{link.first_bytes(20)}… doesn't lead to {origin}")
+}
+
 // The nearest mark on a metric tape.
 pub fn on_tape(length: Int) -> Int { (length + mm / 2) / mm * mm }
 
