@@ -5,7 +5,7 @@ A wallpaper estimator that counts real strips, with the pattern matched, and sho
 Enter your walls, doors and windows, and then the roll's size, repeat and match, in centimeters or inches. The page says how many rolls to buy. It draws the unfolded room and each roll's cuts, says where the extra paper goes, and gives a cutting list to print. It can overlap the corners, center the pattern, warn of slivers and allow for the spoiled start of each roll. Pick a strip to find it on its roll, or drag a door and watch the plan change. Your room is saved in the browser, and a link can carry it to someone else. If a link or an example replaces it, it's kept under "Start from".
 
     stet run --watch    # serves the page, and needs Node 22.15 or later
-    stet test           # some tests need Chromium
+    stet test --scripts # some tests need Chromium
     stet prove
     stet release        # writes the site to site/dist
 
@@ -75,6 +75,7 @@ The files named below are in site/src/rules/. estimate.stet ties the rules toget
 - The pieces' labels, which pieces are called short or offcuts, and which roll ends are called spare.
 - Reading and writing lengths, including that no stray dot or comma changes one, and opening rooms that were saved earlier. Plans for generated rooms in mixed units are checked against the lengths that were typed (as_typed.tests).
 - All that the page draws and does. Page tests read its figures, drawings and cutting list back against a room that was worked out by hand, and against the plans for twelve generated rooms, or for the list's cuts, six more with spoiled rolls. They also try bad entries, the list's other orders, interrupted drags, undo, two tabs, links, replaced rooms, interrupted searches and the list on a phone.
+- That a copied link opens the same room in another browser, from the built site on a port and in a folder (test/links.mjs).
 
 ## What's checked as it runs
 

@@ -1,4 +1,5 @@
 // A link that carries the whole project. It's after the #, so it's never sent to the page's host.
+import browser
 import codec
 import icons { Icon }
 import json
@@ -14,7 +15,7 @@ const prefix = "room="
 action copy_link() {
   skip if running
 
-  address = Window.address()
+  address = window.location.href
   link = "{address.cut('#').0}#{prefix}{codec.base64(json.encode(state.project))}"
   if await Clipboard.write(link) {
     toasts.show("A link to this room is on the clipboard.", kind: :success)

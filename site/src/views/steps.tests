@@ -22,14 +22,14 @@ pub fn enter(tab: BrowserTab, field: Str, text: Str) {
   tab.press("enter")
 }
 
-// Where a test's tabs are served from.
-const origin = "https://page.test"
-
-// Copies a link, which has to lead to this site. A tab is sent there by what follows the origin.
+// Copies a link, which has to lead to the tests' site, and returns what follows the host. In
+// Chromium, each of a test's browsers has a host of its own under page.test.
 pub fn copy_link(tab: BrowserTab) -> Text {
   tab.click("Copy a link")
   link = tab.copied() else panic("nothing was copied")
-  link.strip_prefix(origin) else panic("{link.first_bytes(20)}… doesn't lead to {origin}")
+  (before, address) = link.cut_text("page.test")
+  if not before.starts_with("https://") { panic("the link has no scheme") }
+  address else panic("the link leads to another site")
 }
 
 // The nearest mark on a metric tape.
