@@ -1,0 +1,71 @@
+// Gets a room's pieces from as few rolls as it can, supposing that part of a roll could be bought
+// for that part of its pieces. This is the simplex method, with a row for each shape of piece.
+
+// The pieces that one roll is cut into, in order. Each is the index of its shape.
+pub type Layout = List<Size>
+
+// So many rolls are cut like this.
+pub data Share { layout: Layout, rolls: F64 }
+
+// Less than this may be only a rounding error.
+pub const tolerance = 1e-7
+
+// There are as many shares as shapes. `inverse[share][shape]` is how that share's rolls would
+// change if one more piece of that shape were wanted.
+pub type Mix { pub readonly shares: List<Share>, inverse: List<List<F64>> }
+
+// Begins with a roll for every piece. Each count is nudged by a different amount, since the method
+// can go round in circles if shares tie.
+pub fn Mix.new(counts: [Int]) -> Mix {
+  size = counts.size
+  Mix {
+    shares: List.filled_by(size, shape => {
+      Share { layout: [shape], rolls: F64(counts[shape]) + 1e-7 * F64(shape + 2).sqrt() }
+    }),
+    inverse: List.filled_by(size, share => {
+      List.filled_by(size, shape => if share == shape { 1.0 } else { 0.0 })
+    }),
+  }
+}
+
+pub fn Mix.rolls(self) -> F64 { @shares.sum(share => share.rolls) }
+
+// How much of a roll a piece of each shape costs, in this mix.
+pub fn Mix.worths(self) -> List<F64> {
+  var worths = List.filled(@shares.size, 0.0)
+  for row in @inverse {
+    for shape, change in row { worths[shape] += change }
+  }
+
+  worths
+}
+
+// Brings in the layout that gives most for its roll, in place of the first share that this uses up.
+// Returns false if none of them would save anything.
+pub fn Mix.improve(edit self, layouts: [Layout]) -> Bool {
+  worths = @worths()
+  layout = layouts.max_by(it => it.sum(shape => worths[shape])) else return false
+  if layout.sum(shape => worths[shape]) < 1.0 + 10.0 * tolerance { return false }
+
+  // A roll that's cut this way takes the place of so much of each share.
+  replaced = @inverse.map(row => layout.sum(shape => row[shape]))
+  var leaving: Size? = none, rolls = 0.0
+  for index, share in @shares {
+    if replaced[index] > tolerance and (leaving is none or share.rolls / replaced[index] < rolls) {
+      (leaving, rolls) = (some(index), share.rolls / replaced[index])
+    }
+  }
+
+  gone = leaving else panic("the layout is worth over a roll, so it replaces something")
+  pivot = @inverse[gone].map(change => change / replaced[gone])
+  for index, part in replaced {
+    if part == 0.0 { continue }
+    @shares[index].rolls = max(@shares[index].rolls - part * rolls, 0.0)
+    edit row = @inverse[index]
+    for shape, change in pivot { row[shape] -= part * change }
+  }
+
+  @shares[gone] = Share { layout, rolls }
+  @inverse[gone] = pivot
+  true
+}
