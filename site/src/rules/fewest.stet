@@ -8,7 +8,7 @@ import ./pieces { Piece }
 // The plan is made again at each step of a drag, so it has to take only a moment.
 const max_states = 400_000
 
-data Shape { length: Int, phase: Int }
+pub data Shape { length: Int, phase: Int }
 
 fn shape_of(piece: Piece) -> Shape { Shape { length: piece.length, phase: piece.phase } }
 

@@ -1,0 +1,91 @@
+// Finds a good way to cut one roll, given what a piece of each shape is worth. Lengths are measured
+// from the roll's earliest cut.
+import ./fewest { Shape }
+import ./mix { Layout, tolerance }
+import ./paper { Paper }
+
+// A layout's first few cuts, which finish at `end`. The last of them has this `shape`, and follows
+// the start with the index `previous`. Start 0 has no cuts.
+data Start { end: Int, worth: F64, shape: Size, previous: Size }
+
+// The roll begins at `phase`. The layout has no more pieces of a shape than its limit, and if no
+// limit gets in the way and the steps last, no other is worth more.
+pub fn best(
+  shapes: [Shape],
+  worths: [F64],
+  limits: [Int],
+  paper: Paper,
+  phase: Int,
+  edit steps_left: Int,
+) -> Layout {
+  // A start is only of use if it's worth more than all those that end before it.
+  var starts: List<Start> = [Start { end: 0, worth: 0.0, shape: 0, previous: 0 }]
+
+  // Each shape offers the shortest start that it can make, of those that would be of use. With
+  // none, its offer is worth nothing, and `previous` is the last start that it has looked at.
+  var offers = List<Start>()
+  for shape, worth in worths {
+    if worth > tolerance and limits[shape] > 0 {
+      offers.push(Start { end: end_of(shapes[shape], 0, phase, paper), worth, shape, previous: 0 })
+    }
+  }
+
+  while steps_left > 0 {
+    next = shortest(offers) else break
+    if next.end > paper.length - paper.earliest_cut() { break }
+    starts.push(next)
+    steps_left -= offers.size
+
+    to_beat = next.worth + tolerance
+    for edit offer in offers {
+      if offer.worth > to_beat { continue }
+      offer.worth = 0.0
+      while offer.worth == 0.0 and offer.previous + 1 < starts.size {
+        steps_left -= 1
+        offer.previous += 1
+        (start, shape) = (starts[offer.previous], offer.shape)
+        worth = start.worth + worths[shape]
+        if worth <= to_beat { continue }
+        if times_cut(shape, starts, offer.previous, edit steps_left) < limits[shape] {
+          (offer.end, offer.worth) = (end_of(shapes[shape], start.end, phase, paper), worth)
+        }
+      }
+    }
+  }
+
+  var backward = Layout(), at = starts.size - 1
+  while at > 0 {
+    backward.push(starts[at].shape)
+    at = starts[at].previous
+  }
+
+  backward.reversed()
+}
+
+// Where a piece of this shape would end, if it were cut at the first match from there on.
+fn end_of(shape: Shape, from: Int, phase: Int, paper: Paper) -> Int {
+  from + (shape.phase - phase - from).floor_mod(paper.period()) + shape.length
+}
+
+// Of those that tie, the one that's worth most.
+fn shortest(offers: [Start]) -> Start? {
+  var found: Size? = none, end = Int.max_value(), worth = 0.0
+  for index, offer in offers {
+    if offer.worth > 0.0 and (offer.end < end or (offer.end == end and offer.worth > worth)) {
+      (found, end, worth) = (some(index), offer.end, offer.worth)
+    }
+  }
+
+  offers[try found]
+}
+
+fn times_cut(shape: Size, starts: [Start], last: Size, edit steps_left: Int) -> Int {
+  var count = 0, at = last
+  while at > 0 {
+    steps_left -= 1
+    if starts[at].shape == shape { count += 1 }
+    at = starts[at].previous
+  }
+
+  count
+}
