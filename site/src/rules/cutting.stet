@@ -7,6 +7,7 @@ import ./offcuts
 import ./paper { Paper }
 import ./pieces { Piece }
 import ./roll { Cut, Roll, TooShort, is_true_refusal }
+import ./rounding
 
 // One try takes about as many steps as there are pairs of pieces, so a huge room gets fewer tries.
 const search_steps = 600_000
@@ -57,6 +58,8 @@ spec fn are_short_enough(pieces: [Piece], paper: Paper) -> Bool {
   every piece in pieces { paper.spoiled + piece.length + paper.repeat <= paper.length }
 }
 
+// Returns the plan with the fewest rolls that the searches find. Unless another order saves a whole
+// roll, the longest pieces are cut first, in the order that they're hung.
 pub fn plan(pieces: [Piece], paper: Paper) -> List<Roll> {
   claim if succeeds { is_cutting_plan(result, pieces, paper) }
   claim if succeeds {
@@ -68,23 +71,11 @@ pub fn plan(pieces: [Piece], paper: Paper) -> List<Roll> {
     pieces.has(refusal.piece) and is_true_refusal(refusal, paper)
   }
 
-  settle(search(pieces, paper), pieces, paper)
-}
-
-// Returns the plan with the fewest rolls that the search finds. Unless another order saves a whole
-// roll, the longest pieces are cut first, in the order that they're hung.
-fn search(pieces: [Piece], paper: Paper) -> List<Roll> {
-  claim if succeeds { is_cutting_plan(result, pieces, paper) }
-  claim if are_short_enough(pieces, paper) { succeeds }
-  claim if fails TooShort(refusal) {
-    pieces.has(refusal.piece) and is_true_refusal(refusal, paper)
-  }
-
   plain = pieces.sorted_by(piece => -piece.length)
   var best = cut_in_order(plain, paper)
   if fewest.best_order(plain, paper, best.size - 1) is some(order) {
     rolls = cut_in_order(tidy(order), paper)
-    return if rolls.size < best.size { rolls } else { best }
+    return settle(if rolls.size < best.size { rolls } else { best }, pieces, paper)
   }
 
   // With a half drop, some lengths waste less if odd and even strips take turns, and others if
@@ -95,7 +86,11 @@ fn search(pieces: [Piece], paper: Paper) -> List<Roll> {
     if rolls.size < best.size { best = rolls }
   }
 
-  best
+  // Settling can save a roll too, so it comes before the search that has to beat this plan.
+  best = settle(best, pieces, paper)
+  order = rounding.better_order(plain, paper, best.size - 1) else return best
+  rolls = cut_in_order(tidy(order), paper)
+  if rolls.size < best.size { settle(rolls, pieces, paper) } else { best }
 }
 
 // Swaps pieces at random, and keeps each swap that does no harm. The seed is fixed, so that a room

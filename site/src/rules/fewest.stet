@@ -10,7 +10,7 @@ const max_states = 400_000
 
 pub data Shape { length: Int, phase: Int }
 
-fn shape_of(piece: Piece) -> Shape { Shape { length: piece.length, phase: piece.phase } }
+pub fn shape_of(piece: Piece) -> Shape { Shape { length: piece.length, phase: piece.phase } }
 
 // All the pieces of one shape. A state is a number with a digit for each lot, which is worth
 // `stride`. Its lowest digit says which phase the open roll begins at, and is `roll_digit` for a
@@ -26,13 +26,20 @@ data Step { spent: Int, uncut: Int, previous: Int, lot: Int }
 pub fn best_order(pieces: [Piece], paper: Paper, max_rolls: Int) -> List<Piece>? {
   claim if result is some(order) { is_permutation(order, pieces) }
 
-  var arranged = copy pieces
-  for place, shape in try best_shapes(pieces.map(shape_of), paper, max_rolls) {
-    ahead = arranged[place..].find_where(piece => shape_of(piece) == shape)
-    arranged.swap(place, place + (ahead else panic("there's a piece for each shape")))
+  arranged(pieces, try best_shapes(pieces.map(shape_of), paper, max_rolls))
+}
+
+// The pieces, in the order of these shapes.
+pub fn arranged(pieces: [Piece], shapes: [Shape]) -> List<Piece> {
+  claim is_permutation(result, pieces)
+
+  var order = copy pieces
+  for place, shape in shapes {
+    ahead = order[place..].find_where(piece => shape_of(piece) == shape)
+    order.swap(place, place + (ahead else panic("there's a piece for each shape")))
   }
 
-  arranged
+  order
 }
 
 fn best_shapes(shapes: [Shape], paper: Paper, max_rolls: Int) -> List<Shape>? {
@@ -61,7 +68,7 @@ fn best_shapes(shapes: [Shape], paper: Paper, max_rolls: Int) -> List<Shape>? {
 }
 
 // The point of the pattern at the beginning of a roll that this shape opens.
-fn roll_phase(first: Shape, paper: Paper) -> Int {
+pub fn roll_phase(first: Shape, paper: Paper) -> Int {
   if paper.roll_start is :anywhere { first.phase } else { paper.spoiled % paper.period() }
 }
 
