@@ -1,7 +1,7 @@
 import test_tabs { css, open_tab }
 
 import ./steps { answer, breakdown, enter, open_study, open_with }
-import ../rules/paper { Paper }
+import ../rules/paper { Hanging, Paper }
 import ../rules/project { Project }
 import ../rules/room { Wall }
 import ../rules/units { mm }
@@ -51,7 +51,7 @@ test "the answer says whether there's a strip to spare" {
   expect open_study().has_text(css(".verdict"), "with enough left for a spare strip.")
 }
 
-test "a roll's end is spare if it could give a strip for the lower wall alone" {
+test "a roll's end isn't spare if it could give a strip for the lower wall alone" {
   walls = [Wall { width: 500 * mm, height: 2400 * mm }, Wall { width: 500 * mm, height: 1000 * mm }]
   tab = open_with(Project { walls, paper: Paper { width: 500 * mm, length: 5000 * mm } })
   expect answer(tab) == "Buy 1 roll"
@@ -59,7 +59,27 @@ test "a roll's end is spare if it could give a strip for the lower wall alone" {
   expect breakdown(tab) == [
     "On the wall | 3.400 m | 0.68 rolls",
     "Trim | 0.200 m | 0.04 rolls",
-    "Spare | 1.400 m | 0.28 rolls",
+    "Roll ends | 1.400 m | 0.28 rolls",
     "All the paper | 5.000 m | 1 roll",
   ]
+}
+
+test "a spare strip is promised only once one of the longest would fit" {
+  (length, promise, row) = each(
+    (10_050, "no whole strip to spare", "Roll ends | 1.550 m | 0.15 rolls"),
+    (10_999, "no whole strip to spare", "Roll ends | 2.499 m | 0.23 rolls"),
+    (11_000, "enough left for a spare strip", "Spare | 2.500 m | 0.23 rolls"),
+  )
+  tab = open_with(Project {
+    walls: [
+      Wall { width: 1590 * mm, height: 2400 * mm },
+      Wall { width: 530 * mm, height: 900 * mm },
+    ],
+    paper: Paper { width: 530 * mm, length: length * mm },
+    hanging: Hanging { corners: :fresh_strip },
+  })
+
+  expect answer(tab) == "Buy 1 roll" and tab.has_text(css(".verdict"), "with {promise}.")
+  expect breakdown(tab).filter(it => it.starts_with("Roll ends") or it.starts_with("Spare"))
+    == [row]
 }
