@@ -6,7 +6,7 @@ import ./paper { Hanging, Paper, Trim }
 import ./parts { Part }
 import ./pieces { Piece, are_in_hanging_order, for_strip, is_measured, is_papered, is_unbroken }
 import ./project { Project }
-import ./roll { Cut, Roll, TooShort, is_true_refusal }
+import ./roll { Cut, Roll, TooShort, is_match, is_true_refusal }
 import ./room { Rect, Room, Walls, unfold }
 import ./stretches { Stretch, unroll }
 import ./strips { Narrowing, Strip, is_as_chosen, lay_out, line_walls }
@@ -131,9 +131,25 @@ pub fn Estimate.cut_away(self, piece: Piece) -> List<Rect> {
 
 pub fn Estimate.stretches(self, roll: Roll) -> List<Stretch> {
   claim result == unroll(roll, true) or result == unroll(roll, false)
+  claim every stretch in result {
+    if stretch.content is :waste(:spare) | :waste(:short_end) {
+      (stretch.content is :waste(:spare)) == holds_longest_strip(roll, stretch, @pieces)
+    }
+  }
 
   last = roll.cuts[roll.cuts.size - 1]
   unroll(roll, offcuts.holds_whole_strip(roll, last.end(), roll.paper.length, @pieces))
+}
+
+// Whether one of the longest whole strips could be cut from it, with the pattern matched.
+spec fn holds_longest_strip(roll: Roll, stretch: Stretch, pieces: [Piece]) -> Bool {
+  any piece in pieces {
+    not piece.is_short()
+      and (every other in pieces { other.is_short() or other.length <= piece.length })
+      and any start in stretch.start..=stretch.start + stretch.length - piece.length {
+        is_match(roll.paper, roll.phase, piece, start)
+      }
+  }
 }
 
 pub fn Estimate.is_from_offcut(self, roll: Roll, cut: Cut) -> Bool {

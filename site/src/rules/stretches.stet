@@ -47,6 +47,15 @@ pub fn unroll(roll: Roll, is_end_spare: Bool) -> List<Stretch> {
     result[0] == Stretch { start: 0, length: roll.paper.spoiled, content: :waste(:spoiled) }
   }
 
+  spec last = roll.cuts[roll.cuts.size - 1]
+  claim every stretch in result {
+    if stretch.content is :waste(:spare) | :waste(:short_end) {
+      (stretch.content is :waste(:spare)) == is_end_spare
+        and stretch.start == last.start + last.piece.length
+        and stretch.start + stretch.length == roll.paper.length
+    }
+  }
+
   var stretches = List<Stretch>(), used = roll.paper.earliest_cut()
   add_waste(edit stretches, 0, roll.paper.spoiled, :spoiled)
   add_waste(edit stretches, roll.paper.spoiled, used, :lead_in)
