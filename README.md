@@ -57,6 +57,7 @@ The files named below are in site/src/rules/. estimate.stet ties the rules toget
 - **No piece, with its trim, has any spoiled paper in it.** Each roll starts with just that length as "Spoiled" (roll.stet, stretches.stet).
 - **Cuts and waste add up to each roll's length exactly.** The roll's sum in whole millimeters adds up too, and each of its figures is less than a millimeter out (stretches.stet).
 - **Offcuts are used, and rolls are used up in turn.** A short piece comes from an offcut, unless none that's left could give it with the pattern matched. No other piece is cut from a roll if an earlier roll's waste could give it. Both rules rest on telling which paper is an offcut, and that's only tested (offcuts.stet, cutting.stet).
+- **A roll's end is spare just if it could give one of the room's longest whole strips,** with the pattern matched. Otherwise it's one of the "Roll ends". Telling a whole strip from a short piece is only tested (estimate.stet).
 - **Rolls are refused as too short only if a piece needs more than a new one has,** and the length that it's said to take is exact. That length counts its trim, what's spoiled and the skip to the pattern, which is a whole repeat if rolls may begin anywhere (estimate.stet, roll.stet).
 
 ### In the totals
@@ -72,7 +73,7 @@ The files named below are in site/src/rules/. estimate.stet ties the rules toget
 - That the strips, their parts, the slivers and the plumb line agree with a slow model, which hangs generated rooms wall by wall (paperhanger.tests).
 - That a roll which may begin anywhere is cut just like one that's shorter by what's spoiled.
 - How the breakdown is split among its other causes, and that the count by area is never the higher one.
-- The pieces' labels, which pieces are called short or offcuts, and which roll ends are called spare.
+- The pieces' labels, and which pieces are called short or offcuts.
 - Reading and writing lengths, including that no stray dot or comma changes one, and opening rooms that were saved earlier. Plans for generated rooms in mixed units are checked against the lengths that were typed (as_typed.tests).
 - All that the page draws and does. Page tests read its figures, drawings and cutting list back against a room that was worked out by hand, and against the plans for twelve generated rooms, or for the list's cuts, six more with spoiled rolls. They also try bad entries, the list's other orders, interrupted drags, undo, two tabs, links, replaced rooms, interrupted searches and the list on a phone.
 - That a copied link opens the same room in another browser, from the built site on a port and in a folder (test/links.mjs).
@@ -101,7 +102,6 @@ Each measurement is checked against its range as it comes in, from a field, a li
 - Replaced rooms are kept until the browser's storage is cleared.
 - A room has up to 12 walls of up to 20 m, each with up to 8 openings. An entry that's out of range is refused, and its field goes back to the value in use.
 - An offcut is paper that a roll's whole strips leave over, and that couldn't give another.
-- A roll's end counts as a spare strip if it could give any of the room's whole strips, which may be only those for its lowest wall.
 - The flowers stand in for your pattern, at its width, repeat and match.
 
 ## The code

@@ -138,14 +138,29 @@ pub fn Estimate.stretches(self, roll: Roll) -> List<Stretch> {
   }
 
   last = roll.cuts[roll.cuts.size - 1]
-  unroll(roll, offcuts.holds_whole_strip(roll, last.end(), roll.paper.length, @pieces))
+  unroll(roll, offcuts.holds_whole_strip(roll, last.end(), roll.paper.length, @longest_strips()))
+}
+
+fn Estimate.longest_strips(self) -> List<Piece> {
+  claim every piece in result { @pieces.has(piece) and is_longest_strip(piece, @pieces) }
+  claim every piece in @pieces {
+    if is_longest_strip(piece, @pieces) { result.has(piece) }
+  }
+
+  whole = @pieces.filter(piece => not piece.is_short())
+  longest = whole.max_by(piece => piece.length) else return []
+  whole.filter(piece => piece.length == longest.length)
+}
+
+spec fn is_longest_strip(piece: Piece, pieces: [Piece]) -> Bool {
+  not piece.is_short()
+    and every other in pieces { other.is_short() or other.length <= piece.length }
 }
 
 // Whether one of the longest whole strips could be cut from it, with the pattern matched.
 spec fn holds_longest_strip(roll: Roll, stretch: Stretch, pieces: [Piece]) -> Bool {
   any piece in pieces {
-    not piece.is_short()
-      and (every other in pieces { other.is_short() or other.length <= piece.length })
+    is_longest_strip(piece, pieces)
       and any start in stretch.start..=stretch.start + stretch.length - piece.length {
         is_match(roll.paper, roll.phase, piece, start)
       }

@@ -3,7 +3,7 @@ import ./pieces { Piece }
 import ./roll { Cut, Roll }
 import ./units { mm, nearest_mm }
 
-// What's left at the end of a roll is `spare` if it could give another whole strip.
+// What's left at the end of a roll is `spare` if it could give one of the longest whole strips.
 pub type Waste = spoiled | lead_in | matching | short_end | spare
 pub type Content = piece(Piece) | waste(Waste)
 pub data Stretch { start: Int, length: Int, content: Content }

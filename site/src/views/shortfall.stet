@@ -94,7 +94,8 @@ fn explain(fate: Fate, estimate: Estimate) -> Text {
     :spoiled => "{state.units.length(estimate.paper.spoiled)} cut off the start of every roll."
     :lead_in => "Up to one repeat, since a roll may begin anywhere in the pattern."
     :matching => "Skipped before a cut, until the pattern comes round."
-    :short_end => "Too short for another strip that matches."
+    :short_end if estimate.whole_strip_count() == 0 => "What's left after each roll's last cut."
+    :short_end => "Too short for another of the longest whole strips, with the pattern matched."
     :spare => "Enough for another strip, so keep it for repairs."
   }
 }

@@ -3,7 +3,7 @@ import test_tabs { css, open_tab }
 import ./steps { answer, breakdown, enter, open_study, open_with }
 import ../rules/paper { Hanging, Paper }
 import ../rules/project { Project }
-import ../rules/room { Wall }
+import ../rules/room { Opening, Wall }
 import ../rules/units { mm }
 
 with test_tabs
@@ -62,6 +62,17 @@ test "a roll's end isn't spare if it could give a strip for the lower wall alone
     "Roll ends | 1.400 m | 0.28 rolls",
     "All the paper | 5.000 m | 1 roll",
   ]
+}
+
+test "what's said of the roll ends is true, even of a room with no whole strips" {
+  door = Opening { kind: :door, left: 0, width: 500 * mm, height: 2000 * mm }
+  (doors, reason) = each(
+    (0, "Too short for another of the longest whole strips, with the pattern matched."),
+    (1, "What's left after each roll's last cut."),
+  )
+  walls = [Wall { width: 500 * mm, height: 2400 * mm, openings: List.filled(doors, door) }]
+  tab = open_with(Project { walls, paper: Paper { width: 500 * mm, length: 4000 * mm } })
+  expect tab.texts(css("#why .reason")).last() == some(reason)
 }
 
 test "a spare strip is promised only once one of the longest would fit" {
