@@ -2,11 +2,12 @@ import codec
 import json
 import test_tabs { BrowserTab, css, open_blank_tab, open_tab }
 
+import ../rules/centering { Anchor, Centering, Target }
 import ../rules/paper { Hanging, Paper }
 import ../rules/project { Project }
-import ../rules/room { Wall }
+import ../rules/room { Opening, Wall }
 import ../rules/samples { bare_room, window_room }
-import ../rules/units { inch }
+import ../rules/units { inch, mm }
 import ./steps { answer, copy_link, enter, notes_of, open_with, saved_project, strip_numbers }
 
 with test_tabs
@@ -75,6 +76,48 @@ test "on a wall that's narrower than a strip, the plumb line is at the strip's m
   expect plumb_note(tab)
     == "Strip 3 is centered on Wall 2. "
       + "Draw the plumb line 20 cm from Wall 2's left corner, at the strip's middle."
+}
+
+// One wall 240 cm high, which is centered on its door. Lengths are centimeters.
+fn open_doorway(width: Int, door: (Int, Int), at: Int, anchor: Anchor) -> BrowserTab {
+  cm = 10 * mm
+  var project = bare_room([10 * width])
+  project.walls[0].openings.push(Opening {
+    kind: :door,
+    left: at * cm,
+    width: door.0 * cm,
+    height: door.1 * cm,
+  })
+
+  project.centering = Centering { target: Target { wall: 0, opening: 0 }, anchor }
+  open_with(project)
+}
+
+const pattern_note = "The pattern is centered on Wall 1 door."
+
+test "beside a door that runs from floor to ceiling, the plumb line is at a strip that's hung" {
+  (door_width, at, anchor, line, strip, drawn) = each(
+    (120, 140, Anchor.strip, "120.5", 4, "1205"),
+    (120, 140, Anchor.seam, "94", 3, "940"),
+    (120, 0, Anchor.strip, "139.5", 4, "1395"),
+    (60, 170, Anchor.seam, "147", 4, "1470"),
+  )
+  tab = open_doorway(400, (door_width, 240), at, anchor)
+  expect plumb_note(tab)
+    == "{pattern_note} Draw the plumb line {line} cm from Wall 1's left corner, at strip {strip}'s left edge."
+  expect tab.attribute(css("#room .plumb"), "x1") == some(drawn)
+  if at == 140 { expect answer(tab) == "Buy 2 rolls" }
+}
+
+test "with wall above the door, the centered strip keeps its plumb line" {
+  expect plumb_note(open_doorway(400, (120, 205), 140, :strip))
+    == "Strip 5 is centered on Wall 1 door. "
+      + "Draw the plumb line 173.5 cm from Wall 1's left corner, at the strip's left edge."
+}
+
+test "if no strip's edge has wall to draw on, there's no plumb line" {
+  tab = open_doorway(130, (120, 240), 5, :strip)
+  expect plumb_note(tab) == pattern_note and tab.count(css("#room .plumb")) == 0
 }
 
 test "with fresh strips, the window's wall starts with the narrowed strip" {
