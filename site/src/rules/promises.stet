@@ -294,6 +294,24 @@ pub proof fn the_plumb_line_centers_its_strip(plan: Estimate, center: Center, li
   the_strip_over_the_center_is_centered(plan, center, line.strip.number - 1)
 }
 
+// The note for a seam also names the strip before it. An opening's very edge counts as wall.
+pub proof fn the_plumb_note_can_be_followed(plan: Estimate, line: PlumbLine) {
+  require plumb.line(plan) == line
+
+  spec wall = plan.room.walls[line.wall]
+  spec x = wall.left + line.from_corner
+  claim any piece in plan.pieces { piece.strip.number == line.strip.number }
+  claim if line.mark is :seam {
+    any piece in plan.pieces { piece.strip.number == line.strip.number - 1 }
+  }
+
+  claim any y in 0..wall.top {
+    every opening in plan.room.openings {
+      not (opening.left < x < opening.right and opening.bottom <= y < opening.top)
+    }
+  }
+}
+
 spec fn is_centered(plan: Estimate, strip: Strip, center: Center) -> Bool {
   x = plan.room.walls[center.wall].left + center.from_corner
   any part in plan.parts(strip) {
