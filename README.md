@@ -15,6 +15,7 @@ These are on the Hanging tab. They're saved, go in links and can be undone.
 
 - **Overlap at corners** is 0 to 4 cm, and applies only when strips are carried round. The paper runs that far past each corner between two walls, which is the lap. It's slit there, and the rest is hung from the corner, over the lap. If a strip runs out first, the next one finishes the lap. A strip with any of a lap is at least as tall as the wall that the lap lies on, and no opening spans it. A slit strip is still one cut with one number. Laps count under "Cut away", and not in the count by area.
 - **Centering** puts a strip's middle, or a seam, at the middle of one wall, door or window, by narrowing the first strip on its left. With fresh strips that's the first strip of that wall, and every other wall starts with a full one. The plan names the strips, and says where to draw the plumb line. Centering follows its wall or opening through every edit, and ends if that's removed. While it's on an opening that doesn't fit, the slider's width is used.
+- **The plumb line moves** if it would have no wall at any height, or its note would name a strip that isn't hung, as beside a door that runs from floor to ceiling. The note then says that the pattern is centered, and puts the line at the left edge of a strip that's hung. Of such edges that are between that wall's corners and have wall to draw on, it takes the nearest to the centered point, and the left one on a tie. An opening's very edge counts as wall. If there's no such edge, there's no line. No strip moves.
 - **A sliver** is a strip under 10 cm wide, or such a part of a strip that turns a corner. A lap counts with the part before it. Slivers are counted beside the answer, and marked in the drawing and the cutting list.
 - **Find the best width** tries the first strip at its present width, and at 10%, 15% and so on to 100%. It picks the fewest rolls, then the fewest slivers, then the widest, and skips widths for which the rolls are too short. Stopping it or making an edit cancels it. It and the slider are disabled while centering is on.
 
@@ -47,6 +48,7 @@ The files named below are in site/src/rules/. estimate.stet ties the rules toget
 - **Strips are narrowed only as you chose.** The first is slit on its left, to the width that you set or that centering needs. With fresh strips, every wall starts a new one, and centering narrows the first on its own wall instead. A strip is slit on its right only at the room's end, or before a fresh strip (strips.stet).
 - **No seam between two strips has a slit edge,** except at a corner that starts a fresh strip, or where the last strip meets the first (promises.stet).
 - **What you center is centered,** unless it's an opening that doesn't fit. The plan names the right strip, and puts the plumb line on that wall, at the seam, left edge or middle that it names. The choice between the edge and the middle is only tested (centering.stet, promises.stet).
+- **The plumb line has wall to be drawn on, and its strips are hung.** It's moved or left out only if that wouldn't be so, and a line that's moved is between the same wall's corners, at the left edge of the strip that it names. That it takes the nearest such edge, and is left out only if there's none, is only tested (plumb.stet, promises.stet).
 - **Removing a wall or an opening leaves centering on the same thing,** or turns it off if that's what was removed (project.stet).
 - **The slivers that are counted are just the parts under 10 cm wide,** in strips that have any paper (slivers.stet).
 
@@ -89,6 +91,7 @@ Each measurement is checked against its range as it comes in, from a field, a li
 - Each piece has 5 cm of trim at both ends, and strips carry round corners with no overlap. The Hanging tab can change the trim or the overlap, start each wall with a fresh strip, or narrow the first strip.
 - With no overlap, a strip is folded round a corner and isn't slit, but its parts on either side can still be slivers. Each narrow part is one sliver, even if it's nothing but the end of a lap. A strip that an opening leaves no paper in isn't one.
 - A centered strip's middle and left edge are those of its paper before it's slit, since that's what centers the pattern. An edge that falls in the lap counts as off the wall, since it's covered, so the plumb line goes at the strip's middle.
+- A plumb line that has to move never goes to an edge that's in the lap, or exactly in a corner, since that isn't between the corners.
 - If a wider first strip does just as well as the present one, "Find the best width" takes it, and says that nothing was saved.
 - A strip's "full width" is its width as hung, which is less than the roll's if it's slit to fit. Paper that's slit off, or cut away round an opening, isn't used again.
 - An opening that sticks out of its wall, or overlaps an earlier one, is flagged and counted as wall.

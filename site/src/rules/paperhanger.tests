@@ -1,14 +1,15 @@
 // A slow model, which hangs the paper as the README tells it: wall by wall, with a strip in hand.
 // It knows nothing of the run.
 import ./estimate { Estimate }
-import ./plumb
+import ./plumb { Mark }
 import ./project { Project }
-import ./samples { fussy_project }
+import ./samples { fussy_project, gappy_project }
 import ./slivers
 import ./units { mm }
 
-// Each part is its left and right in the room, and how far it is from the paper's left edge.
-data Hung { parts: List<(Int, Int, Int)> = [], height: Int = 0, has_lap: Bool = false }
+// Each part is its left and right in the room, and how far it is from the paper's left edge. `wall`
+// is the one that she's papering when she starts it.
+data Hung { wall: Int, parts: List<(Int, Int, Int)> = [], height: Int = 0, has_lap: Bool = false }
 
 // The wall that's centered on, and the distance from its left corner to the middle.
 fn middle_of(project: Project) -> (Int, Int)? {
@@ -48,7 +49,7 @@ fn hang(project: Project) -> List<Hung> {
       if in_hand == 0 {
         in_hand = if index == narrowed_wall and at == corner { first_width } else { across }
 
-        strips.push(Hung {})
+        strips.push(Hung { wall: index })
       }
 
       reach = min(at + in_hand, end)
@@ -96,26 +97,64 @@ test "the strips are those that a paperhanger would hang, going round the room" 
   expect slivers.of(plan).size == narrow
 }
 
-test "hanging the named strip on the plumb line centers the paper" (seed: u32) {
-  project = fussy_project(seed)
-  (plan, across) = (Estimate(project), project.paper.width)
-  expect (plumb.line(plan) is none) == (middle_of(project) is none)
-  line = plumb.line(plan) else return
-  (wall, middle) = middle_of(project) else return
-  expect line.wall == wall and 0 <= line.from_corner < project.walls[wall].width
-
-  // The paper that shows is the last that was hung there.
-  corner = project.walls[..wall].sum(it => it.width)
-  (left, _, inset) = hang(project)[line.strip.number - 1].parts
-      .last_where(part => part.0 <= corner + middle)
-    else panic("the strip isn't at the middle")
-  edge = left - inset - corner
-  expect (line.from_corner, middle) == match line.mark {
-    :seam => (edge, edge)
-    :left_edge => (edge, edge + across / 2)
-    :middle => (edge + across / 2, edge + across / 2)
+// Whether the openings leave any wall at this distance from its left corner.
+fn has_wall(project: Project, wall: Int, at: Int) -> Bool {
+  var open = 0
+  for index, it in project.walls[wall].openings {
+    if project.walls[wall].misfit(index) is none and it.left < at < it.left + it.width {
+      open += it.height
+    }
   }
 
-  expect (line.mark is :middle) == (edge < 0)
-  expect (line.mark is :seam) == (project.centering?.anchor == some(:seam))
+  open < project.walls[wall].height
+}
+
+// The strip, the mark and the distance from the corner, if she only wanted the paper centered.
+fn line_at_middle(project: Project, wall: Int, middle: Int) -> (Int, Mark, Int) {
+  point = project.walls[..wall].sum(it => it.width) + middle
+
+  // The paper that shows is the last that was hung there.
+  strips = hang(project)
+  index = strips.find_last_where(it => it.parts.any(part => part.0 <= point < part.1))
+    else panic("no strip is at the middle")
+  (left, _, inset) =
+    strips[index].parts.last_where(part => part.0 <= point) else panic("it's there")
+  edge = left - inset - (point - middle)
+  is_seam = project.centering?.anchor == some(:seam)
+  expect middle - edge == if is_seam { 0 } else { project.paper.width / 2 }
+  if is_seam { return (index + 1, :seam, edge) }
+  if edge < 0 { (index + 1, :middle, middle) } else { (index + 1, :left_edge, edge) }
+}
+
+test "the plumb line centers the paper, and is at the nearest edge that will do if it has to move" (
+  seed: u32,
+) {
+  project = each(fussy_project(seed), gappy_project(seed))
+  plan = Estimate(project)
+  if middle_of(project) is none { expect plumb.line(plan) is none }
+  (wall, middle) = middle_of(project) else return
+  hung = Set.of(plan.sources().map(source => source.cut.piece.strip.number))
+  (number, mark, at) = line_at_middle(project, wall, middle)
+  var expected: (Int, Mark, Int)? = (number, mark, at)
+  if not has_wall(project, wall, at)
+      or not hung.has(number)
+      or (mark is :seam and not hung.has(number - 1)) {
+    expected = none
+    corner = project.walls[..wall].sum(it => it.width)
+    for index, strip in hang(project) {
+      // The edge of a strip that was started in the lap is covered.
+      edge = strip.parts[0].0 - corner
+      if strip.wall != wall or edge <= 0 or edge >= project.walls[wall].width { continue }
+      if not hung.has(index + 1) or not has_wall(project, wall, edge) { continue }
+      if expected is some(nearest) and (nearest.2 - middle).abs() <= (edge - middle).abs() {
+        continue
+      }
+
+      expected = (index + 1, :nearest_edge, edge)
+    }
+  }
+
+  expect plumb.line(plan).map(line => (line.strip.number, line.mark, line.from_corner)) == expected
+  line = plumb.line(plan) else return
+  expect line.wall == wall and 0 <= line.from_corner < project.walls[wall].width
 }

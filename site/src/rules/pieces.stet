@@ -9,7 +9,7 @@ pub data Span { bottom: Int, top: Int }
 
 pub fn Span.has(self, height: Int) -> Bool { @bottom <= height < @top }
 
-spec fn covers(spans: [Span], height: Int) -> Bool {
+pub spec fn covers(spans: [Span], height: Int) -> Bool {
   any span in spans { span.has(height) }
 }
 
@@ -74,7 +74,7 @@ fn spans_to_paper(room: Room, strip: Strip, trim: Trim) -> List<Span> {
   spans
 }
 
-fn without(spans: [Span], opening: Rect) -> List<Span> {
+pub fn without(spans: [Span], opening: Rect) -> List<Span> {
   claim every height: Int {
     covers(result, height)
       == (covers(spans, height) and not (opening.bottom <= height < opening.top))

@@ -285,6 +285,7 @@ pub proof fn what_she_centers_is_centered(plan: Estimate, center: Center) {
 // The strip that the page names is the one that's centered, and the line is where its mark falls.
 pub proof fn the_plumb_line_centers_its_strip(plan: Estimate, center: Center, line: PlumbLine) {
   require has_parts(plan) and plan.center == center and plumb.line(plan) == line
+  require line.mark is not :nearest_edge
   claim is_centered(plan, line.strip, center) and line.wall == center.wall
   claim 0 <= line.from_corner < plan.walls[center.wall].width
   claim (line.mark is :seam) == (center.anchor is :seam)
@@ -292,6 +293,17 @@ pub proof fn the_plumb_line_centers_its_strip(plan: Estimate, center: Center, li
     == if line.mark is :left_edge { plan.paper.width / 2 } else { 0 }
 
   the_strip_over_the_center_is_centered(plan, center, line.strip.number - 1)
+}
+
+// A line that stands in for that one is between the same wall's corners, at its strip's uncut edge.
+pub proof fn a_moved_plumb_line_is_at_its_strip(plan: Estimate, center: Center, line: PlumbLine) {
+  require plan.center == center and plumb.line(plan) == line and line.mark is :nearest_edge
+  claim line.wall == center.wall and 0 < line.from_corner < plan.walls[center.wall].width
+  claim plan.strips.has(line.strip) and any part in plan.parts(line.strip) {
+    part.wall == center.wall
+      and part.inset == 0
+      and part.left == plan.room.walls[center.wall].left + line.from_corner
+  }
 }
 
 // The note for a seam also names the strip before it. An opening's very edge counts as wall.

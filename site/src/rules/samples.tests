@@ -146,6 +146,31 @@ fn random_centering(walls: [Wall], edit dice: random.Rng) -> Centering {
   Centering { target, anchor: Anchor.all[dice.below(2)] }
 }
 
+// A fussy project that's centered on or near a gap from floor to ceiling. That's one opening or
+// two, which sometimes leave a little wall between them. It's in round numbers, so that seams often
+// fall at the gap's edges and the wall's corners.
+pub fn gappy_project(seed: Int) -> Project {
+  var dice = random.new(seed + 3), project = fussy_project(seed)
+  project.paper.width = 500 * mm
+  index = dice.below(project.walls.size)
+  (left, width) = ([0, 50, 250, 500, 750][dice.below(5)] * mm, (1 + dice.below(6)) * 250 * mm)
+  height = project.walls[index].height
+  gap = Opening { kind: :door, left, width, height }
+  sill = (2000 + dice.below(2)) * mm
+  openings: List<Opening> = if dice.below(2) == 0 {
+    [gap]
+  } else {
+    [Opening { ..gap, height: 2000 * mm }, Opening { ..gap, sill, height: height - sill }]
+  }
+
+  right = [0, 50, 250, 500, 750][dice.below(5)] * mm
+  project.centering = none
+  project.walls[index] = Wall { width: left + width + right, height, openings }
+  target = Target { wall: index, opening: if dice.below(3) == 0 { none } else { 0 } }
+  project.centering = Centering { target, anchor: Anchor.all[dice.below(2)] }
+  project
+}
+
 // A random project with up to a meter spoiled. Its rolls are still long enough.
 pub fn spoiled_project(seed: Int) -> Project {
   var dice = random.new(seed + 2), project = random_project(seed)
