@@ -31,8 +31,7 @@ pub fn best(
   }
 
   while steps_left > 0 {
-    next = shortest(offers) else break
-    if next.end > paper.length - paper.earliest_cut() { break }
+    next = shortest(offers, paper.length - paper.earliest_cut()) else break
     starts.push(next)
     steps_left -= offers.size
 
@@ -67,9 +66,9 @@ fn end_of(shape: Shape, from: Int, phase: Int, paper: Paper) -> Int {
   from + (shape.phase - phase - from).floor_mod(paper.period()) + shape.length
 }
 
-// Of those that tie, the one that's worth most.
-fn shortest(offers: [Start]) -> Start? {
-  var found: Size? = none, end = Int.max_value(), worth = 0.0
+// Of those that tie, the one that's worth most. Returns none unless one fits in this length.
+fn shortest(offers: [Start], length: Int) -> Start? {
+  var found: Size? = none, end = length, worth = 0.0
   for index, offer in offers {
     if offer.worth > 0.0 and (offer.end < end or (offer.end == end and offer.worth > worth)) {
       (found, end, worth) = (some(index), offer.end, offer.worth)

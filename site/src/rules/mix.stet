@@ -10,9 +10,13 @@ pub data Share { layout: Layout, rolls: F64 }
 // Less than this may be only a rounding error.
 pub const tolerance = 1e-7
 
-// There are as many shares as shapes. `inverse[share][shape]` is how that share's rolls would
-// change if one more piece of that shape were wanted.
-pub type Mix { pub readonly shares: List<Share>, inverse: List<List<F64>> }
+// There are as many shares as shapes. If one more piece of a shape were wanted, a share would take
+// `inverse[share][shape]` more rolls, and the whole mix `worths[shape]` more.
+pub type Mix {
+  pub readonly shares: List<Share>,
+  pub readonly worths: List<F64>,
+  inverse: List<List<F64>>,
+}
 
 // Begins with a roll for every piece. Each count is nudged by a different amount, since the method
 // can go round in circles if shares tie.
@@ -22,6 +26,7 @@ pub fn Mix.new(counts: [Int]) -> Mix {
     shares: List.filled_by(size, shape => {
       Share { layout: [shape], rolls: F64(counts[shape]) + 1e-7 * F64(shape + 2).sqrt() }
     }),
+    worths: List.filled(size, 1.0),
     inverse: List.filled_by(size, share => {
       List.filled_by(size, shape => if share == shape { 1.0 } else { 0.0 })
     }),
@@ -30,22 +35,12 @@ pub fn Mix.new(counts: [Int]) -> Mix {
 
 pub fn Mix.rolls(self) -> F64 { @shares.sum(share => share.rolls) }
 
-// How much of a roll a piece of each shape costs, in this mix.
-pub fn Mix.worths(self) -> List<F64> {
-  var worths = List.filled(@shares.size, 0.0)
-  for row in @inverse {
-    for shape, change in row { worths[shape] += change }
-  }
-
-  worths
-}
-
 // Brings in the layout that gives most for its roll, in place of the first share that this uses up.
 // Returns false if none of them would save anything.
 pub fn Mix.improve(edit self, layouts: [Layout]) -> Bool {
-  worths = @worths()
-  layout = layouts.max_by(it => it.sum(shape => worths[shape])) else return false
-  if layout.sum(shape => worths[shape]) < 1.0 + 10.0 * tolerance { return false }
+  layout = layouts.max_by(it => it.sum(shape => @worths[shape])) else return false
+  saving = layout.sum(shape => @worths[shape]) - 1.0
+  if saving < 10.0 * tolerance { return false }
 
   // A roll that's cut this way takes the place of so much of each share.
   replaced = @inverse.map(row => layout.sum(shape => row[shape]))
@@ -64,6 +59,8 @@ pub fn Mix.improve(edit self, layouts: [Layout]) -> Bool {
     edit row = @inverse[index]
     for shape, change in pivot { row[shape] -= part * change }
   }
+
+  for shape, change in pivot { @worths[shape] -= saving * change }
 
   @shares[gone] = Share { layout, rolls }
   @inverse[gone] = pivot

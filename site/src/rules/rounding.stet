@@ -51,8 +51,10 @@ type Search {
 // A layout for each roll. Returns none if even a mix takes more rolls, or if the steps run out.
 fn Search.plan(edit self, counts: [Int], max_rolls: Int) -> List<Layout>? {
   enough = F64(max_rolls) + margin
-  unlimited = counts.map(_ => Int.max_value())
-  if (try @best_mix(counts, unlimited, enough: enough)).rolls() > enough { return none }
+  limits = counts.map(_ => max_pieces)
+
+  // With limits so high, no layout that matters is overlooked.
+  if (try @best_mix(counts, limits, enough: enough)).rolls() > enough { return none }
 
   var plan = @try_rounding(counts, max_rolls, is_first_try: true)
   while plan is none and @steps_left > 0 { plan = @try_rounding(counts, max_rolls) }
@@ -133,7 +135,7 @@ fn Search.best_mix(
 
     phase = phases.pop_front() else panic("there's a phase to try")
     phases.push_back(phase)
-    worths = mixed.worths().map(worth => worth * (1.0 + shake * @dice.float()))
+    worths = mixed.worths.map(worth => worth * (1.0 + shake * @dice.float()))
     layout = layouts.best(@shapes, worths, limits, @paper, phase, edit @steps_left)
     if mixed.improve([layout]) {
       offered.push(layout)
