@@ -70,8 +70,8 @@ The files named below are in site/src/rules/. estimate.stet ties the rules toget
 
 ## What's only tested
 
-- **That the count is the lowest there can be.** The search is exact (fewest.stet), and is tested against a slow model and on pieces whose best count is known. But a room with many different pieces is too much for it, which is about 1 in 25 of those with a door and two windows, and more of the larger ones. There a quicker search is used, which now and then asks for a roll too many, so entering an opening can add one.
-- That planning finishes without a panic, on generated projects and on the longest room. Timed by hand, an edit takes about 0.1 s or less in a usual room, and mostly 4 to 9 s in one of about 8,600 pieces. Finding the best width takes 0.2 s in the example bedroom, and about a minute in that largest room. It runs in a worker, so the page can be used meanwhile.
+- **That the count is the lowest there can be.** "How near the fewest", below, says where it may not be. The exact search is tested against a slow model and on pieces whose best count is known. The second search is tested against the exact one, and on 300 rooms whose best counts came from a separate solver (large_rooms.tests).
+- That planning finishes without a panic, on generated projects and on the longest room. Timed by hand, an edit takes about 0.1 s or less in a usual room, up to 0.4 s in the slowest with four to eight walls, and mostly 4 to 9 s in one of about 8,600 pieces. Finding the best width takes 0.2 s in the example bedroom, and about a minute in that largest room. It runs in a worker, so the page can be used meanwhile.
 - That the strips, their parts, the slivers and the plumb line agree with a slow model, which hangs generated rooms wall by wall (paperhanger.tests).
 - That a roll which may begin anywhere is cut just like one that's shorter by what's spoiled.
 - How the breakdown is split among its other causes, and that the count by area is never the higher one.
@@ -79,6 +79,21 @@ The files named below are in site/src/rules/. estimate.stet ties the rules toget
 - Reading and writing lengths, including that no stray dot or comma changes one, and opening rooms that were saved earlier. Plans for generated rooms in mixed units are checked against the lengths that were typed (as_typed.tests).
 - All that the page draws and does. Page tests read its figures, drawings and cutting list back against a room that was worked out by hand, and against the plans for twelve generated rooms, or for the list's cuts, six more with spoiled rolls. They also try bad entries, the list's other orders, interrupted drags, undo, two tabs, links, replaced rooms, interrupted searches and the list on a phone.
 - That a copied link opens the same room in another browser, from the built site on a port and in a folder (test/links.mjs).
+
+## How near the fewest
+
+- **With few kinds of piece, the search is exact** (fewest.stet). Pieces are of one kind if they have the same length and start at the same point in the pattern. Add one to the count of each kind, and multiply those together, and by the number of starting points if rolls may begin anywhere. The limit is 400,000. That covers 24 in 25 four-wall rooms with a door and two windows, and a third of the first row below.
+- **Past that, the fewest can't be promised.** The page swaps pieces about, and then a second search tries to save rolls (rounding.stet). It nearly always ends by finding that one fewer won't do, but it gives up after a fixed amount of work, which takes about 0.2 s. If it has missed a plan, entering an opening can add a roll.
+- **A room of over 1,000 pieces** doesn't get the second search, and may be several rolls over. How often wasn't measured.
+
+These generated rooms were compared with a separate solver, which had longer to search and also gave a lower bound. None was known to be more than one roll over. An undecided room is one whose count it could neither beat nor show to be the fewest.
+
+| Rooms | Tried | A roll over | Undecided |
+|-|-:|-:|-:|
+| Four to eight walls, a door and two to four windows, on 53 × 1005 cm rolls | 10,000 | 0 | 0 |
+| Like those, with more doors | 10,000 | 0 | 4 |
+| Like the first, measured to the millimeter, on five sizes of roll | 10,000 | 1 | 8 |
+| Eight to twelve walls, a door and five to seven windows | 1,000 | 5 | 0 |
 
 ## What's checked as it runs
 

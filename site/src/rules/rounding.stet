@@ -10,7 +10,7 @@ import ./mix { Layout, Mix, Share }
 import ./paper { Paper }
 import ./pieces { Piece }
 
-// The search gives up after this many steps, which take about a quarter of a second.
+// The search gives up after this many steps, which take about 0.2 s in a browser.
 const max_steps = 12_000_000
 
 // A room with more pieces than this is slow enough to plan once.
