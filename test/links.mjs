@@ -15,7 +15,7 @@ const types = { ".html": "text/html", ".js": "text/javascript", ".css": "text/cs
 
 // The site is both at the top and in the folder.
 const server = createServer((request, response) => {
-  const path = new URL(request.url, process.env.URL).pathname.replace(folder, "")
+  const path = request.url.split("?")[0].replace(folder, "")
   const file = join(process.env.SITE, path === "/" ? "index.html" : path)
   try {
     const body = readFileSync(file)
@@ -23,7 +23,8 @@ const server = createServer((request, response) => {
   } catch {
     response.writeHead(404).end()
   }
-}).listen(process.env.PORT, "127.0.0.1")
+}).listen(0, "127.0.0.1")
+await once(server, "listening")
 
 const profile = mkdtempSync(join(tmpdir(), "links-"))
 const chromium = spawn(
@@ -88,7 +89,7 @@ async function open(url) {
 
 try {
   for (const path of ["/", `${folder}/`, `${folder}/index.html?from=shop`]) {
-    const address = new URL(path, process.env.URL).href
+    const address = `http://127.0.0.1:${server.address().port}${path}`
     const owner = await open(address)
     await owner.click("Start from")
     await owner.click("One feature wall")
