@@ -3,6 +3,7 @@ import test_tabs { css, open_blank_tab, open_tab }
 import ./rules/paper { Paper }
 import ./rules/project { Project }
 import ./rules/room { Opening, Wall }
+import ./views/listed
 import ./views/steps { answer, open_with }
 import ./rules/units { mm }
 
@@ -50,7 +51,7 @@ test "the longest room, in the narrowest paper, is planned and drawn" {
   })
 
   expect answer(tab) == "Buy 320 rolls"
-  expect tab.count(css("#cuts tbody tr")) == 960
+  expect listed.rows(tab).size == 960
 }
 
 test "clicking and typing at random breaks nothing" {

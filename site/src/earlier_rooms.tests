@@ -1,8 +1,9 @@
 // Rooms that were saved before there was an overlap, a center or a spoiled length to set.
 import codec
-import test_tabs { css, open_blank_tab }
+import test_tabs { open_blank_tab }
 
 import ./examples
+import ./views/listed
 import ./views/steps { answer, enter, saved_project }
 
 with test_tabs
@@ -19,7 +20,7 @@ const before_overlap = `{"stet_version":2,"walls":[{"width":2880000,"height":200
 const before_spoiled = before_overlap.replace(`percent":100`, `percent":100,"overlap":0`)
 
 // The piece, the roll, the skip and the length, as those pages listed them.
-const cuts = [
+const bedroom_cuts = [
   "1 1 64 260, 3 1 60 260, 4 1 28 260",
   "5 2 64 260, 6 2 28 260, 7 2 28 260, 2a 2 28 55",
   "8 3 64 260, 9 3 28 260, 10 3 28 260, 17a 3 28 50",
@@ -56,8 +57,8 @@ test "the bedroom as it was saved then keeps its plan, whichever way it's opened
   }
 
   expect saved_project(tab) == examples.bedroom and answer(tab) == "Buy 8 rolls"
-  listed = tab.texts(css("#cuts tbody td")).chunks(6).map(row => row[..4].join(" ")).join(", ")
-  expect listed.replace("up to ", "").replace(" cm", "") == cuts.join(", ")
+  cuts = listed.rows(tab).map(row => "{row.piece} {row.roll} {row.skip} {row.length}").join(", ")
+  expect cuts.replace("up to ", "").replace(" cm", "") == bedroom_cuts.join(", ")
   tab.click("Wallpaper")
   expect tab.value("Spoiled at each roll's start") == "0"
 }

@@ -2,6 +2,7 @@
 import codec
 import test_tabs { BrowserTab, css, open_blank_tab, open_tab }
 
+import ./views/listed
 import ./views/steps { answer, copy_link, enter, saved_project, strip_numbers }
 import ./rules/units { inch }
 
@@ -27,11 +28,8 @@ fn open_ten_foot_wall() -> BrowserTab {
   open_wall(("12 ft", "10 ft"), ("20 1/2", "33 ft"), repeat: "8 1/4")
 }
 
-fn skips(tab: BrowserTab) -> List<Text> { tab.texts(css("#cuts tbody td:nth-child(3)")) }
-fn cuts(tab: BrowserTab) -> List<Text> { tab.texts(css("#cuts tbody td:nth-child(4)")) }
-
 fn slits(tab: BrowserTab) -> List<Text> {
-  tab.texts(css("#cuts tbody td:last-child")).filter(notes => notes.contains("slit"))
+  listed.notes(tab).filter(notes => notes.contains("slit"))
 }
 
 test "a strip that's just over 15 repeats waits for the 16th, on a roll that's typed or picked" {
@@ -42,8 +40,9 @@ test "a strip that's just over 15 repeats waits for the 16th, on a roll that's t
   }
 
   expect answer(tab) == "Buy 4 rolls"
-  expect cuts(tab) == List.filled(8, "124 in")
-  expect skips(tab).chunks(2).map(roll => roll.join(", ")) == List.filled(4, "up to 8 1/4 in, 8 in")
+  expect listed.lengths(tab) == List.filled(8, "124 in")
+  expect listed.skips(tab).chunks(2).map(roll => roll.join(", "))
+    == List.filled(4, "up to 8 1/4 in, 8 in")
   expect slits(tab) == ["Wall 1, slit to 1/2 in (take 20 in off the right) Sliver"]
   expect tab.texts(css(".roll .end")) == List.filled(4, "· 131 3/4 in left")
   expect tab.has_text(css(".verdict"), "with no whole strip to spare.")
@@ -55,22 +54,22 @@ test "a height with a dot after its feet keeps its inches" {
   enter(tab, "Wall 1 height", "7ft.11in")
   tab.click("Give all walls this height")
   expect (tab.value("Wall 4 height"), answer(tab)) == ("95", "Buy 8 rolls")
-  expect cuts(tab) == List.filled(23, "98 15/16 in")
+  expect listed.lengths(tab) == List.filled(23, "98 15/16 in")
 }
 
 test "a wall that's just eight strips wide takes no ninth" {
   tab = open_wall(("144", "96"), ("18", "18 ft"))
-  expect (answer(tab), cuts(tab).size, slits(tab).size) == ("Buy 4 rolls", 8, 0)
+  expect (answer(tab), listed.lengths(tab).size, slits(tab).size) == ("Buy 4 rolls", 8, 0)
 
   tab.click("Walls")
   enter(tab, "Wall 1 width", "144 1/16")
-  expect (answer(tab), cuts(tab).size) == ("Buy 5 rolls", 9)
+  expect (answer(tab), listed.lengths(tab).size) == ("Buy 5 rolls", 9)
   expect slits(tab) == ["Wall 1, slit to 1/16 in (take 17 15/16 in off the right) Sliver"]
 
   enter(tab, "Wall 1 width", "135")
   tab.click("Hanging")
   tab.type("First strip's width", "50")
-  expect (answer(tab), cuts(tab).size) == ("Buy 4 rolls", 8)
+  expect (answer(tab), listed.lengths(tab).size) == ("Buy 4 rolls", 8)
 }
 
 test "a door that ends just at a seam spans its strip" {
@@ -91,7 +90,8 @@ test "a half drop that uses a roll to its very end needs no second" {
   tab = open_wall(("41", "96"), ("20 1/2", "237 1/2"), repeat: "25")
   tab.click("Half a repeat lower")
   expect answer(tab) == "Buy 1 roll" and tab.texts(css(".roll h3")) == ["Roll 1"]
-  expect cuts(tab) == ["100 in", "100 in"] and skips(tab) == ["up to 25 in", "12 1/2 in"]
+  expect listed.lengths(tab) == ["100 in", "100 in"]
+    and listed.skips(tab) == ["up to 25 in", "12 1/2 in"]
 
   enter(tab, "Roll length", "237 7/16")
   expect answer(tab) == "Buy 2 rolls"
@@ -199,7 +199,7 @@ test "a room that was saved in millimeters opens with them" {
   tab = open_old_save(each(WayIn.all))
   expect (tab.value("Wall 1 width"), tab.value("Wall 1 height")) == ("365.8", "304.8")
   expect tab.is_visible("52.1 × 1005.8 cm, 21 cm repeat, straight match, all from one batch.")
-  expect answer(tab) == "Buy 3 rolls" and cuts(tab) == List.filled(8, "315 cm")
+  expect answer(tab) == "Buy 3 rolls" and listed.lengths(tab) == List.filled(8, "315 cm")
 }
 
 test "typing a repeat over the same figures makes it exact" {

@@ -8,7 +8,8 @@ import ../rules/project { Project }
 import ../rules/room { Opening, Wall }
 import ../rules/samples { bare_room, window_room }
 import ../rules/units { inch, mm }
-import ./steps { answer, copy_link, enter, notes_of, open_with, saved_project, strip_numbers }
+import ./listed { notes_of }
+import ./steps { answer, copy_link, enter, open_with, saved_project, strip_numbers }
 
 with test_tabs
 
@@ -16,7 +17,6 @@ const slider = "First strip's width"
 const window_field = "Wall 2 window from left corner"
 
 fn plumb_note(tab: BrowserTab) -> Text { tab.texts(css("main .plumb-note")).join(" ") }
-fn cuts(tab: BrowserTab) -> List<Text> { tab.texts(css("#cuts tbody td")) }
 
 fn center(tab: BrowserTab, target: Str) {
   tab.click("Hanging")
@@ -176,13 +176,13 @@ test "removing the window turns centering off, and Undo brings both back" {
 
 test "a centered plan is the same after a reload, or by a link" {
   tab = open_with(window_room)
-  planned = (cuts(tab), plumb_note(tab))
+  planned = (listed.rows(tab), plumb_note(tab))
   tab.reload()
-  expect (cuts(tab), plumb_note(tab)) == planned
+  expect (listed.rows(tab), plumb_note(tab)) == planned
 
   friend = open_tab(copy_link(tab), browser: "friend")
   friend.click("Open it")
-  expect (cuts(friend), plumb_note(friend)) == planned
+  expect (listed.rows(friend), plumb_note(friend)) == planned
 }
 
 test "the slider is disabled while centering is on, and keeps its value" {

@@ -1,4 +1,4 @@
-import test_tabs { BrowserTab, css, open_tab }
+import test_tabs { BrowserTab, open_tab }
 
 import ../rules/estimate { Estimate }
 import ../rules/paper { Hanging, Paper }
@@ -6,16 +6,24 @@ import ../rules/project { Project }
 import ../rules/room { Wall }
 import ../rules/samples { bare_room, random_project, spoiled_project, study }
 import ../rules/units { Units, mm }
+import ./listed { Row }
 import ./steps { answer, enter, on_tape, open_study, open_with }
 
 with test_tabs
 
-fn rows(tab: BrowserTab, columns: Size = 6) -> List<Text> {
-  tab.texts(css("#cuts tbody td")).chunks(columns).map(row => row.join(" | "))
+fn row_texts(tab: BrowserTab) -> List<Text> {
+  listed.rows(tab).map(row => {
+    [some(row.piece), some(row.roll), some(row.skip), some(row.length), row.phase, some(row.notes)]
+      .filter_map(cell => cell)
+      .join(" | ")
+  })
 }
 
 test "the list has each cut in order, with what to skip before it" {
-  expect rows(open_study()) == [
+  tab = open_study()
+  expect listed.headings(tab)
+    == ["Piece", "Roll", "Skip", "Then cut", "Starts into pattern", "Notes"]
+  expect row_texts(tab) == [
     "1 | 1 | 0 cm | 250 cm | 0 cm | Wall 1",
     "3 | 1 | 70 cm | 250 cm | 0 cm | Wall 1",
     "4 | 1 | 70 cm | 250 cm | 0 cm | Wall 2",
@@ -29,7 +37,7 @@ test "the list has each cut in order, with what to skip before it" {
 test "on a roll that may begin anywhere, only the first skip is uncertain" {
   tab = open_study()
   tab.click("Anywhere in the pattern")
-  expect rows(tab)[..2]
+  expect row_texts(tab)[..2]
     == ["1 | 1 | up to 80 cm | 250 cm | 0 cm | Wall 1", "3 | 1 | 70 cm | 250 cm | 0 cm | Wall 1"]
 }
 
@@ -37,20 +45,21 @@ test "plain paper has no column for the pattern, and a corner's strip names both
   tab = open_study()
   enter(tab, "Pattern repeat", "0")
   enter(tab, "Roll width", "100")
-  expect rows(tab, columns: 5)[1] == "2 | 1 | 0 cm | 250 cm | Walls 1 and 2"
+  expect listed.headings(tab) == ["Piece", "Roll", "Skip", "Then cut", "Notes"]
+  expect row_texts(tab)[1] == "2 | 1 | 0 cm | 250 cm | Walls 1 and 2"
 }
 
 test "the list can be put in the order of hanging" {
   tab = open_study()
-  tab.click(css("#cuts th:first-child button"))
-  expect rows(tab).map(row => row.cut(' ').0).join(" ") == "1 2a 3 4 5a 5b 6"
+  listed.sort_by(tab, "Piece")
+  expect listed.rows(tab).map(row => row.piece).join(" ") == "1 2a 3 4 5a 5b 6"
 }
 
 test "in the order of hanging, a skip says where it's measured from" {
   // 2a is listed first of roll 2's pieces, but is cut last.
   tab = open_study()
-  tab.click(css("#cuts th:first-child button"))
-  expect rows(tab)[..2] == [
+  listed.sort_by(tab, "Piece")
+  expect row_texts(tab)[..2] == [
     "1 | 1 | 0 cm from the start | 250 cm | 0 cm | Wall 1",
     "2a | 2 | 70 cm after 5b | 50 cm | 0 cm | Wall 1",
   ]
@@ -60,17 +69,17 @@ const spoiled_study = Project { ..study, paper: Paper { ..study.paper, spoiled: 
 
 test "a roll's first skip is measured from where its spoiled start is cut off" {
   tab = open_with(spoiled_study)
-  expect rows(tab)[..2]
+  expect row_texts(tab)[..2]
     == ["1 | 1 | 55 cm | 250 cm | 0 cm | Wall 1", "3 | 1 | 70 cm | 250 cm | 0 cm | Wall 1"]
 
   for button in ["Wallpaper", "Anywhere in the pattern"] { tab.click(button) }
-  expect rows(tab)[..2]
+  expect row_texts(tab)[..2]
     == ["1 | 1 | up to 80 cm | 250 cm | 0 cm | Wall 1", "3 | 1 | 70 cm | 250 cm | 0 cm | Wall 1"]
 
-  tab.click(css("#cuts th:first-child button"))
-  expect rows(tab)[0] == "1 | 1 | up to 80 cm after the spoiled start | 250 cm | 0 cm | Wall 1"
+  listed.sort_by(tab, "Piece")
+  expect row_texts(tab)[0] == "1 | 1 | up to 80 cm after the spoiled start | 250 cm | 0 cm | Wall 1"
   tab.resize(390, 800)
-  expect fits_a_phone(tab)
+  expect listed.fits_in(tab, 390.0)
 }
 
 test "the note to cut off the spoiled start comes first, and is printed" {
@@ -78,12 +87,12 @@ test "the note to cut off the spoiled start comes first, and is printed" {
   tab.set_printing(true)
   note = "Cut 25 cm off each roll first, since its start is spoiled. "
     + "Each roll's first “Skip” is measured from that cut."
-  expect tab.is_visible(note) and tab.texts(css("#cuts .note"))[0] == note
+  expect tab.is_visible(note) and listed.advice(tab)[0] == note
 }
 
 // How much the note above the list says to cut off each roll first.
 fn cut_off_first(tab: BrowserTab) -> Int {
-  note = tab.texts(css("#cuts .note")).first_where(it => it.starts_with("Cut ")) else return 0
+  note = listed.advice(tab).first_where(it => it.starts_with("Cut ")) else return 0
   length_in(note.cut_text(" off each roll").0.replace("Cut ", ""))
 }
 
@@ -97,14 +106,14 @@ test "in other rooms too, following the list makes just the cuts that were plann
   (plan, tab) = (Estimate(project), open_with(project))
   expect answer(tab).starts_with("Buy {plan.rolls.size} roll")
 
-  has_pattern = project.paper.repeat > 0
-  listed = tab.texts(css("#cuts tbody td")).chunks(if has_pattern { 6 } else { 5 }).list()
-  expect listed.size == plan.pieces.size
+  rows = listed.rows(tab)
+  expect rows.size == plan.pieces.size
+  expect rows.all(row => (row.phase is none) == (project.paper.repeat == 0))
   for index, roll in plan.rolls {
     var unrolled = cut_off_first(tab), made = List<(Text, Int, Int, Int)>()
-    for cells in listed.filter(row => row[1] == "{index + 1}") {
-      (start, length) = (unrolled + length_in(cells[2]), length_in(cells[3]))
-      made.push((cells[0], start, length, if has_pattern { length_in(cells[4]) } else { 0 }))
+    for row in rows.filter(it => it.roll == "{index + 1}") {
+      (start, length) = (unrolled + length_in(row.skip), length_in(row.length))
+      made.push((row.piece, start, length, row.phase.map(it => length_in(it)) else 0))
       unrolled = start + length
     }
 
@@ -116,32 +125,30 @@ test "in other rooms too, following the list makes just the cuts that were plann
 
 // Where someone who follows the list starts this row's cut. Unless she's told otherwise, she
 // measures from the last cut that's listed above it for the same roll.
-fn start_of(listed: [List<Text>], row: Size) -> Int {
-  (roll, cell) = (listed[row][1], listed[row][2])
+fn start_of(rows: [Row], index: Size) -> Int {
+  Row { roll, skip: cell, .. } = rows[index]
   if cell.strip_suffix(" from the start") is some(first_skip) { return length_in(first_skip) }
 
   (skip, after) = cell.cut_text(" after ")
   found = match after {
-    some(label) => listed.find_where(other => other[0] == label and other[1] == roll)
-    none => listed[..row].find_last_where(other => other[1] == roll)
+    some(label) => rows.find_where(other => other.piece == label and other.roll == roll)
+    none => rows[..index].find_last_where(other => other.roll == roll)
   }
 
   previous = found else return length_in(skip)
-  start_of(listed, previous) + length_in(listed[previous][3]) + length_in(skip)
+  start_of(rows, previous) + length_in(rows[previous].length) + length_in(skip)
 }
 
 test "however the list is sorted, following it starts each cut where it was planned" {
   project = random_project(each(0..12))
   (sources, tab) = (Estimate(project).sources(), open_with(project))
-  width = tab.count(css("#cuts th"))
-  for column in 1..=width {
-    header = css("#cuts th:nth-child({column}) button")
-    for _ in 0..2 * tab.count(header) {
-      tab.click(header)
-      listed = tab.texts(css("#cuts tbody td")).chunks(width).map(cells => copy cells)
+  for heading in listed.orders(tab) {
+    for _ in 0..2 {
+      listed.sort_by(tab, heading)
+      rows = listed.rows(tab)
       for source in sources {
-        row = listed.find_where(cells => cells[0] == source.cut.piece.label())
-        expect row.map(it => start_of(listed, it)) == on_tape(source.cut.start)
+        index = rows.find_where(row => row.piece == source.cut.piece.label())
+        expect index.map(it => start_of(rows, it)) == on_tape(source.cut.start)
       }
     }
   }
@@ -160,8 +167,8 @@ fn taken_off(notes: Str, side: Str) -> Int {
 test "slitting as the list says leaves just the part of the paper that was planned" {
   project = random_project(each(0..12))
   (plan, tab) = (Estimate(project), open_with(project))
-  listed = tab.texts(css("#cuts tbody td:last-child"))
-  kept = listed.map(it => (taken_off(it, "left"), project.paper.width - taken_off(it, "right")))
+  notes = listed.notes(tab)
+  kept = notes.map(it => (taken_off(it, "left"), project.paper.width - taken_off(it, "right")))
   strips = plan.rolls.flat_map(roll => roll.pieces()).map(piece => piece.strip)
   expect kept == strips.map(strip => (on_tape(strip.inset), on_tape(strip.inset + strip.width())))
 }
@@ -172,26 +179,18 @@ test "a narrowed first strip that a corner cuts short is told to lose both sides
   expect tab.is_visible("Wall 1, slit to 15 cm (take 30 cm off the left and 5 cm off the right)")
 }
 
-// Whether every cell, and all that's in it, is within a phone's screen.
-fn fits_a_phone(tab: BrowserTab) -> Bool {
-  boxes = tab.bounding_boxes(css("#cuts tbody td, #cuts tbody td *"))
-  not tab.overflows_horizontally(css("html"))
-    and not tab.overflows_horizontally(css("#cuts .cuts"))
-    and boxes.all(box => 0.0 <= box.x and box.x + box.width <= 390.0)
-}
-
 test "on a phone, the whole list can be read without scrolling sideways" {
   tab = open_tab("/")
   tab.resize(390, 800)
   expect tab.is_visible("Wall 4, slit to 15 cm (take 38 cm off the right)")
-  expect tab.count(css("#cuts tbody td")) == 29 * 6 and fits_a_phone(tab)
+  expect listed.cell_count(tab) == 29 * 6 and listed.fits_in(tab, 390.0)
 }
 
 test "on a phone, the longest notes and skips fit too" {
   hanging = Hanging { overlap: 21 * mm, first_strip_percent: 99 }
   tab = open_with(Project { ..bare_room([50, 51, 52, 53, 54, 900]), paper: study.paper, hanging })
   tab.click("Inches")
-  tab.click(css("#cuts th:first-child button"))
+  listed.sort_by(tab, "Piece")
   tab.resize(390, 800)
-  expect tab.count(css("#cuts .badge")) == 5 and fits_a_phone(tab)
+  expect listed.sliver_marks(tab).size == 5 and listed.fits_in(tab, 390.0)
 }

@@ -5,7 +5,8 @@ import ../rules/paper { Hanging }
 import ../rules/project { Project }
 import ../rules/samples { bare_room, fussy_project }
 import ../rules/units { mm, to_mm }
-import ./steps { answer, enter, notes_of, open_with }
+import ./listed { notes_of }
+import ./steps { answer, enter, open_with }
 
 with test_tabs
 
@@ -30,7 +31,7 @@ test "an overlap slits the strips that turn a corner, and each is still one cut"
   expect notes_of(tab, "7") == "Walls 1 and 2" and has_part(tab, "7", 3180.0, 0.0, 530.0)
 
   enter(tab, field, "2.5")
-  expect answer(tab) == "Buy 7 rolls" and tab.count(css("#cuts tbody tr")) == 25
+  expect answer(tab) == "Buy 7 rolls" and listed.rows(tab).size == 25
   expect tab.is_visible("Wall area ÷ roll area says 6, which is 1 roll short.")
   expect notes_of(tab, "7") == "Walls 1 and 2, slit into 29.5 cm and 23.5 cm"
   expect notes_of(tab, "19") == "Walls 3 and 4, slit into 33.5 cm and 19.5 cm"
@@ -41,8 +42,8 @@ test "an overlap slits the strips that turn a corner, and each is still one cut"
   expect tab.count(css("#room .number")) == 25
 
   tab.click("Start a fresh strip")
-  expect answer(tab) == "Buy 7 rolls" and tab.count(css("#cuts tbody tr")) == 26
-  expect tab.value(field) == "2.5" and not tab.has_text(css("#cuts"), "slit into")
+  expect answer(tab) == "Buy 7 rolls" and listed.rows(tab).size == 26
+  expect tab.value(field) == "2.5" and not listed.notes(tab).any(it => it.contains("slit into"))
 }
 
 test "an overlap that's over 4 cm, or negative, is refused" {

@@ -3,6 +3,7 @@ import test_tabs { css, open_tab }
 import ../rules/estimate { Estimate }
 import ../rules/samples { random_project }
 import ../rules/units { Units, mm }
+import ./listed
 import ./steps { on_tape, open_study, open_with, parts }
 import ../rules/paper { Paper }
 import ../rules/project { Project }
@@ -77,9 +78,9 @@ test "a roll's end is given in words, since it may be too narrow to hold its num
 
 test "every length in a roll's tooltips can be read without a pointer" {
   tab = open_with(random_project(each(0..12)))
-  listed = tab.texts(css("#cuts tbody td")).chunks(tab.count(css("#cuts th"))).list()
+  rows = listed.rows(tab)
   for index, heading in tab.texts(css(".roll h3")) {
-    cells = listed.filter(row => row[1] == "{index + 1}").flat_map(row => row[2..4])
+    cells = rows.filter(row => row.roll == "{index + 1}").map(row => "{row.skip} {row.length}")
     written = "{heading} {cells.join(" ")}"
     lengths = parts(tab, index + 1).map(tip => "{tip.cut(':').1 else tip}")
     expect lengths.filter(length => not written.contains(length)) == []
@@ -94,5 +95,5 @@ test "a roll with no whole strip has no offcuts" {
   expect parts(tab, 1)[..4]
     == ["Piece 1b: 100 cm", "Piece 2b: 100 cm", "Piece 1a: 40 cm", "Piece 2a: 40 cm"]
   expect tab.is_visible("Short pieces that come from offcuts: 0 of 4.")
-  expect tab.texts(css("#cuts tbody td:last-child")) == List.filled(4, "Wall 1")
+  expect listed.notes(tab) == List.filled(4, "Wall 1")
 }

@@ -1,5 +1,6 @@
 import test_tabs { css, open_tab }
 
+import ./listed
 import ./steps { answer, breakdown, enter, open_study, open_with }
 import ../rules/paper { Hanging, Paper }
 import ../rules/project { Project }
@@ -55,7 +56,7 @@ test "a roll's end isn't spare if it could give a strip for the lower wall alone
   walls = [Wall { width: 500 * mm, height: 2400 * mm }, Wall { width: 500 * mm, height: 1000 * mm }]
   tab = open_with(Project { walls, paper: Paper { width: 500 * mm, length: 5000 * mm } })
   expect answer(tab) == "Buy 1 roll"
-  expect tab.texts(css("#cuts tbody td:nth-child(4)")) == ["250 cm", "110 cm"]
+  expect listed.lengths(tab) == ["250 cm", "110 cm"]
   expect breakdown(tab) == [
     "On the wall | 3.400 m | 0.68 rolls",
     "Trim | 0.200 m | 0.04 rolls",

@@ -1,7 +1,8 @@
 import test_tabs { BrowserTab, css, open_tab }
 
 import ../rules/samples { bare_room }
-import ./steps { enter, notes_of, open_with }
+import ./listed { notes_of }
+import ./steps { enter, open_with }
 
 with test_tabs
 
@@ -21,7 +22,7 @@ test "slivers are counted beside the answer, and marked in the drawing and the l
   expect tab.count(css("#room .sliver")) == 2
     and has_mark(tab, 6335, 40)
     and has_mark(tab, 12645, 55)
-  expect tab.count(css("#cuts .badge")) == 2
+  expect listed.sliver_marks(tab).size == 2
   expect notes_of(tab, "13") == "Walls 2 and 3, slit into 4 cm and 49 cm Sliver of 4 cm"
   expect notes_of(tab, "25") == "Wall 4, slit to 5.5 cm (take 47.5 cm off the right) Sliver"
 }

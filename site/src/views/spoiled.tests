@@ -4,6 +4,7 @@ import ../rules/project { Project }
 import ../rules/room { Opening, Wall }
 import ../rules/samples { bare_room }
 import ../rules/units { mm }
+import ./listed
 import ./steps { answer, breakdown, copy_link, enter, open_with, parts }
 
 with test_tabs
@@ -30,12 +31,11 @@ fn open_door_wall() -> BrowserTab {
 }
 
 fn key(tab: BrowserTab) -> List<Text> { tab.texts(css("#rolls header .row > span")) }
-fn cuts(tab: BrowserTab) -> List<Text> { tab.texts(css("#cuts tbody td:nth-child(4)")) }
 
 test "a roll gives four strips until more than 5 cm is spoiled, and the count by area stays" {
   tab = open_four_bare_walls()
   expect (tab.value(field), answer(tab)) == ("0", "Buy 6 rolls")
-  expect cuts(tab) == List.filled(23, "250 cm")
+  expect listed.lengths(tab) == List.filled(23, "250 cm")
   expect tab.has_text(css("aside"), "One turn is about 25 cm.")
   by_area = tab.texts(css(".division"))
   expect by_area == ["28.80 m² of wall ÷ 5.33 m² a roll = 5.41 rolls, so 6."]
@@ -82,8 +82,8 @@ test "the spoiled paper is drawn first, and has a key, a row and a note, until i
     "Roll ends | 2.250 m | 0.22 rolls",
     "All the paper | 10.050 m | 1 roll",
   ]
-  expect tab.has_text(css("#cuts .note"), "Cut 30 cm off each roll first,")
-  expect tab.texts(css("#cuts tbody td:nth-child(3)")) == ["0 cm", "0 cm", "0 cm"]
+  expect listed.advice(tab)[0].starts_with("Cut 30 cm off each roll first,")
+  expect listed.skips(tab) == ["0 cm", "0 cm", "0 cm"]
 
   tab.click("Undo")
   expect tab.value(field) == "0" and tab.texts(css(".roll .end")) == ["· 255 cm left"]
@@ -95,7 +95,7 @@ test "a short piece isn't cut from the spoiled paper, even if it would fit there
   tab = open_door_wall()
   enter(tab, field, "15")
   expect answer(tab) == "Buy 1 roll" and tab.count(css(".roll .end")) == 0
-  expect cuts(tab) == ["240 cm", "240 cm", "240 cm", "240 cm", "30 cm"]
+  expect listed.lengths(tab) == ["240 cm", "240 cm", "240 cm", "240 cm", "30 cm"]
   expect parts(tab, 1).last() == "Piece 1a: 30 cm"
 
   enter(tab, field, "30")
@@ -116,7 +116,7 @@ test "in inches, a sixteenth more spoiled takes another roll" {
   expect tab.has_text(css("aside"), "One turn is about 10 in.")
 
   enter(tab, field, "4")
-  expect answer(tab) == "Buy 1 roll" and cuts(tab) == List.filled(4, "98 in")
+  expect answer(tab) == "Buy 1 roll" and listed.lengths(tab) == List.filled(4, "98 in")
   enter(tab, field, "4 1/16")
   expect answer(tab) == "Buy 2 rolls" and parts(tab, 2)[0] == "Spoiled: 4 1/16 in"
 }

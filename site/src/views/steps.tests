@@ -54,12 +54,6 @@ pub fn breakdown(tab: BrowserTab) -> List<Text> {
   tab.texts(css("#why li > :not(.reason)")).chunks(3).map(row => row.join(" | "))
 }
 
-// What the cutting list says of the piece with this label.
-pub fn notes_of(tab: BrowserTab, label: Str) -> Text {
-  row = tab.texts(css("#cuts tbody td:first-child")).find(label) else panic("{label} isn't listed")
-  tab.texts(css("#cuts tbody td:last-child"))[row]
-}
-
 // Enters the room that rules/samples.tests calls the study, whose plan was worked out by hand.
 pub fn open_study() -> BrowserTab {
   tab = open_tab("/")

@@ -5,7 +5,8 @@ import ../rules/paper { Paper }
 import ../rules/project { Project }
 import ../rules/samples { bare_room, door_wall, window_room }
 import ../rules/units { mm }
-import ./steps { answer, enter, notes_of, open_with, saved_project, strip_numbers }
+import ./listed { notes_of }
+import ./steps { answer, enter, open_with, saved_project, strip_numbers }
 
 with test_tabs
 
