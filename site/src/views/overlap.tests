@@ -81,6 +81,19 @@ test "the laps count as cut away, which says so" {
   ]
 }
 
+test "the laps are spoken of only while the room has a corner" {
+  tab = open_with(Project { ..bare_room([3450, 2900]), hanging: Hanging { overlap: 25 * mm } })
+  cut_away = "Parts of strips that lie over a door or a window, or past a wall's edge"
+  expect tab.is_visible("{cut_away}, and the laps at corners.")
+  expect listed.advice(tab) == [
+    "A slit strip's parts are given from the left. Run the paper 2.5 cm past each corner, "
+      + "and hang the rest from the corner, over that lap.",
+  ]
+
+  tab.click("Remove Wall 2")
+  expect listed.advice(tab).is_empty() and tab.is_visible("{cut_away}.")
+}
+
 test "a narrowed strip that turns two corners is narrowed first, and then slit twice" {
   hanging = Hanging { overlap: 20 * mm, first_strip_percent: 80 }
   tab = open_with(Project { ..bare_room([100, 150, 900]), hanging })

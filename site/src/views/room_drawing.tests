@@ -3,7 +3,7 @@ import test_tabs { BrowserTab, css, open_tab, wait }
 import ../rules/estimate { Estimate }
 import ../rules/samples { random_project }
 import ./picking
-import ./steps { enter, open_study, open_with }
+import ./steps { enter, open_example, open_study, open_with }
 
 with test_tabs
 
@@ -52,6 +52,14 @@ test "an opening is drawn where it is, under the paper that's cut away from it" 
   enter(tab, "Wall 2 window width", "70")
   expect attributes(tab, ".window", ["transform"]) == "translate(1800 -2100)"
   expect attributes(tab, ".cut-away", ["x", "y", "width", "height"]) == "1800, -2100, 200, 1200"
+}
+
+test "the caption speaks of dragging only if there's a door or a window" {
+  (example, caption) = each(
+    ("Four bare walls", "Pick a strip to find it on its roll."),
+    ("A bedroom", "Drag a door or a window, or pick a strip to find it on its roll."),
+  )
+  expect open_example(example).texts(css(".caption")) == [caption]
 }
 
 test "a printout has the whole room, even if it's zoomed in, and none of the fields" {

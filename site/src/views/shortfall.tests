@@ -1,10 +1,11 @@
 import test_tabs { css, open_tab }
 
 import ./listed
-import ./steps { answer, breakdown, enter, open_study, open_with }
+import ./steps { answer, breakdown, enter, open_example, open_study, open_with, start_from }
 import ../rules/paper { Hanging, Paper }
 import ../rules/project { Project }
 import ../rules/room { Opening, Wall }
+import ../rules/samples { bare_room }
 import ../rules/units { mm }
 
 with test_tabs
@@ -37,6 +38,29 @@ test "the bar is drawn to scale" {
     tab.bounding_boxes(css("#why .bar div")).map(part => (20.0 * part.width / whole).to_fixed(1))
   expect meters == ["8.3", "2.9", "0.7", "3.4", "4.7"]
   expect tab.texts(css(".ticks .missed")) == ["2"]
+}
+
+test "the bar's rolls are numbered if there are no more than 20" {
+  (last_wall, rolls, numbers) = each((2400, 20, 20), (2401, 21, 0))
+  tab = open_with(bare_room([20_000, 20_000, last_wall]))
+  expect answer(tab) == "Buy {rolls} rolls" and tab.count(css("#why .ticks span")) == numbers
+}
+
+test "little rolls are drawn by the answer if there are no more than 30" {
+  (last_wall, rolls, little) = each((3600, 30, 30), (3601, 31, 0))
+  tab = open_with(bare_room([20_000, 20_000, 20_000, last_wall]))
+  expect answer(tab) == "Buy {rolls} rolls" and tab.count(css(".little-roll")) == little
+  expect tab.count(css("#rolls .roll")) == rolls
+}
+
+test "where area gives the right count, the page doesn't say that it comes up short" {
+  tab = open_example("Four bare walls")
+  expect tab.texts(css("#why h2")) == ["Where the paper goes"]
+  expect not tab.has_text(css("main"), "Stop after")
+
+  start_from(tab, "A bedroom")
+  expect tab.texts(css("#why h2")) == ["Why dividing by area comes up short"]
+  expect tab.has_text(css("main"), "Stop after")
 }
 
 test "the room can be shown with only the rolls that area asks for" {

@@ -1,6 +1,6 @@
 import test_tabs { BrowserTab, css, open_tab }
 
-import ./steps { answer, enter, strip_numbers }
+import ./steps { answer, enter, open_example, strip_numbers }
 
 with test_tabs
 
@@ -56,6 +56,23 @@ test "a common size fills in the roll's width and length" {
   enter(tab, "Roll width", "36")
   tab.click("Centimeters")
   expect tab.value("Roll width") == "91.4" and strip_numbers(tab) == "1 2 3 4 5 6 7"
+}
+
+test "the British and the wide European sizes are as they're listed" {
+  (size, width, length, rolls, strips) = each(
+    ("British, 52 cm × 10 m", "52", "1000", 6, "24 whole strips, with no whole strip to spare"),
+    (
+      "European wide, 70 cm × 10.05 m",
+      "70",
+      "1005",
+      5,
+      "18 whole strips, with enough left for a spare strip",
+    ),
+  )
+  tab = open_example("Four bare walls")
+  for button in ["Wallpaper", "Common roll sizes", size] { tab.click(button) }
+  expect (tab.value("Roll width"), tab.value("Roll length")) == (width, length)
+  expect answer(tab) == "Buy {rolls} rolls" and tab.is_visible("You'll hang {strips}.")
 }
 
 test "a roll that can't give one strip is refused until it's corrected" {

@@ -12,6 +12,17 @@ pub fn open_with(project: Project) -> BrowserTab {
   tab
 }
 
+pub fn start_from(tab: BrowserTab, title: Str) {
+  tab.click("Start from")
+  tab.click(title)
+}
+
+pub fn open_example(title: Str) -> BrowserTab {
+  tab = open_tab("/")
+  start_from(tab, title)
+  tab
+}
+
 pub fn saved_project(tab: BrowserTab) -> Project {
   text = tab.stored(:local, "wallpaper.project") else panic("nothing was saved")
   json.try_decode<Project>(text) else panic("what was saved can't be read")

@@ -1,6 +1,6 @@
 import test_tabs { css, open_blank_tab, open_tab, role }
 
-import ./steps { answer, enter }
+import ./steps { answer, enter, open_example }
 
 with test_tabs
 
@@ -22,6 +22,15 @@ test "a removed wall comes back with its door, by the button or the keys" {
   expect tab.value("Wall 1 width") == "310"
   tab.press("ctrl+z")
   expect tab.value("Wall 1 width") == "360"
+}
+
+test "the keys redo what they've undone" {
+  tab = open_example("A bedroom")
+  tab.click("Remove Wall 1")
+  tab.press("ctrl+z")
+  expect tab.value("Wall 1 width") == "360" and tab.is_enabled("Redo")
+  tab.press("ctrl+shift+z")
+  expect tab.value("Wall 1 width") == "310" and tab.is_disabled("Redo")
 }
 
 test "starting from an example can be undone" {

@@ -1,6 +1,6 @@
 import test_tabs { css, open_tab, wait }
 
-import ./steps { answer, enter, strip_numbers }
+import ./steps { answer, enter, open_example, saved_project, strip_numbers }
 
 with test_tabs
 
@@ -11,6 +11,15 @@ test "walls can be removed down to the last, and added up to twelve" {
   expect tab.is_disabled("Remove Wall 1")
   for _ in 0..11 { tab.click("Add a wall") }
   expect tab.is_disabled("Add a wall") and tab.value("Wall 12 width") == "360"
+}
+
+test "a new wall is the size of the one across from it, and has no openings" {
+  tab = open_example("A bedroom")
+  for _ in 0..2 { tab.click("Add a wall") }
+  expect (tab.value("Wall 5 width"), tab.value("Wall 5 height")) == ("360", "250")
+  expect (tab.value("Wall 6 width"), tab.value("Wall 6 height")) == ("310", "250")
+  expect saved_project(tab).walls.map(wall => wall.openings.size) == [1, 0, 1, 1, 0, 0]
+  expect answer(tab) == "Buy 12 rolls"
 }
 
 test "the fields move up with their walls when one is removed" {
@@ -60,6 +69,23 @@ test "a door that no longer fits is flagged, and counted as wall" {
   expect tab.is_visible("This ignores 1 opening that doesn't fit.")
   tab.click("Remove Wall 1 door")
   expect tab.count(css("#room .misfit")) == 0
+}
+
+test "openings that go above the ceiling or overlap are flagged, until they just fit" {
+  tab = open_example("A bedroom")
+  enter(tab, "Wall 3 window above floor", "131")
+  tab.click("Add a door to Wall 1")
+  enter(tab, "Wall 1 door 2 from left corner", "130")
+  expect tab.texts(css("[aria-label='Wall 1'] :is(h4, .badge)"))
+    == ["Door", "Door 2", "Overlaps another"]
+  expect tab.texts(css("[aria-label='Wall 3'] :is(h4, .badge)"))
+    == ["Window", "Goes above the ceiling"]
+  expect tab.texts(css(".verdict .warning")) == ["This ignores 2 openings that don't fit."]
+  expect answer(tab) == "Buy 9 rolls"
+
+  enter(tab, "Wall 3 window above floor", "130")
+  enter(tab, "Wall 1 door 2 from left corner", "131")
+  expect tab.count(css(".wall .badge, .verdict .warning")) == 0 and answer(tab) == "Buy 8 rolls"
 }
 
 test "a wall takes up to eight openings, each with its own name" {
