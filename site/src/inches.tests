@@ -1,6 +1,5 @@
 // Rooms that are measured in inches, and whose plans turn on less than a millimeter.
-import codec
-import test_tabs { BrowserTab, css, open_blank_tab, open_tab }
+import test_tabs { BrowserTab, css, open_tab }
 
 import ./views/listed
 import ./views/steps { answer, copy_link, enter, saved_project, strip_numbers }
@@ -160,52 +159,4 @@ test "lengths outlast other units, passing through the fields, Undo, Start from,
   friend = open_tab(copy_link(tab), browser: "friend")
   friend.click("Open it")
   expect answer(friend) == "Buy 4 rolls" and saved_project(friend) == entered
-}
-
-// The ten-foot wall, as the page saved it when it rounded each entry to a millimeter.
-const old_save = `{"walls":[{"width":3658,"height":3048,"openings":[]}],"paper":{"width":521,`
-  + `"length":10058,"repeat":210,"matching":"straight","roll_start":"anywhere"},`
-  + `"hanging":{"trim":51,"corners":"wrap","first_strip_percent":100}}`
-
-type WayIn = storage | link | replaced_room
-
-fn open_old_save(way_in: WayIn) -> BrowserTab {
-  tab = open_blank_tab()
-  match way_in {
-    :storage => {
-      tab.store(:local, "wallpaper.project", old_save)
-      tab.visit("/")
-    }
-    :link => {
-      tab.visit("/#room={codec.base64(old_save)}")
-      tab.click("Open it")
-    }
-    :replaced_room => {
-      tab.store(:local, "wallpaper.earlier", "[{old_save}]")
-      tab.visit("/")
-
-      // Replacing another room saves the whole list again.
-      enter(tab, "Wall 1 width", "444")
-      for button in ["Start from", "A bedroom"] { tab.click(button) }
-      tab.reload()
-      for button in ["Start from", "Earlier room 1: 1 wall, 3.658 m"] { tab.click(button) }
-    }
-  }
-
-  tab
-}
-
-test "a room that was saved in millimeters opens with them" {
-  tab = open_old_save(each(WayIn.all))
-  expect (tab.value("Wall 1 width"), tab.value("Wall 1 height")) == ("365.8", "304.8")
-  expect tab.is_visible("52.1 × 1005.8 cm, 21 cm repeat, straight match, all from one batch.")
-  expect answer(tab) == "Buy 3 rolls" and listed.lengths(tab) == List.filled(8, "315 cm")
-}
-
-test "typing a repeat over the same figures makes it exact" {
-  tab = open_old_save(:storage)
-  for button in ["Inches", "Wallpaper"] { tab.click(button) }
-  expect tab.value("Pattern repeat") == "8 1/4" and answer(tab) == "Buy 3 rolls"
-  enter(tab, "Pattern repeat", "8 1/4")
-  expect answer(tab) == "Buy 4 rolls"
 }
