@@ -1,13 +1,6 @@
 import ./paper { RollStart, Spoiled }
-import ./samples { piece_of }
+import ./samples { from_top, piece_of }
 import ./units { mm }
-
-const from_top = Paper {
-  width: 500 * mm,
-  length: 10_000 * mm,
-  repeat: 800 * mm,
-  roll_start: :pattern_top,
-}
 
 fn labels(rolls: [Roll]) -> List<Text> {
   rolls.map(roll => roll.pieces().map(piece => piece.label()).join(" "))

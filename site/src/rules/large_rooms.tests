@@ -1,91 +1,90 @@
-// Rooms with too many different pieces for the exact search (fewest.stet). Lengths are centimeters.
+// Rooms with too many different pieces for the exact search (fewest.stet).
 import random
 
 import ./estimate { Estimate }
 import ./paper { Matching, Paper }
 import ./project { Project }
-import ./room { Opening, Wall }
+import ./room { Wall }
+import ./samples { common_roll, door_of, wall_of, window_of }
 import ./units { mm }
-
-const cm = 10 * mm
-const plain = Paper { width: 53 * cm, length: 1005 * cm }
-
-fn wall(width: Int, height: Int, openings: [Opening] = []) -> Wall {
-  Wall { width: width * cm, height: height * cm, openings }
-}
-
-fn door(width: Int, height: Int, at: Int) -> Opening {
-  Opening { kind: :door, left: at * cm, width: width * cm, height: height * cm }
-}
-
-fn window(width: Int, height: Int, at: Int, up: Int) -> Opening {
-  Opening { ..door(width, height, at), kind: :window, sill: up * cm }
-}
 
 fn rolls_for(walls: [Wall], paper: Paper) -> Int { Estimate(Project { walls, paper }).rolls.size }
 
 test "six walls take 19 rolls, with or without their last window" {
-  last_window = [window(110, 110, 60, 100)]
+  last_window = [window_of(1100, 1100, left: 600, sill: 1000)]
   walls = [
-    wall(670, 305, [door(86, 210, 40)]),
-    wall(430, 305, [window(190, 100, 10, 80)]),
-    wall(670, 255, [door(80, 210, 70)]),
-    wall(430, 305),
-    wall(340, 305, [door(80, 205, 70), door(80, 200, 230)]),
-    wall(410, 305, last_window[..each(0, 1)]),
+    wall_of(6700, 3050, [door_of(860, 2100, left: 400)]),
+    wall_of(4300, 3050, [window_of(1900, 1000, left: 100, sill: 800)]),
+    wall_of(6700, 2550, [door_of(800, 2100, left: 700)]),
+    wall_of(4300, 3050),
+    wall_of(3400, 3050, [door_of(800, 2050, left: 700), door_of(800, 2000, left: 2300)]),
+    wall_of(4100, 3050, last_window[..each(0, 1)]),
   ]
-  expect rolls_for(walls, Paper { ..plain, repeat: 64 * cm }) == 19
+  expect rolls_for(walls, Paper { ..common_roll, repeat: 640 * mm }) == 19
 }
 
-const half_drop = Paper { ..plain, repeat: 61 * cm, matching: :half_drop }
+const half_drop = Paper { ..common_roll, repeat: 610 * mm, matching: :half_drop }
 
 test "a square room with a door and three windows takes 7 rolls" {
   walls = [
-    wall(300, 295, [door(86, 205, 51)]),
-    wall(300, 295, [window(140, 100, 20, 80)]),
-    wall(300, 295, [window(150, 120, 22, 70)]),
-    wall(300, 295, [window(130, 120, 50, 90)]),
+    wall_of(3000, 2950, [door_of(860, 2050, left: 510)]),
+    wall_of(3000, 2950, [window_of(1400, 1000, left: 200, sill: 800)]),
+    wall_of(3000, 2950, [window_of(1500, 1200, left: 220, sill: 700)]),
+    wall_of(3000, 2950, [window_of(1300, 1200, left: 500, sill: 900)]),
   ]
   expect rolls_for(walls, half_drop) == 7
 }
 
 test "a larger one, on rolls with a spoiled start, takes 9" {
   walls = [
-    wall(420, 290, [door(86, 205, 36)]),
-    wall(460, 290, [window(150, 70, 51, 70)]),
-    wall(360, 290, [window(170, 100, 63, 90)]),
-    wall(250, 290, [window(150, 100, 79, 90)]),
+    wall_of(4200, 2900, [door_of(860, 2050, left: 360)]),
+    wall_of(4600, 2900, [window_of(1500, 700, left: 510, sill: 700)]),
+    wall_of(3600, 2900, [window_of(1700, 1000, left: 630, sill: 900)]),
+    wall_of(2500, 2900, [window_of(1500, 1000, left: 790, sill: 900)]),
   ]
-  expect rolls_for(walls, Paper { ..half_drop, spoiled: 25 * cm }) == 9
+  expect rolls_for(walls, Paper { ..half_drop, spoiled: 250 * mm }) == 9
 }
 
 test "bare walls of four heights take 11 rolls" {
-  paper = Paper { ..half_drop, repeat: 70 * cm, spoiled: 25 * cm, roll_start: :pattern_top }
-  expect rolls_for([wall(660, 170), wall(490, 180), wall(660, 250), wall(490, 200)], paper) == 11
+  paper = Paper { ..half_drop, repeat: 700 * mm, spoiled: 250 * mm, roll_start: :pattern_top }
+  expect rolls_for(
+    [wall_of(6600, 1700), wall_of(4900, 1800), wall_of(6600, 2500), wall_of(4900, 2000)],
+    paper,
+  ) == 11
+}
+
+// Millimeters in this range, which come to whole centimeters.
+fn draw(least: Int, limit: Int, edit dice: random.Rng) -> Int {
+  least + dice.below((limit - least) / 10) * 10
 }
 
 // Four to eight walls, with a door and two to four windows. In three rooms of ten, the walls'
 // heights differ.
 fn trial_room(seed: Int) -> Project {
   var dice = random.new(seed)
-  (height, is_uneven) = (230 + dice.below(90), dice.below(10) < 3)
+  (height, is_uneven) = (draw(2300, 3200, edit dice), dice.below(10) < 3)
   var walls = List.filled_by(4 + dice.below(5), _ => {
-    wall(280 + dice.below(400), if is_uneven { 230 + dice.below(90) } else { height })
+    wall_of(
+      draw(2800, 6800, edit dice),
+      if is_uneven { draw(2300, 3200, edit dice) } else { height },
+    )
   })
 
-  walls[0].openings.push(door(76 + dice.below(20), 198 + dice.below(15), dice.below(40)))
+  (door_width, door_height) = (draw(760, 960, edit dice), draw(1980, 2130, edit dice))
+  walls[0].openings.push(door_of(door_width, door_height, left: draw(0, 400, edit dice)))
   for number in 1..=2 + dice.below(3) {
-    at = dice.below(60) + if number == walls.size { 140 } else { 0 }
-    (width, tall, up) = (90 + dice.below(130), 70 + dice.below(60), 60 + dice.below(40))
-    walls[number % walls.size].openings.push(window(width, tall, at, up))
+    left = draw(0, 600, edit dice) + if number == walls.size { 1400 } else { 0 }
+    (width, tall) = (draw(900, 2200, edit dice), draw(700, 1300, edit dice))
+    window = window_of(width, tall, left: left, sill: draw(600, 1000, edit dice))
+    walls[number % walls.size].openings.push(window)
   }
 
   paper = Paper {
-    ..plain,
-    repeat: [0, 10, 26, 32, 53, 61, 64, 70, 76, 91][dice.below(10)] * cm,
+    ..common_roll,
+    repeat: [0, 100, 260, 320, 530, 610, 640, 700, 760, 910][dice.below(10)] * mm,
     matching: Matching.all[dice.below(2)],
     roll_start: if dice.below(4) == 0 { :pattern_top } else { :anywhere },
-    spoiled: if dice.below(3) == 0 { 25 * cm } else { 0 },
+    spoiled: if dice.below(3) == 0 { 250 * mm } else { 0 },
   }
 
   Project { walls, paper }

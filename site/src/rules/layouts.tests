@@ -1,16 +1,13 @@
+import ./samples { from_top }
 import ./units { mm }
 
-const from_top = Paper {
-  width: 500 * mm,
-  length: 5000 * mm,
-  repeat: 800 * mm,
-  roll_start: :pattern_top,
-}
+// A longer roll would have too many orders of cuts for the slow model to try.
+const short_roll = Paper { ..from_top, length: 5000 * mm }
 
 // A slow model, which unrolls the paper 100 mm at a time until it matches.
 fn unrolled_for(shape: Shape, from: Int) -> Int {
   var start = from
-  while start % from_top.repeat != shape.phase { start += 100 * mm }
+  while start % short_roll.repeat != shape.phase { start += 100 * mm }
   start + shape.length
 }
 
@@ -19,7 +16,7 @@ fn most_worth(shapes: [Shape], worths: [F64], from: Int) -> F64 {
   var most = 0.0
   for index, shape in shapes {
     end = unrolled_for(shape, from)
-    if end <= from_top.length {
+    if end <= short_roll.length {
       most = max(most, worths[index] + most_worth(shapes, worths, end))
     }
   }
@@ -37,10 +34,10 @@ test "a layout fits its roll and its limits, and with no limits, no other is wor
   shapes = drawn.map(it => Shape { length: it.0 * 100 * mm, phase: it.1 * 100 * mm })
   (worths, limit) = (drawn.map(it => F64(it.2)), each(0, 1, 2, 99))
   var steps_left = 100_000, end = 0
-  layout = best(shapes, worths, shapes.map(_ => limit), from_top, 0, edit steps_left)
+  layout = best(shapes, worths, shapes.map(_ => limit), short_roll, 0, edit steps_left)
   for shape in layout {
     end = unrolled_for(shapes[shape], end)
-    expect end <= from_top.length and layout.count(other => other == shape) <= limit
+    expect end <= short_roll.length and layout.count(other => other == shape) <= limit
   }
 
   if limit == 99 {

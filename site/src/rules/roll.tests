@@ -1,12 +1,5 @@
-import ./samples { exact_mm, piece_of }
+import ./samples { exact_mm, from_top, piece_of }
 import ./units { mm }
-
-const from_top = Paper {
-  width: 500 * mm,
-  length: 10_000 * mm,
-  repeat: 800 * mm,
-  roll_start: :pattern_top,
-}
 
 const from_anywhere = Paper { ..from_top, roll_start: :anywhere }
 

@@ -1,4 +1,4 @@
-// Values that the rules' tests share.
+// Values that the tests share.
 import random
 
 import ./centering { Anchor, Centering, Target }
@@ -16,6 +16,30 @@ pub fn exact_mm(length: Int) -> Int {
   length / mm
 }
 
+// Walls and openings are built from millimeters, and a size is a width and then a height.
+pub fn wall_of(width: Int, height: Int, openings: [Opening] = []) -> Wall {
+  Wall { width: width * mm, height: height * mm, openings }
+}
+
+pub fn door_of(width: Int, height: Int, left: Int = 0) -> Opening {
+  Opening { kind: :door, left: left * mm, width: width * mm, height: height * mm }
+}
+
+pub fn window_of(width: Int, height: Int, left: Int = 0, sill: Int = 0) -> Opening {
+  Opening { ..door_of(width, height, left: left), kind: :window, sill: sill * mm }
+}
+
+// Plain paper of the commonest size.
+pub const common_roll = Paper { width: 530 * mm, length: 10_050 * mm }
+
+// A pattern in round numbers, on rolls that begin at its top.
+pub const from_top = Paper {
+  width: 500 * mm,
+  length: 10_000 * mm,
+  repeat: 800 * mm,
+  roll_start: :pattern_top,
+}
+
 // A piece with no trim. It's a whole strip if it's at least 2 m long, and otherwise a short piece.
 pub fn piece_of(length: Int, phase: Int = 0, number: Int = 1) -> Piece {
   strip = Strip { number, left: 0, right: 500 * mm, height: max(length, 2000 * mm) }
@@ -27,26 +51,10 @@ pub fn piece_of(length: Int, phase: Int = 0, number: Int = 1) -> Piece {
 // starts 700 mm into the pattern).
 pub const study = Project {
   walls: [
-    Wall {
-      width: 1500 * mm,
-      height: 2400 * mm,
-      openings: [Opening { kind: :door, left: 400 * mm, width: 800 * mm, height: 2000 * mm }],
-    },
-    Wall {
-      width: 1400 * mm,
-      height: 2400 * mm,
-      openings: [
-        Opening {
-          kind: :window,
-          left: 300 * mm,
-          sill: 900 * mm,
-          width: 1000 * mm,
-          height: 1200 * mm,
-        },
-      ],
-    },
+    wall_of(1500, 2400, [door_of(800, 2000, left: 400)]),
+    wall_of(1400, 2400, [window_of(1000, 1200, left: 300, sill: 900)]),
   ],
-  paper: Paper { width: 500 * mm, length: 10_000 * mm, repeat: 800 * mm, roll_start: :pattern_top },
+  paper: from_top,
 }
 
 // A room of a likely size, whose openings may overlap or stick out. Its rolls are long enough.
@@ -71,46 +79,31 @@ pub fn random_project(seed: Int) -> Project {
 }
 
 fn random_wall(edit dice: random.Rng) -> Wall {
-  openings = List.filled_by(dice.below(4), _ => Opening {
-    kind: :window,
-    left: dice.below(3000) * mm,
-    sill: dice.below(3) * 700 * mm,
-    width: (50 + dice.below(1800)) * mm,
-    height: (50 + dice.below(2000)) * mm,
+  openings = List.filled_by(dice.below(4), _ => {
+    (left, sill) = (dice.below(3000), dice.below(3) * 700)
+    window_of(50 + dice.below(1800), 50 + dice.below(2000), left: left, sill: sill)
   })
 
-  Wall { width: (50 + dice.below(5000)) * mm, height: (2300 + dice.below(3) * 250) * mm, openings }
+  wall_of(50 + dice.below(5000), 2300 + dice.below(3) * 250, openings)
 }
 
-// Bare walls of these widths in millimeters, and plain paper of the commonest size.
+// Bare walls of these widths in millimeters.
 pub fn bare_room(widths: [Int]) -> Project {
-  Project {
-    walls: widths.map(width => Wall { width: width * mm, height: 2400 * mm }),
-    paper: Paper { width: 530 * mm, length: 10_050 * mm },
-  }
+  Project { walls: widths.map(width => wall_of(width, 2400)), paper: common_roll }
 }
 
 // A seam is centered on the window, which is past a lap of 2 cm.
 pub const window_room = Project {
-  walls: [
-    Wall { width: 2000 * mm, height: 2400 * mm },
-    Wall { width: 3000 * mm, height: 2400 * mm, openings: [window(800, 900, 1200)] },
-  ],
-  paper: Paper { width: 530 * mm, length: 10_050 * mm },
+  walls: [wall_of(2000, 2400), wall_of(3000, 2400, [window_of(1200, 1200, left: 800, sill: 900)])],
+  paper: common_roll,
   hanging: Hanging { overlap: 20 * mm },
   centering: Centering { target: Target { wall: 1, opening: 0 }, anchor: :seam },
 }
 
 // It takes two rolls, or one if the door spans two strips.
 pub const door_wall = Project {
-  walls: [
-    Wall {
-      width: 2500 * mm,
-      height: 2400 * mm,
-      openings: [Opening { kind: :door, left: 400 * mm, width: 1100 * mm, height: 2050 * mm }],
-    },
-  ],
-  paper: Paper { width: 530 * mm, length: 10_050 * mm },
+  walls: [wall_of(2500, 2400, [door_of(1100, 2050, left: 400)])],
+  paper: common_roll,
 }
 
 // A random project with an overlap, and often something to center. Half of them are in round
@@ -153,19 +146,18 @@ pub fn gappy_project(seed: Int) -> Project {
   var dice = random.new(seed + 3), project = fussy_project(seed)
   project.paper.width = 500 * mm
   index = dice.below(project.walls.size)
-  (left, width) = ([0, 50, 250, 500, 750][dice.below(5)] * mm, (1 + dice.below(6)) * 250 * mm)
-  height = project.walls[index].height
-  gap = Opening { kind: :door, left, width, height }
-  sill = (2000 + dice.below(2)) * mm
+  (left, width) = ([0, 50, 250, 500, 750][dice.below(5)], (1 + dice.below(6)) * 250)
+  (height, sill) = (exact_mm(project.walls[index].height), 2000 + dice.below(2))
   openings: List<Opening> = if dice.below(2) == 0 {
-    [gap]
+    [door_of(width, height, left: left)]
   } else {
-    [Opening { ..gap, height: 2000 * mm }, Opening { ..gap, sill, height: height - sill }]
+    fanlight = Opening { ..door_of(width, height - sill, left: left), sill: sill * mm }
+    [door_of(width, 2000, left: left), fanlight]
   }
 
-  right = [0, 50, 250, 500, 750][dice.below(5)] * mm
+  right = [0, 50, 250, 500, 750][dice.below(5)]
   project.centering = none
-  project.walls[index] = Wall { width: left + width + right, height, openings }
+  project.walls[index] = wall_of(left + width + right, height, openings)
   target = Target { wall: index, opening: if dice.below(3) == 0 { none } else { 0 } }
   project.centering = Centering { target, anchor: Anchor.all[dice.below(2)] }
   project
@@ -181,34 +173,21 @@ pub fn spoiled_project(seed: Int) -> Project {
 // Four walls with a door and two windows, in round numbers, and a roll of the commonest size.
 pub fn usual_project(seed: Int) -> Project {
   var dice = random.new(seed)
-  (long, short) = ((2500 + dice.below(30) * 100) * mm, (2500 + dice.below(20) * 100) * mm)
-  height = (2300 + dice.below(15) * 50) * mm
-  door = Opening {
-    kind: :door,
-    left: dice.below(150) * 10 * mm,
-    width: 860 * mm,
-    height: 2050 * mm,
-  }
-
-  front = window(dice.below(60) * 10, 700 + dice.below(4) * 100, 900 + dice.below(10) * 100)
-  side = window(dice.below(60) * 10, 900, 900 + dice.below(10) * 100)
+  (long, short) = (2500 + dice.below(30) * 100, 2500 + dice.below(20) * 100)
+  height = 2300 + dice.below(15) * 50
+  door = door_of(860, 2050, left: dice.below(150) * 10)
+  (left, sill) = (dice.below(60) * 10, 700 + dice.below(4) * 100)
+  front = window_of(900 + dice.below(10) * 100, 1200, left: left, sill: sill)
+  side_left = dice.below(60) * 10
+  side = window_of(900 + dice.below(10) * 100, 1200, left: side_left, sill: 900)
   repeat = [0, 265, 320, 530, 610, 640, 760, 914][dice.below(8)] * mm
   Project {
     walls: [
-      Wall { width: long, height, openings: [door] },
-      Wall { width: short, height },
-      Wall { width: long, height, openings: [front] },
-      Wall { width: short, height, openings: [side] },
+      wall_of(long, height, [door]),
+      wall_of(short, height),
+      wall_of(long, height, [front]),
+      wall_of(short, height, [side]),
     ],
-    paper: Paper {
-      width: 530 * mm,
-      length: 10_050 * mm,
-      repeat,
-      matching: Matching.all[dice.below(2)],
-    },
+    paper: Paper { ..common_roll, repeat, matching: Matching.all[dice.below(2)] },
   }
-}
-
-fn window(left: Int, sill: Int, width: Int) -> Opening {
-  Opening { kind: :window, left: left * mm, sill: sill * mm, width: width * mm, height: 1200 * mm }
 }

@@ -6,8 +6,8 @@ import ../rules/centering { Anchor, Centering, Target }
 import ../rules/paper { Hanging, Paper }
 import ../rules/project { Project }
 import ../rules/room { Opening, Wall }
-import ../rules/samples { bare_room, window_room }
-import ../rules/units { inch, mm }
+import ../rules/samples { bare_room, common_roll, door_of, wall_of, window_room }
+import ../rules/units { inch }
 import ./listed { notes_of }
 import ./steps { answer, copy_link, enter, open_with, saved_project, strip_numbers }
 
@@ -78,45 +78,39 @@ test "on a wall that's narrower than a strip, the plumb line is at the strip's m
       + "Draw the plumb line 20 cm from Wall 2's left corner, at the strip's middle."
 }
 
-// One wall 240 cm high, which is centered on its door. Lengths are centimeters.
-fn open_doorway(width: Int, door: (Int, Int), at: Int, anchor: Anchor) -> BrowserTab {
-  cm = 10 * mm
-  var project = bare_room([10 * width])
-  project.walls[0].openings.push(Opening {
-    kind: :door,
-    left: at * cm,
-    width: door.0 * cm,
-    height: door.1 * cm,
+// One wall, which is centered on its door.
+fn open_doorway(width: Int, door: Opening, anchor: Anchor) -> BrowserTab {
+  open_with(Project {
+    walls: [wall_of(width, 2400, [door])],
+    paper: common_roll,
+    centering: Centering { target: Target { wall: 0, opening: 0 }, anchor },
   })
-
-  project.centering = Centering { target: Target { wall: 0, opening: 0 }, anchor }
-  open_with(project)
 }
 
 const pattern_note = "The pattern is centered on Wall 1 door."
 
 test "beside a door that runs from floor to ceiling, the plumb line is at a strip that's hung" {
-  (door_width, at, anchor, line, strip, drawn) = each(
-    (120, 140, Anchor.strip, "120.5", 4, "1205"),
-    (120, 140, Anchor.seam, "94", 3, "940"),
-    (120, 0, Anchor.strip, "139.5", 4, "1395"),
-    (60, 170, Anchor.seam, "147", 4, "1470"),
+  (door_width, left, anchor, line, strip, drawn) = each(
+    (1200, 1400, Anchor.strip, "120.5", 4, "1205"),
+    (1200, 1400, Anchor.seam, "94", 3, "940"),
+    (1200, 0, Anchor.strip, "139.5", 4, "1395"),
+    (600, 1700, Anchor.seam, "147", 4, "1470"),
   )
-  tab = open_doorway(400, (door_width, 240), at, anchor)
+  tab = open_doorway(4000, door_of(door_width, 2400, left: left), anchor)
   expect plumb_note(tab)
     == "{pattern_note} Draw the plumb line {line} cm from Wall 1's left corner, at strip {strip}'s left edge."
   expect tab.attribute(css("#room .plumb"), "x1") == some(drawn)
-  if at == 140 { expect answer(tab) == "Buy 2 rolls" }
+  if left == 1400 { expect answer(tab) == "Buy 2 rolls" }
 }
 
 test "with wall above the door, the centered strip keeps its plumb line" {
-  expect plumb_note(open_doorway(400, (120, 205), 140, :strip))
+  expect plumb_note(open_doorway(4000, door_of(1200, 2050, left: 1400), :strip))
     == "Strip 5 is centered on Wall 1 door. "
       + "Draw the plumb line 173.5 cm from Wall 1's left corner, at the strip's left edge."
 }
 
 test "if no strip's edge has wall to draw on, there's no plumb line" {
-  tab = open_doorway(130, (120, 240), 5, :strip)
+  tab = open_doorway(1300, door_of(1200, 2400, left: 50), :strip)
   expect plumb_note(tab) == pattern_note and tab.count(css("#room .plumb")) == 0
 }
 
