@@ -1,6 +1,9 @@
 import ./roll { TooShort }
 import ./room { Opening, Wall }
-import ./samples { exact_mm, piece_of, random_project, spoiled_project, study, usual_project }
+import ./samples {
+  common_roll, door_of, exact_mm, piece_of, random_project, spoiled_project, study, wall_of,
+  window_of,
+}
 import ./stretches { Waste }
 import ./units { mm }
 
@@ -144,18 +147,43 @@ test "a short piece from between two strips is an offcut, but one that opens a r
 
 test "no roll is bought for two pieces that the other rolls can give" {
   // Its 21 whole strips go three to a roll, and a piece under a window only fits before them.
-  expect Estimate(usual_project(522)).rolls.size == 7
+  walls = [
+    wall_of(2900, 2750, [door_of(860, 2050, left: 1490)]),
+    wall_of(3400, 2750),
+    wall_of(2900, 2750, [window_of(900, 1200, left: 110, sill: 800)]),
+    wall_of(3400, 2750, [window_of(1600, 1200, left: 470, sill: 900)]),
+  ]
+  paper = Paper { ..common_roll, repeat: 320 * mm }
+  expect Estimate(Project { walls, paper }).rolls.size == 7
 }
 
 test "entering a window doesn't add a roll" {
-  entered = random_project(3429)
+  entered = Project {
+    walls: [
+      wall_of(1847, 2550, [window_of(1471, 642, left: 246, sill: 700)]),
+      wall_of(1619, 2300, [window_of(78, 785, left: 1110)]),
+      wall_of(1993, 2550),
+      wall_of(2964, 2300, [window_of(1156, 268, left: 140)]),
+    ],
+    paper: Paper { width: 887 * mm, length: 5697 * mm, repeat: 842 * mm, roll_start: :pattern_top },
+    hanging: Hanging { trim: 91 * mm, corners: :fresh_strip, first_strip_percent: 91 },
+  }
+
   bare = Project { ..entered, walls: entered.walls.map(wall => Wall { ..wall, openings: [] }) }
   expect (Estimate(bare).rolls.size, Estimate(entered).rolls.size) == (6, 6)
 }
 
 test "the piece over a door comes from an offcut, even if that's on a later roll" {
+  walls = [
+    wall_of(4100, 2800, [door_of(860, 2050, left: 310)]),
+    wall_of(3100, 2800),
+    wall_of(4100, 2800, [window_of(1800, 1200, left: 250, sill: 800)]),
+    wall_of(3100, 2800, [window_of(1000, 1200, left: 210, sill: 900)]),
+  ]
+  paper = Paper { ..common_roll, repeat: 640 * mm, matching: :half_drop }
+
   // The last roll's two strips leave 2350 mm, which is too short for a third.
-  over_door = Estimate(usual_project(408)).sources()[1]
+  over_door = Estimate(Project { walls, paper }).sources()[1]
   expect over_door.cut.piece.label() == "2a" and over_door.is_offcut
 }
 
