@@ -82,8 +82,8 @@ The files named below are in site/src/rules/. estimate.stet ties the rules toget
 
 ## How near the fewest
 
-- **With few kinds of piece, the search is exact** (fewest.stet). Pieces are of one kind if they have the same length and start at the same point in the pattern. Add one to the count of each kind, and multiply those together, and by the number of starting points if rolls may begin anywhere. The limit is 400,000. That covers 24 in 25 four-wall rooms with a door and two windows, and a third of the first row below.
-- **Past that, the fewest can't be promised.** The page swaps pieces about, and then a second search tries to save rolls (rounding.stet). It nearly always ends by finding that one fewer won't do, but it gives up after a fixed amount of work, which takes about 0.2 s. If it has missed a plan, entering an opening can add a roll.
+- **With few kinds of piece, the search is exact** (searches/exact_search.stet). Pieces are of one kind if they have the same length and start at the same point in the pattern. Add one to the count of each kind, and multiply those together, and by the number of starting points if rolls may begin anywhere. The limit is 400,000. That covers 24 in 25 four-wall rooms with a door and two windows, and a third of the first row below.
+- **Past that, the fewest can't be promised.** The page swaps pieces about, and then a second search tries to save rolls (searches/mix_search.stet). It nearly always ends by finding that one fewer won't do, but it gives up after a fixed amount of work, which takes about 0.2 s. If it has missed a plan, entering an opening can add a roll.
 - **A room of over 1,000 pieces** doesn't get the second search, and may be several rolls over. How often wasn't measured.
 
 These generated rooms were compared with a separate solver, which had longer to search and also gave a lower bound. None was known to be more than one roll over. An undecided room is one whose count it could neither beat nor show to be the fewest.

@@ -2,12 +2,12 @@
 // its own, since `cut_in_order` and `settle` keep the rules for any order.
 import random
 
-import ./fewest
 import ./offcuts
 import ./paper { Paper }
 import ./pieces { Piece }
 import ./roll { Cut, Roll, TooShort, is_true_refusal }
-import ./rounding
+import ./searches/exact_search
+import ./searches/mix_search
 
 // One try takes about as many steps as there are pairs of pieces, so a huge room gets fewer tries.
 const search_steps = 600_000
@@ -73,7 +73,7 @@ pub fn plan(pieces: [Piece], paper: Paper) -> List<Roll> {
 
   plain = pieces.sorted_by(piece => -piece.length)
   var best = cut_in_order(plain, paper)
-  if fewest.best_order(plain, paper, best.size - 1) is some(order) {
+  if exact_search.best_order(plain, paper, best.size - 1) is some(order) {
     rolls = cut_in_order(tidy(order), paper)
     return settle(if rolls.size < best.size { rolls } else { best }, pieces, paper)
   }
@@ -88,7 +88,7 @@ pub fn plan(pieces: [Piece], paper: Paper) -> List<Roll> {
 
   // Settling can save a roll too, so it comes before the search that has to beat this plan.
   best = settle(best, pieces, paper)
-  order = rounding.better_order(plain, paper, best.size - 1) else return best
+  order = mix_search.better_order(plain, paper, best.size - 1) else return best
   rolls = cut_in_order(tidy(order), paper)
   if rolls.size < best.size { settle(rolls, pieces, paper) } else { best }
 }

@@ -55,7 +55,7 @@ test "with too many shapes to find the best order, swapping still saves a roll a
     List.filled_by(12, i => piece_of(if i < 4 { 4000 * mm } else { 3000 * mm }, number: i + 1))
   pieces = strips + List.filled_by(15, i => piece_of((20 - i) * mm, number: i + 13))
   paper = Paper { ..from_top, length: 10_200 * mm, repeat: 0 }
-  expect fewest.best_order(pieces, paper, 4) is none
+  expect exact_search.best_order(pieces, paper, 4) is none
 
   rolls = plan(pieces, paper)
   expect rolls.size == 4

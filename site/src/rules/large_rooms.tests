@@ -1,4 +1,4 @@
-// Rooms with too many different pieces for the exact search (fewest.stet).
+// Rooms with too many different pieces for the exact search.
 import random
 
 import ./estimate { Estimate }

@@ -2,15 +2,12 @@
 // try, but most of its pieces are alike. So this goes through each tally of how many of each shape
 // have been cut, and keeps the way of getting there that spends the least paper. Here a roll
 // is only its good paper, and begins where the spoiled start is cut off.
-import ./paper { Paper }
-import ./pieces { Piece }
+import ../paper { Paper }
+import ../pieces { Piece }
+import ./shapes { Shape, arranged, roll_phase, shape_of }
 
 // The plan is made again at each step of a drag, so it has to take only a moment.
 const max_states = 400_000
-
-pub data Shape { length: Int, phase: Int }
-
-pub fn shape_of(piece: Piece) -> Shape { Shape { length: piece.length, phase: piece.phase } }
 
 // All the pieces of one shape. A state is a number with a digit for each lot, which is worth
 // `stride`. Its lowest digit says which phase the open roll begins at, and is `roll_digit` for a
@@ -27,19 +24,6 @@ pub fn best_order(pieces: [Piece], paper: Paper, max_rolls: Int) -> List<Piece>?
   claim if result is some(order) { is_permutation(order, pieces) }
 
   arranged(pieces, try best_shapes(pieces.map(shape_of), paper, max_rolls))
-}
-
-// The pieces, in the order of these shapes.
-pub fn arranged(pieces: [Piece], shapes: [Shape]) -> List<Piece> {
-  claim is_permutation(result, pieces)
-
-  var order = copy pieces
-  for place, shape in shapes {
-    ahead = order[place..].find_where(piece => shape_of(piece) == shape)
-    order.swap(place, place + (ahead else panic("there's a piece for each shape")))
-  }
-
-  order
 }
 
 fn best_shapes(shapes: [Shape], paper: Paper, max_rolls: Int) -> List<Shape>? {
@@ -65,11 +49,6 @@ fn best_shapes(shapes: [Shape], paper: Paper, max_rolls: Int) -> List<Shape>? {
   }
 
   backward.reversed()
-}
-
-// The point of the pattern at the beginning of a roll that this shape opens.
-pub fn roll_phase(first: Shape, paper: Paper) -> Int {
-  if paper.roll_start is :anywhere { first.phase } else { paper.spoiled % paper.period() }
 }
 
 // A cut always leads to a higher state, so each is settled by the time that it's reached.

@@ -1,5 +1,5 @@
-import ./samples { from_top }
-import ./units { mm }
+import ../samples { from_top }
+import ../units { mm }
 
 // A longer roll would have too many orders of cuts for the slow model to try.
 const short_roll = Paper { ..from_top, length: 5000 * mm }

@@ -1,6 +1,7 @@
-import ./estimate { Estimate }
-import ./samples { piece_of, spoiled_project, usual_project }
-import ./units { mm }
+import ../estimate { Estimate }
+import ../samples { piece_of, spoiled_project, usual_project }
+import ../units { mm }
+import ./exact_search
 
 // The rolls that the pieces take if they're cut in just this order, with no going back.
 fn rolls_in_turn(order: [Piece], paper: Paper) -> Int {
@@ -22,7 +23,7 @@ test "where the exact search can tell, this finds as few rolls, and never claims
   seed = each(0..60)
   plan = Estimate(each(usual_project(seed), spoiled_project(seed)))
   (room_pieces, least) = (plan.pieces, plan.rolls.size)
-  if fewest.best_order(room_pieces, plan.paper, 0) is none { return }
+  if exact_search.best_order(room_pieces, plan.paper, 0) is none { return }
   order = better_order(room_pieces, plan.paper, room_pieces.size)
   expect order.map(it => rolls_in_turn(it, plan.paper)) == least
   expect better_order(room_pieces, plan.paper, least - 1) is none

@@ -1,8 +1,13 @@
 // Finds a good way to cut one roll, given what a piece of each shape is worth. Lengths are measured
 // from the roll's earliest cut.
-import ./fewest { Shape }
-import ./mix { Layout, tolerance }
-import ./paper { Paper }
+import ../paper { Paper }
+import ./shapes { Shape }
+
+// The pieces that one roll is cut into, in order. Each is the index of its shape.
+pub type Layout = List<Size>
+
+// Worths are fractions of a roll, and less than this may be only an error in their last digits.
+pub const tolerance = 1e-7
 
 // A layout's first few cuts, which finish at `end`. The last of them has this `shape`, and follows
 // the start with the index `previous`. Start 0 has no cuts.

@@ -1,14 +1,9 @@
 // Gets a room's pieces from as few rolls as it can, supposing that part of a roll could be bought
 // for that part of its pieces. This is the simplex method, with a row for each shape of piece.
-
-// The pieces that one roll is cut into, in order. Each is the index of its shape.
-pub type Layout = List<Size>
+import ./layouts { Layout, tolerance }
 
 // So many rolls are cut like this.
 pub data Share { layout: Layout, rolls: F64 }
-
-// Less than this may be only a rounding error.
-pub const tolerance = 1e-7
 
 // There are as many shares as shapes. If one more piece of a shape were wanted, a share would take
 // `inverse[share][shape]` more rolls, and the whole mix `worths[shape]` more.

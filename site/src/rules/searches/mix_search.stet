@@ -1,14 +1,14 @@
-// Looks for the fewest rolls in a room that has too many shapes for fewest.stet. The best mix of
-// layouts (mix.stet) may use parts of rolls, so no plan beats it, and nearly always there's a plan
-// that takes just its total rounded up. This cuts whole rolls as the mix says, and mixes the rest
+// Looks for the fewest rolls in a room that has too many shapes for the exact search. The best mix
+// of layouts (mix.stet) may use fractions of rolls, so no plan beats it, and nearly always there's
+// a plan that's less than a roll over it. This cuts whole rolls as the mix says, and mixes the rest
 // afresh, until nothing is left.
 import random
 
-import ./fewest { Shape, arranged, roll_phase, shape_of }
-import ./layouts
-import ./mix { Layout, Mix, Share }
-import ./paper { Paper }
-import ./pieces { Piece }
+import ../paper { Paper }
+import ../pieces { Piece }
+import ./layouts { Layout }
+import ./mix { Mix, Share }
+import ./shapes { Shape, arranged, roll_phase, shape_of }
 
 // The search gives up after this many steps, which take about 0.2 s in a browser.
 const max_steps = 12_000_000
@@ -56,14 +56,14 @@ fn Search.plan(edit self, counts: [Int], max_rolls: Int) -> List<Layout>? {
   // With limits so high, no layout that matters is overlooked.
   if (try @best_mix(counts, limits, enough: enough)).rolls() > enough { return none }
 
-  var plan = @try_rounding(counts, max_rolls, is_first_try: true)
-  while plan is none and @steps_left > 0 { plan = @try_rounding(counts, max_rolls) }
+  var plan = @try_whole_rolls(counts, max_rolls, is_first_try: true)
+  while plan is none and @steps_left > 0 { plan = @try_whole_rolls(counts, max_rolls) }
 
   plan
 }
 
 // The first try follows the mix closely, and the others leave more to chance.
-fn Search.try_rounding(
+fn Search.try_whole_rolls(
   edit self,
   counts: [Int],
   max_rolls: Int,
