@@ -1,14 +1,13 @@
-// One roll, and where it's cut.
+// One roll, and where it's cut. Here and in the searches, every point on a roll is measured from
+// its loose end, before the spoiled paper is cut off.
 import ./paper { Paper }
 import ./pieces { Piece }
 
-// `start` is measured from the roll's loose end.
 pub data Cut { start: Int, piece: Piece }
 
 pub fn Cut.end(self) -> Int { @start + @piece.length }
 
-// `phase` is the point of the pattern at the loose end. A roll that may start anywhere is planned
-// for the worst case, in which its good paper has just missed the point that its first piece needs.
+// `phase` is the point of the pattern at the loose end.
 pub type Roll { pub readonly paper: Paper, pub readonly phase: Int, pub readonly cuts: List<Cut> }
   // Each piece lies wholly on the roll, and starts at its own point in the pattern.
   claim every cut in @cuts { can_start(@paper, @phase, cut.piece, cut.start) }
@@ -29,7 +28,11 @@ pub type Roll { pub readonly paper: Paper, pub readonly phase: Int, pub readonly
 
 // Whether the roll's pattern, at `start`, is at the point that the piece has to begin with.
 pub spec fn is_match(paper: Paper, roll_phase: Int, piece: Piece, start: Int) -> Bool {
-  (piece.phase - roll_phase - start).floor_mod(paper.period()) == 0
+  has_phase(paper, roll_phase, piece.phase, start)
+}
+
+spec fn has_phase(paper: Paper, roll_phase: Int, phase: Int, point: Int) -> Bool {
+  (phase - roll_phase - point).floor_mod(paper.period()) == 0
 }
 
 spec fn can_start(paper: Paper, roll_phase: Int, piece: Piece, start: Int) -> Bool {
@@ -49,12 +52,21 @@ pub spec fn Roll.is_too_full(self, piece: Piece) -> Bool {
   every start: Int { not @has_room(piece, start) }
 }
 
-// The first point, at or after `from`, where the pattern is right for the piece.
-fn next_match(paper: Paper, roll_phase: Int, piece: Piece, from: Int) -> Int {
-  claim from <= result < from + paper.period() and is_match(paper, roll_phase, piece, result)
-  claim every start in from..result { not is_match(paper, roll_phase, piece, start) }
+// The first point, at or after `from`, where the roll's pattern is at this phase.
+pub fn next_match(paper: Paper, roll_phase: Int, phase: Int, from: Int) -> Int {
+  claim from <= result < from + paper.period() and has_phase(paper, roll_phase, phase, result)
+  claim every point in from..result { not has_phase(paper, roll_phase, phase, point) }
 
-  from + (piece.phase - roll_phase - from).floor_mod(paper.period())
+  from + (phase - roll_phase - from).floor_mod(paper.period())
+}
+
+// The phase of a new roll whose first piece starts at `first_phase`. A roll that may start anywhere
+// is planned for the worst case, in which its good paper has just missed that point.
+pub fn roll_phase_for(paper: Paper, first_phase: Int) -> Int {
+  match paper.roll_start {
+    :anywhere => (first_phase - paper.spoiled).floor_mod(paper.period())
+    :pattern_top => 0
+  }
 }
 
 // Even a new roll is too short for this piece. It would have to be `needed` long.
@@ -80,12 +92,8 @@ pub fn Roll.new(paper: Paper, piece: Piece) -> Roll {
   claim if paper.spoiled + piece.length + paper.repeat <= paper.length { succeeds }
   claim if fails TooShort(refusal) { refusal.piece == piece and is_true_refusal(refusal, paper) }
 
-  phase = match paper.roll_start {
-    :anywhere => (piece.phase - paper.spoiled).floor_mod(paper.period())
-    :pattern_top => 0
-  }
-
-  cut = Cut { start: next_match(paper, phase, piece, paper.earliest_cut()), piece }
+  phase = roll_phase_for(paper, piece.phase)
+  cut = Cut { start: next_match(paper, phase, piece.phase, paper.earliest_cut()), piece }
   if cut.end() > paper.length { fail TooShort { piece, needed: cut.end() } }
   Roll { paper, phase, cuts: [cut] }
 }
@@ -103,7 +111,7 @@ pub fn Roll.fit(self, piece: Piece, from: Int, to: Int) -> Int? {
   }
 
   if to - from < piece.length { return none }
-  start = next_match(@paper, @phase, piece, from)
+  start = next_match(@paper, @phase, piece.phase, from)
   if start + piece.length <= to { start } else { none }
 }
 

@@ -1,6 +1,6 @@
-// Finds a good way to cut one roll, given what a piece of each shape is worth. Lengths are measured
-// from the roll's earliest cut.
+// Finds a good way to cut one roll, given what a piece of each shape is worth.
 import ../paper { Paper }
+import ../roll { next_match }
 import ./shapes { Shape }
 
 // The pieces that one roll is cut into, in order. Each is the index of its shape.
@@ -13,30 +13,31 @@ pub const tolerance = 1e-7
 // the start with the index `previous`. Start 0 has no cuts.
 data Start { end: Int, worth: F64, shape: Size, previous: Size }
 
-// The roll begins at `phase`. The layout has no more pieces of a shape than its limit, and if no
-// limit gets in the way and the steps last, no other is worth more.
+// The layout has no more pieces of a shape than its limit, and if no limit gets in the way and the
+// steps last, no other is worth more.
 pub fn best(
   shapes: [Shape],
   worths: [F64],
   limits: [Int],
   paper: Paper,
-  phase: Int,
+  roll_phase: Int,
   edit steps_left: Int,
 ) -> Layout {
   // A start is only of use if it's worth more than all those that end before it.
-  var starts: List<Start> = [Start { end: 0, worth: 0.0, shape: 0, previous: 0 }]
+  var starts: List<Start> = [Start { end: paper.earliest_cut(), worth: 0.0, shape: 0, previous: 0 }]
 
   // Each shape offers the shortest start that it can make, of those that would be of use. With
   // none, its offer is worth nothing, and `previous` is the last start that it has looked at.
   var offers = List<Start>()
   for shape, worth in worths {
     if worth > tolerance and limits[shape] > 0 {
-      offers.push(Start { end: end_of(shapes[shape], 0, phase, paper), worth, shape, previous: 0 })
+      end = end_of(shapes[shape], paper.earliest_cut(), roll_phase, paper)
+      offers.push(Start { end, worth, shape, previous: 0 })
     }
   }
 
   while steps_left > 0 {
-    next = shortest(offers, paper.length - paper.earliest_cut()) else break
+    next = shortest(offers, paper.length) else break
     starts.push(next)
     steps_left -= offers.size
 
@@ -51,7 +52,7 @@ pub fn best(
         worth = start.worth + worths[shape]
         if worth <= to_beat { continue }
         if times_cut(shape, starts, offer.previous, edit steps_left) < limits[shape] {
-          (offer.end, offer.worth) = (end_of(shapes[shape], start.end, phase, paper), worth)
+          (offer.end, offer.worth) = (end_of(shapes[shape], start.end, roll_phase, paper), worth)
         }
       }
     }
@@ -67,8 +68,8 @@ pub fn best(
 }
 
 // Where a piece of this shape would end, if it were cut at the first match from there on.
-fn end_of(shape: Shape, from: Int, phase: Int, paper: Paper) -> Int {
-  from + (shape.phase - phase - from).floor_mod(paper.period()) + shape.length
+fn end_of(shape: Shape, from: Int, roll_phase: Int, paper: Paper) -> Int {
+  next_match(paper, roll_phase, shape.phase, from) + shape.length
 }
 
 // Of those that tie, the one that's worth most. Returns none unless one fits in this length.

@@ -33,15 +33,16 @@ test "a layout fits its roll and its limits, and with no limits, no other is wor
 ) {
   shapes = drawn.map(it => Shape { length: it.0 * 100 * mm, phase: it.1 * 100 * mm })
   (worths, limit) = (drawn.map(it => F64(it.2)), each(0, 1, 2, 99))
-  var steps_left = 100_000, end = 0
-  layout = best(shapes, worths, shapes.map(_ => limit), short_roll, 0, edit steps_left)
+  paper = Paper { ..short_roll, spoiled: each(0, 300 * mm) }
+  var steps_left = 100_000, end: Int = paper.spoiled
+  layout = best(shapes, worths, shapes.map(_ => limit), paper, 0, edit steps_left)
   for shape in layout {
     end = unrolled_for(shapes[shape], end)
     expect end <= short_roll.length and layout.count(other => other == shape) <= limit
   }
 
   if limit == 99 {
-    expect layout.sum(shape => worths[shape]) == most_worth(shapes, worths, 0)
+    expect layout.sum(shape => worths[shape]) == most_worth(shapes, worths, paper.spoiled)
   }
 }
 

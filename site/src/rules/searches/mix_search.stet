@@ -6,9 +6,10 @@ import random
 
 import ../paper { Paper }
 import ../pieces { Piece }
+import ../roll { roll_phase_for }
 import ./layouts { Layout }
 import ./mix { Mix, Share }
-import ./shapes { Shape, arranged, roll_phase, shape_of }
+import ./shapes { Shape, arranged, shape_of }
 
 // The search gives up after this many steps, which take about 0.2 s in a browser.
 const max_steps = 12_000_000
@@ -115,10 +116,10 @@ fn Search.best_mix(
   enough: F64 = 0.0,
   shake: F64 = 0.0,
 ) -> Mix? {
-  var phases = Deque<Int>()
+  var roll_phases = Deque<Int>()
   for index, shape in @shapes {
-    phase = roll_phase(shape, @paper)
-    if counts[index] > 0 and not phases.has(phase) { phases.push_back(phase) }
+    roll_phase = roll_phase_for(@paper, shape.phase)
+    if counts[index] > 0 and not roll_phases.has(roll_phase) { roll_phases.push_back(roll_phase) }
   }
 
   var offered = @known.map(layout => {
@@ -128,15 +129,15 @@ fn Search.best_mix(
 
   // The phases that a roll can begin at take turns, until none of them has a layout that helps.
   var mixed = Mix(counts), fruitless_turns = 0
-  while fruitless_turns < phases.size and mixed.rolls() > enough {
+  while fruitless_turns < roll_phases.size and mixed.rolls() > enough {
     if @steps_left <= 0 { return none }
     @steps_left -= 400 + counts.size * counts.size / 2 + offered.sum(layout => layout.size)
     if fruitless_turns == 0 and mixed.improve(offered) { continue }
 
-    phase = phases.pop_front() else panic("there's a phase to try")
-    phases.push_back(phase)
+    roll_phase = roll_phases.pop_front() else panic("there's a phase to try")
+    roll_phases.push_back(roll_phase)
     worths = mixed.worths.map(worth => worth * (1.0 + shake * @dice.float()))
-    layout = layouts.best(@shapes, worths, limits, @paper, phase, edit @steps_left)
+    layout = layouts.best(@shapes, worths, limits, @paper, roll_phase, edit @steps_left)
     if mixed.improve([layout]) {
       offered.push(layout)
       fruitless_turns = 0

@@ -1,5 +1,4 @@
 // What the searches need to know of a piece. Two of the same shape can trade places on the rolls.
-import ../paper { Paper }
 import ../pieces { Piece }
 
 pub data Shape { length: Int, phase: Int }
@@ -17,9 +16,4 @@ pub fn arranged(pieces: [Piece], shapes: [Shape]) -> List<Piece> {
   }
 
   order
-}
-
-// The point of the pattern at the beginning of a roll that this shape opens.
-pub fn roll_phase(first: Shape, paper: Paper) -> Int {
-  if paper.roll_start is :anywhere { first.phase } else { paper.spoiled % paper.period() }
 }
