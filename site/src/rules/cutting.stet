@@ -1,17 +1,9 @@
-// Shares the pieces out among rolls. A search proposes orders to cut them in, and needs no proof of
-// its own, since `cut_in_order` and `settle` keep the rules for any order.
-import random
-
+// Shares the pieces out among rolls. `cut_in_order` and `settle` keep the rules, whatever order the
+// pieces come in.
 import ./offcuts
 import ./paper { Paper }
 import ./pieces { Piece }
 import ./roll { Cut, Roll, TooShort, is_true_refusal }
-import ./searches/exact_search
-import ./searches/mix_search
-
-// One try takes about as many steps as there are pairs of pieces, so a huge room gets fewer tries.
-const search_steps = 600_000
-const max_tries = 400
 
 // Every piece is cut exactly once, and nothing else is.
 pub spec fn is_cutting_plan(rolls: [Roll], pieces: [Piece], paper: Paper) -> Bool {
@@ -54,90 +46,12 @@ pub spec fn fills_rolls_in_turn(rolls: [Roll], pieces: [Piece]) -> Bool {
   }
 }
 
-spec fn are_short_enough(pieces: [Piece], paper: Paper) -> Bool {
+pub spec fn are_short_enough(pieces: [Piece], paper: Paper) -> Bool {
   every piece in pieces { paper.spoiled + piece.length + paper.repeat <= paper.length }
 }
 
-// Returns the plan with the fewest rolls that the searches find. Unless another order saves a whole
-// roll, the longest pieces are cut first, in the order that they're hung.
-pub fn plan(pieces: [Piece], paper: Paper) -> List<Roll> {
-  claim if succeeds { is_cutting_plan(result, pieces, paper) }
-  claim if succeeds {
-    offcuts.are_used(result, pieces) and fills_rolls_in_turn(result, pieces)
-  }
-
-  claim if are_short_enough(pieces, paper) { succeeds }
-  claim if fails TooShort(refusal) {
-    pieces.has(refusal.piece) and is_true_refusal(refusal, paper)
-  }
-
-  plain = pieces.sorted_by(piece => -piece.length)
-  var best = cut_in_order(plain, paper)
-  if exact_search.best_order(plain, paper, best.size - 1) is some(order) {
-    rolls = cut_in_order(tidy(order), paper)
-    return settle(if rolls.size < best.size { rolls } else { best }, pieces, paper)
-  }
-
-  // With a half drop, some lengths waste less if odd and even strips take turns, and others if
-  // each kind has its own rolls.
-  grouped = pieces.sorted_by(piece => (-piece.length, piece.phase))
-  for order in [plain, grouped] {
-    rolls = cut_in_order(improve(order, paper), paper)
-    if rolls.size < best.size { best = rolls }
-  }
-
-  // Settling can save a roll too, so it comes before the search that has to beat this plan.
-  best = settle(best, pieces, paper)
-  order = mix_search.better_order(plain, paper, best.size - 1) else return best
-  rolls = cut_in_order(tidy(order), paper)
-  if rolls.size < best.size { settle(rolls, pieces, paper) } else { best }
-}
-
-// Swaps pieces at random, and keeps each swap that does no harm. The seed is fixed, so that a room
-// always gets the same plan.
-fn improve(take order: List<Piece>, paper: Paper) -> List<Piece> {
-  claim if succeeds { is_permutation(result, old order) }
-  claim if are_short_enough(old order, paper) { succeeds }
-  claim if fails TooShort(refusal) {
-    (old order).has(refusal.piece) and is_true_refusal(refusal, paper)
-  }
-
-  tries = if order.size < 2 { 0 } else { min(search_steps / order.size / order.size, max_tries) }
-  if tries == 0 { return order }
-
-  var dice = random.new(1), best = cost(cut_in_order(order, paper))
-  for _ in 0..tries {
-    (a, b) = (dice.below(order.size), dice.below(order.size))
-    order.swap(a, b)
-    tried = cost(cut_in_order(order, paper))
-    if tried <= best { best = tried } else { order.swap(a, b) }
-  }
-
-  tidy(order)
-}
-
-// Pieces of the same length and phase can trade places for free, so this undoes as much of the
-// search's shuffling as it can.
-fn tidy(take order: List<Piece>) -> List<Piece> {
-  claim is_permutation(result, old order)
-
-  for a in 0..order.size {
-    for b in a + 1..order.size {
-      are_alike = order[a].length == order[b].length and order[a].phase == order[b].phase
-      if are_alike and order[b].strip.number < order[a].strip.number { order.swap(a, b) }
-    }
-  }
-
-  order
-}
-
-// Of two plans with as many rolls, the one with the emptier last roll is closer to dropping it.
-fn cost(rolls: [Roll]) -> (Int, Int) {
-  last = rolls.last() else return (0, 0)
-  (rolls.size, last.cuts.sum(cut => cut.piece.length))
-}
-
-fn cut_in_order(pieces: [Piece], paper: Paper) -> List<Roll> {
+// Cuts each piece from the first roll that has room for it.
+pub fn cut_in_order(pieces: [Piece], paper: Paper) -> List<Roll> {
   claim if succeeds { is_cutting_plan(result, pieces, paper) }
   claim if are_short_enough(pieces, paper) { succeeds }
   claim if fails TooShort(refusal) {
@@ -175,7 +89,7 @@ fn cut_from_first_with_room(edit rolls: List<Roll>, piece: Piece, paper: Paper) 
 //
 // It ends, since a whole strip only ever moves toward the start of the first roll. While those stay
 // put, so do the offcuts, and a short piece can only go into one for good, or to an earlier roll.
-fn settle(take rolls: List<Roll>, pieces: [Piece], paper: Paper) -> List<Roll> {
+pub fn settle(take rolls: List<Roll>, pieces: [Piece], paper: Paper) -> List<Roll> {
   proved require is_cutting_plan(rolls, pieces, paper)
   claim is_cutting_plan(result, pieces, paper) and result.size <= (old rolls).size
   claim offcuts.are_used(result, pieces) and fills_rolls_in_turn(result, pieces)

@@ -5,6 +5,7 @@ import ./offcuts
 import ./paper { Hanging, Paper, Trim }
 import ./parts { Part }
 import ./pieces { Piece, are_in_hanging_order, for_strip, is_measured, is_papered, is_unbroken }
+import ./planner
 import ./project { Project }
 import ./roll { Cut, Roll, TooShort, is_match, is_true_refusal }
 import ./room { Rect, Room, Walls, unfold }
@@ -64,7 +65,7 @@ pub fn Estimate.new(project: Project) -> Estimate {
   narrowing = centering.narrowing(center, room, paper.width, hanging)
   strips = lay_out(run, paper.width, hanging.corners, narrowing)
   pieces = for_strips(run, strips, paper, hanging.trim)
-  rolls = cutting.plan(pieces, paper)
+  rolls = planner.plan(pieces, paper)
   Estimate { walls, room, run, paper, hanging, center, narrowing, strips, pieces, rolls }
 }
 

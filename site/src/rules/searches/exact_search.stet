@@ -18,32 +18,43 @@ data Lot { shape: Shape, count: Int, stride: Int, roll_digit: Int, first_start: 
 // the last of them. `uncut` is the length of the pieces that remain.
 data Step { rolls: Int, end: Int, uncut: Int, previous: Int, lot: Int }
 
-// Returns the pieces as they are if no order takes `max_rolls` or fewer, and none if they have too
-// many shapes to tell.
-pub fn best_order(pieces: [Piece], paper: Paper, max_rolls: Int) -> List<Piece>? {
+data States { lots: List<Lot>, roll_phases: List<Int>, count: Int }
+
+// Whether the pieces have few enough shapes. If so, `propose` misses no order.
+pub fn can_search(pieces: [Piece], paper: Paper) -> Bool { states_of(pieces, paper) is not none }
+
+// Returns none unless it finds an order that takes `max_rolls` or fewer.
+pub fn propose(pieces: [Piece], paper: Paper, max_rolls: Int) -> List<Piece>? {
   claim if result is some(order) { is_permutation(order, pieces) }
 
-  arranged(pieces, try best_shapes(pieces.map(shape_of), paper, max_rolls))
+  arranged(pieces, try best_shapes(try states_of(pieces, paper), paper, max_rolls))
 }
 
-fn best_shapes(shapes: [Shape], paper: Paper, max_rolls: Int) -> List<Shape>? {
-  if shapes.is_empty() { return some([]) }
-
+// Returns none if there would be too many.
+fn states_of(pieces: [Piece], paper: Paper) -> States? {
+  shapes = pieces.map(shape_of)
   roll_phases = Set.of(shapes.map(shape => roll_phase_for(paper, shape.phase))).keys()
-  var lots = List<Lot>(), states = roll_phases.size
+  var lots = List<Lot>(), stride: Int = roll_phases.size
   for shape in Set.of(shapes) {
     count = shapes.count(other => other == shape)
     roll_phase = roll_phase_for(paper, shape.phase)
     roll_digit = roll_phases.find(roll_phase) else panic("every phase is listed")
     first_start = next_match(paper, roll_phase, shape.phase, paper.earliest_cut())
-    lots.push(Lot { shape, count, stride: states, roll_digit, first_start })
-    states *= count + 1
-    if states > max_states { return none }
+    lots.push(Lot { shape, count, stride, roll_digit, first_start })
+    stride *= count + 1
+    if stride > max_states { return none }
   }
 
-  steps = cheapest_steps(lots, roll_phases, states, paper, max_rolls)
-  endings = steps[states - roll_phases.size..].filter_map(it => it)
-  var step = endings.reversed().min_by(it => (it.rolls, it.end)) else return shapes
+  States { lots, roll_phases, count: stride }
+}
+
+fn best_shapes(states: States, paper: Paper, max_rolls: Int) -> List<Shape>? {
+  lots = states.lots
+  if lots.is_empty() { return some([]) }
+
+  steps = cheapest_steps(states, paper, max_rolls)
+  endings = steps[states.count - states.roll_phases.size..].filter_map(it => it)
+  var step = try endings.reversed().min_by(it => (it.rolls, it.end))
   var backward: List<Shape> = [lots[step.lot].shape]
   while step.previous > 0 {
     step = steps[step.previous] else panic("a step is only taken from a state that was reached")
@@ -54,21 +65,16 @@ fn best_shapes(shapes: [Shape], paper: Paper, max_rolls: Int) -> List<Shape>? {
 }
 
 // A cut always leads to a higher state, so each is settled by the time that it's reached.
-fn cheapest_steps(
-  lots: [Lot],
-  roll_phases: [Int],
-  states: Int,
-  paper: Paper,
-  max_rolls: Int,
-) -> List<Step?> {
+fn cheapest_steps(states: States, paper: Paper, max_rolls: Int) -> List<Step?> {
+  States { lots, roll_phases, count } = states
   good_length = paper.length - paper.spoiled
-  var steps: List<Step?> = List.filled(states, none)
+  var steps: List<Step?> = List.filled(count, none)
 
   // At first there's no paper left, so any piece opens a roll.
   all = lots.sum(lot => lot.count * lot.shape.length)
   steps[0] = Step { rolls: 0, end: paper.length, uncut: all, previous: 0, lot: 0 }
 
-  for state in 0..states {
+  for state in 0..count {
     from = steps[state] else continue
     roll_digit = state % roll_phases.size
     for index, lot in lots {

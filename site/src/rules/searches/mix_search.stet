@@ -26,7 +26,7 @@ const doubt = 0.5
 const max_shake = 0.2
 
 // Returns none unless it finds an order that takes `max_rolls` or fewer.
-pub fn better_order(pieces: [Piece], paper: Paper, max_rolls: Int) -> List<Piece>? {
+pub fn propose(pieces: [Piece], paper: Paper, max_rolls: Int) -> List<Piece>? {
   claim if result is some(order) { is_permutation(order, pieces) }
 
   if pieces.size > max_pieces { return none }

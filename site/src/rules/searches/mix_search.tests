@@ -23,14 +23,14 @@ test "where the exact search can tell, this finds as few rolls, and never claims
   seed = each(0..60)
   plan = Estimate(each(usual_project(seed), spoiled_project(seed)))
   (room_pieces, least) = (plan.pieces, plan.rolls.size)
-  if exact_search.best_order(room_pieces, plan.paper, 0) is none { return }
-  order = better_order(room_pieces, plan.paper, room_pieces.size)
+  if not exact_search.can_search(room_pieces, plan.paper) { return }
+  order = propose(room_pieces, plan.paper, room_pieces.size)
   expect order.map(it => rolls_in_turn(it, plan.paper)) == least
-  expect better_order(room_pieces, plan.paper, least - 1) is none
+  expect propose(room_pieces, plan.paper, least - 1) is none
 }
 
 test "a room with over a thousand pieces isn't searched" {
   (count, plain) = (each(1000, 1001), Paper { width: 500 * mm, length: 10_000 * mm })
-  order = better_order(List.filled(count, piece_of(2500 * mm)), plain, count)
+  order = propose(List.filled(count, piece_of(2500 * mm)), plain, count)
   expect (order is none) == (count > 1000)
 }

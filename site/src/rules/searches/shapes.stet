@@ -15,5 +15,20 @@ pub fn arranged(pieces: [Piece], shapes: [Shape]) -> List<Piece> {
     order.swap(place, place + (ahead else panic("there's a piece for each shape")))
   }
 
+  tidy(order)
+}
+
+// Undoes as much of a search's shuffling as is free, so that pieces of one shape are cut in the
+// order that they're hung.
+pub fn tidy(take order: List<Piece>) -> List<Piece> {
+  claim is_permutation(result, old order)
+
+  for a in 0..order.size {
+    for b in a + 1..order.size {
+      are_alike = order[a].length == order[b].length and order[a].phase == order[b].phase
+      if are_alike and order[b].strip.number < order[a].strip.number { order.swap(a, b) }
+    }
+  }
+
   order
 }

@@ -1,3 +1,5 @@
+import random
+
 import ./paper { RollStart, Spoiled }
 import ./samples { from_top, piece_of }
 import ./units { mm }
@@ -36,6 +38,19 @@ test "the search saves a roll that cutting the longest first would waste" {
   expect plan(pieces, Paper { ..from_top, repeat: 0 }).size == 2
 }
 
+test "each search proposes the order that saves a roll, and none if it's asked to save two" {
+  pieces = [4000, 4000, 3000, 3000, 3000, 3000].map(length => piece_of(length * mm))
+  (paper, max_rolls) = (Paper { ..from_top, repeat: 0 }, each(2, 1))
+  for proposal in [
+    exact_search.propose(pieces, paper, max_rolls),
+    swap_search.propose(pieces, paper, max_rolls),
+    mix_search.propose(pieces, paper, max_rolls),
+  ] {
+    rolls = proposal.map(order => cut_in_order(order, paper).size)
+    expect rolls == if max_rolls == 2 { some(2) } else { none }
+  }
+}
+
 test "a few pieces share one roll, even where no single swap leads there" {
   pieces = [600, 1400, 1200].map(length => piece_of(length * mm, phase: 100 * mm))
     + [piece_of(6000 * mm, phase: 600 * mm)]
@@ -55,7 +70,7 @@ test "with too many shapes to find the best order, swapping still saves a roll a
     List.filled_by(12, i => piece_of(if i < 4 { 4000 * mm } else { 3000 * mm }, number: i + 1))
   pieces = strips + List.filled_by(15, i => piece_of((20 - i) * mm, number: i + 13))
   paper = Paper { ..from_top, length: 10_200 * mm, repeat: 0 }
-  expect exact_search.best_order(pieces, paper, 4) is none
+  expect not exact_search.can_search(pieces, paper)
 
   rolls = plan(pieces, paper)
   expect rolls.size == 4
