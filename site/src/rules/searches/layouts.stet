@@ -51,7 +51,7 @@ pub fn best(
         (start, shape) = (starts[offer.previous], offer.shape)
         worth = start.worth + worths[shape]
         if worth <= to_beat { continue }
-        if times_cut(shape, starts, offer.previous, edit steps_left) < limits[shape] {
+        if count_in_start(shape, starts, offer.previous, edit steps_left) < limits[shape] {
           (offer.end, offer.worth) = (end_of(shapes[shape], start.end, roll_phase, paper), worth)
         }
       }
@@ -84,7 +84,8 @@ fn shortest(offers: [Start], length: Int) -> Start? {
   offers[try found]
 }
 
-fn times_cut(shape: Size, starts: [Start], last: Size, edit steps_left: Int) -> Int {
+// How many pieces of this shape are in the start with the index `last`.
+fn count_in_start(shape: Size, starts: [Start], last: Size, edit steps_left: Int) -> Int {
   var count = 0, at = last
   while at > 0 {
     steps_left -= 1

@@ -1,9 +1,14 @@
-// Gets a room's pieces from as few rolls as it can, supposing that part of a roll could be bought
-// for that part of its pieces. This is the simplex method, with a row for each shape of piece.
+// Gets a room's pieces from as few rolls as it can, supposing that a fraction of a roll could be
+// bought for that fraction of its pieces. This is the simplex method, with a row for each shape of
+// piece.
 import ./layouts { Layout, tolerance }
 
 // So many rolls are cut like this.
 pub data Share { layout: Layout, rolls: F64 }
+
+// A layout's worth is the sum of several, each of which may be out by the tolerance. One that
+// seemed to save less than this might save nothing, and could be brought in again and again.
+const min_saving = 10.0 * tolerance
 
 // There are as many shares as shapes. If one more piece of a shape were wanted, a share would take
 // `inverse[share][shape]` more rolls, and the whole mix `worths[shape]` more.
@@ -35,7 +40,7 @@ pub fn Mix.rolls(self) -> F64 { @shares.sum(share => share.rolls) }
 pub fn Mix.improve(edit self, layouts: [Layout]) -> Bool {
   layout = layouts.max_by(it => it.sum(shape => @worths[shape])) else return false
   saving = layout.sum(shape => @worths[shape]) - 1.0
-  if saving < 10.0 * tolerance { return false }
+  if saving < min_saving { return false }
 
   // A roll that's cut this way takes the place of so much of each share.
   replaced = @inverse.map(row => layout.sum(shape => row[shape]))
@@ -48,11 +53,11 @@ pub fn Mix.improve(edit self, layouts: [Layout]) -> Bool {
 
   gone = leaving else panic("the layout is worth over a roll, so it replaces something")
   pivot = @inverse[gone].map(change => change / replaced[gone])
-  for index, part in replaced {
-    if part == 0.0 { continue }
-    @shares[index].rolls = max(@shares[index].rolls - part * rolls, 0.0)
+  for index, amount in replaced {
+    if amount == 0.0 { continue }
+    @shares[index].rolls = max(@shares[index].rolls - amount * rolls, 0.0)
     edit row = @inverse[index]
-    for shape, change in pivot { row[shape] -= part * change }
+    for shape, change in pivot { row[shape] -= amount * change }
   }
 
   for shape, change in pivot { @worths[shape] -= saving * change }

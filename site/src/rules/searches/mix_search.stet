@@ -17,6 +17,10 @@ const max_steps = 12_000_000
 // A room with more pieces than this is slow enough to plan once.
 const max_pieces = 1000
 
+// As a limit on one shape in a layout, this rules out no plan, since no room that's searched has
+// more pieces than that.
+const no_limit = max_pieces
+
 // A mix's figures are this close to exact, in rolls.
 const margin = 0.001
 
@@ -32,16 +36,16 @@ pub fn propose(pieces: [Piece], paper: Paper, max_rolls: Int) -> List<Piece>? {
   if pieces.size > max_pieces { return none }
   shapes = Set.of(pieces.map(shape_of)).keys()
   counts = shapes.map(shape => pieces.count(piece => shape_of(piece) == shape))
-  var search = Search { shapes, paper }
-  var best = try search.plan(counts, max_rolls)
-  while search.plan(counts, best.size - 1) is some(better) { best = better }
+  var mixer = Mixer { shapes, paper }
+  var best = try mixer.plan(counts, max_rolls)
+  while mixer.plan(counts, best.size - 1) is some(better) { best = better }
 
   arranged(pieces, best.flat_map(layout => layout.map(shape => shapes[shape])))
 }
 
 // `known` has the last mix's layouts, which give the next a head start. The seed is fixed, so that
 // a room always gets the same plan.
-type Search {
+type Mixer {
   shapes: List<Shape>,
   paper: Paper,
   known: List<Layout> = [],
@@ -50,11 +54,11 @@ type Search {
 }
 
 // A layout for each roll. Returns none if even a mix takes more rolls, or if the steps run out.
-fn Search.plan(edit self, counts: [Int], max_rolls: Int) -> List<Layout>? {
+fn Mixer.plan(edit self, counts: [Int], max_rolls: Int) -> List<Layout>? {
   enough = F64(max_rolls) + margin
-  limits = counts.map(_ => max_pieces)
 
-  // With limits so high, no layout that matters is overlooked.
+  // With no limits, no layout that matters is overlooked.
+  limits = counts.map(_ => no_limit)
   if (try @best_mix(counts, limits, enough: enough)).rolls() > enough { return none }
 
   var plan = @try_whole_rolls(counts, max_rolls, is_first_try: true)
@@ -64,7 +68,7 @@ fn Search.plan(edit self, counts: [Int], max_rolls: Int) -> List<Layout>? {
 }
 
 // The first try follows the mix closely, and the others leave more to chance.
-fn Search.try_whole_rolls(
+fn Mixer.try_whole_rolls(
   edit self,
   counts: [Int],
   max_rolls: Int,
@@ -109,7 +113,7 @@ fn take_from(edit counts: List<Int>, layout: Layout) -> Layout {
 
 // No layout in the mix has more of a shape than its limit. It stops early once it's down to
 // `enough` rolls, and returns none if the steps run out.
-fn Search.best_mix(
+fn Mixer.best_mix(
   edit self,
   counts: [Int],
   limits: [Int],
@@ -131,7 +135,7 @@ fn Search.best_mix(
   var mixed = Mix(counts), fruitless_turns = 0
   while fruitless_turns < roll_phases.size and mixed.rolls() > enough {
     if @steps_left <= 0 { return none }
-    @steps_left -= 400 + counts.size * counts.size / 2 + offered.sum(layout => layout.size)
+    @steps_left -= steps_for_turn(counts.size, offered)
     if fruitless_turns == 0 and mixed.improve(offered) { continue }
 
     roll_phase = roll_phases.pop_front() else panic("there's a phase to try")
@@ -148,4 +152,12 @@ fn Search.best_mix(
 
   @known = mixed.shares.map(share => share.layout)
   mixed
+}
+
+// Steps stand in for time, since a clock would give a room different plans on different machines.
+// layouts.stet counts its own, and this is a rough charge for the rest of a turn: 400 for making
+// its lists, half a step for each figure in the mix's square table, and one for each piece on
+// offer.
+fn steps_for_turn(shape_count: Size, offered: [Layout]) -> Int {
+  400 + shape_count * shape_count / 2 + offered.sum(layout => layout.size)
 }
