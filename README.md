@@ -59,7 +59,7 @@ The files named below are in site/src/rules/. estimate.stet ties the rules toget
 - **No piece, with its trim, has any spoiled paper in it.** Each roll starts with just that length as "Spoiled" (roll.stet, stretches.stet).
 - **Cuts and waste add up to each roll's length exactly.** The roll's sum in whole millimeters adds up too, and each of its figures is less than a millimeter out (stretches.stet).
 - **Offcuts are used, and rolls are used up in turn.** A short piece comes from an offcut, unless none that's left could give it with the pattern matched. No other piece is cut from a roll if an earlier roll's waste could give it. Both rules rest on telling which paper is an offcut, and that's only tested (offcuts.stet, cutting.stet).
-- **A roll's end is spare just if it could give one of the room's longest whole strips,** with the pattern matched. Otherwise it's one of the "Roll ends". Telling a whole strip from a short piece is only tested (estimate.stet).
+- **A roll's end is spare just if it could give one of the room's longest whole strips,** with the pattern matched. Otherwise it's one of the "Roll ends". Telling a whole strip from a short piece is only tested (spare.stet, stretches.stet).
 - **Rolls are refused as too short only if a piece needs more than a new one has,** and the length that it's said to take is exact. That length counts its trim, what's spoiled and the skip to the pattern, which is a whole repeat if rolls may begin anywhere (estimate.stet, roll.stet).
 
 ### In the totals

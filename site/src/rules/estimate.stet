@@ -7,7 +7,7 @@ import ./parts { Part }
 import ./pieces { Piece, are_in_hanging_order, for_strip, is_measured, is_papered, is_unbroken }
 import ./planner
 import ./project { Project }
-import ./roll { Cut, Roll, TooShort, is_match, is_true_refusal }
+import ./roll { Cut, Roll, TooShort, is_true_refusal }
 import ./room { Rect, Room, Walls, unfold }
 import ./stretches { Stretch, unroll }
 import ./strips { Narrowing, Strip, is_as_chosen, lay_out, line_walls }
@@ -130,43 +130,7 @@ pub fn Estimate.cut_away(self, piece: Piece) -> List<Rect> {
     .flat_map(part => bare.filter_map(rect => rect.intersection(piece.rect(part))))
 }
 
-pub fn Estimate.stretches(self, roll: Roll) -> List<Stretch> {
-  claim result == unroll(roll, true) or result == unroll(roll, false)
-  claim every stretch in result {
-    if stretch.content is :waste(:spare) | :waste(:short_end) {
-      (stretch.content is :waste(:spare)) == holds_longest_strip(roll, stretch, @pieces)
-    }
-  }
-
-  last = roll.cuts[roll.cuts.size - 1]
-  unroll(roll, offcuts.holds_whole_strip(roll, last.end(), roll.paper.length, @longest_strips()))
-}
-
-fn Estimate.longest_strips(self) -> List<Piece> {
-  claim every piece in result { @pieces.has(piece) and is_longest_strip(piece, @pieces) }
-  claim every piece in @pieces {
-    if is_longest_strip(piece, @pieces) { result.has(piece) }
-  }
-
-  whole = @pieces.filter(piece => not piece.is_short())
-  longest = whole.max_by(piece => piece.length) else return []
-  whole.filter(piece => piece.length == longest.length)
-}
-
-spec fn is_longest_strip(piece: Piece, pieces: [Piece]) -> Bool {
-  not piece.is_short()
-    and every other in pieces { other.is_short() or other.length <= piece.length }
-}
-
-// Whether one of the longest whole strips could be cut from it, with the pattern matched.
-spec fn holds_longest_strip(roll: Roll, stretch: Stretch, pieces: [Piece]) -> Bool {
-  any piece in pieces {
-    is_longest_strip(piece, pieces)
-      and any start in stretch.start..=stretch.start + stretch.length - piece.length {
-        is_match(roll.paper, roll.phase, piece, start)
-      }
-  }
-}
+pub fn Estimate.stretches(self, roll: Roll) -> List<Stretch> { unroll(roll, @pieces) }
 
 pub fn Estimate.is_from_offcut(self, roll: Roll, cut: Cut) -> Bool {
   offcuts.is_from_offcut(roll, cut, @pieces)

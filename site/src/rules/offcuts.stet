@@ -4,8 +4,8 @@ import ./roll { Cut, Roll, is_match }
 
 spec fn is_whole(piece: Piece) -> Bool { piece.span.bottom + piece.strip.height <= piece.span.top }
 
-// Whether any of the room's whole strips could be cut from this part of the roll.
-pub fn holds_whole_strip(roll: Roll, from: Int, to: Int, pieces: [Piece]) -> Bool {
+// Whether any of the room's whole strips could be cut from between these two points.
+fn holds_whole_strip(roll: Roll, from: Int, to: Int, pieces: [Piece]) -> Bool {
   claim result == any piece in pieces {
     is_whole(piece)
       and any start in from..=to - piece.length { is_match(roll.paper, roll.phase, piece, start) }

@@ -1,6 +1,7 @@
 // Accounts for the whole length of a roll.
 import ./pieces { Piece }
 import ./roll { Cut, Roll }
+import ./spare { holds_longest_strip, is_end_spare }
 import ./units { mm, nearest_mm }
 
 // What's left at the end of a roll is `spare` if it could give one of the longest whole strips.
@@ -36,8 +37,8 @@ pub proof fn all_waste_has_a_cause(stretches: [Stretch]) {
   if stretches.size > 0 { all_waste_has_a_cause(stretches[..stretches.size - 1]) }
 }
 
-// The roll's cuts and waste, from its loose end to its core.
-pub fn unroll(roll: Roll, is_end_spare: Bool) -> List<Stretch> {
+// The roll's cuts and waste, from its loose end to its core. `pieces` is all of the room's.
+pub fn unroll(roll: Roll, pieces: [Piece]) -> List<Stretch> {
   claim result.sum(stretch => stretch.length) == roll.paper.length
   claim result.filter_map(stretch => stretch.as_cut()) == roll.cuts
   claim are_end_to_end(result, roll.paper.length)
@@ -50,7 +51,8 @@ pub fn unroll(roll: Roll, is_end_spare: Bool) -> List<Stretch> {
   spec last = roll.cuts[roll.cuts.size - 1]
   claim every stretch in result {
     if stretch.content is :waste(:spare) | :waste(:short_end) {
-      (stretch.content is :waste(:spare)) == is_end_spare
+      (stretch.content is :waste(:spare))
+          == holds_longest_strip(roll, stretch.start, stretch.start + stretch.length, pieces)
         and stretch.start == last.start + last.piece.length
         and stretch.start + stretch.length == roll.paper.length
     }
@@ -78,7 +80,8 @@ pub fn unroll(roll: Roll, is_end_spare: Bool) -> List<Stretch> {
     used = cut.end()
   }
 
-  add_waste(edit stretches, used, roll.paper.length, if is_end_spare { :spare } else { :short_end })
+  end: Waste = if is_end_spare(roll, pieces) { :spare } else { :short_end }
+  add_waste(edit stretches, used, roll.paper.length, end)
   stretches
 }
 
@@ -91,7 +94,11 @@ pub fn sum_of(roll: Roll) -> Sum {
   claim result.cut + result.waste == result.length and result.waste >= 0
   claim is_within(mm / 2, result.length, roll.paper.length)
   claim is_within(mm / 2, result.cut, roll.cuts.sum(it => it.piece.length))
-  claim is_within(mm - 1, result.waste, waste_in(unroll(roll, false)))
+
+  // The room's pieces only decide what the roll's end is called, and it's waste either way.
+  claim every pieces: List<Piece> {
+    is_within(mm - 1, result.waste, waste_in(unroll(roll, pieces)))
+  }
 
   proof cuts_fit_before_their_end(roll, roll.cuts.size)
   cut = nearest_mm(roll.cuts.sum(it => it.piece.length))
