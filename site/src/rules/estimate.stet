@@ -8,7 +8,7 @@ import ./pieces { Piece, are_in_hanging_order, for_strip, is_measured, is_papere
 import ./planner
 import ./project { Project }
 import ./roll { Cut, Roll, TooShort, is_true_refusal }
-import ./room { Rect, Room, Walls, unfold }
+import ./room { Room, Walls, unfold }
 import ./stretches { Stretch, unroll }
 import ./strips { Narrowing, Strip, is_as_chosen, lay_out, line_walls }
 
@@ -109,25 +109,6 @@ pub fn Estimate.parts(self, strip: Strip) -> List<Part> { parts.of(strip, @room,
 pub fn Estimate.slit_parts(self, strip: Strip) -> List<Part> {
   all = @parts(strip)
   if @has_laps() { all } else { [Part { ..all[0], right: strip.right }] }
-}
-
-// The least that holds all of a hung piece's parts.
-pub fn Estimate.outline(self, piece: Piece) -> Rect {
-  rects = @parts(piece.strip).map(part => piece.rect(part))
-  var outline = copy rects[0]
-  for rect in rects {
-    (outline.left, outline.right) = (min(outline.left, rect.left), max(outline.right, rect.right))
-  }
-
-  outline
-}
-
-// Where a hung piece lies over an opening, or above a ceiling that's lower than its strip.
-pub fn Estimate.cut_away(self, piece: Piece) -> List<Rect> {
-  ceiling = @room.height()
-  bare = @room.openings + @room.walls.map(wall => Rect { ..wall, bottom: wall.top, top: ceiling })
-  @slit_parts(piece.strip)
-    .flat_map(part => bare.filter_map(rect => rect.intersection(piece.rect(part))))
 }
 
 pub fn Estimate.stretches(self, roll: Roll) -> List<Stretch> { unroll(roll, @pieces) }

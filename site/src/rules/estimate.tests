@@ -76,13 +76,6 @@ test "an end is only spare if it would give a strip that matches" {
   expect plan.stretches(roll).last()?.content == some(:waste(waste))
 }
 
-test "a strip that wraps onto a lower wall is cut away above it" {
-  walls = [Wall { width: 300 * mm, height: 2600 * mm }, Wall { width: 200 * mm, height: 2400 * mm }]
-  plan = Estimate(Project { ..study, walls })
-  expect plan.cut_away(plan.pieces[0])
-    == [Rect { left: 300 * mm, right: 500 * mm, bottom: 2400 * mm, top: 2600 * mm }]
-}
-
 // The page finds a piece by its label, so no two may share one.
 test "in any room, a strip's pieces are lettered only if an opening spans it" (seed: u32) {
   plan = Estimate(random_project(seed))

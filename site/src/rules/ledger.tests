@@ -1,3 +1,4 @@
+import ./geometry
 import ./paper { Paper }
 import ./project { Project }
 import ./room { Rect }
@@ -45,7 +46,7 @@ test "in any room, the entries add up to the rolls, and none is negative" {
 // The entry is whatever the others leave over, so they'd add up even if it were wrong.
 test "what's said to be cut away is what's shaded in the room, slit off or in a lap" (seed: u32) {
   plan = Estimate(each(random_project(seed), fussy_project(seed)))
-  shaded = plan.pieces.flat_map(piece => plan.cut_away(piece)).sum(rect => rect.area())
+  shaded = plan.pieces.flat_map(piece => geometry.cut_away(plan, piece)).sum(rect => rect.area())
   slit =
     plan.pieces.sum(it => (plan.paper.width - it.strip.width()) * (it.span.top - it.span.bottom))
 

@@ -1,6 +1,7 @@
 // The unfolded room. The drawing's units are millimeters, and its y is minus the height above the
 // floor.
 import ../rules/estimate { Estimate, Source }
+import ../rules/geometry
 import ../rules/pieces { Piece }
 import ../rules/plumb
 import ../rules/room { Rect, Room }
@@ -26,7 +27,9 @@ pub view RoomDrawing(estimate: Estimate, sources: [Source], rolls_hung: Int) {
     }
     <Openings room={estimate.room} drawing_width={frame.width()}/>
     for source in sources key source.cut.piece.label() {
-      if source.roll_number <= rolls_hung { <CutAway rects={estimate.cut_away(source.cut.piece)}/> }
+      if source.roll_number <= rolls_hung {
+        <CutAway rects={geometry.cut_away(estimate, source.cut.piece)}/>
+      }
     }
     for index, wall in estimate.room.walls key index {
       <WallOutline number={index + 1} wall={wall} text_size={text_size}/>
@@ -42,7 +45,7 @@ pub view RoomDrawing(estimate: Estimate, sources: [Source], rolls_hung: Int) {
     for source in sources key source.cut.piece.label() {
       <Tag
         piece={source.cut.piece}
-        rect={estimate.outline(source.cut.piece)}
+        rect={geometry.outline(estimate, source.cut.piece)}
         size={tag_size}
         is_bare={source.roll_number > rolls_hung}
       />
