@@ -6,7 +6,7 @@ import ./units { mm }
 
 // What becomes of the paper. `cut_away` is hung or slit off, over an opening or past a wall's edge,
 // and that includes the laps.
-pub type Fate = on_wall | cut_away | trim | spoiled | lead_in | matching | short_end | spare
+pub type Fate = on_wall | cut_away | trim | waste(Waste)
 
 // `length` is a length of roll, so an area counts as the length that it has at the roll's width.
 pub data Entry { key fate: Fate, length: Int }
@@ -22,8 +22,8 @@ pub fn rolls_by_area(estimate: Estimate) -> Int {
 // Every fate, with how much of the paper that's bought comes to it.
 pub fn entries(estimate: Estimate) -> List<Entry> {
   claim result.sum(entry => entry.length) == estimate.rolls.size * estimate.paper.length
-  claim result.filter(entry => entry.fate is :spoiled)
-    == [Entry { fate: :spoiled, length: estimate.rolls.size * estimate.paper.spoiled }]
+  claim result.filter(entry => entry.fate is :waste(:spoiled))
+    == [Entry { fate: :waste(:spoiled), length: estimate.rolls.size * estimate.paper.spoiled }]
 
   trim = estimate.pieces.size * 2 * estimate.hanging.trim
   trimmed = estimate.pieces.sum(piece => piece.length) - trim
@@ -32,20 +32,14 @@ pub fn entries(estimate: Estimate) -> List<Entry> {
   cut_away = (trimmed - estimate.room.area().ceil_div(estimate.paper.width)) / mm * mm
   stretches = unroll_all(estimate)
   proof all_waste_has_a_cause(stretches)
-  Fate.all.map(fate => {
-    length = match fate {
-      :on_wall => trimmed - cut_away
-      :cut_away => cut_away
-      :trim => trim
-      :spoiled => length_of(stretches, :spoiled)
-      :lead_in => length_of(stretches, :lead_in)
-      :matching => length_of(stretches, :matching)
-      :short_end => length_of(stretches, :short_end)
-      :spare => length_of(stretches, :spare)
-    }
-
-    Entry { fate, length }
-  })
+  in_pieces: List<Entry> = [
+    Entry { fate: :on_wall, length: trimmed - cut_away },
+    Entry { fate: :cut_away, length: cut_away },
+    Entry { fate: :trim, length: trim },
+  ]
+  in_waste =
+    Waste.all.map(waste => Entry { fate: :waste(waste), length: length_of(stretches, waste) })
+  in_pieces + in_waste
 }
 
 pub fn wasted(estimate: Estimate, waste: Waste) -> Int { length_of(unroll_all(estimate), waste) }

@@ -12,11 +12,11 @@ test "the study's paper is accounted for as it was by hand" {
     (:on_wall, 8320),
     (:cut_away, 2880),
     (:trim, 700),
-    (:spoiled, 0),
-    (:lead_in, 0),
-    (:matching, 3 * 700 + 600 + 700),
-    (:short_end, 0),
-    (:spare, 4700),
+    (:waste(:spoiled), 0),
+    (:waste(:lead_in), 0),
+    (:waste(:matching), 3 * 700 + 600 + 700),
+    (:waste(:short_end), 0),
+    (:waste(:spare), 4700),
   ]
 }
 
@@ -26,11 +26,11 @@ test "the study's spoiled paper is told apart from the matching that it leads to
   plan = Estimate(Project { ..study, paper: Paper { ..study.paper, spoiled: 250 * mm } })
   expect (rolls_by_area(plan), plan.rolls.size) == (1, 2)
   expect entries(plan)[3..].map(entry => (entry.fate, exact_mm(entry.length))) == [
-    (:spoiled, 2 * 250),
-    (:lead_in, 0),
-    (:matching, 550 + 2 * 700 + 550 + 600 + 700 + 300),
-    (:short_end, 300),
-    (:spare, 3200),
+    (:waste(:spoiled), 2 * 250),
+    (:waste(:lead_in), 0),
+    (:waste(:matching), 550 + 2 * 700 + 550 + 600 + 700 + 300),
+    (:waste(:short_end), 300),
+    (:waste(:spare), 3200),
   ]
 }
 

@@ -1,5 +1,6 @@
 // Each roll laid out flat, with its cuts and its waste.
 import ../rules/estimate { Estimate }
+import ../rules/ledger { Fate }
 import ../rules/roll { Roll }
 import ../rules/stretches { Stretch, Waste, sum_of }
 import ../state
@@ -14,7 +15,7 @@ pub view RollsDrawing(estimate: Estimate) {
       <div class="row note">
         for waste in Waste.all {
           if waste is not :spoiled or estimate.paper.spoiled > 0 {
-            <fates.Key fate={fates.of(waste)}/>
+            <fates.Key fate={:waste(waste)}/>
           }
         }
       </div>
@@ -94,10 +95,10 @@ view Part(stretch: Stretch, roll_length: Int) {
       </button>
     }
     :waste(waste) => {
-      fate = fates.of(waste)
+      fate = Fate.waste(waste)
       tip = "{fates.title(fate)}: {length}"
       <div
-        class="part waste fate-{fate.name}"
+        class="part waste fate-{fates.name(fate)}"
         style.width="{percent}%"
         role="img"
         aria-label={tip}

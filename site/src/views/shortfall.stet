@@ -65,7 +65,7 @@ view Bar(entries: [Entry], rolls: Int, by_area: Int) {
     <div class="bar">
       for entry in entries {
         <div
-          class="fate-{entry.fate.name}"
+          class="fate-{fates.name(entry.fate)}"
           style.flex-grow="{to_mm(entry.length)}"
           data-tip={fates.title(entry.fate)}
         ></div>
@@ -91,11 +91,14 @@ fn explain(fate: Fate, estimate: Estimate) -> Text {
       "Parts of strips that lie over a door or a window, or past a wall's edge{laps}."
     }
     :trim => "{state.units.length(estimate.hanging.trim)} at both ends of every piece."
-    :spoiled => "{state.units.length(estimate.paper.spoiled)} cut off the start of every roll."
-    :lead_in => "Up to one repeat, since a roll may begin anywhere in the pattern."
-    :matching => "Skipped before a cut, until the pattern comes round."
-    :short_end if estimate.whole_strip_count() == 0 => "What's left after each roll's last cut."
-    :short_end => "Too short for another of the longest whole strips, with the pattern matched."
-    :spare => "Enough for another strip, so keep it for repairs."
+    :waste(:spoiled) =>
+      "{state.units.length(estimate.paper.spoiled)} cut off the start of every roll."
+    :waste(:lead_in) => "Up to one repeat, since a roll may begin anywhere in the pattern."
+    :waste(:matching) => "Skipped before a cut, until the pattern comes round."
+    :waste(:short_end) if estimate.whole_strip_count() == 0 =>
+      "What's left after each roll's last cut."
+    :waste(:short_end) =>
+      "Too short for another of the longest whole strips, with the pattern matched."
+    :waste(:spare) => "Enough for another strip, so keep it for repairs."
   }
 }
