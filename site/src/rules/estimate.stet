@@ -78,12 +78,12 @@ spec fn is_needed(piece: Piece, project: Project) -> Bool {
     and is_measured(piece, run.height(), paper, hanging.trim)
 }
 
-fn for_strips(room: Room, strips: [Strip], paper: Paper, trim: Trim) -> List<Piece> {
+fn for_strips(run: Room, strips: [Strip], paper: Paper, trim: Trim) -> List<Piece> {
   proved require every i, strip in strips { strip.number == i + 1 }
   claim are_in_hanging_order(result)
-  claim every strip in strips { is_papered(room, strip, trim, result) }
-  claim every piece in result { is_unbroken(piece.span, room, piece.strip, trim) }
-  claim every piece in result { is_measured(piece, room.height(), paper, trim) }
+  claim every strip in strips { is_papered(run, strip, trim, result) }
+  claim every piece in result { is_unbroken(piece.span, run, piece.strip, trim) }
+  claim every piece in result { is_measured(piece, run.height(), paper, trim) }
   claim every piece in result {
     strips.has(piece.strip) and piece.length <= piece.strip.height + 2 * trim
   }
@@ -92,7 +92,7 @@ fn for_strips(room: Room, strips: [Strip], paper: Paper, trim: Trim) -> List<Pie
   for done, strip in strips {
     invariant every piece in pieces { piece.strip.number <= done }
 
-    pieces.append(for_strip(room, strip, paper, trim))
+    pieces.append(for_strip(run, strip, paper, trim))
   }
 
   pieces

@@ -1,4 +1,5 @@
 // Works out what has to be cut for each strip: how long it is, and where in the pattern it starts.
+// Strips and openings are measured along the run (room.stet).
 import ./paper { Paper, Trim }
 import ./parts { Part }
 import ./room { Rect, Room }
@@ -52,22 +53,22 @@ spec fn is_open(openings: [Rect], strip: Strip, trim: Trim, height: Int) -> Bool
 }
 
 // Whether the span is part of the strip, and stops only at the strip's ends or at an opening.
-pub spec fn is_unbroken(span: Span, room: Room, strip: Strip, trim: Trim) -> Bool {
+pub spec fn is_unbroken(span: Span, run: Room, strip: Strip, trim: Trim) -> Bool {
   0 <= span.bottom < span.top <= strip.height
-    and (span.top == strip.height or is_open(room.openings, strip, trim, span.top))
-    and (span.bottom == 0 or is_open(room.openings, strip, trim, span.bottom - 1))
+    and (span.top == strip.height or is_open(run.openings, strip, trim, span.top))
+    and (span.bottom == 0 or is_open(run.openings, strip, trim, span.bottom - 1))
 }
 
 // The parts of a strip that need paper, from the top down.
-fn spans_to_paper(room: Room, strip: Strip, trim: Trim) -> List<Span> {
+fn spans_to_paper(run: Room, strip: Strip, trim: Trim) -> List<Span> {
   claim run_downward(result)
-  claim every span in result { is_unbroken(span, room, strip, trim) }
+  claim every span in result { is_unbroken(span, run, strip, trim) }
   claim every height in 0..strip.height {
-    covers(result, height) != is_open(room.openings, strip, trim, height)
+    covers(result, height) != is_open(run.openings, strip, trim, height)
   }
 
   var spans = [Span { bottom: 0, top: strip.height }].filter(span => span.top > 0)
-  for opening in room.openings {
+  for opening in run.openings {
     if saves_paper(opening, strip, trim) { spans = without(spans, opening) }
   }
 
@@ -100,10 +101,10 @@ pub spec fn is_measured(piece: Piece, ceiling: Int, paper: Paper, trim: Trim) ->
 }
 
 // Whether the strip has paper at every height but those where an opening spans it.
-pub spec fn is_papered(room: Room, strip: Strip, trim: Trim, pieces: [Piece]) -> Bool {
+pub spec fn is_papered(run: Room, strip: Strip, trim: Trim, pieces: [Piece]) -> Bool {
   every height in 0..strip.height {
     pieces.any(piece => piece.strip == strip and piece.span.has(height))
-      != is_open(room.openings, strip, trim, height)
+      != is_open(run.openings, strip, trim, height)
   }
 }
 
@@ -120,18 +121,18 @@ spec fn hangs_before(first: Piece, next: Piece) -> Bool {
     or (first.strip == next.strip and first.span.bottom > next.span.top and first.part < next.part)
 }
 
-pub fn for_strip(room: Room, strip: Strip, paper: Paper, trim: Trim) -> List<Piece> {
+pub fn for_strip(run: Room, strip: Strip, paper: Paper, trim: Trim) -> List<Piece> {
   claim are_in_hanging_order(result)
-  claim is_papered(room, strip, trim, result)
-  claim every piece in result { is_unbroken(piece.span, room, strip, trim) }
+  claim is_papered(run, strip, trim, result)
+  claim every piece in result { is_unbroken(piece.span, run, strip, trim) }
   claim every piece in result { piece.length <= strip.height + 2 * trim }
   claim every piece in result {
-    piece.strip == strip and is_measured(piece, room.height(), paper, trim)
+    piece.strip == strip and is_measured(piece, run.height(), paper, trim)
   }
 
-  ceiling = room.height()
+  ceiling = run.height()
   var pieces = List<Piece>()
-  for part, span in spans_to_paper(room, strip, trim) {
+  for part, span in spans_to_paper(run, strip, trim) {
     length = span.top - span.bottom + 2 * trim
     phase = (ceiling - span.top - paper.drop(strip.number)).floor_mod(paper.period())
     pieces.push(Piece { strip, part, span, length, phase })

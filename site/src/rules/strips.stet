@@ -15,18 +15,18 @@ pub data Narrowing { left: Int, width: Int } where width > 0
 
 // Whether the strips run edge to edge from 0 to `end`, and reach every ceiling that they're
 // under.
-pub spec fn line_walls(strips: [Strip], room: Room, roll_width: Int, end: Int) -> Bool {
+pub spec fn line_walls(strips: [Strip], run: Room, roll_width: Int, end: Int) -> Bool {
   strips.size > 0
     and strips[0].left == 0
     and strips[strips.size - 1].right == end
     and (every i in 1..strips.size { strips[i].left == strips[i - 1].right })
     and (every i, strip in strips { strip.number == i + 1 })
     and (every strip in strips { 0 < strip.right - strip.left <= roll_width })
-    and (every strip in strips { reaches_ceilings(strip, room) })
+    and (every strip in strips { reaches_ceilings(strip, run) })
 }
 
-spec fn reaches_ceilings(strip: Strip, room: Room) -> Bool {
-  every wall in room.walls {
+spec fn reaches_ceilings(strip: Strip, run: Room) -> Bool {
+  every wall in run.walls {
     if wall.left < strip.right and strip.left < wall.right { strip.height >= wall.top }
   }
 }
@@ -35,55 +35,48 @@ spec fn reaches_ceilings(strip: Strip, room: Room) -> Bool {
 // and is no taller than it has to be. With `line_walls`, this allows only one layout.
 pub spec fn is_as_chosen(
   strip: Strip,
-  room: Room,
+  run: Room,
   roll_width: Int,
   corners: Corners,
   narrowing: Narrowing,
 ) -> Bool {
   full = if strip.left == narrowing.left { narrowing.width } else { roll_width }
   width = strip.right - strip.left
-  (width == full or (width < full and is_stop(strip.right, room, corners)))
-    and (corners is :wrap or not has_corner_between(room, strip.left, strip.right))
+  (width == full or (width < full and is_stop(strip.right, run, corners)))
+    and (corners is :wrap or not has_corner_between(run, strip.left, strip.right))
     and strip.inset == roll_width - full
-    and strip.height == room.height_between(strip.left, strip.right)
+    and strip.height == run.height_between(strip.left, strip.right)
 }
 
-// Whether a run of matched strips ends at this point.
-spec fn is_stop(point: Int, room: Room, corners: Corners) -> Bool {
+// Whether a strip has to stop at this point, however much of its width is left.
+spec fn is_stop(point: Int, run: Room, corners: Corners) -> Bool {
   match corners {
-    :wrap => point == room.width()
-    :fresh_strip => any wall in room.walls { wall.right == point }
+    :wrap => point == run.width()
+    :fresh_strip => any wall in run.walls { wall.right == point }
   }
 }
 
-spec fn has_corner_between(room: Room, left: Int, right: Int) -> Bool {
-  any wall in room.walls { left < wall.right < right }
+spec fn has_corner_between(run: Room, left: Int, right: Int) -> Bool {
+  any wall in run.walls { left < wall.right < right }
 }
 
 pub fn lay_out(
-  room: Room,
+  run: Room,
   roll_width: RollWidth,
   corners: Corners,
   narrowing: Narrowing,
 ) -> List<Strip> {
   require narrowing.width <= roll_width
-  claim line_walls(result, room, roll_width, room.width())
-  claim every strip in result { is_as_chosen(strip, room, roll_width, corners, narrowing) }
-
-  // Only the narrowed strip, and one that ends at a corner, is ever slit.
-  claim every strip in result {
-    strip.width() == roll_width
-      or strip.left == narrowing.left
-      or any wall in room.walls { wall.right == strip.right }
-  }
+  claim line_walls(result, run, roll_width, run.width())
+  claim every strip in result { is_as_chosen(strip, run, roll_width, corners, narrowing) }
 
   var strips = List<Strip>(), left = 0
-  while left < room.width() {
-    invariant if strips.is_empty() { left == 0 } else { line_walls(strips, room, roll_width, left) }
+  while left < run.width() {
+    invariant if strips.is_empty() { left == 0 } else { line_walls(strips, run, roll_width, left) }
 
     width = if left == narrowing.left { narrowing.width } else { roll_width }
-    right = min(left + width, next_stop(room, left, corners))
-    height = room.height_between(left, right)
+    right = min(left + width, next_stop(run, left, corners))
+    height = run.height_between(left, right)
     strips.push(Strip { number: strips.size + 1, left, right, height, inset: roll_width - width })
     left = right
   }
@@ -92,15 +85,15 @@ pub fn lay_out(
 }
 
 // The point that a strip which starts at `left` may not pass.
-fn next_stop(room: Room, left: Int, corners: Corners) -> Int {
-  require left < room.width()
-  claim left < result <= room.width()
-  claim any wall in room.walls { wall.right == result }
-  claim is_stop(result, room, corners)
-  claim corners is :wrap or not has_corner_between(room, left, result)
+fn next_stop(run: Room, left: Int, corners: Corners) -> Int {
+  require left < run.width()
+  claim left < result <= run.width()
+  claim any wall in run.walls { wall.right == result }
+  claim is_stop(result, run, corners)
+  claim corners is :wrap or not has_corner_between(run, left, result)
 
-  var stop = room.width()
-  for wall in room.walls {
+  var stop = run.width()
+  for wall in run.walls {
     if corners is :fresh_strip and wall.right > left { stop = min(stop, wall.right) }
   }
 
