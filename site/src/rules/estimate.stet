@@ -137,6 +137,6 @@ pub fn Estimate.sources(self) -> List<Source> {
   }
 
   proof cutting.cuts_are_the_pieces(@rolls, @pieces, @paper)
-  sources.sort_by(source => (source.cut.piece.strip.number, source.cut.piece.part))
+  sources.sort_by(source => (source.cut.piece.strip.number, source.cut.piece.tier))
   sources
 }

@@ -5,7 +5,7 @@ import ./parts { Part }
 import ./room { Rect, Room }
 import ./strips { Strip }
 
-// Part of a strip's height, measured from the floor.
+// Some or all of a strip's height, measured from the floor.
 pub data Span { bottom: Int, top: Int }
 
 pub fn Span.has(self, height: Int) -> Bool { @bottom <= height < @top }
@@ -21,8 +21,8 @@ spec fn run_downward(spans: [Span]) -> Bool {
 }
 
 // One unbroken length of paper. It's a whole strip, or else a short piece above or below an
-// opening, and `part` counts those from the top. `length` and `phase` include the trim.
-pub data Piece { strip: Strip, part: Size, span: Span, length: Int, phase: Int } where length > 0
+// opening, and `tier` counts those from the top. `length` and `phase` include the trim.
+pub data Piece { strip: Strip, tier: Size, span: Span, length: Int, phase: Int } where length > 0
 
 pub fn Piece.is_short(self) -> Bool { @span.top - @span.bottom < @strip.height }
 
@@ -33,7 +33,7 @@ pub fn Piece.rect(self, part: Part) -> Rect {
 
 // What's written on the back of the piece, such as "7", or "8a" for a short one.
 pub fn Piece.label(self) -> Text {
-  if @is_short() { "{@strip.number}{Char(u8('a' + @part))}" } else { "{@strip.number}" }
+  if @is_short() { "{@strip.number}{Char(u8('a' + @tier))}" } else { "{@strip.number}" }
 }
 
 // An opening that's no taller than two trims saves nothing, since the pieces above and below it
@@ -52,14 +52,14 @@ spec fn is_open(openings: [Rect], strip: Strip, trim: Trim, height: Int) -> Bool
   }
 }
 
-// Whether the span is part of the strip, and stops only at the strip's ends or at an opening.
+// Whether the span is within the strip, and stops only at the strip's ends or at an opening.
 pub spec fn is_unbroken(span: Span, run: Room, strip: Strip, trim: Trim) -> Bool {
   0 <= span.bottom < span.top <= strip.height
     and (span.top == strip.height or is_open(run.openings, strip, trim, span.top))
     and (span.bottom == 0 or is_open(run.openings, strip, trim, span.bottom - 1))
 }
 
-// The parts of a strip that need paper, from the top down.
+// The spans of a strip that need paper, from the top down.
 fn spans_to_paper(run: Room, strip: Strip, trim: Trim) -> List<Span> {
   claim run_downward(result)
   claim every span in result { is_unbroken(span, run, strip, trim) }
@@ -118,7 +118,7 @@ pub spec fn are_in_hanging_order(pieces: [Piece]) -> Bool {
 
 spec fn hangs_before(first: Piece, next: Piece) -> Bool {
   first.strip.number < next.strip.number
-    or (first.strip == next.strip and first.span.bottom > next.span.top and first.part < next.part)
+    or (first.strip == next.strip and first.span.bottom > next.span.top and first.tier < next.tier)
 }
 
 pub fn for_strip(run: Room, strip: Strip, paper: Paper, trim: Trim) -> List<Piece> {
@@ -132,10 +132,10 @@ pub fn for_strip(run: Room, strip: Strip, paper: Paper, trim: Trim) -> List<Piec
 
   ceiling = run.height()
   var pieces = List<Piece>()
-  for part, span in spans_to_paper(run, strip, trim) {
+  for tier, span in spans_to_paper(run, strip, trim) {
     length = span.top - span.bottom + 2 * trim
     phase = (ceiling - span.top - paper.drop(strip.number)).floor_mod(paper.period())
-    pieces.push(Piece { strip, part, span, length, phase })
+    pieces.push(Piece { strip, tier, span, length, phase })
   }
 
   pieces

@@ -43,7 +43,7 @@ pub const from_top = Paper {
 // A piece with no trim. It's a whole strip if it's at least 2 m long, and otherwise a short piece.
 pub fn piece_of(length: Int, phase: Int = 0, number: Int = 1) -> Piece {
   strip = Strip { number, left: 0, right: 500 * mm, height: max(length, 2000 * mm) }
-  Piece { strip, part: 0, span: Span { bottom: 0, top: length }, length, phase }
+  Piece { strip, tier: 0, span: Span { bottom: 0, top: length }, length, phase }
 }
 
 // This is small enough to work out by hand. It has six strips of 2500 mm. The door spans strip 2,

@@ -8,8 +8,8 @@ h3 { font-size: 0.8125rem }
 .paper { position: relative; display: flex; width: 100%; min-height: 1.9rem; aspect-ratio: 20; border-radius: 3px; overflow: hidden }
 svg { position: absolute; width: 100%; height: 100% }
 
-/* A part has no padding or border, so that its width is exactly its share of the roll. */
-.part { position: relative; flex: none; display: flex; align-items: center; justify-content: center; min-height: 0; padding: 0; border: 0; border-radius: 0; container-type: inline-size; font-size: 0.75rem }
+/* A stretch has no padding or border, so that its width is exactly its share of the roll. */
+.stretch { position: relative; flex: none; display: flex; align-items: center; justify-content: center; min-height: 0; padding: 0; border: 0; border-radius: 0; container-type: inline-size; font-size: 0.75rem }
 small { color: var(--ink); font-size: 0.7rem; font-weight: 400; white-space: nowrap }
 
 .cut { background: none; box-shadow: inset 1px 0 var(--tag), inset -1px 0 var(--tag); outline-offset: -3px; cursor: pointer }

@@ -71,12 +71,14 @@ view Unrolled(number: Int, roll: Roll, stretches: [Stretch]) {
           height={to_mm(length)}
         />
       </svg>
-      for index, stretch in stretches key index { <Part stretch={stretch} roll_length={length}/> }
+      for index, stretch in stretches key index {
+        <DrawnStretch stretch={stretch} roll_length={length}/>
+      }
     </div>
   </li>
 }
 
-view Part(stretch: Stretch, roll_length: Int) {
+view DrawnStretch(stretch: Stretch, roll_length: Int) {
   percent = 100.0 * F64(stretch.length) / F64(roll_length)
   length = state.units.length(shown_length(stretch))
 
@@ -84,7 +86,7 @@ view Part(stretch: Stretch, roll_length: Int) {
     :piece(piece) => {
       tip = "{picking.name(piece)}: {length}"
       <button
-        class="plain part cut"
+        class="plain stretch cut"
         style.width="{percent}%"
         aria-label={tip}
         data-tip={tip}
@@ -98,7 +100,7 @@ view Part(stretch: Stretch, roll_length: Int) {
       fate = Fate.waste(waste)
       tip = "{fates.title(fate)}: {length}"
       <div
-        class="part waste fate-{fates.name(fate)}"
+        class="stretch waste fate-{fates.name(fate)}"
         style.width="{percent}%"
         role="img"
         aria-label={tip}

@@ -4,7 +4,7 @@ import ../rules/estimate { Estimate }
 import ../rules/samples { random_project }
 import ../rules/units { Units, mm }
 import ./listed
-import ./steps { on_tape, open_study, open_with, parts }
+import ./steps { on_tape, open_study, open_with, stretches_on }
 import ../rules/paper { Paper }
 import ../rules/project { Project }
 import ../rules/room { Opening, Wall }
@@ -13,11 +13,11 @@ with test_tabs
 
 test "each roll shows its cuts and waste, and they add up" {
   tab = open_study()
-  expect parts(tab, 1) == [
+  expect stretches_on(tab, 1) == [
     "Strip 1: 250 cm", "Matching: 70 cm", "Strip 3: 250 cm", "Matching: 70 cm", "Strip 4: 250 cm",
     "Matching: 70 cm", "Piece 5a: 40 cm",
   ]
-  expect parts(tab, 2) == [
+  expect stretches_on(tab, 2) == [
     "Strip 6: 250 cm", "Matching: 60 cm", "Piece 5b: 100 cm", "Matching: 70 cm", "Piece 2a: 50 cm",
     "Spare: 470 cm",
   ]
@@ -53,7 +53,7 @@ test "a roll's pattern is drawn from the point where its first piece needs it" {
   tab = open_study()
   tab.click("Half a repeat lower")
   tab.click("Anywhere in the pattern")
-  expect parts(tab, 2)[..2] == ["Finding the pattern: 80 cm", "Strip 6: 250 cm"]
+  expect stretches_on(tab, 2)[..2] == ["Finding the pattern: 80 cm", "Strip 6: 250 cm"]
   expect tab.attribute(css(".roll:nth-child(2) svg"), "viewBox") == "400 0 10000 500"
 }
 
@@ -63,7 +63,7 @@ test "in other rooms too, the lengths shown on a roll add up to it, to the milli
   sums = tab.texts(css(".roll .sum"))
   expect sums.size == plan.rolls.size
   for index, roll in plan.rolls {
-    shown = parts(tab, index + 1).filter_map(name => Units.metric.read(try name.cut(':').1))
+    shown = stretches_on(tab, index + 1).filter_map(name => Units.metric.read(try name.cut(':').1))
     marked = plan.stretches(roll).map(it => on_tape(it.start + it.length) - on_tape(it.start))
     expect shown == marked and shown.sum() == length
     cut = roll.pieces().sum(piece => piece.length)
@@ -82,7 +82,7 @@ test "every length in a roll's tooltips can be read without a pointer" {
   for index, heading in tab.texts(css(".roll h3")) {
     cells = rows.filter(row => row.roll == "{index + 1}").map(row => "{row.skip} {row.length}")
     written = "{heading} {cells.join(" ")}"
-    lengths = parts(tab, index + 1).map(tip => "{tip.cut(':').1 else tip}")
+    lengths = stretches_on(tab, index + 1).map(tip => "{tip.cut(':').1 else tip}")
     expect lengths.filter(length => not written.contains(length)) == []
   }
 }
@@ -92,7 +92,7 @@ test "a roll with no whole strip has no offcuts" {
   walls = [Wall { width: 1000 * mm, height: 2400 * mm, openings: [window] }]
   tab = open_with(Project { walls, paper: Paper { width: 500 * mm, length: 5000 * mm } })
   expect tab.count(css(".roll")) == 1
-  expect parts(tab, 1)[..4]
+  expect stretches_on(tab, 1)[..4]
     == ["Piece 1b: 100 cm", "Piece 2b: 100 cm", "Piece 1a: 40 cm", "Piece 2a: 40 cm"]
   expect tab.is_visible("Short pieces that come from offcuts: 0 of 4.")
   expect listed.notes(tab) == List.filled(4, "Wall 1")

@@ -129,7 +129,7 @@ view SliverMark(estimate: Estimate, sliver: Sliver, size: Int) {
   middle = to_mm(sliver.part.left + sliver.part.right) / 2.0
 
   <g class="sliver">
-    for piece in estimate.pieces.filter(piece => piece.strip == sliver.strip) key piece.part {
+    for piece in estimate.pieces.filter(piece => piece.strip == sliver.strip) key piece.tier {
       <Area rect={piece.rect(sliver.part)}/>
     }
     <path d="M 0 0.2 L 0.5 1 H -0.5 Z" transform="translate({middle} 0) scale({size})"/>

@@ -35,7 +35,7 @@ test "the bar is drawn to scale" {
   tab = open_study()
   whole = tab.bounding_box(css("#why .bar")).width
   meters =
-    tab.bounding_boxes(css("#why .bar div")).map(part => (20.0 * part.width / whole).to_fixed(1))
+    tab.bounding_boxes(css("#why .bar div")).map(box => (20.0 * box.width / whole).to_fixed(1))
   expect meters == ["8.3", "2.9", "0.7", "3.4", "4.7"]
   expect tab.texts(css(".ticks .missed")) == ["2"]
 }

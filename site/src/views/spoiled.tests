@@ -5,7 +5,7 @@ import ../rules/room { Opening, Wall }
 import ../rules/samples { bare_room }
 import ../rules/units { mm }
 import ./listed
-import ./steps { answer, breakdown, copy_link, enter, open_with, parts }
+import ./steps { answer, breakdown, copy_link, enter, open_with, stretches_on }
 
 with test_tabs
 
@@ -58,7 +58,7 @@ test "a spoiled length that's over 100 cm, or negative, is refused" {
   enter(tab, field, "-1")
   expect tab.has_text(css(".toasts"), "{field} can't be “-1”.") and tab.value(field) == "0"
   enter(tab, field, "100")
-  expect tab.value(field) == "100" and parts(tab, 8)[0] == "Spoiled: 100 cm"
+  expect tab.value(field) == "100" and stretches_on(tab, 8)[0] == "Spoiled: 100 cm"
 
   tab.click("Inches")
   enter(tab, field, "40")
@@ -69,7 +69,7 @@ test "the spoiled paper is drawn first, and has a key, a row and a note, until i
   tab = open_paper_tab(bare_room([1590]))
   enter(tab, field, "30")
   expect answer(tab) == "Buy 1 roll"
-  expect parts(tab, 1) == [
+  expect stretches_on(tab, 1) == [
     "Spoiled: 30 cm", "Strip 1: 250 cm", "Strip 2: 250 cm", "Strip 3: 250 cm", "Roll ends: 225 cm",
   ]
   expect tab.texts(css(".roll .end, .roll .sum"))
@@ -96,11 +96,11 @@ test "a short piece isn't cut from the spoiled paper, even if it would fit there
   enter(tab, field, "15")
   expect answer(tab) == "Buy 1 roll" and tab.count(css(".roll .end")) == 0
   expect listed.lengths(tab) == ["240 cm", "240 cm", "240 cm", "240 cm", "30 cm"]
-  expect parts(tab, 1).last() == "Piece 1a: 30 cm"
+  expect stretches_on(tab, 1).last() == "Piece 1a: 30 cm"
 
   enter(tab, field, "30")
   expect answer(tab) == "Buy 2 rolls"
-  expect parts(tab, 2)[..2] == ["Spoiled: 30 cm", "Piece 1a: 30 cm"]
+  expect stretches_on(tab, 2)[..2] == ["Spoiled: 30 cm", "Piece 1a: 30 cm"]
 }
 
 test "in inches, a sixteenth more spoiled takes another roll" {
@@ -118,7 +118,7 @@ test "in inches, a sixteenth more spoiled takes another roll" {
   enter(tab, field, "4")
   expect answer(tab) == "Buy 1 roll" and listed.lengths(tab) == List.filled(4, "98 in")
   enter(tab, field, "4 1/16")
-  expect answer(tab) == "Buy 2 rolls" and parts(tab, 2)[0] == "Spoiled: 4 1/16 in"
+  expect answer(tab) == "Buy 2 rolls" and stretches_on(tab, 2)[0] == "Spoiled: 4 1/16 in"
 }
 
 test "a roll that's too short counts what's spoiled, and a common size leaves that as it is" {

@@ -51,13 +51,13 @@ pub fn answer(tab: BrowserTab) -> Text { tab.texts(css(".verdict h2")).join(" ")
 pub fn strip_numbers(tab: BrowserTab) -> Text { tab.texts(css("#room .number")).join(" ") }
 
 // The cuts and waste that are drawn on the roll with this number.
-pub fn parts(tab: BrowserTab, number: Int) -> List<Text> {
+pub fn stretches_on(tab: BrowserTab, number: Int) -> List<Text> {
   roll = ".roll:nth-child({number})"
 
   // The roll's first child is its pattern.
   List.filled_by(
-    tab.count(css("{roll} .part")),
-    i => tab.name_of(css("{roll} .part:nth-child({i + 2})")),
+    tab.count(css("{roll} .stretch")),
+    i => tab.name_of(css("{roll} .stretch:nth-child({i + 2})")),
   )
 }
 

@@ -1,13 +1,14 @@
 // The fields for the walls, and for their doors and windows.
 import icons { Icon }
 
+import ../rules/centering { Target }
 import ../rules/placing
 import ../rules/room {
   Misfit, Opening, OpeningKind, Wall, max_extent, max_openings, max_walls, min_extent,
 }
 import ../state
 import ./length_field { LengthField }
-import ./wording { explain }
+import ./wording { explain, target_name }
 
 pub view WallsForm() {
   live walls = state.project.walls
@@ -31,7 +32,7 @@ fn add_wall() {
 
 view WallFields(index: Size, wall: Wall) {
   var is_height_edited = false
-  live name = "Wall {index + 1}"
+  live name = target_name(Target { wall: index }, state.project.walls)
 
   fn set_height(height: Int) {
     state.change(it => it.walls[index].height = height)
@@ -74,7 +75,7 @@ view WallFields(index: Size, wall: Wall) {
     </div>
     for at, opening in wall.openings key at {
       <OpeningFields
-        name="{@name} {wall.opening_name(at).lower_ascii()}"
+        name={target_name(Target { wall: index, opening: at }, state.project.walls)}
         title={wall.opening_name(at)}
         opening={opening}
         misfit={wall.misfit(at)}
