@@ -4,7 +4,7 @@ import ./rules/paper { Paper }
 import ./rules/project { Project }
 import ./rules/room { Opening, Wall }
 import ./views/listed
-import ./views/steps { answer, open_with }
+import ./views/steps { answer, enter, open_example, open_with }
 import ./rules/units { mm }
 
 with test_tabs
@@ -21,6 +21,30 @@ test "the first screen answers for an example bedroom" {
   expect tab.texts(css(".little-roll.missed")) == ["7", "8"]
   expect tab.texts(css("#room .number")).join(" ")
     == "1 2a 3 4 5 6 7 8 9 10 11 12 13 14 15 16a 16b 17a 17b 18 19 20 21 22 23a 23b 24 25 26"
+}
+
+test "the example in README.md runs as it's shown" {
+  tab = open_example("One feature wall")
+  enter(tab, "Wall 1 width", "260")
+  enter(tab, "Wall 1 height", "240")
+  tab.click("Add a door to Wall 1")
+  expect (tab.value("Wall 1 door width"), tab.value("Wall 1 door height")) == ("86", "205")
+  enter(tab, "Wall 1 door from left corner", "40")
+  tab.click("Wallpaper")
+  enter(tab, "Pattern repeat", "64")
+  expect tab.texts(css(".verdict h2, .verdict p")) == [
+    "Buy 2 rolls",
+    "53 × 1005 cm, 64 cm repeat, straight match, all from one batch.",
+    "You'll hang 4 whole strips and 1 short piece, with enough left for a spare strip.",
+    "Wall area ÷ roll area says 1, which is 1 roll short.",
+  ]
+  expect listed.row_texts(tab) == [
+    "1 | 1 | up to 64 cm | 250 cm | 0 cm | Wall 1",
+    "3 | 1 | 6 cm | 250 cm | 0 cm | Wall 1",
+    "4 | 1 | 6 cm | 250 cm | 0 cm | Wall 1",
+    "2a | 1 | 6 cm | 45 cm | 0 cm | Wall 1, from an offcut",
+    "5 | 2 | up to 64 cm | 250 cm | 0 cm | Wall 1, slit to 48 cm (take 5 cm off the right)",
+  ]
 }
 
 test "the page fits a phone, where the count stays in sight beside the fields" {

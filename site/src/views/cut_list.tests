@@ -6,18 +6,10 @@ import ../rules/project { Project }
 import ../rules/room { Wall }
 import ../rules/samples { bare_room, random_project, spoiled_project, study }
 import ../rules/units { Units, mm }
-import ./listed { Row }
+import ./listed { Row, row_texts }
 import ./steps { answer, enter, on_tape, open_study, open_with }
 
 with test_tabs
-
-fn row_texts(tab: BrowserTab) -> List<Text> {
-  listed.rows(tab).map(row => {
-    [some(row.piece), some(row.roll), some(row.skip), some(row.length), row.phase, some(row.notes)]
-      .filter_map(cell => cell)
-      .join(" | ")
-  })
-}
 
 test "the list has each cut in order, with what to skip before it" {
   tab = open_study()

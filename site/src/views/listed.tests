@@ -22,6 +22,14 @@ fn place_of(heading: Str, columns: [Text]) -> Size {
   columns.find(heading) else panic("the list has no column for {heading}")
 }
 
+// Each row, with bars between its cells.
+pub fn row_texts(tab: BrowserTab) -> List<Text> {
+  rows(tab).map(row => {
+    phase = row.phase.map(it => "{it} | ") else ""
+    "{row.piece} | {row.roll} | {row.skip} | {row.length} | {phase}{row.notes}"
+  })
+}
+
 pub fn skips(tab: BrowserTab) -> List<Text> { rows(tab).map(row => row.skip) }
 pub fn lengths(tab: BrowserTab) -> List<Text> { rows(tab).map(row => row.length) }
 pub fn notes(tab: BrowserTab) -> List<Text> { rows(tab).map(row => row.notes) }
