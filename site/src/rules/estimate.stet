@@ -9,6 +9,7 @@ import ./planner
 import ./project { Project }
 import ./roll { Cut, Roll, TooShort, is_true_refusal }
 import ./room { Room, Walls, unfold }
+import ./spare { holds_longest_strip }
 import ./stretches { Stretch, unroll }
 import ./strips { Narrowing, Strip, is_as_chosen, lay_out, line_walls }
 
@@ -111,7 +112,16 @@ pub fn Estimate.slit_parts(self, strip: Strip) -> List<Part> {
   if @has_laps() { all } else { [Part { ..all[0], right: strip.right }] }
 }
 
-pub fn Estimate.stretches(self, roll: Roll) -> List<Stretch> { unroll(roll, @pieces) }
+pub fn Estimate.stretches(self, roll: Roll) -> List<Stretch> {
+  claim every stretch in result {
+    if stretch.content is :waste(:spare) | :waste(:short_end) {
+      (stretch.content is :waste(:spare))
+        == holds_longest_strip(roll, stretch.start, stretch.start + stretch.length, @pieces)
+    }
+  }
+
+  unroll(roll, @pieces)
+}
 
 pub fn Estimate.is_from_offcut(self, roll: Roll, cut: Cut) -> Bool {
   offcuts.is_from_offcut(roll, cut, @pieces)
